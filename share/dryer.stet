@@ -1,6 +1,44 @@
-// A freeze dryer, as the supervisor describes it. A form shows the message after each `where`.
+// A freeze dryer and its checklist, as the supervisor describes them. A form shows the message
+// after each `where`.
 
 pub type Name = Text
   where not it.is_blank() and it.char_count() <= 80, "Enter a name of up to 80 characters."
 
-pub data Dryer { name: Name }
+pub type Note = Text where it.char_count() <= 500, "Keep this to 500 characters."
+pub type Amount = Int where 1 <= it <= 9_999, "Enter a whole number from 1 to 9,999."
+
+pub table Unit | singular: Str | in_minutes: Int {
+  minutes      | "minute"      | 1
+  hours        | "hour"        | 60
+  days         | "day"         | 1_440
+}
+
+// How long a step stays valid. It keeps the procedure's own unit, so 72 hours isn't shown as 3
+// days.
+pub data Life { amount: Amount, unit: Unit = :hours }
+
+pub fn Life.duration(self) -> Duration {
+  claim result.micros()
+    == @amount * match @unit {
+      :minutes => 60_000_000
+      :hours => 3_600_000_000
+      :days => 86_400_000_000
+    }
+
+  1m * (@amount * @unit.in_minutes)
+}
+
+pub fn Life.text(self) -> Text { @amount.with_noun(@unit.singular, @unit.name) }
+
+pub data StepDetails {
+  name: Name,
+  life: Life,
+  procedure: Note = "",  // which of the site's procedures to follow
+  minutes_to_do: Amount? = none,
+}
+
+pub data Step { key id: Text, details: StepDetails }
+pub data Dryer { name: Name, steps: List<Step> = [] }
+
+expect Life { amount: 72, unit: :hours }.text() == "72 hours"
+expect Life { amount: 1, unit: :days }.text() == "1 day"

@@ -11,3 +11,16 @@
 .sign-in-again > .row { order: -1 }
 .sign-in-again::backdrop { background: var(--background) }
 fieldset[name=code] { display: contents }
+
+.form-dialog { width: 30rem }
+.form-dialog > h2 { margin-bottom: 1rem }
+.field-pair { display: grid; grid-template-columns: 1fr 1fr; gap: 0.75rem; align-items: start }
+nav.segmented [aria-current] { background: var(--selected); color: var(--primary-text) }
+
+.checklist { display: grid; gap: 0.5rem; padding: 0; list-style: none }
+.checklist > li {
+  display: flex; align-items: center; gap: 0.75rem; padding: 0.75rem 1rem;
+  border: 1px solid var(--border); border-radius: var(--radius); background: var(--card);
+}
+.step-text { display: grid; flex: 1; min-width: 0; overflow-wrap: anywhere }
+.step-life { display: grid; text-align: end }

@@ -1,8 +1,8 @@
 // The site's freeze dryers.
-import calls
+import calls { Edit }
 import unicode
 import server/backend { Tx, User }
-import ../share/dryer { Dryer, Name }
+import ../share/dryer { Dryer, Name, Step }
 import ./access
 import ./state { State }
 
@@ -12,18 +12,36 @@ export query list(_user: User, db: State) -> List<ListedDryer> {
   db.dryers.all().map(row => ListedDryer { id: row.key(), name: row.value().name })
 }
 
-// Returns the new dryer's id.
-export mutation add(edit db: State, edit tx: Tx, name: Name) -> Text {
+pub data ShownDryer { name: Name, steps: List<Step> }
+
+export query one(_user: User, db: State, id: Text) -> ShownDryer {
+  dryer = access.dryer(db, id)
+  ShownDryer { name: dryer.name, steps: dryer.steps }
+}
+
+// Returns the new dryer's id. It can begin with a copy of another one's checklist.
+export mutation add(edit db: State, edit tx: Tx, name: Name, copy_from: Text? = none) -> Text {
   access.check_supervises(tx.role)
-  check_name_is_free(db, name)
   id = tx.new_id()
-  db.dryers.insert(id, Dryer { name })
+  check_name_is_free(db, id, name)
+  steps: List<Step> = if copy_from is some(other) { access.dryer(db, other).steps } else { [] }
+  db.dryers.insert(id, Dryer { name, steps })
   id
 }
 
+export mutation rename(edit db: State, edit tx: Tx, id: Text, change: Edit<Name>) -> Name {
+  dryer = access.dryer_to_supervise(db, tx.role, id)
+  name = change.over(dryer.name)
+  check_name_is_free(db, id, name)
+  db.dryers.put(id, Dryer { ..dryer, name })
+  name
+}
+
 // With two dryers of one name, work could be recorded on the wrong one.
-fn check_name_is_free(db: State, name: Str) {
-  if db.dryers.all().values().any(other => unicode.name_key(other.name) == unicode.name_key(name)) {
-    fail calls.invalid("Another dryer has that name.", field: "name")
+fn check_name_is_free(db: State, id: Str, name: Str) {
+  for row in db.dryers.all() {
+    if row.key() != id and unicode.name_key(row.value().name) == unicode.name_key(name) {
+      fail calls.invalid("Another dryer has that name.", field: "name")
+    }
   }
 }

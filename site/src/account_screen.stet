@@ -1,5 +1,6 @@
 // A user's own account.
-import ./layout { Field, Shell }
+import ./forms { Field }
+import ./layout { Shell }
 import ../../src/account
 
 view AccountScreen() at "/account" in Shell {

@@ -1,9 +1,10 @@
 // The first screen, which lists the site's dryers.
 import icons { Icon }
-import widgets/dialog
-import ./layout { Field, Shell }
+import router
+import ./forms { Buttons, Field, FormDialog }
+import ./layout { Shell }
 import ../../src/account
-import ../../src/dryers
+import ../../src/dryers { ListedDryer }
 
 view DryersScreen() at "/" in Shell {
   live me = await Server.account.me()
@@ -26,26 +27,35 @@ view DryersScreen() at "/" in Shell {
       </div>
     }
     for dryer in @dryers {
-      <article class="card dryer"><h2>{dryer.name}</h2></article>
+      <article class="card dryer">
+        <h2><a href="/dryers/{dryer.id}/checklist">{dryer.name}</a></h2>
+      </article>
     }
   </main>
-  if @is_adding { <NewDryerDialog on.close={@is_adding = false}/> }
+  if @is_adding {
+    <NewDryerDialog others={@dryers} on.close={@is_adding = false}/>
+  }
 }
 
-view NewDryerDialog(on.close) {
-  <dialog.Dialog aria-label="Add a dryer" on.close={on.close()}>
+view NewDryerDialog(others: List<ListedDryer>, on.close) {
+  <FormDialog title="Add a dryer" on.close={on.close()}>
     <form
       on.submit={
-        _ = await Server.dryers.add(form)
-        await on.close()
+        id = await Server.dryers.add(form)
+        router.push("/dryers/{id}/checklist")
       }
     >
-      <h2>"Add a dryer"</h2>
       <Field label="Name" name="name" placeholder="Lyo 1" required autocomplete="off" autofocus/>
-      <footer>
-        <button type="button" on.click={on.close()}>"Cancel"</button>
-        <button class="primary">"Add"</button>
-      </footer>
+      if not others.is_empty() {
+        <label>
+          "Checklist"
+          <select name="copy_from">
+            <option value="">"Start with an empty one"</option>
+            for other in others { <option value={other.id}>"Copy from {other.name}"</option> }
+          </select>
+        </label>
+      }
+      <Buttons accept="Add" on.cancel={on.close()}/>
     </form>
-  </dialog.Dialog>
+  </FormDialog>
 }

@@ -62,7 +62,3 @@ pub view Shell(children: view()) in Layout {
 fn current_if(sections: [Str]) -> Literal? {
   if sections.has(router.segments().first() else "") { "page" } else { none }
 }
-
-// An input and its label. If what's typed is refused, Stet puts the reason after the label, inside
-// the div.
-pub view Field(label: Str, ...input) {<div><label>{label} <input .../></label></div>}

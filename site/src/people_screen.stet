@@ -1,7 +1,8 @@
 // The staff's list of accounts. For anyone else the query is refused, and they get the error page.
 import ../../src/people { Person }
 import ../../src/roles { Role }
-import ./layout { Field, Shell }
+import ./forms { Field }
+import ./layout { Shell }
 import ../../src/account
 
 view PeopleScreen() at "/people" in Shell {

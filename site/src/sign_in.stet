@@ -1,6 +1,6 @@
 // Signing in, which loads the page afresh at the same address.
 import icons { Icon }
-import ./layout { Field }
+import ./forms { Field }
 import ../../src/account
 
 pub view SignInForm() {

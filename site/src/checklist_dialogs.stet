@@ -1,0 +1,87 @@
+// The forms that a supervisor opens from a checklist.
+import editing { Draft }
+import ../../share/dryer { Name, Step, StepDetails, Unit }
+import ../../src/checklists
+import ../../src/dryers
+import ./forms { Buttons, Field, FormDialog }
+
+pub view NewStepDialog(dryer_id: Str, on.close) {
+  var draft = Draft<StepDetails>.blank()
+
+  <FormDialog title="Add a step" on.close={on.close()}>
+    <form
+      edits={edit @draft}
+      key={dryer_id}
+      on.submit={
+        await Server.checklists.add_step(dryer_id, form)
+        await on.close()
+      }
+    >
+      <StepFields step={edit @draft}/>
+      <Buttons accept="Add" on.cancel={on.close()}/>
+    </form>
+  </FormDialog>
+}
+
+pub view StepEditor(dryer_id: Str, step: Step, on.close) {
+  var draft = Draft.of(step.details)
+
+  <FormDialog title="Edit the step" on.close={on.close()}>
+    <form
+      edits={edit @draft}
+      key={step.id}
+      on.submit={
+        await Server.checklists.change_step(dryer_id, step.id, form)
+        await on.close()
+      }
+    >
+      <StepFields step={edit @draft}/>
+      <p class="alert">
+        "A shorter life applies at once. A longer one applies from the next time the step is done."
+      </p>
+      <Buttons accept="Save" on.cancel={on.close()}/>
+    </form>
+  </FormDialog>
+}
+
+view StepFields(edit step: Draft<StepDetails>) {
+  <Field label="Step" value={edit @step.name} placeholder="Leak test" required autofocus/>
+  <div class="field-pair">
+    <Field label="Stays valid for" value={edit @step.life.amount} inputmode="numeric" required/>
+    <label>
+      "Unit"
+      <select value={edit @step.life.unit}>
+        for unit in Unit.all { <option value={unit.name}>{unit.name}</option> }
+      </select>
+    </label>
+  </div>
+  <Field
+    label="Minutes it takes"
+    hint="Optional. With this, operators are told when to start."
+    value={edit @step.minutes_to_do}
+    inputmode="numeric"
+  />
+  <Field
+    label="Procedure"
+    hint="Optional. Its number, or what counts as a pass."
+    value={edit @step.procedure}
+  />
+}
+
+pub view RenameDialog(id: Str, name: Name, on.close) {
+  var draft = Draft.of(name)
+
+  <FormDialog title="Rename the dryer" on.close={on.close()}>
+    <form
+      edits={edit @draft}
+      key={id}
+      on.submit={
+        await Server.dryers.rename(id, form)
+        await on.close()
+      }
+    >
+      <Field label="Name" value={edit @draft} required autofocus/>
+      <Buttons accept="Save" on.cancel={on.close()}/>
+    </form>
+  </FormDialog>
+}

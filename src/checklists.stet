@@ -1,0 +1,66 @@
+// A supervisor's changes to the list of steps that a dryer needs.
+import calls { Edit, Seen }
+import unicode
+import server/backend { Tx, User }
+import ../share/dryer { Dryer, Step, StepDetails }
+import ./access
+import ./state { State }
+
+export mutation add_step(edit db: State, edit tx: Tx, dryer_id: Text, details: StepDetails) {
+  var dryer = access.dryer_to_supervise(db, tx.role, dryer_id)
+  step = Step { id: tx.new_id(), details }
+  check_name_is_free(dryer, step)
+  dryer.steps.push(step)
+  db.dryers.put(dryer_id, dryer)
+}
+
+export mutation change_step(
+  edit db: State,
+  edit tx: Tx,
+  dryer_id: Text,
+  step_id: Text,
+  change: Edit<StepDetails>,
+) -> StepDetails {
+  var dryer = access.dryer_to_supervise(db, tx.role, dryer_id)
+  at = position_of(dryer, step_id)
+  details = change.over(dryer.steps[at].details)
+  step = Step { id: step_id, details }
+  check_name_is_free(dryer, step)
+  dryer.steps[at] = step
+  db.dryers.put(dryer_id, dryer)
+  details
+}
+
+export mutation remove_step(edit db: State, edit tx: Tx, dryer_id: Text, seen: Seen<Step>) {
+  var dryer = access.dryer_to_supervise(db, tx.role, dryer_id)
+  removed = dryer.steps.remove(position_of(dryer, seen.value.id))
+  seen.check_unchanged(removed)
+  db.dryers.put(dryer_id, dryer)
+}
+
+// Puts a step just above another, or last if `next_id` is none.
+export mutation move_step(
+  edit db: State,
+  edit tx: Tx,
+  dryer_id: Text,
+  step_id: Text,
+  next_id: Text?,
+) {
+  var dryer = access.dryer_to_supervise(db, tx.role, dryer_id)
+  moved = dryer.steps.remove(position_of(dryer, step_id))
+  at = if next_id is some(id) { position_of(dryer, id) } else { dryer.steps.size }
+  dryer.steps.insert(at, moved)
+  db.dryers.put(dryer_id, dryer)
+}
+
+pub fn position_of(dryer: Dryer, step_id: Str) -> Size {
+  dryer.steps.find_where(step => step.id == step_id)
+    else fail calls.not_found("That step is no longer on the checklist.")
+}
+
+fn check_name_is_free(dryer: Dryer, step: Step) {
+  name = unicode.name_key(step.details.name)
+  if dryer.steps.any(it => it.id != step.id and unicode.name_key(it.details.name) == name) {
+    fail calls.invalid("Another step has that name.", field: "name")
+  }
+}
