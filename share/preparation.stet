@@ -1,0 +1,62 @@
+// One step of a checklist, the latest time that it was done, and how long that counts. The server
+// decides with these functions, and the page draws with them, so the two can't disagree.
+import ./dryer { Life, Note, Step }
+
+// Who did something, and when the server took it down.
+pub data Signature { user_id: Text, name: Text, at: Moment }
+
+// `life` is the one that the step had when this was recorded.
+pub data Work { id: Text, finished_at: Moment, life: Life, note: Note, signed: Signature }
+  where finished_at <= signed.at
+
+pub type Reason = Text
+  where not it.is_blank() and it.char_count() <= 500, "Give a reason of up to 500 characters."
+
+pub data Rejection { reason: Reason, signed: Signature }
+pub type Review = pending | verified(Signature) | rejected(Rejection)
+
+// A step that was verified by whoever did it can't even be written down.
+pub data Completion { work: Work, review: Review = :pending }
+  where review is not :verified(verifier) or verifier.user_id != work.signed.user_id
+
+pub data Preparation { step: Step, completion: Completion? = none }
+
+// A stretch of time. It has its start, but not its end.
+pub data Span { from: Moment, until: Moment }
+
+pub fn Span.has(self, at: Moment) -> Bool { @from <= at < @until }
+
+// Returns the time for which the step's latest work counts, or none if there's no work that could.
+// It takes the shorter of two lives, so that editing a checklist can't stretch what's been done.
+pub fn Preparation.span(self) -> Span? {
+  completion = try @completion
+  if completion.review is :rejected(_) { return none }
+  life = min(completion.work.life.duration(), @step.details.life.duration())
+  Span { from: completion.work.finished_at, until: completion.work.finished_at + life }
+}
+
+pub fn Preparation.is_alive_at(self, at: Moment) -> Bool { @span() is some(span) and span.has(at) }
+pub fn Preparation.is_verified(self) -> Bool { @completion?.review is some(:verified(_)) }
+
+// Work is `misdated` if it lies in the future, as it does after the server's clock is set back.
+pub type Status = not_done | rejected | misdated | expired | unverified | valid
+
+pub fn Preparation.status_at(self, at: Moment) -> Status {
+  claim (result is :valid) == @counts_at(at)
+
+  if @completion is none { return :not_done }
+  span = @span() else return :rejected
+  if at >= span.until { return :expired }
+  if at < span.from { return :misdated }
+  if @is_verified() { :valid } else { :unverified }
+}
+
+// What the brief asks of a step at loading, written apart from the code that decides it.
+pub spec fn Preparation.counts_at(self, at: Moment) -> Bool {
+  @completion is some(done)
+    and done.review is :verified(verifier)
+    and verifier.user_id != done.work.signed.user_id
+    and done.work.finished_at <= at
+    and at < done.work.finished_at + done.work.life.duration()
+    and at < done.work.finished_at + @step.details.life.duration()
+}

@@ -1,0 +1,35 @@
+// When all of a dryer's preparations are valid together.
+import ./preparation { Preparation, Span }
+
+// An empty checklist is one that hasn't been written yet, so it's never ready.
+pub fn is_ready_at(preparations: [Preparation], at: Moment) -> Bool {
+  claim result == (preparations.size > 0 and every it in preparations { it.counts_at(at) })
+
+  not preparations.is_empty() and preparations.all(it => it.status_at(at) is :valid)
+}
+
+// Returns the time that all the lives have in common, whether or not they've been verified yet.
+pub fn overlap(preparations: [Preparation]) -> Span? {
+  claim if result is some(common) { common.from < common.until }
+  claim every at: Moment {
+    (result is some(common) and common.has(at))
+      == (preparations.size > 0 and every it in preparations { it.is_alive_at(at) })
+  }
+
+  var common = try (try preparations.first()).span()
+  for preparation in preparations {
+    span = try preparation.span()
+    common = Span { from: max(common.from, span.from), until: min(common.until, span.until) }
+  }
+
+  if common.from < common.until { common } else { none }
+}
+
+// The window that the page draws never promises a loading that the server would refuse, and never
+// hides one that it would take.
+pub proof fn window_is_when_loading_is_allowed(preparations: [Preparation], at: Moment) {
+  claim is_ready_at(preparations, at)
+    == (overlap(preparations) is some(window)
+      and window.has(at)
+      and every it in preparations { it.is_verified() })
+}
