@@ -1,12 +1,14 @@
 // One step of a checklist, the latest time that it was done, and how long that counts. The server
 // decides with these functions, and the page draws with them, so the two can't disagree.
+import json { Json }
 import ./dryer { Life, Note, Step }
 
 // Who did something, and when the server took it down.
 pub data Signature { user_id: Text, name: Text, at: Moment }
 
-// `life` is the one that the step had when this was recorded.
-pub data Work { id: Text, finished_at: Moment, life: Life, note: Note, signed: Signature }
+// `attempt` counts from 1, and tells a repeat from the work that it replaces. `life` is the one
+// that the step had when this was recorded.
+pub data Work { attempt: Int, finished_at: Moment, life: Life, note: Note, signed: Signature }
   where finished_at <= signed.at
 
 pub type Reason = Text
@@ -18,6 +20,9 @@ pub type Review = pending | verified(Signature) | rejected(Rejection)
 // A step that was verified by whoever did it can't even be written down.
 pub data Completion { work: Work, review: Review = :pending }
   where review is not :verified(verifier) or verifier.user_id != work.signed.user_id
+
+// Everyone at the site may see all of a completion.
+pub Completion is Json
 
 pub data Preparation { step: Step, completion: Completion? = none }
 
@@ -49,6 +54,10 @@ pub fn Preparation.status_at(self, at: Moment) -> Status {
   if at >= span.until { return :expired }
   if at < span.from { return :misdated }
   if @is_verified() { :valid } else { :unverified }
+}
+
+pub fn Preparation.awaits_verification_by(self, user_id: Str, at: Moment) -> Bool {
+  @status_at(at) is :unverified and @completion?.work.signed.user_id != user_id
 }
 
 // What the brief asks of a step at loading, written apart from the code that decides it.

@@ -11,7 +11,7 @@ pub fn not_done(hours_of_life: Int) -> Preparation {
 // Ann did it, and unless `review` says otherwise, Bo verified it.
 pub fn done_at(finished_at: Moment, hours_of_life: Int, review: Review? = none) -> Preparation {
   life = Life { amount: hours_of_life }
-  work = Work { id: "work", finished_at, life, note: "", signed: signed_by("ann", finished_at) }
+  work = Work { attempt: 1, finished_at, life, note: "", signed: signed_by("ann", finished_at) }
   completion = Completion { work, review: review else :verified(signed_by("bo", finished_at)) }
   Preparation { ..not_done(hours_of_life), completion }
 }

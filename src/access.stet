@@ -2,6 +2,7 @@
 // decides who may change what.
 import calls
 import ../share/dryer { Dryer }
+import ../share/preparation { Preparation }
 import ./roles { Role }
 import ./state { State }
 
@@ -18,4 +19,33 @@ pub fn dryer(db: State, id: Str) -> Dryer {
 pub fn dryer_to_supervise(db: State, rank: Int, id: Str) -> Dryer {
   check_supervises(rank)
   dryer(db, id)
+}
+
+pub fn position_of_step(of: Dryer, step_id: Str) -> Size {
+  of.steps.find_where(step => step.id == step_id)
+    else fail calls.not_found("That step is no longer on the checklist.")
+}
+
+pub fn preparation(db: State, dryer_id: Str, step_id: Str) -> Preparation {
+  found = dryer(db, dryer_id)
+  step = found.steps[position_of_step(found, step_id)]
+  Preparation { step, completion: db.completions.get((dryer_id, step_id)) }
+}
+
+pub fn check_may_verify(user_id: Str, current: Preparation, now: Moment) {
+  // The server takes a verification exactly when the page offers one.
+  claim succeeds == current.awaits_verification_by(user_id, now)
+
+  if current.completion?.work.signed.user_id == user_id {
+    fail calls.forbidden("You can't verify your own step. Ask a colleague.")
+  }
+
+  match current.status_at(now) {
+    :unverified => {}
+    :valid => fail calls.invalid("Someone has already verified that.")
+    :rejected => fail calls.invalid("That has been rejected, so it has to be repeated.")
+    :expired => fail calls.invalid("That has expired, so it has to be repeated.")
+    :misdated => fail calls.invalid("That is dated in the future, so it has to be repeated.")
+    :not_done => fail calls.invalid("That hasn't been done yet.")
+  }
 }

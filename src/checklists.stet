@@ -22,7 +22,7 @@ export mutation change_step(
   change: Edit<StepDetails>,
 ) -> StepDetails {
   var dryer = access.dryer_to_supervise(db, tx.role, dryer_id)
-  at = position_of(dryer, step_id)
+  at = access.position_of_step(dryer, step_id)
   details = change.over(dryer.steps[at].details)
   step = Step { id: step_id, details }
   check_name_is_free(dryer, step)
@@ -33,8 +33,9 @@ export mutation change_step(
 
 export mutation remove_step(edit db: State, edit tx: Tx, dryer_id: Text, seen: Seen<Step>) {
   var dryer = access.dryer_to_supervise(db, tx.role, dryer_id)
-  removed = dryer.steps.remove(position_of(dryer, seen.value.id))
+  removed = dryer.steps.remove(access.position_of_step(dryer, seen.value.id))
   seen.check_unchanged(removed)
+  db.completions.remove((dryer_id, removed.id))
   db.dryers.put(dryer_id, dryer)
 }
 
@@ -47,15 +48,10 @@ export mutation move_step(
   next_id: Text?,
 ) {
   var dryer = access.dryer_to_supervise(db, tx.role, dryer_id)
-  moved = dryer.steps.remove(position_of(dryer, step_id))
-  at = if next_id is some(id) { position_of(dryer, id) } else { dryer.steps.size }
+  moved = dryer.steps.remove(access.position_of_step(dryer, step_id))
+  at = if next_id is some(id) { access.position_of_step(dryer, id) } else { dryer.steps.size }
   dryer.steps.insert(at, moved)
   db.dryers.put(dryer_id, dryer)
-}
-
-pub fn position_of(dryer: Dryer, step_id: Str) -> Size {
-  dryer.steps.find_where(step => step.id == step_id)
-    else fail calls.not_found("That step is no longer on the checklist.")
 }
 
 fn check_name_is_free(dryer: Dryer, step: Step) {

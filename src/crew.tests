@@ -1,9 +1,14 @@
 // The people and the dryer that most scenes begin with.
+import calls { ExportCall, Seen }
 import server/scenarios { TestClient }
+import ../share/board { Board }
+import ../share/preparation { Preparation, Status }
 import ../share/dryer { Life, Step, StepDetails }
 import ./people { invited }
 import ./dryers
 import ./checklists
+import ./boards
+import ./work
 
 // Sam supervises, and Ann and Bo are operators.
 pub data Crew { sam: TestClient, ann: TestClient, bo: TestClient, dryer: Text }
@@ -28,4 +33,36 @@ pub fn Crew.steps(self) -> List<Step> { @sam.send(Server.dryers.one(@dryer)).ste
 
 pub fn Crew.step(self, name: Str) -> Step {
   @steps().first_where(step => step.details.name == name) else panic("there's no such step")
+}
+
+pub fn Crew.board(self) -> Board { @sam.send(Server.boards.one(@dryer)) }
+
+pub fn Crew.preparation(self, name: Str) -> Preparation {
+  @board().preparations.first_where(it => it.step.details.name == name) else panic("no such step")
+}
+
+pub fn Crew.status(self, name: Str) -> Status { @preparation(name).status_at(@board().now) }
+
+// These give the call that a page would make if it showed the step as it is now.
+
+pub fn Crew.recording(self, name: Str, finished_at: Moment? = none) -> ExportCall<()> {
+  shown = @preparation(name)
+  Server.work.record(@dryer, shown.step.id, Seen.of(shown.completion?.work), finished_at)
+}
+
+pub fn Crew.verifying(self, name: Str) -> ExportCall<()> {
+  shown = @preparation(name)
+  Server.work.verify(@dryer, shown.step.id, Seen.of(shown.completion?.work else panic("not done")))
+}
+
+pub fn Crew.rejecting(self, name: Str) -> ExportCall<()> {
+  shown = @preparation(name)
+  work = shown.completion?.work else panic("not done")
+  Server.work.reject(@dryer, shown.step.id, Seen.of(work), "The door was opened.")
+}
+
+// Ann does the step, and Bo verifies it.
+pub fn Crew.complete(self, name: Str, finished_at: Moment? = none) {
+  @ann.send(@recording(name, finished_at: finished_at))
+  @bo.send(@verifying(name))
 }

@@ -5,6 +5,8 @@ import ./account
 import ./account_mail
 import ./dryers
 import ./checklists
+import ./work
+import ./boards
 import ./people
 import ./reset
 import ./state { database }
@@ -21,6 +23,8 @@ pub fn add(edit router: backend.Router) {
   account.add_routes(edit router)
   dryers.add_routes(edit router)
   checklists.add_routes(edit router)
+  work.add_routes(edit router)
+  boards.add_routes(edit router)
   people.add_routes(edit router)
   reset.add_routes(edit router)
   backend.add_sign_out(edit router, database)

@@ -4,7 +4,9 @@ import server/members
 import server/saved_state
 import server/store
 import ../share/dryer { Dryer }
+import ../share/preparation { Completion, Preparation, Signature }
 import ./roles { Role }
+import ./rules
 
 // A form shows the message that follows each `where`.
 pub type UserName = Text
@@ -15,6 +17,9 @@ pub type State {
   // By user id. Show these to others, and not email addresses.
   pub names: store.Table<Text, UserName> = store.Table(),
   pub dryers: store.Table<Text, Dryer> = store.Table(),  // by id
+
+  // The latest time that each step was done, by the ids of its dryer and itself.
+  pub completions: store.Table<(Text, Text), Completion> = store.Table(),
 }
 
 pub State is store.Tables
@@ -39,7 +44,7 @@ pub State is saved_state.Stored {
   // This runs after every change, and if a rule is broken, nothing is saved. Each `proved require`
   // has the prover show that no mutation breaks its rule, including any that's added later.
   fn rules(before: State, after: State, edit tx: saved_state.Tx) {
-    State { names, dryers } = after
+    State { names, dryers, completions: _ } = after
     is_supervisor = tx.role >= Role.supervisor.rank()
 
     only_own_name = names.all_changes(before.names, (member_id, _, _) => member_id == tx.user_id)
@@ -50,5 +55,36 @@ pub State is saved_state.Stored {
       dryers.all_changes(before.dryers, (_, _, _) => is_supervisor),
     )
     proved require kept_dryers
+
+    kept_signatures = tx.keeps_rule(
+      "nobody signs for someone else, or for another time",
+      rules.completions_are_signed(before, after, tx),
+    )
+    proved require kept_signatures
+
+    kept_repeats = tx.keeps_rule(
+      "repeating a step needs a new verification",
+      rules.new_work_is_unverified(before, after),
+    )
+    proved require kept_repeats
+
+    kept_lives = tx.keeps_rule(
+      "work gets the life that its step has",
+      rules.new_work_has_its_steps_life(before, after),
+    )
+    proved require kept_lives
+
+    kept_rejections =
+      tx.keeps_rule("rejected work never counts again", rules.rejections_stand(before, after))
+    proved require kept_rejections
   }
+}
+
+pub fn State.signature(self, tx: saved_state.Tx) -> Signature {
+  Signature { user_id: tx.user_id, name: @names.get(tx.user_id) else "", at: tx.now }
+}
+
+// Returns each step of a dryer's checklist, with the latest time that it was done.
+pub fn State.preparations(self, dryer_id: Str, dryer: Dryer) -> List<Preparation> {
+  dryer.steps.map(step => Preparation { step, completion: @completions.get((dryer_id, step.id)) })
 }

@@ -1,12 +1,35 @@
 // These tests break each rule in `State.rules` on purpose. The mutations never do, so nothing else
 // would notice if a rule were weakened or removed.
 
-const now = Moment.from_seconds(1_800_000_000)
+import ../share/dryer { Life, Step, StepDetails }
+import ../share/preparation { Rejection, Review, Work }
 
+const now = Moment.from_seconds(1_800_000_000)
+const life = Life { amount: 4 }
+
+fn signed(name: Str, at: Moment = now) -> Signature { Signature { user_id: name, name, at } }
+
+fn work_by(name: Str, at: Moment = now) -> Work {
+  Work { attempt: 1, finished_at: at, life, note: "", signed: signed(name, at: at) }
+}
+
+// Ann did all three steps an hour ago. One is verified, one is pending and one was rejected.
 fn sample_state() -> State {
-  var sample = State {}
+  var sample = State {}, dryer = Dryer { name: "Lyo 1" }
   for name in ["ann", "bo", "sam"] { sample.names.put(name, name) }
-  sample.dryers.put("lyo", Dryer { name: "Lyo 1" })
+  earlier = signed("bo", at: now - 1h)
+  reviews: List<(Text, Review)> = [
+    ("verified", :verified(earlier)),
+    ("pending", :pending),
+    ("rejected", :rejected(Rejection { reason: "It leaked.", signed: earlier })),
+  ]
+
+  for (id, review) in reviews {
+    dryer.steps.push(Step { id, details: StepDetails { name: "A step", life } })
+    sample.completions.put(("lyo", id), Completion { work: work_by("ann", at: now - 1h), review })
+  }
+
+  sample.dryers.put("lyo", dryer)
   sample
 }
 
@@ -31,4 +54,42 @@ test "only a supervisor changes a dryer or its checklist" {
   expect broken_rule("sam", db => db.dryers.put(id, Dryer { name: "Lyo 2" })) is none
   expect broken_rule("ann", db => db.dryers.put(id, Dryer { name: "Lyo 2" }))
     == "only a supervisor changes a dryer or its checklist"
+}
+
+fn rule_against(user_id: Str, step_id: Str, work: Work, review: Review) -> Text? {
+  broken_rule(user_id, db => db.completions.put(("lyo", step_id), Completion { work, review }))
+}
+
+test "nobody signs for someone else, or for another time" {
+  (rule, done) =
+    ("nobody signs for someone else, or for another time", work_by("ann", at: now - 1h))
+  expect rule_against("bo", "pending", work_by("bo"), :pending) is none
+  expect rule_against("bo", "pending", done, :verified(signed("bo"))) is none
+
+  expect rule_against("ann", "pending", work_by("bo"), :pending) == rule
+  expect rule_against("bo", "pending", work_by("bo", at: now + 1h), :pending) == rule
+  expect rule_against("ann", "pending", done, :verified(signed("bo"))) == rule
+  in_sams_name = Signature { ..signed("bo"), name: "sam" }
+  expect rule_against("bo", "pending", done, :verified(in_sams_name)) == rule
+  rejection = Rejection { reason: "No.", signed: signed("bo") }
+  expect rule_against("ann", "pending", done, :rejected(rejection)) == rule
+}
+
+test "repeating a step needs a new verification" {
+  expect rule_against("ann", "verified", work_by("ann"), :pending) is none
+  expect rule_against("ann", "verified", work_by("ann"), :verified(signed("bo", at: now - 1h)))
+    == "repeating a step needs a new verification"
+}
+
+test "work gets the life that its step has" {
+  stretched = Work { ..work_by("ann"), life: Life { amount: 5 } }
+  expect rule_against("ann", "pending", stretched, :pending)
+    == "work gets the life that its step has"
+}
+
+test "rejected work never counts again" {
+  expect rule_against("ann", "rejected", work_by("ann"), :pending) is none
+  review = each(Review.pending, Review.verified(signed("bo")))
+  expect rule_against("bo", "rejected", work_by("ann", at: now - 1h), review)
+    == "rejected work never counts again"
 }

@@ -1,0 +1,45 @@
+// The rules about how saved rows may change. `State.rules` holds every change to each of them.
+import server/saved_state { Tx }
+import ../share/preparation { Completion, Signature }
+import ./state { State }
+
+fn is_by_caller(signature: Signature, db: State, tx: Tx) -> Bool {
+  signature.user_id == tx.user_id
+    and signature.name == (db.names.get(tx.user_id) else "")
+    and signature.at == tx.now
+}
+
+// With the `where` on Completion, this also means that nobody verifies their own step.
+pub fn completions_are_signed(before: State, after: State, tx: Tx) -> Bool {
+  after.completions.all_changes(before.completions, (_, was, changed) => {
+    completion = changed else return true
+    if was?.work != completion.work { return is_by_caller(completion.work.signed, before, tx) }
+    match completion.review {
+      :pending => true
+      :verified(signed) => is_by_caller(signed, before, tx)
+      :rejected(rejection) => is_by_caller(rejection.signed, before, tx)
+    }
+  })
+}
+
+pub fn new_work_is_unverified(before: State, after: State) -> Bool {
+  after.completions.all_changes(before.completions, (_, was, changed) => {
+    completion = changed else return true
+    was?.work == completion.work or completion.review is :pending
+  })
+}
+
+pub fn new_work_has_its_steps_life(before: State, after: State) -> Bool {
+  after.completions.all_changes(before.completions, (key, was, changed) => {
+    work = changed?.work else return true
+    dryer = before.dryers.get(key.0) else return was?.work == work
+    was?.work == work
+      or dryer.steps.any(step => step.id == key.1 and step.details.life == work.life)
+  })
+}
+
+pub fn rejections_stand(before: State, after: State) -> Bool {
+  after.completions.all_changes(before.completions, (_, was, changed) => {
+    was?.review is not some(:rejected(_)) or was?.work != changed?.work
+  })
+}

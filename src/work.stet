@@ -1,0 +1,90 @@
+// Recording that a step has been done, and a colleague's verdict on it. Each call says which work
+// was on the screen, so nobody verifies, rejects or replaces a repeat that they haven't seen.
+import calls { Seen }
+import server/backend { Tx }
+import ../share/dryer { Note }
+import ../share/preparation { Completion, Preparation, Reason, Rejection, Work }
+import ./access
+import ./state { State }
+
+// With no `finished_at`, the step was finished just now.
+export mutation record(
+  edit db: State,
+  edit tx: Tx,
+  dryer_id: Text,
+  step_id: Text,
+  seen: Seen<Work?>,
+  finished_at: Moment? = none,
+  note: Note = "",
+) {
+  current = access.preparation(db, dryer_id, step_id)
+  seen.check_unchanged(current.completion?.work, message: "Someone has just recorded this step.")
+  if finished_at is some(at) { check_finish(current, at, tx.now) }
+
+  work = Work {
+    attempt: (current.completion?.work.attempt else 0) + 1,
+    finished_at: finished_at else tx.now,
+    life: current.step.details.life,
+    note,
+    signed: db.signature(tx),
+  }
+
+  db.completions.put((dryer_id, step_id), Completion { work })
+}
+
+fn check_finish(current: Preparation, at: Moment, now: Moment) {
+  if at > now {
+    fail calls.invalid("That time hasn't come yet.", field: "finished_at")
+  }
+
+  if at + current.step.details.life.duration() <= now {
+    fail calls.invalid("Work from that long ago has already expired.", field: "finished_at")
+  }
+
+  if current.span() is some(earlier) and at < earlier.from {
+    fail calls.invalid("This step has been done again since that time.", field: "finished_at")
+  }
+}
+
+export mutation verify(
+  edit db: State,
+  edit tx: Tx,
+  dryer_id: Text,
+  step_id: Text,
+  seen: Seen<Work>,
+) {
+  current = access.preparation(db, dryer_id, step_id)
+  work = work_that_was_seen(current, seen)
+  access.check_may_verify(tx.user_id, current, tx.now)
+  db.completions.put((dryer_id, step_id), Completion { work, review: :verified(db.signature(tx)) })
+}
+
+// Anyone may do this, even to their own work or after it's verified, since it can only hold a
+// loading back.
+export mutation reject(
+  edit db: State,
+  edit tx: Tx,
+  dryer_id: Text,
+  step_id: Text,
+  seen: Seen<Work>,
+  reason: Reason,
+) {
+  current = access.preparation(db, dryer_id, step_id)
+  work = work_that_was_seen(current, seen)
+  if current.status_at(tx.now) is :rejected {
+    fail calls.invalid("That has already been rejected.")
+  }
+
+  rejection = Rejection { reason, signed: db.signature(tx) }
+  db.completions.put((dryer_id, step_id), Completion { work, review: :rejected(rejection) })
+}
+
+fn work_that_was_seen(current: Preparation, seen: Seen<Work>) -> Work {
+  work =
+    current.completion?.work else fail calls.invalid("That work no longer counts for this step.")
+  seen.check_unchanged(
+    work,
+    message: "This step has been repeated since you saw it. Check it again.",
+  )
+  work
+}

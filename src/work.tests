@@ -1,0 +1,114 @@
+import calls { Edit }
+import tasks
+import server/scenarios { move_clock }
+import ../share/dryer { Life, StepDetails }
+import ./crew
+import ./main { play }
+import ./checklists
+
+with scenarios
+
+test "nobody verifies their own step, not even a supervisor" {
+  play(() => {
+    site = crew.set_up()
+    for worker in [copy site.ann, copy site.sam] {
+      worker.send(site.recording("Cleaning"))
+      expect worker.send(site.verifying("Cleaning")) fails e
+        and e.message == "You can't verify your own step. Ask a colleague."
+      expect site.status("Cleaning") is :unverified
+      site.bo.send(site.verifying("Cleaning"))
+      expect site.status("Cleaning") is :valid
+    }
+  })
+}
+
+test "a repeat needs a new verification, and one that was meant for the old work doesn't count" {
+  play(() => {
+    site = crew.set_up()
+    site.complete("Leak test")
+    for_old_work = site.verifying("Leak test")
+    site.ann.send(site.recording("Leak test"))
+    expect site.sam.send(for_old_work) fails e and e.message.contains("has been repeated since")
+    expect site.status("Leak test") is :unverified
+  })
+}
+
+test "rejected or expired work can't be verified" {
+  play(() => {
+    site = crew.set_up()
+    site.complete("Cleaning")
+    site.ann.send(site.rejecting("Cleaning"))
+    expect site.bo.send(site.verifying("Cleaning")) fails e and e.message.contains("been rejected")
+    expect site.bo.send(site.rejecting("Cleaning")) fails e and e.message.contains("already")
+
+    site.ann.send(site.recording("Filter check"))
+    move_clock(4h)
+    expect site.bo.send(site.verifying("Filter check")) fails e and e.message.contains("expired")
+  })
+}
+
+test "a life runs from when the work was finished, which has to be a time that makes sense" {
+  play(() => {
+    site = crew.set_up()
+    now = site.board().now
+    site.complete("Filter check", finished_at: now - 1h)
+    expect site.preparation("Filter check").span()?.until == now + 3h
+
+    for (at, refusal) in [
+      (now + 1m, "That time hasn't come yet."),
+      (now - 4h, "Work from that long ago has already expired."),
+      (now - 2h, "This step has been done again since that time."),
+    ] {
+      expect site.bo.send(site.recording("Filter check", finished_at: at)) fails e
+        and e.message == refusal
+    }
+
+    // A wrong time is put right by rejecting it and recording the step again.
+    site.ann.send(site.rejecting("Filter check"))
+    site.ann.send(site.recording("Filter check", finished_at: now - 2h))
+  })
+}
+
+test "a supervisor can't bring an expired step back by giving it a longer life" {
+  play(() => {
+    site = crew.set_up()
+    site.complete("Filter check")
+    move_clock(5h)
+    step = site.step("Filter check")
+    longer = Edit.of(step.details, StepDetails { ..step.details, life: Life { amount: 24 } })
+    _ = site.sam.send(Server.checklists.change_step(site.dryer, step.id, longer))
+    expect site.status("Filter check") is :expired
+  })
+}
+
+test "of two people who record or verify a step at once, one succeeds" {
+  play(() => {
+    site = crew.set_up()
+    (operators, verifiers) = ([copy site.ann, copy site.bo], [copy site.sam, copy site.sam])
+    simulate(only: [], () => {
+      recording = site.recording("Cleaning")
+      recorded = tasks.map_index(2, i => operators[i].post_call(recording))
+      expect recorded.count(reply => reply.contains("Someone has just recorded this step.")) == 1
+
+      verifying = site.verifying("Cleaning")
+      verified = tasks.map_index(2, i => verifiers[i].post_call(verifying))
+      expect verified.count(reply => reply.contains("Someone has already verified that.")) == 1
+      expect site.status("Cleaning") is :valid
+    })
+  })
+}
+
+test "a step that's repeated just as it's verified is never left verified" {
+  play(() => {
+    site = crew.set_up()
+    site.ann.send(site.recording("Cleaning"))
+    simulate(only: [], () => {
+      racing = [
+        site.bo.new_call(site.verifying("Cleaning")),
+        site.ann.new_call(site.recording("Cleaning")),
+      ]
+      _ = tasks.map_index(2, i => racing[i].send())
+      expect site.status("Cleaning") is :unverified
+    })
+  })
+}
