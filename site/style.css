@@ -24,3 +24,14 @@ nav.segmented [aria-current] { background: var(--selected); color: var(--primary
 }
 .step-text { display: grid; flex: 1; min-width: 0; overflow-wrap: anywhere }
 .step-life { display: grid; text-align: end }
+
+.facts { display: grid; grid-template-columns: auto 1fr; gap: 0.5rem 1.5rem }
+.facts dt { color: var(--muted-foreground); font-weight: normal }
+.facts dd { margin: 0; overflow-wrap: anywhere }
+
+.steps { padding: 0; list-style: none }
+.step { display: grid; grid-template-columns: 14rem 1fr 15rem; column-gap: 1.25rem; border-top: 1px solid var(--border) }
+.step-name, .step-next { display: grid; gap: 0.25rem; align-content: center; justify-items: start; padding-block: 0.75rem }
+.step-name h3 { font-size: 1rem; overflow-wrap: anywhere }
+.step-buttons { --gap: 0.375rem }
+.signatures { display: flex; flex-wrap: wrap; gap: 0 1rem; color: var(--muted-foreground); font-size: 0.8125rem; overflow-wrap: anywhere }

@@ -1,5 +1,6 @@
 // The people and the dryer that most scenes begin with.
 import calls { ExportCall, Seen }
+import test_tabs { BrowserTab }
 import server/scenarios { TestClient }
 import ../share/board { Board }
 import ../share/preparation { Preparation, Status }
@@ -65,4 +66,8 @@ pub fn Crew.rejecting(self, name: Str) -> ExportCall<()> {
 pub fn Crew.complete(self, name: Str, finished_at: Moment? = none) {
   @ann.send(@recording(name, finished_at: finished_at))
   @bo.send(@verifying(name))
+}
+
+pub fn Crew.open_board(self, viewer: TestClient) -> BrowserTab {
+  viewer.open_tab("/dryers/{@dryer}")
 }

@@ -5,6 +5,7 @@ import ./layout { Layout }
 import ./account_screen
 import ./dryers_screen
 import ./checklist_screen
+import ./board_screen
 import ./people_screen
 import ./reset_screens
 import ./sign_in { SignInForm }

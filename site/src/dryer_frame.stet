@@ -5,22 +5,24 @@ import ./layout { Shell }
 
 pub view DryerFrame(id: Text, children: view()) at "/dryers/{id}" in Shell {
   live dryer = await Server.dryers.one(id)
-  live section = router.segments().get(2) else ""
 
   <title>{@dryer.name}</title>
   <main class="flow">
     <header>
       <h1>{@dryer.name}</h1>
       <nav class="segmented" aria-label="This dryer">
-        <a
-          class="button"
-          href="/dryers/{id}/checklist"
-          aria-current={if @section == "checklist" { "page" }}
-        >
-          "Checklist"
-        </a>
+        <SectionLink href="/dryers/{id}" section="">"Readiness"</SectionLink>
+        <SectionLink href="/dryers/{id}/checklist" section="checklist">"Checklist"</SectionLink>
       </nav>
     </header>
     children()
   </main>
+}
+
+view SectionLink(section: Str, children: view(), ...a) {
+  live is_current = (router.segments().get(2) else "") == section
+
+  <a class="button" aria-current={if @is_current { "page" }} ...>
+    children()
+  </a>
 }

@@ -28,7 +28,7 @@ view DryersScreen() at "/" in Shell {
     }
     for dryer in @dryers {
       <article class="card dryer">
-        <h2><a href="/dryers/{dryer.id}/checklist">{dryer.name}</a></h2>
+        <h2><a href="/dryers/{dryer.id}">{dryer.name}</a></h2>
       </article>
     }
   </main>

@@ -1,0 +1,116 @@
+// One step on a dryer's board.
+import icons { Icon }
+import ../../share/preparation { Completion, Preparation, Status }
+import ./times { length, when }
+import ./work_dialogs { RecordDialog, RejectDialog, VerifyDialog }
+
+pub view StepRow(dryer_id: Str, preparation: Preparation, my_id: Str, now: Moment) {
+  live details = preparation.step.details
+
+  <li class="step">
+    <div class="step-name">
+      <h3>{@details.name}</h3>
+      <small class="muted">"Valid for {@details.life.text()}"</small>
+      <StatusBadge preparation={preparation} now={now}/>
+    </div>
+    <div class="step-middle">
+      if preparation.completion is some(done) { <Signatures completion={done} now={now}/> }
+    </div>
+    <div class="step-next">
+      <StepButtons dryer_id={dryer_id} preparation={preparation} my_id={my_id} now={now}/>
+    </div>
+  </li>
+}
+
+table tone(status: Status) -> Literal {
+  :valid                             => "success"
+  :unverified                        => "warning"
+  :rejected or :expired or :misdated => "danger"
+  :not_done                          => ""
+}
+
+view StatusBadge(preparation: Preparation, now: Moment) {
+  live status = preparation.status_at(now)
+  live left = (preparation.span()?.until else now) - now
+
+  <span class="badge {tone(@status)}">
+    match @status {
+      :not_done => "Not done"
+      :rejected => "Rejected"
+      :misdated => "Dated in the future"
+      :expired => "Expired {length(-@left)} ago"
+      :unverified => "Unverified, {length(@left)} left"
+      :valid => "Verified, {length(@left)} left"
+    }
+  </span>
+}
+
+view Signatures(completion: Completion, now: Moment) {
+  live work = completion.work
+
+  <p class="signatures">
+    <span>"Done by {@work.signed.name}, {when(@work.finished_at, now)}"</span>
+    match completion.review {
+      :pending => {}
+      :verified(signed) => <span>"Verified by {signed.name}"</span>
+      :rejected(rejection) => <span class="danger">
+        "Rejected by {rejection.signed.name}: {rejection.reason}"
+      </span>
+    }
+    if not @work.note.is_blank() { <q>{@work.note}</q> }
+  </p>
+}
+
+type Asking = nothing | record | verify | reject
+
+view StepButtons(dryer_id: Str, preparation: Preparation, my_id: Str, now: Moment) {
+  live name = preparation.step.details.name
+  live status = preparation.status_at(now)
+  live verb = if @status is :not_done { "Record" } else { "Repeat" }
+  var asking = Asking.nothing
+
+  // A loading takes the work away, and its dialog mustn't come back with the next batch's.
+  task forget_question {
+    run while @status is :not_done and @asking is :verify | :reject
+
+    @asking = :nothing
+  }
+
+  <div class="row step-buttons">
+    if preparation.awaits_verification_by(my_id, now) {
+      <button class="small primary" aria-label="Verify {@name}" on.click={@asking = :verify}>
+        <Icon name={icons.check}/>
+        "Verify"
+      </button>
+    }
+    <button class="small" aria-label="{@verb} {@name}" on.click={@asking = :record}>{@verb}</button>
+    if @status is :valid | :unverified | :misdated {
+      <button class="small ghost" aria-label="Reject {@name}" on.click={@asking = :reject}>
+        "Reject"
+      </button>
+    }
+  </div>
+  match (@asking, preparation.completion?.work) {
+    (:record, _) => <RecordDialog
+      dryer_id={dryer_id}
+      preparation={preparation}
+      now={now}
+      on.close={@asking = :nothing}
+    />
+    (:verify, some(work)) => <VerifyDialog
+      dryer_id={dryer_id}
+      step={preparation.step}
+      work={work}
+      now={now}
+      on.close={@asking = :nothing}
+    />
+    (:reject, some(work)) => <RejectDialog
+      dryer_id={dryer_id}
+      step={preparation.step}
+      work={work}
+      now={now}
+      on.close={@asking = :nothing}
+    />
+    else => {}
+  }
+}

@@ -1,0 +1,107 @@
+// Recording, verifying and rejecting a step. Each dialog shows the work that it's about, and its
+// press is stopped if someone else changes that meanwhile.
+import calls
+import ../../share/dryer { Step }
+import ../../share/preparation { Preparation, Work }
+import ../../src/work
+import ./forms { Buttons, Field, FormDialog }
+import ./times { when }
+
+pub view RecordDialog(dryer_id: Str, preparation: Preparation, now: Moment, on.close) {
+  live step = preparation.step
+  live decision = calls.deciding_on(preparation.completion?.work)
+  var was_earlier = false
+
+  <FormDialog title="Record {@step.details.name}" on.close={on.close()}>
+    <form
+      key={@step.id}
+      on.submit={
+        await Server.work.record(dryer_id, @step.id, @decision.seen, form)
+        await on.close()
+      }
+    >
+      if not @step.details.procedure.is_blank() { <p class="muted">{@step.details.procedure}</p> }
+      if preparation.completion is some(done) and preparation.is_alive_at(now) {
+        <p class="alert warning">
+          "This replaces what {done.work.signed.name} did {when(done.work.finished_at, now)}, and needs a new verification."
+        </p>
+      }
+      <label>
+        <input type="checkbox" checked={edit @was_earlier}/>
+        "I finished it earlier, and not just now"
+      </label>
+      if @was_earlier {
+        <Field label="Finished at" name="finished_at" type="datetime-local" required/>
+      }
+      <Field
+        label="Reading or note"
+        hint="Optional. Your verifier sees this."
+        name="note"
+        autocomplete="off"
+      />
+      <Buttons accept="I did this step" on.cancel={on.close()}/>
+    </form>
+  </FormDialog>
+}
+
+pub view VerifyDialog(dryer_id: Str, step: Step, work: Work, now: Moment, on.close) {
+  live decision = calls.deciding_on(work)
+
+  <FormDialog title="Verify {step.details.name}" on.close={on.close()}>
+    <form
+      on.submit={
+        await Server.work.verify(dryer_id, step.id, @decision.seen)
+        await on.close()
+      }
+    >
+      <WorkFacts step={step} work={work} now={now}/>
+      <Buttons accept="I verify this step" on.cancel={on.close()}/>
+    </form>
+  </FormDialog>
+}
+
+pub view RejectDialog(dryer_id: Str, step: Step, work: Work, now: Moment, on.close) {
+  live decision = calls.deciding_on(work)
+
+  <FormDialog title="Reject {step.details.name}" on.close={on.close()}>
+    <form
+      key={step.id}
+      on.submit={
+        await Server.work.reject(dryer_id, step.id, @decision.seen, form)
+        await on.close()
+      }
+    >
+      <WorkFacts step={step} work={work} now={now}/>
+      <Field
+        label="Reason"
+        hint="The step will have to be done and verified again."
+        name="reason"
+        required
+        autocomplete="off"
+        autofocus
+      />
+      <Buttons accept="Reject it" is_destructive={true} on.cancel={on.close()}/>
+    </form>
+  </FormDialog>
+}
+
+view WorkFacts(step: Step, work: Work, now: Moment) {
+  <dl class="facts">
+    if not step.details.procedure.is_blank() {
+      <dt>"Procedure"</dt>
+      <dd>{step.details.procedure}</dd>
+    }
+    <dt>"Done by"</dt>
+    <dd>{work.signed.name}</dd>
+    <dt>"Finished"</dt>
+    <dd>{when(work.finished_at, now)}</dd>
+    if work.finished_at != work.signed.at {
+      <dt>"Entered later"</dt>
+      <dd>{when(work.signed.at, now)}</dd>
+    }
+    if not work.note.is_blank() {
+      <dt>"Note"</dt>
+      <dd>{work.note}</dd>
+    }
+  </dl>
+}
