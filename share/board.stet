@@ -1,5 +1,12 @@
 // All that the page is told about how a dryer stands.
+import ./plan { Plan }
 import ./preparation { Preparation }
 
 // `now` is the server's time, which the page goes by in case its own clock is wrong.
-pub data Board { key id: Text, name: Text, preparations: List<Preparation>, now: Moment }
+pub data Board {
+  key id: Text,
+  name: Text,
+  plan: Plan?,
+  preparations: List<Preparation>,
+  now: Moment,
+}

@@ -2,6 +2,7 @@
 // decides who may change what.
 import calls
 import ../share/dryer { Dryer }
+import ../share/plan { Plan }
 import ../share/preparation { Preparation }
 import ./roles { Role }
 import ./state { State }
@@ -19,6 +20,11 @@ pub fn dryer(db: State, id: Str) -> Dryer {
 pub fn dryer_to_supervise(db: State, rank: Int, id: Str) -> Dryer {
   check_supervises(rank)
   dryer(db, id)
+}
+
+pub fn plan(db: State, dryer_id: Str) -> Plan {
+  db.plans.get(dryer_id)
+    else fail calls.invalid("No loading is planned. It may just have been recorded or canceled.")
 }
 
 pub fn position_of_step(of: Dryer, step_id: Str) -> Size {

@@ -1,8 +1,10 @@
 // The people and the dryer that most scenes begin with.
 import calls { ExportCall, Seen }
 import test_tabs { BrowserTab }
+import time
 import server/scenarios { TestClient }
 import ../share/board { Board }
+import ../share/plan { Plan }
 import ../share/preparation { Preparation, Status }
 import ../share/dryer { Life, Step, StepDetails }
 import ./people { invited }
@@ -10,6 +12,7 @@ import ./dryers
 import ./checklists
 import ./boards
 import ./work
+import ./plans
 
 // Sam supervises, and Ann and Bo are operators.
 pub data Crew { sam: TestClient, ann: TestClient, bo: TestClient, dryer: Text }
@@ -70,4 +73,15 @@ pub fn Crew.complete(self, name: Str, finished_at: Moment? = none) {
 
 pub fn Crew.open_board(self, viewer: TestClient) -> BrowserTab {
   viewer.open_tab("/dryers/{@dryer}")
+}
+
+// A time such as "14:00" on the Monday that every scene begins on, just after 9:00.
+pub fn monday(clock: Str) -> Moment {
+  time.parse("2027-03-01T{clock}:00Z") else panic("not a time")
+}
+
+pub fn Crew.plan(self, clock: Str) -> Plan {
+  plan = Plan { batch: "B-1041", at: monday(clock) }
+  @sam.send(Server.plans.add(@dryer, plan.batch, plan.at))
+  plan
 }

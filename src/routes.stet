@@ -7,6 +7,7 @@ import ./dryers
 import ./checklists
 import ./work
 import ./boards
+import ./plans
 import ./people
 import ./reset
 import ./state { database }
@@ -25,6 +26,7 @@ pub fn add(edit router: backend.Router) {
   checklists.add_routes(edit router)
   work.add_routes(edit router)
   boards.add_routes(edit router)
+  plans.add_routes(edit router)
   people.add_routes(edit router)
   reset.add_routes(edit router)
   backend.add_sign_out(edit router, database)

@@ -4,6 +4,7 @@ import server/members
 import server/saved_state
 import server/store
 import ../share/dryer { Dryer }
+import ../share/plan { Plan }
 import ../share/preparation { Completion, Preparation, Signature }
 import ./roles { Role }
 import ./rules
@@ -17,6 +18,7 @@ pub type State {
   // By user id. Show these to others, and not email addresses.
   pub names: store.Table<Text, UserName> = store.Table(),
   pub dryers: store.Table<Text, Dryer> = store.Table(),  // by id
+  pub plans: store.Table<Text, Plan> = store.Table(),    // by dryer id
 
   // The latest time that each step was done, by the ids of its dryer and itself.
   pub completions: store.Table<(Text, Text), Completion> = store.Table(),
@@ -44,7 +46,7 @@ pub State is saved_state.Stored {
   // This runs after every change, and if a rule is broken, nothing is saved. Each `proved require`
   // has the prover show that no mutation breaks its rule, including any that's added later.
   fn rules(before: State, after: State, edit tx: saved_state.Tx) {
-    State { names, dryers, completions: _ } = after
+    State { names, dryers, plans, completions: _ } = after
     is_supervisor = tx.role >= Role.supervisor.rank()
 
     only_own_name = names.all_changes(before.names, (member_id, _, _) => member_id == tx.user_id)
@@ -55,6 +57,12 @@ pub State is saved_state.Stored {
       dryers.all_changes(before.dryers, (_, _, _) => is_supervisor),
     )
     proved require kept_dryers
+
+    kept_plans = tx.keeps_rule(
+      "only a supervisor plans, moves or cancels a loading",
+      plans.all_changes(before.plans, (_, _, _) => is_supervisor),
+    )
+    proved require kept_plans
 
     kept_signatures = tx.keeps_rule(
       "nobody signs for someone else, or for another time",

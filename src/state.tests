@@ -30,6 +30,7 @@ fn sample_state() -> State {
   }
 
   sample.dryers.put("lyo", dryer)
+  sample.plans.put("lyo", Plan { batch: "B-1", at: now })
   sample
 }
 
@@ -92,4 +93,12 @@ test "rejected work never counts again" {
   review = each(Review.pending, Review.verified(signed("bo")))
   expect rule_against("bo", "rejected", work_by("ann", at: now - 1h), review)
     == "rejected work never counts again"
+}
+
+test "only a supervisor plans, moves or cancels a loading" {
+  rule = "only a supervisor plans, moves or cancels a loading"
+  moved = Plan { batch: "B-1", at: now + 2h }
+  expect broken_rule("sam", db => db.plans.put("lyo", moved)) is none
+  expect broken_rule("ann", db => db.plans.put("lyo", moved)) == rule
+  expect broken_rule("ann", db => db.plans.remove("lyo")) == rule
 }

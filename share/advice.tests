@@ -1,0 +1,27 @@
+import ./preparation { done_at, hour, not_done }
+
+test "a step needs repeating as soon as the loading slips to its expiry" {
+  step = done_at(hour(0), 4)
+  expect not needs_doing(step, hour(1), hour(4) - 1ms)
+  expect needs_doing(step, hour(1), each(hour(4), hour(9_000)))
+}
+
+test "a step that only lacks its verification isn't repeated, but one dated in the future is" {
+  expect not needs_doing(done_at(hour(0), 4, review: :pending), hour(1), hour(2))
+  expect needs_doing(done_at(hour(2), 4), hour(1), hour(3))
+  expect needs_doing(not_done(4), hour(1), hour(1))
+}
+
+test "the earliest useful time is one life before the loading" {
+  expect useful_after(not_done(4).step, hour(30)) == hour(26)
+}
+
+test "the possible window opens with the last useful time, and closes with the first expiry" {
+  (cleaning, leak_test, filter) = (done_at(hour(0), 12), done_at(hour(0), 8), not_done(4))
+  expect possible_window([cleaning, leak_test, filter], hour(1), hour(10))
+    == Span { from: hour(6), until: hour(12) }
+  expect possible_window([cleaning, leak_test, filter], hour(1), hour(3))
+    == Span { from: hour(1), until: hour(7) }
+  expect possible_window([cleaning, leak_test], hour(1), hour(3))
+    == Span { from: hour(1), until: hour(8) }
+}
