@@ -8,5 +8,6 @@ pub data Board {
   name: Text,
   plan: Plan?,
   preparations: List<Preparation>,
+  viewer_id: Text,
   now: Moment,
 }

@@ -35,3 +35,27 @@ nav.segmented [aria-current] { background: var(--selected); color: var(--primary
 .step-name h3 { font-size: 1rem; overflow-wrap: anywhere }
 .step-buttons { --gap: 0.375rem }
 .signatures { display: flex; flex-wrap: wrap; gap: 0 1rem; color: var(--muted-foreground); font-size: 0.8125rem; overflow-wrap: anywhere }
+.advice { display: grid; font-size: 0.875rem }
+.advice small { color: var(--muted-foreground) }
+
+.board-top { display: grid; grid-template-columns: 3fr 2fr; gap: 1rem }
+.board-top h2 { font-size: 1.25rem; overflow-wrap: anywhere }
+.plan { display: grid; gap: 0.25rem; align-content: center; justify-items: start }
+.plan > .row { width: 100%; --gap: 0.375rem }
+.verdict { display: flex; align-items: center; gap: 1rem }
+.verdict > svg { flex: none; width: 2.25rem; height: 2.25rem; color: var(--warning-mark) }
+.verdict > div { flex: 1 }
+.verdict.ready { border-color: var(--success-mark); background: var(--success-soft) }
+.verdict.ready > svg, .verdict.ready h2 { color: var(--success) }
+
+.chart { padding: 0; overflow: clip }
+.slip { display: flex; flex-wrap: wrap; align-items: center; gap: 0.5rem 1rem; min-height: 3.5rem; padding: 0.5rem 1.25rem; background: var(--muted) }
+.slip.trying { background: var(--selected) }
+.slip label { display: flex; align-items: center; gap: 1rem; white-space: nowrap }
+.slip input { width: 14rem }
+.slip-amount { min-width: 7.5rem }
+.slip > p { flex: 1 1 16rem }
+
+@media (max-width: 56rem) {
+  .board-top { grid-template-columns: 1fr }
+}

@@ -1,30 +1,69 @@
-// How one dryer stands, and where its steps are recorded and verified.
+// How one dryer stands against its planned loading, and where its steps are recorded and verified.
 import icons { Icon }
+import ../../share/board { Board }
 import ../../src/account
 import ../../src/boards
 import ./dryer_frame { DryerFrame }
+import ./plan_card { PlanCard }
+import ./slip_control { SlipControl }
 import ./step_row { StepRow }
 import ./times
+import ./verdict { Verdict }
 
 view BoardScreen(id: Text) at "/dryers/{id}" in DryerFrame {
   live me = await Server.account.me()
   live board = await Server.boards.one(id)
   live clock = times.server_clock(@board.now)
 
+  <div class="board-top">
+    <Verdict preparations={@board.preparations} now={@clock.now}/>
+    <PlanCard dryer_id={id} plan={@board.plan} may_change={@me.may_supervise} now={@clock.now}/>
+  </div>
   if @board.preparations.is_empty() {
     <div class="empty">
       <Icon name={icons.list_checks}/>
-      <h2>"No checklist yet"</h2>
       <p>"This dryer can't be loaded until a supervisor has listed its preparations."</p>
       if @me.may_supervise {
         <a class="button primary" href="/dryers/{id}/checklist">"Write the checklist"</a>
       }
     </div>
   } else {
+    <Steps board={@board} may_supervise={@me.may_supervise} now={@clock.now}/>
+  }
+}
+
+view Steps(board: Board, may_supervise: Bool, now: Moment) {
+  var slip_stop = 0
+  live plan = board.plan
+  live loading = @plan.map(it => slip_control.time_at(@slip_stop, it, now))
+
+  // A slip that was tried on the old plan would be added to the new one.
+  task follow_plan {
+    restart on @plan
+
+    @slip_stop = 0
+  }
+
+  <section class="card chart" aria-label="Steps">
+    if @plan is some(planned) {
+      <SlipControl
+        board={board}
+        plan={planned}
+        may_change={may_supervise}
+        now={now}
+        stop={edit @slip_stop}
+      />
+    }
     <ul class="steps">
-      for preparation in @board.preparations key preparation.step.id {
-        <StepRow dryer_id={id} preparation={preparation} my_id={@me.id} now={@clock.now}/>
+      for preparation in board.preparations key preparation.step.id {
+        <StepRow
+          dryer_id={board.id}
+          preparation={preparation}
+          my_id={board.viewer_id}
+          now={now}
+          loading={@loading}
+        />
       }
     </ul>
-  }
+  </section>
 }

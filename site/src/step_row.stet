@@ -1,10 +1,18 @@
 // One step on a dryer's board.
 import icons { Icon }
 import ../../share/preparation { Completion, Preparation, Status }
+import ./advice_text { StepAdvice }
 import ./times { length, when }
 import ./work_dialogs { RecordDialog, RejectDialog, VerifyDialog }
 
-pub view StepRow(dryer_id: Str, preparation: Preparation, my_id: Str, now: Moment) {
+// `loading` is the time that the step is judged against, if one is planned.
+pub view StepRow(
+  dryer_id: Str,
+  preparation: Preparation,
+  my_id: Str,
+  now: Moment,
+  loading: Moment?,
+) {
   live details = preparation.step.details
 
   <li class="step">
@@ -17,7 +25,16 @@ pub view StepRow(dryer_id: Str, preparation: Preparation, my_id: Str, now: Momen
       if preparation.completion is some(done) { <Signatures completion={done} now={now}/> }
     </div>
     <div class="step-next">
-      <StepButtons dryer_id={dryer_id} preparation={preparation} my_id={my_id} now={now}/>
+      if loading is some(at) {
+        <StepAdvice preparation={preparation} now={now} loading={at}/>
+      }
+      <StepButtons
+        dryer_id={dryer_id}
+        preparation={preparation}
+        my_id={my_id}
+        now={now}
+        loading={loading}
+      />
     </div>
   </li>
 }
@@ -63,7 +80,13 @@ view Signatures(completion: Completion, now: Moment) {
 
 type Asking = nothing | record | verify | reject
 
-view StepButtons(dryer_id: Str, preparation: Preparation, my_id: Str, now: Moment) {
+view StepButtons(
+  dryer_id: Str,
+  preparation: Preparation,
+  my_id: Str,
+  now: Moment,
+  loading: Moment?,
+) {
   live name = preparation.step.details.name
   live status = preparation.status_at(now)
   live verb = if @status is :not_done { "Record" } else { "Repeat" }
@@ -92,6 +115,7 @@ view StepButtons(dryer_id: Str, preparation: Preparation, my_id: Str, now: Momen
   </div>
   match (@asking, preparation.completion?.work) {
     (:record, _) => <RecordDialog
+      loading={loading}
       dryer_id={dryer_id}
       preparation={preparation}
       now={now}

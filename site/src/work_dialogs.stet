@@ -1,13 +1,20 @@
 // Recording, verifying and rejecting a step. Each dialog shows the work that it's about, and its
 // press is stopped if someone else changes that meanwhile.
 import calls
+import ../../share/advice
 import ../../share/dryer { Step }
 import ../../share/preparation { Preparation, Work }
 import ../../src/work
 import ./forms { Buttons, Field, FormDialog }
 import ./times { when }
 
-pub view RecordDialog(dryer_id: Str, preparation: Preparation, now: Moment, on.close) {
+pub view RecordDialog(
+  dryer_id: Str,
+  preparation: Preparation,
+  now: Moment,
+  loading: Moment?,
+  on.close,
+) {
   live step = preparation.step
   live decision = calls.deciding_on(preparation.completion?.work)
   var was_earlier = false
@@ -24,6 +31,11 @@ pub view RecordDialog(dryer_id: Str, preparation: Preparation, now: Moment, on.c
       if preparation.completion is some(done) and preparation.is_alive_at(now) {
         <p class="alert warning">
           "This replaces what {done.work.signed.name} did {when(done.work.finished_at, now)}, and needs a new verification."
+        </p>
+      }
+      if loading is some(at) and now <= advice.useful_after(@step, at) {
+        <p class="alert warning">
+          "This is too early for loading {when(at, now)}. It will have expired unless it's finished after {when(advice.useful_after(@step, at), now)}."
         </p>
       }
       <label>

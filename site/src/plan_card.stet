@@ -1,0 +1,112 @@
+// The loading that's planned for a dryer, and a supervisor's forms for it.
+import calls
+import editing { Draft }
+import icons { Icon }
+import ../../share/plan { Plan }
+import ../../src/plans
+import ./forms { Buttons, Field, FormDialog }
+import ./times { length, when }
+
+pub view PlanCard(dryer_id: Str, plan: Plan?, may_change: Bool, now: Moment) {
+  var is_adding = false
+
+  <section class="card plan">
+    <small class="muted">"Planned loading"</small>
+    if plan is some(planned) {
+      <h2>"{planned.batch}, {when(planned.at, now)}"</h2>
+      <div class="row">
+        <p class={if planned.at < now { "danger" } else { "muted" }}>
+          {countdown(planned, now)}
+        </p>
+        if may_change { <PlanButtons dryer_id={dryer_id} plan={planned}/> }
+      </div>
+    } else {
+      <h2>"Nothing is planned"</h2>
+      if may_change {
+        <button on.click={@is_adding = true}>
+          <Icon name={icons.calendar_plus}/>"Plan a loading"
+        </button>
+      } else {
+        <p class="muted">"A supervisor sets the batch and its time."</p>
+      }
+    }
+  </section>
+  if @is_adding {
+    <NewPlanDialog dryer_id={dryer_id} on.close={@is_adding = false}/>
+  }
+}
+
+pub fn countdown(plan: Plan, now: Moment) -> Text {
+  if plan.at < now { "Overdue by {length(now - plan.at)}" } else { "In {length(plan.at - now)}" }
+}
+
+view PlanButtons(dryer_id: Str, plan: Plan) {
+  var is_changing = false
+  var is_canceling = false
+
+  <button class="small end" on.click={@is_changing = true}>"Change"</button>
+  <button class="small ghost" on.click={@is_canceling = true}>"Call off"</button>
+  if @is_changing {
+    <PlanEditor
+      dryer_id={dryer_id}
+      plan={plan}
+      suggested={plan.at}
+      on.close={@is_changing = false}
+    />
+  }
+  if @is_canceling {
+    <CancelDialog dryer_id={dryer_id} plan={plan} on.close={@is_canceling = false}/>
+  }
+}
+
+view NewPlanDialog(dryer_id: Str, on.close) {
+  <FormDialog title="Plan a loading" on.close={on.close()}>
+    <form
+      key={dryer_id}
+      on.submit={
+        await Server.plans.add(dryer_id, form)
+        await on.close()
+      }
+    >
+      <Field label="Batch" name="batch" required autocomplete="off" autofocus/>
+      <Field label="Loading time" name="at" type="datetime-local" required/>
+      <Buttons accept="Plan it" on.cancel={on.close()}/>
+    </form>
+  </FormDialog>
+}
+
+pub view PlanEditor(dryer_id: Str, plan: Plan, suggested: Moment, on.close) {
+  var draft = Draft.of(plan).preset((edit new) => new.at.set(suggested))
+
+  <FormDialog title="Change the plan" on.close={on.close()}>
+    <form
+      edits={edit @draft}
+      key={dryer_id}
+      on.submit={
+        await Server.plans.change(dryer_id, form)
+        await on.close()
+      }
+    >
+      <Field label="Batch" value={edit @draft.batch} required autocomplete="off"/>
+      <Field label="Loading time" value={edit @draft.at} type="datetime-local" required/>
+      <Buttons accept="Save" on.cancel={on.close()}/>
+    </form>
+  </FormDialog>
+}
+
+view CancelDialog(dryer_id: Str, plan: Plan, on.close) {
+  live decision = calls.deciding_on(plan)
+
+  <FormDialog title="Call off {plan.batch}?" on.close={on.close()}>
+    <form
+      key={dryer_id}
+      on.submit={
+        await Server.plans.cancel(dryer_id, @decision.seen)
+        await on.close()
+      }
+    >
+      <p>"The steps that are done will count toward the next batch, until they expire."</p>
+      <Buttons accept="Call it off" is_destructive={true} on.cancel={on.close()}/>
+    </form>
+  </FormDialog>
+}

@@ -1,0 +1,124 @@
+// What the board advises as a loading slips. Scenes begin on a Monday, just after 9:00.
+import test_tabs { css }
+import server/scenarios { becomes_true, move_clock }
+import ./crew { Crew, monday }
+import ./main { play }
+
+with scenarios, test_tabs
+
+// Cleaning then expires on Thursday at 6:00, Leak test today at 15:00, and Filter check at 12:30.
+fn complete_all(site: Crew) {
+  site.complete("Cleaning", finished_at: monday("06:00"))
+  site.complete("Leak test", finished_at: monday("07:00"))
+  site.complete("Filter check", finished_at: monday("08:30"))
+}
+
+test "as the loading slips, the board says what to repeat and the earliest useful time" {
+  play(() => {
+    site = crew.set_up()
+    complete_all(site)
+    plan = site.plan("12:00")
+    tab = site.open_board(site.ann)
+    expect tab.is_visible("To load today 12:00 PM, nothing needs repeating.")
+    expect tab.texts(css(".advice"))
+      == ["Outlasts loading by 2 d 18 h", "Outlasts loading by 3 h", "Outlasts loading by 30 min"]
+
+    // This lands on the very moment that the filter check expires.
+    tab.type(slider, "2")
+    expect tab.is_visible("To load today 12:30 PM, repeat Filter check.")
+    expect tab.texts(css(".advice strong")) == ["Repeat now"]
+
+    tab.type(slider, "11")
+    expect tab.is_visible("To load today 8:00 PM, repeat Leak test and Filter check.")
+    expect tab.texts(css(".advice strong"))
+      == ["Repeat, finishing after today 12:00 PM", "Repeat, finishing after today 4:00 PM"]
+    expect tab.texts(css(".advice small")) == ["Start between today 10:30 AM and today 6:30 PM"]
+    expect not tab.is_visible("Make this the plan") and site.board().plan == plan
+
+    tab.click("Back to the plan")
+    expect tab.count(css(".advice strong")) == 0
+  })
+}
+
+test "a supervisor plans a loading, moves it and calls it off, and an operator's board follows" {
+  play(() => {
+    site = crew.set_up()
+    complete_all(site)
+    (sam, ann) = (site.open_board(site.sam), site.open_board(site.ann))
+    expect ann.is_visible("Nothing is planned") and not ann.is_visible("Plan a loading")
+    sam.click("Plan a loading")
+    sam.type("Batch", "B-1041")
+    sam.type("Loading time", "2027-03-01T12:00")
+    sam.click("Plan it")
+    expect sam.is_visible("B-1041, today 12:00 PM") and sam.is_visible("In 2 h 59 min")
+
+    sam.type(slider, "6")
+    sam.click("Make this the plan")
+    sam.click("Save")
+    expect sam.is_visible("B-1041, today 2:00 PM") and sam.is_visible("No slip")
+    expect becomes_true(5s, () => ann.is_visible("Repeat, finishing after today 10:00 AM"))
+    expect ann.count(css(".plan button")) == 0
+
+    sam.click("Call off")
+    sam.click("Call it off")
+    expect becomes_true(5s, () => ann.is_visible("Nothing is planned"))
+  })
+}
+
+test "once the planned time has passed, steps are judged against the present" {
+  play(() => {
+    site = crew.set_up()
+    complete_all(site)
+    _ = site.plan("12:00")
+    move_clock(4h)
+    tab = site.open_board(site.ann)
+    expect tab.is_visible("Overdue by 1 h") and tab.is_visible("To load now, repeat Filter check.")
+    tab.type(slider, "6")
+    expect tab.is_visible("To load today 3:15 PM, repeat Leak test and Filter check.")
+  })
+}
+
+test "the board says when a first attempt is useful, and warns of one that's too early" {
+  play(() => {
+    site = crew.set_up()
+    _ = site.plan("14:00")
+    tab = site.open_board(site.ann)
+    expect tab.texts(css(".advice strong"))
+      == ["Do now", "Do now", "Do, finishing after today 10:00 AM"]
+    expect tab.texts(css(".advice small")) == ["Start by today 12:30 PM"]
+    expect tab.is_visible("To load today 2:00 PM, do Cleaning, Leak test, and Filter check.")
+    tab.click("Record Leak test")
+    expect tab.count(css("dialog .alert")) == 0
+    tab.click("Cancel")
+    tab.click("Record Filter check")
+    expect tab.texts(css("dialog .alert")) == [
+      "This is too early for loading today 2:00 PM. It will have expired unless it's finished after today 10:00 AM.",
+    ]
+
+    move_clock(4h)
+    expect site.open_board(site.bo)
+      .is_visible("Takes 1 h 30 min, so starting now would delay loading")
+  })
+}
+
+test "the verdict counts what's missing, and then says how long everything lasts" {
+  play(() => {
+    site = crew.set_up()
+    site.complete("Cleaning")
+    site.bo.send(site.rejecting("Cleaning"))
+    site.ann.send(site.recording("Leak test"))
+    tab = site.open_board(site.ann)
+    expect tab.texts(css(".verdict h2, .verdict p"))
+      == ["Not ready to load", "0 of 3 valid now, with 1 to do, 1 to repeat, and 1 to verify."]
+
+    site.bo.send(site.verifying("Leak test"))
+    site.complete("Cleaning")
+    site.complete("Filter check", finished_at: monday("08:30"))
+    expect becomes_true(5s, () => tab.is_visible("Ready to load"))
+    expect tab.is_visible(
+      "Everything is valid together until today 12:30 PM, when Filter check expires."
+    )
+  })
+}
+
+const slider = "What if loading slips?"
