@@ -29,12 +29,24 @@ nav.segmented [aria-current] { background: var(--selected); color: var(--primary
 .facts dt { color: var(--muted-foreground); font-weight: normal }
 .facts dd { margin: 0; overflow-wrap: anywhere }
 
-.steps { padding: 0; list-style: none }
-.step { display: grid; grid-template-columns: 14rem 1fr 15rem; column-gap: 1.25rem; border-top: 1px solid var(--border) }
-.step-name, .step-next { display: grid; gap: 0.25rem; align-content: center; justify-items: start; padding-block: 0.75rem }
-.step-name h3 { font-size: 1rem; overflow-wrap: anywhere }
+/* ## A dryer's board */
+
+.steps { margin: 0; padding: 0; list-style: none }
+.step {
+  display: grid; grid-template-columns: 13rem minmax(0, 1fr) 15rem; column-gap: 1.25rem;
+  padding-inline: 1.25rem; border-top: 1px solid var(--border);
+}
+.step-name, .step-next { display: grid; gap: 0.25rem; align-content: center; justify-items: start; padding-block: 0.625rem }
+.step-name h3 { font-size: 0.9375rem; overflow-wrap: anywhere }
+.step-middle { display: grid; grid-template-rows: 2.75rem 1fr; position: relative }
 .step-buttons { --gap: 0.375rem }
-.signatures { display: flex; flex-wrap: wrap; gap: 0 1rem; color: var(--muted-foreground); font-size: 0.8125rem; overflow-wrap: anywhere }
+.together-row { background: var(--muted) }
+.together-row .margin { font-weight: 600 }
+.signatures {
+  display: flex; flex-wrap: wrap; gap: 0 0.875rem; align-content: start; z-index: 1; padding-bottom: 0.5rem;
+  color: var(--muted-foreground); font-size: 0.8125rem; overflow-wrap: anywhere;
+}
+.signatures .expiry { color: var(--foreground) }
 .advice { display: grid; font-size: 0.875rem }
 .advice small { color: var(--muted-foreground) }
 
@@ -56,6 +68,43 @@ nav.segmented [aria-current] { background: var(--selected); color: var(--primary
 .slip-amount { min-width: 7.5rem }
 .slip > p { flex: 1 1 16rem }
 
-@media (max-width: 56rem) {
+/* ## The timeline */
+
+.ruler { grid-column: 2; position: relative; height: 3.25rem; font-size: 0.75rem; white-space: nowrap }
+.ruler > span { position: absolute }
+.tick { top: 0.375rem; translate: -50%; color: var(--muted-foreground) }
+.tick::after { content: ""; position: absolute; top: 100%; left: 50%; height: 0.3rem; border-left: 1px solid var(--input) }
+.flag { bottom: 0; padding: 0.0625rem 0.4rem; font-weight: 600 }
+.flag.now { translate: -100%; border-radius: 4px 4px 0 4px; background: var(--foreground); color: var(--background) }
+.flag.loading { margin-left: -1px; border-radius: 4px 4px 4px 0; background: var(--primary); color: var(--primary-foreground) }
+
+.track { position: relative; min-height: 2.5rem }
+.past, .loading-line { position: absolute; inset-block: -1px 0 }
+.past { left: 0; border-right: 1px solid var(--foreground); background: color-mix(in srgb, var(--card) 55%, transparent) }
+.loading-line { margin-left: -1px; border-left: 2px solid var(--primary) }
+
+.bar { --color: var(--success-mark); position: absolute; top: 0.625rem; height: 1rem; min-width: 2px; border-radius: 3px; background: var(--color); print-color-adjust: exact }
+.bar.short { --color: var(--warning-mark) }
+.bar.together { --color: var(--primary) }
+.bar.unverified { background: repeating-linear-gradient(135deg, var(--color) 0 3px, transparent 3px 7px); box-shadow: inset 0 0 0 1px var(--color) }
+.bar.runs-on { clip-path: polygon(0 0, calc(100% - 0.5rem) 0, 100% 50%, calc(100% - 0.5rem) 100%, 0 100%) }
+.bar.possible { border: 1px dashed var(--primary); background: color-mix(in srgb, var(--primary) 14%, transparent) }
+.bar.useful { top: 1.875rem; height: 0.375rem; border-radius: 3px 0 0 3px; --color: var(--primary) }
+
+.legend {
+  display: flex; flex-wrap: wrap; gap: 0.25rem 1.25rem; margin: 0; padding: 0.75rem 1.25rem;
+  border-top: 1px solid var(--border); color: var(--muted-foreground); font-size: 0.8125rem; list-style: none;
+}
+.legend li { display: flex; align-items: center; gap: 0.4rem; margin: 0 }
+.legend .bar { position: static; width: 1.5rem; max-height: 0.75rem }
+
+@media (max-width: 60rem) {
   .board-top { grid-template-columns: 1fr }
+  .step { grid-template-columns: minmax(0, 1fr); padding-inline: 1rem }
+  .step-name { display: flex; flex-wrap: wrap; align-items: baseline; gap: 0.25rem 0.5rem; padding-bottom: 0.25rem }
+  .step-next { padding-top: 0 }
+  .ruler { grid-column: 1 }
+  .tick:nth-child(odd) { display: none }
+  .slip label { flex: 1 0 100%; }
+  .slip input { flex: 1; width: 0 }
 }

@@ -25,7 +25,8 @@ test "one operator records a step, and another sees it arrive and verifies it" {
     expect bo.texts(css(".facts dd")) == ["Ann", "today 8:15 AM", "today 9:00 AM", "0.008 mbar·L/s"]
     bo.click("I verify this step")
     expect becomes_true(5s, () => ann.is_visible("Verified, 7 h 14 min left"))
-    expect ann.texts(css(".signatures span")) == ["Done by Ann, today 8:15 AM", "Verified by Bo"]
+    expect ann.texts(css(".steps .signatures span"))
+      == ["Done by Ann, today 8:15 AM", "Verified by Bo", "Expires today 4:15 PM"]
   })
 }
 

@@ -1,10 +1,12 @@
 // What the board advises as a loading slips. Scenes begin on a Monday, just after 9:00.
-import test_tabs { css }
+import test_tabs { BrowserTab, css }
 import server/scenarios { becomes_true, move_clock }
 import ./crew { Crew, monday }
 import ./main { play }
 
 with scenarios, test_tabs
+
+const slider = "What if loading slips?"
 
 // Cleaning then expires on Thursday at 6:00, Leak test today at 15:00, and Filter check at 12:30.
 fn complete_all(site: Crew) {
@@ -20,7 +22,7 @@ test "as the loading slips, the board says what to repeat and the earliest usefu
     plan = site.plan("12:00")
     tab = site.open_board(site.ann)
     expect tab.is_visible("To load today 12:00 PM, nothing needs repeating.")
-    expect tab.texts(css(".advice"))
+    expect tab.texts(css(".steps .advice"))
       == ["Outlasts loading by 2 d 18 h", "Outlasts loading by 3 h", "Outlasts loading by 30 min"]
 
     // This lands on the very moment that the filter check expires.
@@ -121,4 +123,57 @@ test "the verdict counts what's missing, and then says how long everything lasts
   })
 }
 
-const slider = "What if loading slips?"
+// Returns where each bar of a kind starts and how wide it is, as percentages of the axis.
+fn bars(tab: BrowserTab, kind: Str, rows: [Int]) -> List<Text> {
+  rows.map(row => tab.attribute(css(".steps > :nth-child({row}) .bar{kind}"), "style") else "")
+}
+
+test "the chart draws each life, their overlap and the loading where they fall" {
+  play(() => {
+    site = crew.set_up()
+    complete_all(site)
+    _ = site.plan("12:00")
+    tab = site.open_board(site.ann)
+
+    // The axis runs for 12 hours from 7:00.
+    expect tab.texts(css(".tick"))
+      == ["8:00 AM", "10:00 AM", "12:00 PM", "2:00 PM", "4:00 PM", "6:00 PM"]
+    expect tab.attribute(css(".together-row .loading-line"), "style") == "left: 41.67%;"
+    expect bars(tab, ".life", [1, 2, 3])
+      == ["left: 0%; width: 100%;", "left: 0%; width: 66.67%;", "left: 12.5%; width: 33.33%;"]
+    expect tab.attribute(css(".track .together"), "style") == "left: 12.5%; width: 33.33%;"
+    expect tab.count(css(".track .short, .track .useful, .track .possible, .track .unverified"))
+      == 0
+    expect tab.texts(css(".together-row p"))
+      == ["Valid together until today 12:30 PM", "30 min to spare at loading"]
+
+    // For 16:00, the leak test is useful from now on, and the filter check from 12:00.
+    tab.type(slider, "8")
+    expect tab.attribute(css(".together-row .loading-line"), "style") == "left: 75%;"
+    expect tab.count(css(".track .short")) == 2
+    expect bars(tab, ".useful", [2, 3])
+      == ["left: 16.67%; width: 58.33%;", "left: 41.67%; width: 33.33%;"]
+    expect tab.attribute(css(".track .possible"), "style") == "left: 41.67%; width: 58.33%;"
+    expect tab.is_visible(
+      "Possible between today 12:00 PM and today 8:00 PM, if steps are done as advised"
+    )
+    expect tab.is_visible("2 steps to finish before loading")
+  })
+}
+
+test "an overlap that still lacks a verification is drawn as one" {
+  play(() => {
+    site = crew.set_up()
+    tab = site.open_board(site.ann)
+    expect tab.is_visible("The steps aren't valid together now")
+    complete_all(site)
+    site.ann.send(site.recording("Leak test"))
+    expect becomes_true(
+      5s,
+      () => tab.is_visible("Valid together until today 12:30 PM, once verified"),
+    )
+    expect tab.count(css(".track .life.unverified, .track .together.unverified")) == 2
+    expect tab.texts(css(".tick"))
+      == ["8:00 AM", "12:00 PM", "4:00 PM", "8:00 PM", "Tue", "4:00 AM"]
+  })
+}

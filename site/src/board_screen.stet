@@ -7,7 +7,9 @@ import ./dryer_frame { DryerFrame }
 import ./plan_card { PlanCard }
 import ./slip_control { SlipControl }
 import ./step_row { StepRow }
+import ./timeline { Legend, Ruler }
 import ./times
+import ./together_row { TogetherRow }
 import ./verdict { Verdict }
 
 view BoardScreen(id: Text) at "/dryers/{id}" in DryerFrame {
@@ -35,7 +37,7 @@ view BoardScreen(id: Text) at "/dryers/{id}" in DryerFrame {
 view Steps(board: Board, may_supervise: Bool, now: Moment) {
   var slip_stop = 0
   live plan = board.plan
-  live loading = @plan.map(it => slip_control.time_at(@slip_stop, it, now))
+  live frame = timeline.frame_for(now, @plan.map(it => slip_control.time_at(@slip_stop, it, now)))
 
   // A slip that was tried on the old plan would be added to the new one.
   task follow_plan {
@@ -54,16 +56,18 @@ view Steps(board: Board, may_supervise: Bool, now: Moment) {
         stop={edit @slip_stop}
       />
     }
+    <div class="step ruler-row"><Ruler frame={@frame}/></div>
+    <TogetherRow preparations={board.preparations} frame={@frame}/>
     <ul class="steps">
       for preparation in board.preparations key preparation.step.id {
         <StepRow
           dryer_id={board.id}
           preparation={preparation}
           my_id={board.viewer_id}
-          now={now}
-          loading={@loading}
+          frame={@frame}
         />
       }
     </ul>
+    <Legend/>
   </section>
 }

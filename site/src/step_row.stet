@@ -2,38 +2,34 @@
 import icons { Icon }
 import ../../share/preparation { Completion, Preparation, Status }
 import ./advice_text { StepAdvice }
+import ./timeline { Frame, StepTrack }
 import ./times { length, when }
 import ./work_dialogs { RecordDialog, RejectDialog, VerifyDialog }
 
-// `loading` is the time that the step is judged against, if one is planned.
-pub view StepRow(
-  dryer_id: Str,
-  preparation: Preparation,
-  my_id: Str,
-  now: Moment,
-  loading: Moment?,
-) {
+pub view StepRow(dryer_id: Str, preparation: Preparation, my_id: Str, frame: Frame) {
+  live now = frame.now
   live details = preparation.step.details
 
   <li class="step">
     <div class="step-name">
       <h3>{@details.name}</h3>
       <small class="muted">"Valid for {@details.life.text()}"</small>
-      <StatusBadge preparation={preparation} now={now}/>
+      <StatusBadge preparation={preparation} now={@now}/>
     </div>
     <div class="step-middle">
-      if preparation.completion is some(done) { <Signatures completion={done} now={now}/> }
+      <StepTrack preparation={preparation} frame={frame}/>
+      <Signatures preparation={preparation} now={@now}/>
     </div>
     <div class="step-next">
-      if loading is some(at) {
-        <StepAdvice preparation={preparation} now={now} loading={at}/>
+      if frame.loading is some(at) {
+        <StepAdvice preparation={preparation} now={@now} loading={at}/>
       }
       <StepButtons
         dryer_id={dryer_id}
         preparation={preparation}
         my_id={my_id}
-        now={now}
-        loading={loading}
+        now={@now}
+        loading={frame.loading}
       />
     </div>
   </li>
@@ -62,19 +58,22 @@ view StatusBadge(preparation: Preparation, now: Moment) {
   </span>
 }
 
-view Signatures(completion: Completion, now: Moment) {
-  live work = completion.work
+view Signatures(preparation: Preparation, now: Moment) {
+  Completion { work, review } = preparation.completion else return
 
   <p class="signatures">
-    <span>"Done by {@work.signed.name}, {when(@work.finished_at, now)}"</span>
-    match completion.review {
+    <span>"Done by {work.signed.name}, {when(work.finished_at, now)}"</span>
+    match review {
       :pending => {}
       :verified(signed) => <span>"Verified by {signed.name}"</span>
       :rejected(rejection) => <span class="danger">
         "Rejected by {rejection.signed.name}: {rejection.reason}"
       </span>
     }
-    if not @work.note.is_blank() { <q>{@work.note}</q> }
+    if preparation.span() is some(span) and span.until > now {
+      <span class="expiry">"Expires {when(span.until, now)}"</span>
+    }
+    if not work.note.is_blank() { <q>{work.note}</q> }
   </p>
 }
 

@@ -1,0 +1,71 @@
+// The chart's first row, which shows when everything is valid together, or can be.
+import ../../share/advice
+import ../../share/preparation { Preparation, Span }
+import ../../share/readiness
+import ./timeline { Bar, Frame, Track }
+import ./times { length, when }
+
+pub view TogetherRow(preparations: List<Preparation>, frame: Frame) {
+  live now = frame.now
+
+  <div class="step together-row">
+    <div class="step-name"><h3>"All together"</h3></div>
+    <div class="step-middle">
+      <TogetherTrack preparations={preparations} frame={frame}/>
+      <p class="signatures">
+        if open_window(preparations, @now) is some(window) {
+          <span>
+            "Valid together until {when(window.until, @now)}"
+            if not readiness.is_ready_at(preparations, @now) { ", once verified" }
+          </span>
+        }
+        if forecast(preparations, frame) is some(window) {
+          from = if window.from == @now { "now" } else { when(window.from, @now) }
+          <span>
+            "Possible between {from} and {when(window.until, @now)}, if steps are done as advised"
+          </span>
+        } else if open_window(preparations, @now) is none {
+          <span>"The steps aren't valid together now"</span>
+        }
+      </p>
+    </div>
+    <div class="step-next">
+      if frame.loading is some(at) {
+        <p class="advice margin">{margin(preparations, @now, at)}</p>
+      }
+    </div>
+  </div>
+}
+
+pub view TogetherTrack(preparations: List<Preparation>, frame: Frame) {
+  <Track frame={frame}>
+    if forecast(preparations, frame) is some(window) {
+      <Bar axis={frame.axis} span={window} class="possible"/>
+    }
+    if open_window(preparations, frame.now) is some(window) {
+      is_verified = readiness.is_ready_at(preparations, frame.now)
+      <Bar axis={frame.axis} span={window} class="together" class.unverified={not is_verified}/>
+    }
+  </Track>
+}
+
+fn open_window(preparations: [Preparation], now: Moment) -> Span? {
+  window = try readiness.overlap(preparations)
+  if window.has(now) { window } else { none }
+}
+
+// There's only something to forecast if there's work to do for a planned loading.
+fn forecast(preparations: [Preparation], frame: Frame) -> Span? {
+  loading = try frame.loading
+  if advice.outstanding(preparations, frame.now, loading).is_empty() { return none }
+  advice.possible_window(preparations, frame.now, loading)
+}
+
+fn margin(preparations: [Preparation], now: Moment, loading: Moment) -> Text {
+  if open_window(preparations, now) is some(window) and window.has(loading) {
+    return "{length(window.until - loading)} to spare at loading"
+  }
+
+  count = advice.outstanding(preparations, now, loading).size
+  "{count.with_noun("step", "steps")} to finish before loading"
+}
