@@ -31,23 +31,29 @@ nav.segmented [aria-current] { background: var(--selected); color: var(--primary
 
 /* ## A dryer's board */
 
-.steps { margin: 0; padding: 0; list-style: none }
+/* These lay out their own parts, so the look's spacing between a card's children is turned off. */
+:is(.chart, .plan, .verdict, .verdict > div, .step-name, .step-next, .steps) > * { margin-block: 0 }
+
+.steps { padding: 0; list-style: none }
 .step {
-  display: grid; grid-template-columns: 13rem minmax(0, 1fr) 15rem; column-gap: 1.25rem;
+  display: grid; grid-template-columns: 12rem minmax(0, 1fr) 17.5rem; column-gap: 1.25rem;
   padding-inline: 1.25rem; border-top: 1px solid var(--border);
 }
 .step-name, .step-next { display: grid; gap: 0.25rem; align-content: center; justify-items: start; padding-block: 0.625rem }
 .step-name h3 { font-size: 0.9375rem; overflow-wrap: anywhere }
-.step-middle { display: grid; grid-template-rows: 2.75rem 1fr; position: relative }
+.step-middle { position: relative; padding-top: 2.625rem }
+.step-middle > .track { position: absolute; inset: 0 }
 .step-buttons { --gap: 0.375rem }
-.together-row { background: var(--muted) }
+.together-row { --row: var(--muted); background: var(--row) }
 .together-row .margin { font-weight: 600 }
 .signatures {
-  display: flex; flex-wrap: wrap; gap: 0 0.875rem; align-content: start; z-index: 1; padding-bottom: 0.5rem;
+  position: relative; display: flex; flex-wrap: wrap; width: fit-content; gap: 0 0.875rem; margin-bottom: 0.5rem;
+  background: color-mix(in srgb, var(--row, var(--card)) 88%, transparent);
   color: var(--muted-foreground); font-size: 0.8125rem; overflow-wrap: anywhere;
 }
 .signatures .expiry { color: var(--foreground) }
 .advice { display: grid; font-size: 0.875rem }
+.advice .muted { font-size: inherit }
 .advice small { color: var(--muted-foreground) }
 
 .board-top { display: grid; grid-template-columns: 3fr 2fr; gap: 1rem }
@@ -60,13 +66,14 @@ nav.segmented [aria-current] { background: var(--selected); color: var(--primary
 .verdict.ready { border-color: var(--success-mark); background: var(--success-soft) }
 .verdict.ready > svg, .verdict.ready h2 { color: var(--success) }
 
-.chart { padding: 0; overflow: clip }
-.slip { display: flex; flex-wrap: wrap; align-items: center; gap: 0.5rem 1rem; min-height: 3.5rem; padding: 0.5rem 1.25rem; background: var(--muted) }
+.chart { margin-top: 1rem; padding: 0; overflow: clip }
+.slip { display: flex; flex-wrap: wrap; align-items: center; gap: 0.25rem 1rem; padding: 0.75rem 1.25rem }
 .slip.trying { background: var(--selected) }
-.slip label { display: flex; align-items: center; gap: 1rem; white-space: nowrap }
-.slip input { width: 14rem }
-.slip-amount { min-width: 7.5rem }
-.slip > p { flex: 1 1 16rem }
+.slip label { display: flex; align-items: center; gap: 1rem; min-height: 2rem; font-weight: 600; white-space: nowrap }
+.slip input { width: 20rem }
+.slip-amount { color: var(--primary-text) }
+.slip > p { flex: 1 0 100%; order: 1; max-width: none }
+.chart > .ruler-row:first-child { border-top: 0 }
 
 /* ## The timeline */
 
@@ -79,8 +86,8 @@ nav.segmented [aria-current] { background: var(--selected); color: var(--primary
 .flag.loading { margin-left: -1px; border-radius: 4px 4px 4px 0; background: var(--primary); color: var(--primary-foreground) }
 
 .track { position: relative; min-height: 2.5rem }
-.past, .loading-line { position: absolute; inset-block: -1px 0 }
-.past { left: 0; border-right: 1px solid var(--foreground); background: color-mix(in srgb, var(--card) 55%, transparent) }
+.past, .loading-line { position: absolute; inset-block: 0 -1px }
+.past { left: 0; border-right: 1px solid var(--foreground); background: color-mix(in srgb, var(--row, var(--card)) 55%, transparent) }
 .loading-line { margin-left: -1px; border-left: 2px solid var(--primary) }
 
 .bar { --color: var(--success-mark); position: absolute; top: 0.625rem; height: 1rem; min-width: 2px; border-radius: 3px; background: var(--color); print-color-adjust: exact }

@@ -28,12 +28,12 @@ test "as the loading slips, the board says what to repeat and the earliest usefu
     // This lands on the very moment that the filter check expires.
     tab.type(slider, "2")
     expect tab.is_visible("To load today 12:30 PM, repeat Filter check.")
-    expect tab.texts(css(".advice strong")) == ["Repeat now"]
+    expect tab.texts(css(".advice strong")) == ["Repeat: any time from now"]
 
     tab.type(slider, "11")
     expect tab.is_visible("To load today 8:00 PM, repeat Leak test and Filter check.")
     expect tab.texts(css(".advice strong"))
-      == ["Repeat, finishing after today 12:00 PM", "Repeat, finishing after today 4:00 PM"]
+      == ["Repeat: finish after today 12:00 PM", "Repeat: finish after today 4:00 PM"]
     expect tab.texts(css(".advice small")) == ["Start between today 10:30 AM and today 6:30 PM"]
     expect not tab.is_visible("Make this the plan") and site.board().plan == plan
 
@@ -58,7 +58,7 @@ test "a supervisor plans a loading, moves it and calls it off, and an operator's
     sam.click("Make this the plan")
     sam.click("Save")
     expect sam.is_visible("B-1041, today 2:00 PM") and sam.is_visible("No slip")
-    expect becomes_true(5s, () => ann.is_visible("Repeat, finishing after today 10:00 AM"))
+    expect becomes_true(5s, () => ann.is_visible("Repeat: finish after today 10:00 AM"))
     expect ann.count(css(".plan button")) == 0
 
     sam.click("Call off")
@@ -85,8 +85,11 @@ test "the board says when a first attempt is useful, and warns of one that's too
     site = crew.set_up()
     _ = site.plan("14:00")
     tab = site.open_board(site.ann)
-    expect tab.texts(css(".advice strong"))
-      == ["Do now", "Do now", "Do, finishing after today 10:00 AM"]
+    expect tab.texts(css(".advice strong")) == [
+      "To do: any time from now",
+      "To do: any time from now",
+      "To do: finish after today 10:00 AM",
+    ]
     expect tab.texts(css(".advice small")) == ["Start by today 12:30 PM"]
     expect tab.is_visible("To load today 2:00 PM, do Cleaning, Leak test, and Filter check.")
     tab.click("Record Leak test")
