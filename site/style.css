@@ -60,9 +60,9 @@ nav.segmented [aria-current] { background: var(--selected); color: var(--primary
 .board-top h2 { font-size: 1.25rem; overflow-wrap: anywhere }
 .plan { display: grid; gap: 0.25rem; align-content: center; justify-items: start }
 .plan > .row { width: 100%; --gap: 0.375rem }
-.verdict { display: flex; align-items: center; gap: 1rem }
+.verdict { display: flex; flex-wrap: wrap; align-items: center; gap: 1rem }
 .verdict > svg { flex: none; width: 2.25rem; height: 2.25rem; color: var(--warning-mark) }
-.verdict > div { flex: 1 }
+.verdict > div { flex: 1 1 14rem }
 .verdict.ready { border-color: var(--success-mark); background: var(--success-soft) }
 .verdict.ready > svg, .verdict.ready h2 { color: var(--success) }
 

@@ -7,6 +7,7 @@ import ../share/board { Board }
 import ../share/plan { Plan }
 import ../share/preparation { Preparation, Status }
 import ../share/dryer { Life, Step, StepDetails }
+import ./loadings { Clearance }
 import ./people { invited }
 import ./dryers
 import ./checklists
@@ -65,10 +66,23 @@ pub fn Crew.rejecting(self, name: Str) -> ExportCall<()> {
   Server.work.reject(@dryer, shown.step.id, Seen.of(work), "The door was opened.")
 }
 
+pub fn Crew.loading(self) -> ExportCall<Text> {
+  board = @board()
+  plan = board.plan else panic("nothing is planned")
+  Server.loadings.record(@dryer, Seen.of(Clearance { plan, preparations: board.preparations }))
+}
+
 // Ann does the step, and Bo verifies it.
 pub fn Crew.complete(self, name: Str, finished_at: Moment? = none) {
   @ann.send(@recording(name, finished_at: finished_at))
   @bo.send(@verifying(name))
+}
+
+// Cleaning then expires on Thursday at 6:00, Leak test today at 15:00, and Filter check at 12:30.
+pub fn Crew.complete_all(self) {
+  @complete("Cleaning", finished_at: monday("06:00"))
+  @complete("Leak test", finished_at: monday("07:00"))
+  @complete("Filter check", finished_at: monday("08:30"))
 }
 
 pub fn Crew.open_board(self, viewer: TestClient) -> BrowserTab {

@@ -8,6 +8,7 @@ import ./checklists
 import ./work
 import ./boards
 import ./plans
+import ./loadings
 import ./people
 import ./reset
 import ./state { database }
@@ -27,6 +28,7 @@ pub fn add(edit router: backend.Router) {
   work.add_routes(edit router)
   boards.add_routes(edit router)
   plans.add_routes(edit router)
+  loadings.add_routes(edit router)
   people.add_routes(edit router)
   reset.add_routes(edit router)
   backend.add_sign_out(edit router, database)

@@ -1,6 +1,7 @@
 // The rules about how saved rows may change. `State.rules` holds every change to each of them.
 import server/saved_state { Tx }
 import ../share/preparation { Completion, Signature }
+import ../share/readiness
 import ./state { State }
 
 fn is_by_caller(signature: Signature, db: State, tx: Tx) -> Bool {
@@ -41,5 +42,38 @@ pub fn new_work_has_its_steps_life(before: State, after: State) -> Bool {
 pub fn rejections_stand(before: State, after: State) -> Bool {
   after.completions.all_changes(before.completions, (_, was, changed) => {
     was?.review is not some(:rejected(_)) or was?.work != changed?.work
+  })
+}
+
+pub fn was_loaded(before: State, after: State, dryer_id: Str) -> Bool {
+  after.loadings.count_under(dryer_id) > before.loadings.count_under(dryer_id)
+}
+
+// This judges the dryer's saved checklist and completions, and the record has to be a true copy.
+pub fn loadings_are_ready(before: State, after: State, tx: Tx) -> Bool {
+  after.loadings.all_changes(before.loadings, (key, _, changed) => {
+    loading = changed else return true
+    dryer = before.dryers.get(key.0) else return false
+    preparations = before.preparations(key.0, dryer)
+    readiness.is_ready_at(preparations, tx.now)
+      and loading.preparations == preparations
+      and before.plans.get(key.0) == loading.plan
+      and is_by_caller(loading.signed, before, tx)
+  })
+}
+
+pub fn loadings_use_up_work(before: State, after: State) -> Bool {
+  after.loadings.all_changes(before.loadings, (key, _, _) => {
+    dryer = before.dryers.get(key.0) else return true
+    dryer.steps.all(step => not after.completions.has((key.0, step.id)))
+  })
+}
+
+// Work that's finished just now always passes, so a clock that was once wrong can't lock a dryer.
+pub fn new_work_follows_last_loading(before: State, after: State, tx: Tx) -> Bool {
+  after.completions.all_changes(before.completions, (key, was, changed) => {
+    work = changed?.work else return true
+    (_, loading) = before.last_loading(key.0) else return true
+    was?.work == work or work.finished_at == tx.now or work.finished_at > loading.signed.at
   })
 }

@@ -1,24 +1,17 @@
 // What the board advises as a loading slips. Scenes begin on a Monday, just after 9:00.
 import test_tabs { BrowserTab, css }
 import server/scenarios { becomes_true, move_clock }
-import ./crew { Crew, monday }
+import ./crew { monday }
 import ./main { play }
 
 with scenarios, test_tabs
 
 const slider = "What if loading slips?"
 
-// Cleaning then expires on Thursday at 6:00, Leak test today at 15:00, and Filter check at 12:30.
-fn complete_all(site: Crew) {
-  site.complete("Cleaning", finished_at: monday("06:00"))
-  site.complete("Leak test", finished_at: monday("07:00"))
-  site.complete("Filter check", finished_at: monday("08:30"))
-}
-
 test "as the loading slips, the board says what to repeat and the earliest useful time" {
   play(() => {
     site = crew.set_up()
-    complete_all(site)
+    site.complete_all()
     plan = site.plan("12:00")
     tab = site.open_board(site.ann)
     expect tab.is_visible("To load today 12:00 PM, nothing needs repeating.")
@@ -45,7 +38,7 @@ test "as the loading slips, the board says what to repeat and the earliest usefu
 test "a supervisor plans a loading, moves it and calls it off, and an operator's board follows" {
   play(() => {
     site = crew.set_up()
-    complete_all(site)
+    site.complete_all()
     (sam, ann) = (site.open_board(site.sam), site.open_board(site.ann))
     expect ann.is_visible("Nothing is planned") and not ann.is_visible("Plan a loading")
     sam.click("Plan a loading")
@@ -70,7 +63,7 @@ test "a supervisor plans a loading, moves it and calls it off, and an operator's
 test "once the planned time has passed, steps are judged against the present" {
   play(() => {
     site = crew.set_up()
-    complete_all(site)
+    site.complete_all()
     _ = site.plan("12:00")
     move_clock(4h)
     tab = site.open_board(site.ann)
@@ -134,7 +127,7 @@ fn bars(tab: BrowserTab, kind: Str, rows: [Int]) -> List<Text> {
 test "the chart draws each life, their overlap and the loading where they fall" {
   play(() => {
     site = crew.set_up()
-    complete_all(site)
+    site.complete_all()
     _ = site.plan("12:00")
     tab = site.open_board(site.ann)
 
@@ -169,7 +162,7 @@ test "an overlap that still lacks a verification is drawn as one" {
     site = crew.set_up()
     tab = site.open_board(site.ann)
     expect tab.is_visible("The steps aren't valid together now")
-    complete_all(site)
+    site.complete_all()
     site.ann.send(site.recording("Leak test"))
     expect becomes_true(
       5s,

@@ -4,6 +4,7 @@ import server/members
 import server/saved_state
 import server/store
 import ../share/dryer { Dryer }
+import ../share/loading { Loading }
 import ../share/plan { Plan }
 import ../share/preparation { Completion, Preparation, Signature }
 import ./roles { Role }
@@ -22,6 +23,9 @@ pub type State {
 
   // The latest time that each step was done, by the ids of its dryer and itself.
   pub completions: store.Table<(Text, Text), Completion> = store.Table(),
+
+  // By the ids of the dryer and the loading, so each dryer's are in the order they happened.
+  pub loadings: store.Table<(Text, Text), Loading> = store.Table(),
 }
 
 pub State is store.Tables
@@ -46,7 +50,7 @@ pub State is saved_state.Stored {
   // This runs after every change, and if a rule is broken, nothing is saved. Each `proved require`
   // has the prover show that no mutation breaks its rule, including any that's added later.
   fn rules(before: State, after: State, edit tx: saved_state.Tx) {
-    State { names, dryers, plans, completions: _ } = after
+    State { names, dryers, plans, completions: _, loadings } = after
     is_supervisor = tx.role >= Role.supervisor.rank()
 
     only_own_name = names.all_changes(before.names, (member_id, _, _) => member_id == tx.user_id)
@@ -60,7 +64,9 @@ pub State is saved_state.Stored {
 
     kept_plans = tx.keeps_rule(
       "only a supervisor plans, moves or cancels a loading",
-      plans.all_changes(before.plans, (_, _, _) => is_supervisor),
+      plans.all_changes(before.plans, (dryer_id, _, plan) => {
+        is_supervisor or (plan is none and rules.was_loaded(before, after, dryer_id))
+      }),
     )
     proved require kept_plans
 
@@ -85,6 +91,28 @@ pub State is saved_state.Stored {
     kept_rejections =
       tx.keeps_rule("rejected work never counts again", rules.rejections_stand(before, after))
     proved require kept_rejections
+
+    kept_readiness = tx.keeps_rule(
+      "a loading needs every step verified and unexpired at that moment",
+      rules.loadings_are_ready(before, after, tx),
+    )
+    proved require kept_readiness
+
+    kept_used_up =
+      tx.keeps_rule("a loading uses up its preparations", rules.loadings_use_up_work(before, after))
+    proved require kept_used_up
+
+    kept_fresh_work = tx.keeps_rule(
+      "work isn't dated back to before the last loading",
+      rules.new_work_follows_last_loading(before, after, tx),
+    )
+    proved require kept_fresh_work
+
+    kept_loadings = tx.keeps_rule(
+      "a loading's record is never changed",
+      loadings.all_old_rows(before.loadings, _ => false),
+    )
+    proved require kept_loadings
   }
 }
 
@@ -94,5 +122,16 @@ pub fn State.signature(self, tx: saved_state.Tx) -> Signature {
 
 // Returns each step of a dryer's checklist, with the latest time that it was done.
 pub fn State.preparations(self, dryer_id: Str, dryer: Dryer) -> List<Preparation> {
+  // The rules and the code both call this, so only these claims would notice a step left out.
+  claim result.size == dryer.steps.size
+  claim every i in 0..result.size {
+    result[i].step == dryer.steps[i]
+      and result[i].completion == @completions.row((dryer_id, dryer.steps[i].id))
+  }
+
   dryer.steps.map(step => Preparation { step, completion: @completions.get((dryer_id, step.id)) })
+}
+
+pub fn State.last_loading(self, dryer_id: Str) -> ((Text, Text), Loading)? {
+  @loadings.all().under(dryer_id).reversed().limit(1).to_list().first()
 }

@@ -35,10 +35,14 @@ fn sample_state() -> State {
 }
 
 // Returns the rule that stops `user_id` from making this edit, if any does. Sam is the supervisor.
-fn broken_rule(user_id: Str, make_edit: fn(edit State)) -> Text? {
-  before = sample_state()
+fn broken_rule(
+  user_id: Str,
+  before: State = sample_state(),
+  at: Moment = now,
+  make_edit: fn(edit State),
+) -> Text? {
   role = if user_id == "sam" { Role.supervisor } else { Role.operator }
-  var after = copy before, tx = saved_state.fake_tx(user_id, now, role.rank())
+  var after = copy before, tx = saved_state.fake_tx(user_id, at, role.rank())
   make_edit(edit after)
   saved_state.run_rules(before, after, edit tx)
   tx.broken_rule.map(broken => Text(broken.text()))
@@ -101,4 +105,62 @@ test "only a supervisor plans, moves or cancels a loading" {
   expect broken_rule("sam", db => db.plans.put("lyo", moved)) is none
   expect broken_rule("ann", db => db.plans.put("lyo", moved)) == rule
   expect broken_rule("ann", db => db.plans.remove("lyo")) == rule
+}
+
+// Loads the dryer as the mutation does, with none of its checks.
+fn force_loading(edit db: State, name: Str = "ann", at: Moment = now) {
+  dryer = db.dryers.get("lyo") else never
+  plan = db.plans.get("lyo") else never
+  preparations = db.preparations("lyo", dryer)
+  loading = Loading { dryer_name: dryer.name, plan, preparations, signed: signed(name, at: at) }
+  db.loadings.put(("lyo", "first"), loading)
+  db.plans.remove("lyo")
+  for step in dryer.steps { db.completions.remove(("lyo", step.id)) }
+}
+
+fn with_only_steps(ids: [Str]) -> State {
+  var sample = sample_state()
+  _ = sample.dryers.update("lyo", dryer => dryer.steps.retain(step => ids.has(step.id)))
+  sample
+}
+
+test "a loading needs every step verified and unexpired at that moment" {
+  rule = "a loading needs every step verified and unexpired at that moment"
+  ready = with_only_steps(["verified"])
+  expect broken_rule("ann", before: ready, db => force_loading(edit db)) is none
+  expect broken_rule("bo", before: ready, db => force_loading(edit db)) == rule
+  expect broken_rule("ann", before: ready, at: now + 3h, db => force_loading(edit db, at: now + 3h))
+    == rule
+  expect broken_rule("ann", before: ready, at: now + 3h, db => force_loading(edit db)) == rule
+  expect broken_rule("ann", before: with_only_steps([]), db => force_loading(edit db)) == rule
+
+  unready = with_only_steps(["verified", each("pending", "rejected")])
+  expect broken_rule("ann", before: unready, db => force_loading(edit db)) == rule
+
+  // Dropping the awkward step in the same change doesn't help.
+  expect broken_rule("sam", before: unready, db => {
+    _ = db.dryers.update("lyo", dryer => dryer.steps.truncate(1))
+    force_loading(edit db, name: "sam")
+  }) == rule
+}
+
+test "a loading uses up its preparations" {
+  ready = with_only_steps(["verified"])
+  expect broken_rule("ann", before: ready, db => {
+    force_loading(edit db)
+    db.completions.put(("lyo", "verified"), ready.completions.get(("lyo", "verified")) else never)
+  }) == "a loading uses up its preparations"
+}
+
+test "once a dryer is loaded, the record is fixed, and work isn't dated back to before it" {
+  var loaded = with_only_steps(["verified"])
+  force_loading(edit loaded, at: now - 10m)
+  expect broken_rule("sam", before: loaded, db => db.loadings.remove(("lyo", "first")))
+    == "a loading's record is never changed"
+
+  minutes_ago = each(9, 10)
+  completion = Completion { work: Work { ..work_by("ann"), finished_at: now - 1m * minutes_ago } }
+  broken =
+    broken_rule("ann", before: loaded, db => db.completions.put(("lyo", "verified"), completion))
+  expect (broken == "work isn't dated back to before the last loading") == (minutes_ago == 10)
 }

@@ -19,7 +19,12 @@ export mutation record(
 ) {
   current = access.preparation(db, dryer_id, step_id)
   seen.check_unchanged(current.completion?.work, message: "Someone has just recorded this step.")
-  if finished_at is some(at) { check_finish(current, at, tx.now) }
+  if finished_at is some(at) {
+    check_finish(current, at, tx.now)
+    if db.last_loading(dryer_id) is some((_, loading)) and at <= loading.signed.at {
+      fail calls.invalid("The dryer has been loaded since that time.", field: "finished_at")
+    }
+  }
 
   work = Work {
     attempt: (current.completion?.work.attempt else 0) + 1,

@@ -19,7 +19,11 @@ pub view StepAdvice(preparation: Preparation, now: Moment, loading: Moment) {
 pub fn instruction(preparation: Preparation, now: Moment, loading: Moment) -> Text {
   verb = if preparation.completion is none { "To do" } else { "Repeat" }
   useful = advice.useful_after(preparation.step, loading)
-  if now > useful { "{verb}: any time from now" } else { "{verb}: finish after {when(useful, now)}" }
+  if now > useful {
+    "{verb}: any time from now"
+  } else {
+    "{verb}: finish after {when(useful, now)}"
+  }
 }
 
 // The app doesn't know whether a step is already under way, so this is only a hint.

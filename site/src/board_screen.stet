@@ -4,6 +4,7 @@ import ../../share/board { Board }
 import ../../src/account
 import ../../src/boards
 import ./dryer_frame { DryerFrame }
+import ./load_button { LoadButton }
 import ./plan_card { PlanCard }
 import ./slip_control { SlipControl }
 import ./step_row { StepRow }
@@ -18,7 +19,11 @@ view BoardScreen(id: Text) at "/dryers/{id}" in DryerFrame {
   live clock = times.server_clock(@board.now)
 
   <div class="board-top">
-    <Verdict preparations={@board.preparations} now={@clock.now}/>
+    <Verdict preparations={@board.preparations} now={@clock.now}>
+      if @board.plan is some(plan) {
+        <LoadButton board={@board} plan={plan} now={@clock.now}/>
+      }
+    </Verdict>
     <PlanCard dryer_id={id} plan={@board.plan} may_change={@me.may_supervise} now={@clock.now}/>
   </div>
   if @board.preparations.is_empty() {

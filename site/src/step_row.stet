@@ -42,7 +42,7 @@ table tone(status: Status) -> Literal {
   :not_done                          => ""
 }
 
-view StatusBadge(preparation: Preparation, now: Moment) {
+pub view StatusBadge(preparation: Preparation, now: Moment) {
   live status = preparation.status_at(now)
   live left = (preparation.span()?.until else now) - now
 

@@ -6,7 +6,7 @@ import ../../share/readiness
 import ./advice_text { names }
 import ./times { when }
 
-pub view Verdict(preparations: List<Preparation>, now: Moment) {
+pub view Verdict(preparations: List<Preparation>, now: Moment, children: view()) {
   live is_ready = readiness.is_ready_at(preparations, now)
 
   <section class="card verdict" class.ready={@is_ready}>
@@ -17,6 +17,7 @@ pub view Verdict(preparations: List<Preparation>, now: Moment) {
       </h2>
       <p>{explanation(preparations, now)}</p>
     </div>
+    children()
   </section>
 }
 

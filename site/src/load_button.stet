@@ -1,0 +1,54 @@
+// The button that records a loading, and the last look that comes before it.
+import calls
+import icons { Icon }
+import widgets/toasts
+import ../../share/board { Board }
+import ../../share/plan { Plan }
+import ../../share/readiness
+import ../../src/loadings { Clearance }
+import ./forms { Buttons, FormDialog }
+import ./step_row { StatusBadge }
+import ./times { length }
+
+pub view LoadButton(board: Board, plan: Plan, now: Moment) {
+  live is_ready = readiness.is_ready_at(board.preparations, now)
+  var is_asking = false
+
+  <button class.primary={@is_ready} disabled={not @is_ready} on.click={@is_asking = true}>
+    <Icon name={if @is_ready { icons.package_check } else { icons.lock }}/>
+    "Record loading"
+  </button>
+  if @is_asking {
+    <LoadDialog board={board} plan={plan} now={now} on.close={@is_asking = false}/>
+  }
+}
+
+// Its button stays on even if a step expires meanwhile, since the server's refusal says which.
+view LoadDialog(board: Board, plan: Plan, now: Moment, on.close) {
+  live decision = calls.deciding_on(Clearance { plan, preparations: board.preparations })
+
+  <FormDialog title="Load {plan.batch} into {board.name}?" on.close={on.close()}>
+    <form
+      on.submit={
+        _ = await Server.loadings.record(board.id, @decision.seen)
+        toasts.show("The loading has been recorded.", kind: :success)
+      }
+    >
+      <ul class="list last-look">
+        for preparation in board.preparations key preparation.step.id {
+          <li>
+            <div>{preparation.step.details.name}</div>
+            <StatusBadge preparation={preparation} now={now}/>
+          </li>
+        }
+      </ul>
+      if plan.at - now >= 1h {
+        <p class="alert warning">"This is {length(plan.at - now)} before the planned time."</p>
+      }
+      <p class="muted">
+        "Every step is checked again when you press the button. The record is permanent, and the next batch starts with a fresh checklist."
+      </p>
+      <Buttons accept="Load now" on.cancel={on.close()}/>
+    </form>
+  </FormDialog>
+}
