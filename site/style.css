@@ -115,3 +115,15 @@ nav.segmented [aria-current] { background: var(--selected); color: var(--primary
   .slip label { flex: 1 0 100%; }
   .slip input { flex: 1; width: 0 }
 }
+
+/* ## A loading's record */
+
+.record-facts { display: flex; flex-wrap: wrap; justify-content: space-between; gap: 1rem 2rem }
+.record-facts > div { margin: 0 }
+.record-facts dt { color: var(--muted-foreground); font-size: 0.8125rem; font-weight: normal }
+.record-facts dd { margin: 0; font-weight: 600 }
+.two-lines { display: grid; padding-block: 0.25rem }
+
+@media print {
+  .screen-only { display: none }
+}

@@ -9,6 +9,7 @@ import ./work
 import ./boards
 import ./plans
 import ./loadings
+import ./records
 import ./people
 import ./reset
 import ./state { database }
@@ -29,6 +30,7 @@ pub fn add(edit router: backend.Router) {
   boards.add_routes(edit router)
   plans.add_routes(edit router)
   loadings.add_routes(edit router)
+  records.add_routes(edit router)
   people.add_routes(edit router)
   reset.add_routes(edit router)
   backend.add_sign_out(edit router, database)

@@ -6,6 +6,8 @@ import ./account_screen
 import ./dryers_screen
 import ./checklist_screen
 import ./board_screen
+import ./loadings_screen
+import ./record_screen
 import ./people_screen
 import ./reset_screens
 import ./sign_in { SignInForm }

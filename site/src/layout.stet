@@ -37,6 +37,10 @@ pub view Shell(children: view()) in Layout {
           <Icon name={icons.list_checks}/>
           "Dryers"
         </a>
+        <a href="/loadings" aria-current={current_if(["loadings"])}>
+          <Icon name={icons.package_check}/>
+          "Loadings"
+        </a>
         if @me.may_supervise {
           <a href="/people" aria-current={current_if(["people"])}>
             <Icon name={icons.users}/>

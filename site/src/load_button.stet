@@ -1,6 +1,7 @@
 // The button that records a loading, and the last look that comes before it.
 import calls
 import icons { Icon }
+import router
 import widgets/toasts
 import ../../share/board { Board }
 import ../../share/plan { Plan }
@@ -30,8 +31,9 @@ view LoadDialog(board: Board, plan: Plan, now: Moment, on.close) {
   <FormDialog title="Load {plan.batch} into {board.name}?" on.close={on.close()}>
     <form
       on.submit={
-        _ = await Server.loadings.record(board.id, @decision.seen)
+        id = await Server.loadings.record(board.id, @decision.seen)
         toasts.show("The loading has been recorded.", kind: :success)
+        router.push("/loadings/{board.id}/{id}")
       }
     >
       <ul class="list last-look">

@@ -1,0 +1,109 @@
+// The record of one loading, to read or to print for the batch's file.
+import browser
+import fields
+import icons { Icon }
+import locale
+import extra/data_table
+import ../../share/preparation { Preparation }
+import ../../src/records
+import ./layout { Shell }
+import ./times { length }
+
+view RecordScreen(dryer_id: Text, id: Text) at "/loadings/{dryer_id}/{id}" in Shell {
+  live loading = await Server.records.one(dryer_id, id)
+
+  <title>"Loading of {@loading.plan.batch}"</title>
+  <main class="flow record">
+    <header>
+      <hgroup>
+        <h1>"Loading of {@loading.plan.batch}"</h1>
+        <p>"Every step on the checklist was verified and unexpired when this was recorded."</p>
+      </hgroup>
+      <button class="screen-only" on.click={browser.window.print()}>
+        <Icon name={icons.printer}/>"Print"
+      </button>
+    </header>
+    <dl class="card record-facts">
+      <div><dt>"Dryer"</dt><dd><a href="/dryers/{dryer_id}">{@loading.dryer_name}</a></dd></div>
+      <div><dt>"Loaded"</dt><dd>{locale.date_time(@loading.signed.at)}</dd></div>
+      <div><dt>"Recorded by"</dt><dd>{@loading.signed.name}</dd></div>
+      <div><dt>"Planned for"</dt><dd>{locale.date_time(@loading.plan.at)}</dd></div>
+      <div><dt>"Time to spare"</dt><dd>{length(@loading.time_to_spare())}</dd></div>
+    </dl>
+    <StepTable preparations={@loading.preparations}/>
+    <p class="muted">"Times are in {locale.zone_name() else "UTC"}."</p>
+  </main>
+}
+
+data SignedStep {
+  id: Text,
+  name: Text,
+  procedure: Text,
+  done_by: Text,
+  finished_at: Moment,
+  verified_by: Text,
+  verified_at: Moment,
+  expires_at: Moment,
+  life: Text,
+  note: Text,
+}
+
+SignedStep is fields.Fields
+
+fn signed_step(preparation: Preparation) -> SignedStep {
+  (some(done), some(span)) = (preparation.completion, preparation.span()) else panic("it was valid")
+  :verified(verifier) = done.review else panic("it was verified")
+  details = preparation.step.details
+  life = if details.life.duration() < done.work.life.duration() {
+    details.life
+  } else {
+    done.work.life
+  }
+
+  SignedStep {
+    id: preparation.step.id,
+    name: details.name,
+    procedure: details.procedure,
+    done_by: done.work.signed.name,
+    finished_at: done.work.finished_at,
+    verified_by: verifier.name,
+    verified_at: verifier.at,
+    expires_at: span.until,
+    life: life.text(),
+    note: done.work.note,
+  }
+}
+
+view StepTable(preparations: List<Preparation>) {
+  live columns = [
+    data_table.column("name", "Step", sortable: false, cell_class: "wrap"),
+    data_table.column("done_by", "Done", sortable: false),
+    data_table.column("verified_by", "Verified", sortable: false),
+    data_table.column("expires_at", "Valid until", sortable: false),
+    data_table.column("note", "Note", sortable: false, cell_class: "wrap"),
+  ]
+  live rows = preparations.map(signed_step)
+  live table = data_table.table(@rows, row => row.id, @columns, is_paged: false)
+
+  <data_table.Table table={@table} label="Steps">
+    view cell(row, field) {
+      match field {
+        "name" => <TwoLines first={row.name} second={row.procedure}/>
+        "done_by" => <TwoLines first={row.done_by} second={locale.date_time(row.finished_at)}/>
+        "verified_by" => <TwoLines
+          first={row.verified_by}
+          second={locale.date_time(row.verified_at)}
+        />
+        "expires_at" => <TwoLines
+          first={locale.date_time(row.expires_at)}
+          second="A life of {row.life}"
+        />
+        else => "{row.note}"
+      }
+    }
+  </data_table.Table>
+}
+
+view TwoLines(first: Str, second: Str) {
+  <div class="two-lines"><span>{first}</span><small class="muted">{second}</small></div>
+}

@@ -1,0 +1,67 @@
+import calls { Edit, Seen }
+import test_tabs { css }
+import server/scenarios { move_clock, wait }
+import ./crew { Crew, monday }
+import ./main { play }
+import ./checklists
+import ./dryers
+import ./plans
+
+with scenarios, test_tabs
+
+test "a loading's record shows who did and verified each step, and outlasts changes to the dryer" {
+  play(() => {
+    site = crew.set_up()
+    site.complete_all()
+    _ = site.plan("12:00")
+    move_clock(2h)
+    tab = site.open_board(site.sam)
+    tab.click("Record loading")
+    tab.click("Load now")
+    site.sam.send(Server.checklists.remove_step(site.dryer, Seen.of(site.step("Cleaning"))))
+    _ = site.sam.send(Server.dryers.rename(site.dryer, Edit.of("Lyo 1", "Old dryer")))
+    tab.reload()
+
+    expect tab.texts(css("h1")) == ["Loading of B-1041"]
+    expect tab.texts(css("dd"))
+      == ["Lyo 1", "Mar 1, 2027, 11:00 AM", "Sam", "Mar 1, 2027, 12:00 PM", "1 h 29 min"]
+    expect tab.texts(css("td:nth-child(1) .two-lines span"))
+      == ["Cleaning", "Leak test", "Filter check"]
+    expect tab.texts(css("td:nth-child(4) .two-lines span"))
+      == ["Mar 4, 2027, 6:00 AM", "Mar 1, 2027, 3:00 PM", "Mar 1, 2027, 12:30 PM"]
+    expect tab.texts(css("td:nth-child(2) .two-lines > *"))[2..4] == ["Ann", "Mar 1, 2027, 7:00 AM"]
+    expect tab.texts(css("td:nth-child(3) .two-lines > *"))[2..4] == ["Bo", "Mar 1, 2027, 9:00 AM"]
+  })
+}
+
+// Prepares the dryer, and loads it some time later.
+fn load(site: Crew, batch: Str, after: Duration) {
+  site.sam.send(Server.plans.add(site.dryer, batch, monday("23:00")))
+  for step in site.steps() { site.complete(step.details.name) }
+  move_clock(after + 10s)
+  _ = site.bo.send(site.loading())
+}
+
+test "loadings are listed newest first, and can be sorted and searched" {
+  play(() => {
+    site = crew.set_up()
+    tab = site.ann.open_tab("/loadings")
+    expect tab.is_visible("No loading has been recorded yet.")
+    other = Crew { ..site, dryer: site.sam.send(Server.dryers.add("Pilot", site.dryer)) }
+    load(site, "B-7", 1h)
+    load(other, "B-9", 3h)
+    load(site, "B-2", 30m)
+
+    tab.reload()
+    expect tab.texts(css("td:nth-child(1)")) == ["B-2", "B-9", "B-7"]
+    expect tab.texts(css("tbody td"))[5..10]
+      == ["B-9", "Pilot", "Mar 1, 2027, 1:00 PM", "Bo", "59 min"]
+    tab.click("Time to spare")
+    expect tab.texts(css("td:nth-child(5)")) == ["59 min", "2 h 59 min", "3 h 29 min"]
+    tab.type("Batch, dryer or person", "pilot")
+    wait(1s)
+    expect tab.texts(css("td:nth-child(1)")) == ["B-9"]
+    tab.click("B-9")
+    expect tab.texts(css("h1")) == ["Loading of B-9"]
+  })
+}
