@@ -116,8 +116,12 @@ nav.segmented [aria-current] { background: var(--selected); color: var(--primary
   .slip input { flex: 1; width: 0 }
 }
 
-/* ## A loading's record */
+/* ## The history, and a loading's record */
 
+.history { padding-block: 0.25rem }
+.history > li { overflow-wrap: anywhere }
+.history > li > svg { flex: none }
+.history time { font-size: 0.8125rem }
 .record-facts { display: flex; flex-wrap: wrap; justify-content: space-between; gap: 1rem 2rem }
 .record-facts > div { margin: 0 }
 .record-facts dt { color: var(--muted-foreground); font-size: 0.8125rem; font-weight: normal }

@@ -12,6 +12,7 @@ export mutation add_step(edit db: State, edit tx: Tx, dryer_id: Text, details: S
   check_name_is_free(dryer, step)
   dryer.steps.push(step)
   db.dryers.put(dryer_id, dryer)
+  db.add_to_history(edit tx, dryer_id, :step_added(details))
 }
 
 export mutation change_step(
@@ -23,11 +24,14 @@ export mutation change_step(
 ) -> StepDetails {
   var dryer = access.dryer_to_supervise(db, tx.role, dryer_id)
   at = access.position_of_step(dryer, step_id)
-  details = change.over(dryer.steps[at].details)
+  was = dryer.steps[at].details
+  details = change.over(was)
+  if details == was { return details }
   step = Step { id: step_id, details }
   check_name_is_free(dryer, step)
   dryer.steps[at] = step
   db.dryers.put(dryer_id, dryer)
+  db.add_to_history(edit tx, dryer_id, :step_changed(was, details))
   details
 }
 
@@ -37,6 +41,7 @@ export mutation remove_step(edit db: State, edit tx: Tx, dryer_id: Text, seen: S
   seen.check_unchanged(removed)
   db.completions.remove((dryer_id, removed.id))
   db.dryers.put(dryer_id, dryer)
+  db.add_to_history(edit tx, dryer_id, :step_removed(removed.details.name))
 }
 
 // Puts a step just above another, or last if `next_id` is none.
@@ -52,6 +57,7 @@ export mutation move_step(
   at = if next_id is some(id) { access.position_of_step(dryer, id) } else { dryer.steps.size }
   dryer.steps.insert(at, moved)
   db.dryers.put(dryer_id, dryer)
+  db.add_to_history(edit tx, dryer_id, :step_moved(moved.details.name))
 }
 
 fn check_name_is_free(dryer: Dryer, step: Step) {

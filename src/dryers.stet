@@ -26,14 +26,17 @@ export mutation add(edit db: State, edit tx: Tx, name: Name, copy_from: Text? = 
   check_name_is_free(db, id, name)
   steps: List<Step> = if copy_from is some(other) { access.dryer(db, other).steps } else { [] }
   db.dryers.insert(id, Dryer { name, steps })
+  db.add_to_history(edit tx, id, :dryer_added(name, steps.map(step => step.details)))
   id
 }
 
 export mutation rename(edit db: State, edit tx: Tx, id: Text, change: Edit<Name>) -> Name {
   dryer = access.dryer_to_supervise(db, tx.role, id)
   name = change.over(dryer.name)
+  if name == dryer.name { return name }
   check_name_is_free(db, id, name)
   db.dryers.put(id, Dryer { ..dryer, name })
+  db.add_to_history(edit tx, id, :dryer_renamed(dryer.name, name))
   name
 }
 

@@ -27,13 +27,15 @@ export mutation record(edit db: State, edit tx: Tx, dryer_id: Text, seen: Seen<C
   db.loadings.insert((dryer_id, id), loading)
   db.plans.remove(dryer_id)
   use_up(edit db.completions, dryer_id, dryer.steps)
+  db.add_to_history(edit tx, dryer_id, :loaded(plan.batch, id))
   id
 }
 
 fn use_up(edit completions: store.Table<(Text, Text), Completion>, dryer_id: Str, steps: [Step]) {
   claim every step in steps { completions.row((dryer_id, step.id)) is none }
   claim every key: (Text, Text) {
-    completions.row(key) is none or identical(completions.row(key), (old completions).row(key))
+    identical(completions.row(key), (old completions).row(key))
+      or (key.0 == dryer_id and completions.row(key) is none)
   }
 
   for step in steps { completions.remove((dryer_id, step.id)) }

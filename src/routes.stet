@@ -10,6 +10,7 @@ import ./boards
 import ./plans
 import ./loadings
 import ./records
+import ./history
 import ./people
 import ./reset
 import ./state { database }
@@ -31,6 +32,7 @@ pub fn add(edit router: backend.Router) {
   plans.add_routes(edit router)
   loadings.add_routes(edit router)
   records.add_routes(edit router)
+  history.add_routes(edit router)
   people.add_routes(edit router)
   reset.add_routes(edit router)
   backend.add_sign_out(edit router, database)

@@ -77,3 +77,28 @@ pub fn new_work_follows_last_loading(before: State, after: State, tx: Tx) -> Boo
     was?.work == work or work.finished_at == tx.now or work.finished_at > loading.signed.at
   })
 }
+
+pub fn history_is_signed(before: State, after: State, tx: Tx) -> Bool {
+  after.history.all_new_values(
+    before.history,
+    event => event.signed,
+    signed => is_by_caller(signed, before, tx),
+  )
+}
+
+pub fn changes_are_in_history(before: State, after: State) -> Bool {
+  after.dryers.all_changes(before.dryers, (id, _, _) => history_grew(before, after, id))
+    and after.plans.all_changes(before.plans, (id, _, _) => history_grew(before, after, id))
+    and after.completions.all_changes(
+      before.completions,
+      (key, _, _) => history_grew(before, after, key.0),
+    )
+    and after.loadings.all_changes(
+      before.loadings,
+      (key, _, _) => history_grew(before, after, key.0),
+    )
+}
+
+fn history_grew(before: State, after: State, dryer_id: Str) -> Bool {
+  after.history.count_under(dryer_id) > before.history.count_under(dryer_id)
+}

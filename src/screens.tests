@@ -50,7 +50,14 @@ test "no screen is wider than a phone" with scenarios, test_tabs {
     site = busy_site()
     tab = site.open_board(site.sam)
     tab.resize(390, 800)
-    for path in ["/", "/dryers/{site.dryer}", "/dryers/{site.dryer}/checklist", "/people"] {
+    for path in [
+      "/",
+      "/dryers/{site.dryer}",
+      "/dryers/{site.dryer}/checklist",
+      "/dryers/{site.dryer}/history",
+      "/loadings",
+      "/people",
+    ] {
       tab.visit(path)
       expect not tab.overflows_horizontally(css("html"))
     }

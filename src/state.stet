@@ -4,6 +4,7 @@ import server/members
 import server/saved_state
 import server/store
 import ../share/dryer { Dryer }
+import ../share/event { Event, Happening }
 import ../share/loading { Loading }
 import ../share/plan { Plan }
 import ../share/preparation { Completion, Preparation, Signature }
@@ -26,6 +27,7 @@ pub type State {
 
   // By the ids of the dryer and the loading, so each dryer's are in the order they happened.
   pub loadings: store.Table<(Text, Text), Loading> = store.Table(),
+  pub history: store.Table<(Text, Text), Event> = store.Table(),  // keyed in the same way
 }
 
 pub State is store.Tables
@@ -50,7 +52,7 @@ pub State is saved_state.Stored {
   // This runs after every change, and if a rule is broken, nothing is saved. Each `proved require`
   // has the prover show that no mutation breaks its rule, including any that's added later.
   fn rules(before: State, after: State, edit tx: saved_state.Tx) {
-    State { names, dryers, plans, completions: _, loadings } = after
+    State { names, dryers, plans, completions: _, loadings, history } = after
     is_supervisor = tx.role >= Role.supervisor.rank()
 
     only_own_name = names.all_changes(before.names, (member_id, _, _) => member_id == tx.user_id)
@@ -113,11 +115,34 @@ pub State is saved_state.Stored {
       loadings.all_old_rows(before.loadings, _ => false),
     )
     proved require kept_loadings
+
+    kept_history = tx.keeps_rule(
+      "a dryer's history is only added to, in the caller's name",
+      history.all_old_rows(before.history, _ => false)
+        and rules.history_is_signed(before, after, tx),
+    )
+    proved require kept_history
+
+    kept_trail = tx.keeps_rule(
+      "every change to a dryer adds to its history",
+      rules.changes_are_in_history(before, after),
+    )
+    proved require kept_trail
   }
 }
 
 pub fn State.signature(self, tx: saved_state.Tx) -> Signature {
   Signature { user_id: tx.user_id, name: @names.get(tx.user_id) else "", at: tx.now }
+}
+
+pub fn State.add_to_history(
+  edit self,
+  edit tx: saved_state.Tx,
+  dryer_id: Str,
+  take happening: Happening,
+) {
+  event = Event { happening, signed: @signature(tx) }
+  @history.insert((dryer_id, tx.new_id()), event)
 }
 
 // Returns each step of a dryer's checklist, with the latest time that it was done.

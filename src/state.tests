@@ -39,10 +39,15 @@ fn broken_rule(
   user_id: Str,
   before: State = sample_state(),
   at: Moment = now,
+  adds_history: Bool = true,
   make_edit: fn(edit State),
 ) -> Text? {
   role = if user_id == "sam" { Role.supervisor } else { Role.operator }
   var after = copy before, tx = saved_state.fake_tx(user_id, at, role.rank())
+  if adds_history {
+    for id in ["lyo", "new"] { after.add_to_history(edit tx, id, :step_moved("A step")) }
+  }
+
   make_edit(edit after)
   saved_state.run_rules(before, after, edit tx)
   tx.broken_rule.map(broken => Text(broken.text()))
@@ -163,4 +168,26 @@ test "once a dryer is loaded, the record is fixed, and work isn't dated back to 
   broken =
     broken_rule("ann", before: loaded, db => db.completions.put(("lyo", "verified"), completion))
   expect (broken == "work isn't dated back to before the last loading") == (minutes_ago == 10)
+}
+
+test "every change to a dryer adds to its history" {
+  kind = each(0..3)
+  broken = broken_rule("sam", adds_history: false, db => match kind {
+    0 => db.dryers.put("lyo", Dryer { name: "Lyo 2" })
+    1 => db.plans.remove("lyo")
+    else => db.completions.remove(("lyo", "pending"))
+  })
+
+  expect broken == "every change to a dryer adds to its history"
+}
+
+test "a dryer's history is only added to, in the caller's name" {
+  rule = "a dryer's history is only added to, in the caller's name"
+  event = Event { happening: :step_removed("A step"), signed: signed("sam") }
+  expect broken_rule("sam", db => db.history.put(("lyo", "1"), event)) is none
+  expect broken_rule("ann", db => db.history.put(("lyo", "1"), event)) == rule
+
+  var before = sample_state()
+  before.history.put(("lyo", "1"), event)
+  expect broken_rule("sam", before: before, db => db.history.remove(("lyo", "1"))) == rule
 }

@@ -35,6 +35,7 @@ export mutation record(
   }
 
   db.completions.put((dryer_id, step_id), Completion { work })
+  db.add_to_history(edit tx, dryer_id, :recorded(current.step.details.name, work))
 }
 
 fn check_finish(current: Preparation, at: Moment, now: Moment) {
@@ -62,6 +63,7 @@ export mutation verify(
   work = work_that_was_seen(current, seen)
   access.check_may_verify(tx.user_id, current, tx.now)
   db.completions.put((dryer_id, step_id), Completion { work, review: :verified(db.signature(tx)) })
+  db.add_to_history(edit tx, dryer_id, :verified(current.step.details.name, work))
 }
 
 // Anyone may do this, even to their own work or after it's verified, since it can only hold a
@@ -82,6 +84,7 @@ export mutation reject(
 
   rejection = Rejection { reason, signed: db.signature(tx) }
   db.completions.put((dryer_id, step_id), Completion { work, review: :rejected(rejection) })
+  db.add_to_history(edit tx, dryer_id, :rejected(current.step.details.name, work, reason))
 }
 
 fn work_that_was_seen(current: Preparation, seen: Seen<Work>) -> Work {

@@ -8,6 +8,7 @@ import ./checklist_screen
 import ./board_screen
 import ./loadings_screen
 import ./record_screen
+import ./history_screen
 import ./people_screen
 import ./reset_screens
 import ./sign_in { SignInForm }

@@ -13,6 +13,7 @@ pub view DryerFrame(id: Text, children: view()) at "/dryers/{id}" in Shell {
       <nav class="segmented" aria-label="This dryer">
         <SectionLink href="/dryers/{id}" section="">"Readiness"</SectionLink>
         <SectionLink href="/dryers/{id}/checklist" section="checklist">"Checklist"</SectionLink>
+        <SectionLink href="/dryers/{id}/history" section="history">"History"</SectionLink>
       </nav>
     </header>
     children()

@@ -89,6 +89,12 @@ pub view PlanEditor(dryer_id: Str, plan: Plan, suggested: Moment, on.close) {
     >
       <Field label="Batch" value={edit @draft.batch} required autocomplete="off"/>
       <Field label="Loading time" value={edit @draft.at} type="datetime-local" required/>
+      <Field
+        label="Reason"
+        hint="Optional. It goes in the history."
+        name="reason"
+        autocomplete="off"
+      />
       <Buttons accept="Save" on.cancel={on.close()}/>
     </form>
   </FormDialog>
@@ -101,11 +107,17 @@ view CancelDialog(dryer_id: Str, plan: Plan, on.close) {
     <form
       key={dryer_id}
       on.submit={
-        await Server.plans.cancel(dryer_id, @decision.seen)
+        await Server.plans.cancel(dryer_id, @decision.seen, form)
         await on.close()
       }
     >
       <p>"The steps that are done will count toward the next batch, until they expire."</p>
+      <Field
+        label="Reason"
+        hint="Optional. It goes in the history."
+        name="reason"
+        autocomplete="off"
+      />
       <Buttons accept="Call it off" is_destructive={true} on.cancel={on.close()}/>
     </form>
   </FormDialog>

@@ -1,0 +1,21 @@
+// One line of a dryer's history. It has its own copy of the names and times, as they were then.
+import ./dryer { Note, StepDetails }
+import ./plan { Plan }
+import ./preparation { Reason, Signature, Work }
+
+pub type Happening =
+  | dryer_added(name: Text, steps: List<StepDetails>)
+  | dryer_renamed(was: Text, name: Text)
+  | step_added(details: StepDetails)
+  | step_changed(was: StepDetails, details: StepDetails)
+  | step_removed(step: Text)
+  | step_moved(step: Text)
+  | recorded(step: Text, work: Work)
+  | verified(step: Text, work: Work)
+  | rejected(step: Text, work: Work, reason: Reason)
+  | planned(plan: Plan)
+  | plan_changed(was: Plan, plan: Plan, reason: Note)
+  | called_off(plan: Plan, reason: Note)
+  | loaded(batch: Text, loading_id: Text)
+
+pub data Event { happening: Happening, signed: Signature }

@@ -1,0 +1,95 @@
+// Everything that has happened to a dryer, newest first.
+import icons { Icon }
+import locale
+import ../../share/dryer { StepDetails }
+import ../../share/event { Happening }
+import ../../share/plan { Plan }
+import ../../share/preparation { Work }
+import ../../src/history { Entry }
+import ./dryer_frame { DryerFrame }
+
+view HistoryScreen(id: Text, before: Text? = none) at "/dryers/{id}/history" in DryerFrame {
+  live page = await Server.history.list(id, before)
+
+  <ul class="card list history">
+    for entry in @page.entries { <EntryRow dryer_id={id} entry={entry}/> }
+  </ul>
+  <nav class="row">
+    if before is not none { <a href="/dryers/{id}/history">"Newest"</a> }
+    if @page.next is some(next) {
+      <a href="/dryers/{id}/history?before={next}" class="end">"Older"</a>
+    }
+  </nav>
+}
+
+view EntryRow(dryer_id: Str, entry: Entry) {
+  live detail = detail_of(entry.happening)
+
+  <li>
+    <Symbol happening={entry.happening}/>
+    <div>
+      <p>"{entry.by} {deed(entry.happening)}"</p>
+      if not @detail.is_blank() { <small>{@detail}</small> }
+      if entry.happening is :loaded(_, loading_id) {
+        <small><a href="/loadings/{dryer_id}/{loading_id}">"See the record"</a></small>
+      }
+    </div>
+    <time class="muted">{locale.date_time(entry.at)}</time>
+  </li>
+}
+
+view Symbol(happening: Happening) {
+  match happening {
+    :recorded(_, _) => <Icon name={icons.wrench}/>
+    :verified(_, _) => <Icon name={icons.circle_check} class="success"/>
+    :rejected(_, _, _) => <Icon name={icons.circle_x} class="danger"/>
+    :loaded(_, _) => <Icon name={icons.package_check} class="primary"/>
+    :planned(_) | :plan_changed(_, _, _) | :called_off(_, _) => <Icon name={icons.calendar_clock}/>
+    else => <Icon name={icons.pencil}/>
+  }
+}
+
+fn deed(happening: Happening) -> Text {
+  match happening {
+    :dryer_added(name, _) => "added the dryer {name}"
+    :dryer_renamed(was, name) => "renamed {was} to {name}"
+    :step_added(details) => "added the step {details.name}"
+    :step_changed(was, _) => "changed the step {was.name}"
+    :step_removed(step) => "removed the step {step}"
+    :step_moved(step) => "moved {step} on the checklist"
+    :recorded(step, work) => "{if work.attempt == 1 { "did" } else { "repeated" }} {step}"
+    :verified(step, _) => "verified {step}"
+    :rejected(step, _, _) => "rejected {step}"
+    :planned(plan) => "planned {about_plan(plan)}"
+    :plan_changed(_, plan, _) => "changed the plan to {about_plan(plan)}"
+    :called_off(plan, _) => "called off {about_plan(plan)}"
+    :loaded(batch, _) => "loaded {batch}"
+  }
+}
+
+fn detail_of(happening: Happening) -> Text {
+  match happening {
+    :dryer_added(_, steps) => steps.map(about_step).join(" · ")
+    :step_added(details) => about_step(details)
+    :step_changed(was, details) => "{about_step(was)} → {about_step(details)}"
+    :recorded(_, work) => "Finished {locale.date_time(work.finished_at)}. {work.note}"
+    :verified(_, work) => about_work(work)
+    :rejected(_, work, reason) => "{about_work(work)} {reason}"
+    :plan_changed(was, _, reason) => "It was {about_plan(was)}. {reason}"
+    :called_off(_, reason) => reason
+    else => ""
+  }
+}
+
+fn about_plan(plan: Plan) -> Text { "{plan.batch} for {locale.date_time(plan.at)}" }
+
+fn about_work(work: Work) -> Text {
+  "Done by {work.signed.name}, {locale.date_time(work.finished_at)}."
+}
+
+fn about_step(details: StepDetails) -> Text {
+  var text = "{details.name}, valid for {details.life.text()}"
+  if details.minutes_to_do is some(minutes) { text.add(", takes {minutes} min") }
+  if not details.procedure.is_blank() { text.add(" ({details.procedure})") }
+  text
+}

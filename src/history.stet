@@ -1,0 +1,25 @@
+// Reading what has happened to a dryer.
+import server/backend { User }
+import ../share/event { Happening }
+import ./access
+import ./state { State }
+
+pub data Entry { key id: Text, happening: Happening, by: Text, at: Moment }
+
+// `next` is what to pass as `before` for the following page, if there is one.
+pub data HistoryPage { entries: List<Entry>, next: Text? }
+
+const page_size = 50
+
+export query list(_user: User, db: State, dryer_id: Text, before: Text?) -> HistoryPage {
+  _ = access.dryer(db, dryer_id)
+  newest_first = db.history.all().under(dryer_id).reversed()
+  page = newest_first.page(before else "", page_size, (key, event) => Entry {
+    id: key.1,
+    happening: event.happening,
+    by: event.signed.name,
+    at: event.signed.at,
+  })
+
+  HistoryPage { entries: page.items, next: page.next }
+}

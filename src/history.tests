@@ -1,0 +1,80 @@
+import calls { Edit, Seen }
+import test_tabs { css }
+import server/scenarios
+import ../share/dryer { Life, StepDetails }
+import ./crew { Crew, monday }
+import ./main { play }
+import ./checklists
+import ./dryers
+
+with scenarios, test_tabs
+
+test "the history keeps work that was rejected or repeated, and each change of plan" {
+  play(() => {
+    site = crew.set_up()
+    site.complete_all()
+    _ = site.plan("11:00")
+    site.sam.send(site.rejecting("Cleaning"))
+    site.complete("Cleaning")
+    tab = site.open_board(site.sam)
+    tab.click("Change")
+    tab.type("Loading time", "2027-03-01T12:00")
+    tab.type("Reason", "The filler is late.")
+    tab.click("Save")
+    _ = site.bo.send(site.loading())
+
+    tab.visit("/dryers/{site.dryer}/history")
+    expect tab.texts(css(".history p"))[..8] == [
+      "Bo loaded B-1041",
+      "Sam changed the plan to B-1041 for Mar 1, 2027, 12:00 PM",
+      "Bo verified Cleaning",
+      "Ann repeated Cleaning",
+      "Sam rejected Cleaning",
+      "Sam planned B-1041 for Mar 1, 2027, 11:00 AM",
+      "Bo verified Filter check",
+      "Ann did Filter check",
+    ]
+    expect tab.is_visible("It was B-1041 for Mar 1, 2027, 11:00 AM. The filler is late.")
+    expect tab.is_visible("Done by Ann, Mar 1, 2027, 6:00 AM. The door was opened.")
+    tab.click("See the record")
+    expect tab.texts(css("h1")) == ["Loading of B-1041"]
+  })
+}
+
+test "the history shows how the checklist was changed, and only for its own dryer" {
+  play(() => {
+    site = crew.set_up()
+    step = site.step("Filter check")
+    longer = Edit.of(step.details, StepDetails { ..step.details, life: Life { amount: 6 } })
+    _ = site.sam.send(Server.checklists.change_step(site.dryer, step.id, longer))
+    site.sam.send(Server.checklists.remove_step(site.dryer, Seen.of(site.step("Cleaning"))))
+    _ = site.sam.send(Server.dryers.add("Lyo 2"))
+
+    tab = site.ann.open_tab("/dryers/{site.dryer}/history")
+    expect tab.texts(css(".history p")) == [
+      "Sam removed the step Cleaning",
+      "Sam changed the step Filter check",
+      "Sam added the step Filter check",
+      "Sam added the step Leak test",
+      "Sam added the step Cleaning",
+      "Sam added the dryer Lyo 1",
+    ]
+    expect tab.is_visible("Filter check, valid for 4 hours → Filter check, valid for 6 hours")
+  })
+}
+
+test "the second page of a history starts where the first one ends" {
+  play(() => {
+    site = crew.set_up()
+    cleaning = site.step("Cleaning").id
+    for _ in 0..48 {
+      site.sam.send(Server.checklists.move_step(site.dryer, cleaning, none))
+    }
+
+    tab = site.ann.open_tab("/dryers/{site.dryer}/history")
+    expect tab.count(css(".history li")) == 50
+    tab.click("Older")
+    expect tab.texts(css(".history p"))
+      == ["Sam added the step Cleaning", "Sam added the dryer Lyo 1"]
+  })
+}
