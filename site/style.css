@@ -29,6 +29,17 @@ nav.segmented [aria-current] { background: var(--selected); color: var(--primary
 .facts dt { color: var(--muted-foreground); font-weight: normal }
 .facts dd { margin: 0; overflow-wrap: anywhere }
 
+/* ## The list of dryers */
+
+.dryer { display: grid; grid-template-columns: minmax(0, 2fr) minmax(0, 3fr); gap: 0.5rem 2.5rem; margin-top: 1rem }
+.dryer > *, .dryer-summary > *, .dryer-outlook > * { margin-block: 0 }
+.dryer h2 { font-size: 1.25rem; overflow-wrap: anywhere }
+.dryer-summary { display: grid; gap: 0.375rem; align-content: start }
+.dryer-plan { display: flex; flex-wrap: wrap; gap: 0 0.75rem }
+.next-up { padding: 0; list-style: none; font-size: 0.875rem }
+.next-up li { display: flex; flex-wrap: wrap; justify-content: space-between; gap: 0 1rem; margin: 0; padding-block: 0.375rem; border-top: 1px solid var(--border) }
+.next-up strong { color: var(--primary-text) }
+
 /* ## A dryer's board */
 
 /* These lay out their own parts, so the look's spacing between a card's children is turned off. */
@@ -106,7 +117,7 @@ nav.segmented [aria-current] { background: var(--selected); color: var(--primary
 .legend .bar { position: static; width: 1.5rem; max-height: 0.75rem }
 
 @media (max-width: 60rem) {
-  .board-top { grid-template-columns: 1fr }
+  .board-top, .dryer { grid-template-columns: minmax(0, 1fr) }
   .step { grid-template-columns: minmax(0, 1fr); padding-inline: 1rem }
   .step-name { display: flex; flex-wrap: wrap; align-items: baseline; gap: 0.25rem 0.5rem; padding-bottom: 0.25rem }
   .step-next { padding-top: 0 }

@@ -35,7 +35,7 @@ const only_for_admins = """
 
 const only_for_supervisors = """
   /_calls/* except /_calls/account/* /_calls/reset/* /_calls/session /_calls/sign_out
-  /_calls/dryers/list /_calls/dryers/one /_calls/boards/* /_calls/work/* /_calls/loadings/*
+  /_calls/dryers/one /_calls/boards/* /_calls/work/* /_calls/loadings/*
   /_calls/records/* /_calls/history/*
   """
 

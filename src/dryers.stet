@@ -6,12 +6,6 @@ import ../share/dryer { Dryer, Name, Step }
 import ./access
 import ./state { State }
 
-pub data ListedDryer { key id: Text, name: Text }
-
-export query list(_user: User, db: State) -> List<ListedDryer> {
-  db.dryers.all().map(row => ListedDryer { id: row.key(), name: row.value().name })
-}
-
 pub data ShownDryer { name: Name, steps: List<Step> }
 
 export query one(_user: User, db: State, id: Text) -> ShownDryer {

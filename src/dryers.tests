@@ -1,7 +1,9 @@
 import test_tabs { css }
 import server/scenarios { anonymous }
+import ./crew { Crew }
 import ./main { play }
 import ./people { invited }
+import ./boards
 
 with scenarios
 
@@ -27,6 +29,40 @@ test "only a supervisor adds a dryer, and no two have the same name" {
     _ = sam.send(Server.dryers.add("Lyo 1"))
     expect sam.send(Server.dryers.add(" lyo 1")) fails e
       and e.message == "Another dryer has that name."
-    expect anonymous().send(Server.dryers.list()) fails e and e.kind is :signed_out
+    expect anonymous().send(Server.boards.all()) fails e and e.kind is :signed_out
+  })
+}
+
+test "the first screen puts the next loading first, and tells each person what it needs"
+    with test_tabs {
+  play(() => {
+    site = crew.set_up()
+    site.complete("Filter check")
+    site.ann.send(site.recording("Cleaning"))
+    _ = site.plan("18:00")
+    ready = Crew { ..site, dryer: site.sam.send(Server.dryers.add("Lyo 2", site.dryer)) }
+    ready.complete_all()
+    _ = ready.plan("10:00")
+    _ = site.sam.send(Server.dryers.add("Bench dryer"))
+
+    tab = site.bo.open_tab("/")
+    expect tab.texts(css(".dryer h2")) == ["Lyo 2", "Lyo 1", "Bench dryer"]
+    expect tab.texts(css(".dryer .badge")) == ["Ready to load", "Not ready", "Nothing planned"]
+    expect tab.texts(css(".standing")) == [
+      "Everything is valid together until today 12:30 PM, when Filter check expires.",
+      "1 of 3 valid now, with 1 to do and 1 to verify.",
+      "There's no checklist yet.",
+    ]
+    expect tab.texts(css(".next-up li > *")) == [
+      "Cleaning", "You can verify this",
+      "Leak test", "To do: finish after today 10:00 AM",
+      "Filter check", "Repeat: finish after today 2:00 PM",
+    ]
+    expect not site.ann.open_tab("/").is_visible("You can verify this")
+
+    _ = site.ann.send(ready.loading())
+    tab.reload()
+    expect tab.texts(css(".dryer h2")) == ["Lyo 1", "Bench dryer", "Lyo 2"]
+    expect tab.is_visible("B-1041 was loaded today 9:00 AM")
   })
 }

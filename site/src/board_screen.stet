@@ -24,7 +24,7 @@ view BoardScreen(id: Text) at "/dryers/{id}" in DryerFrame {
         <LoadButton board={@board} plan={plan} now={@clock.now}/>
       }
     </Verdict>
-    <PlanCard dryer_id={id} plan={@board.plan} may_change={@me.may_supervise} now={@clock.now}/>
+    <PlanCard board={@board} may_change={@me.may_supervise} now={@clock.now}/>
   </div>
   if @board.preparations.is_empty() {
     <div class="empty">

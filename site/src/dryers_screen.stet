@@ -1,14 +1,17 @@
 // The first screen, which lists the site's dryers.
 import icons { Icon }
 import router
+import ./dryer_card { DryerCard }
 import ./forms { Buttons, Field, FormDialog }
 import ./layout { Shell }
+import ../../share/board { Board }
 import ../../src/account
-import ../../src/dryers { ListedDryer }
+import ../../src/boards
+import ../../src/dryers
 
 view DryersScreen() at "/" in Shell {
   live me = await Server.account.me()
-  live dryers = await Server.dryers.list()
+  live dryers = await Server.boards.all()
   var is_adding = false
 
   <title>"Dryers"</title>
@@ -26,18 +29,14 @@ view DryersScreen() at "/" in Shell {
         <p>"A supervisor adds each freeze dryer, and lists what it needs before loading."</p>
       </div>
     }
-    for dryer in @dryers {
-      <article class="card dryer">
-        <h2><a href="/dryers/{dryer.id}">{dryer.name}</a></h2>
-      </article>
-    }
+    for board in @dryers { <DryerCard board={board}/> }
   </main>
   if @is_adding {
     <NewDryerDialog others={@dryers} on.close={@is_adding = false}/>
   }
 }
 
-view NewDryerDialog(others: List<ListedDryer>, on.close) {
+view NewDryerDialog(others: List<Board>, on.close) {
   <FormDialog title="Add a dryer" on.close={on.close()}>
     <form
       on.submit={

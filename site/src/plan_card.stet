@@ -2,42 +2,53 @@
 import calls
 import editing { Draft }
 import icons { Icon }
+import ../../share/board { Board }
 import ../../share/plan { Plan }
 import ../../src/plans
 import ./forms { Buttons, Field, FormDialog }
 import ./times { length, when }
 
-pub view PlanCard(dryer_id: Str, plan: Plan?, may_change: Bool, now: Moment) {
+pub view PlanCard(board: Board, may_change: Bool, now: Moment) {
   var is_adding = false
 
   <section class="card plan">
     <small class="muted">"Planned loading"</small>
-    if plan is some(planned) {
-      <h2>"{planned.batch}, {when(planned.at, now)}"</h2>
+    if board.plan is some(plan) {
+      <h2>"{plan.batch}, {when(plan.at, now)}"</h2>
       <div class="row">
-        <p class={if planned.at < now { "danger" } else { "muted" }}>
-          {countdown(planned, now)}
-        </p>
-        if may_change { <PlanButtons dryer_id={dryer_id} plan={planned}/> }
+        <Countdown plan={plan} now={now}/>
+        if may_change { <PlanButtons dryer_id={board.id} plan={plan}/> }
       </div>
     } else {
       <h2>"Nothing is planned"</h2>
+      <LastLoading board={board} now={now}/>
       if may_change {
         <button on.click={@is_adding = true}>
-          <Icon name={icons.calendar_plus}/>"Plan a loading"
+          <Icon name={icons.calendar_plus}/>
+          "Plan a loading"
         </button>
       } else {
-        <p class="muted">"A supervisor sets the batch and its time."</p>
+        <p class="muted">"A supervisor plans a batch before it can be loaded."</p>
       }
     }
   </section>
   if @is_adding {
-    <NewPlanDialog dryer_id={dryer_id} on.close={@is_adding = false}/>
+    <NewPlanDialog dryer_id={board.id} on.close={@is_adding = false}/>
   }
 }
 
-pub fn countdown(plan: Plan, now: Moment) -> Text {
-  if plan.at < now { "Overdue by {length(now - plan.at)}" } else { "In {length(plan.at - now)}" }
+pub view Countdown(plan: Plan, now: Moment) {
+  if plan.at < now {
+    <span class="danger">"Overdue by {length(now - plan.at)}"</span>
+  } else {
+    <span class="muted">"In {length(plan.at - now)}"</span>
+  }
+}
+
+pub view LastLoading(board: Board, now: Moment) {
+  last = board.last_loaded else return
+
+  <p><a href="/loadings/{board.id}/{last.id}">{last.batch}</a>" was loaded {when(last.at, now)}"</p>
 }
 
 view PlanButtons(dryer_id: Str, plan: Plan) {

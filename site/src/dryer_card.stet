@@ -1,0 +1,71 @@
+// One dryer on the first screen, with what it needs next.
+import ../../share/advice
+import ../../share/board { Board }
+import ../../share/readiness
+import ./advice_text
+import ./plan_card { LastLoading }
+import ./timeline { Frame, Ruler }
+import ./times
+import ./together_row { TogetherTrack }
+import ./verdict
+
+pub view DryerCard(board: Board) {
+  live clock = times.server_clock(board.now)
+  live now = @clock.now
+  live is_ready = readiness.is_ready_at(board.preparations, @now)
+  live frame = timeline.frame_for(@now, board.plan.map(plan => plan.loading_time(@now)))
+
+  <article class="card dryer">
+    <div class="dryer-summary">
+      <div class="row">
+        <h2><a href="/dryers/{board.id}">{board.name}</a></h2>
+        if @is_ready {
+          <span class="badge success">"Ready to load"</span>
+        } else if board.plan is not none {
+          <span class="badge warning">"Not ready"</span>
+        } else {
+          <span class="badge">"Nothing planned"</span>
+        }
+      </div>
+      if board.plan is some(plan) {
+        <p class="dryer-plan">
+          <strong>"{plan.batch}, {times.when(plan.at, @now)}"</strong>
+          <plan_card.Countdown plan={plan} now={@now}/>
+        </p>
+      } else {
+        <LastLoading board={board} now={@now}/>
+      }
+      <p class="muted standing">{verdict.explanation(board.preparations, @now)}</p>
+    </div>
+    <div class="dryer-outlook">
+      if board.plan is not none and not board.preparations.is_empty() {
+        <Ruler frame={@frame}/>
+        <TogetherTrack preparations={board.preparations} frame={@frame}/>
+      }
+      <NextUp board={board} frame={@frame}/>
+    </div>
+  </article>
+}
+
+// What this person can verify, and then the steps to do, in the order that they become useful.
+view NextUp(board: Board, frame: Frame) {
+  live now = frame.now
+  live loading = frame.loading else @now
+  live to_verify = board.preparations.filter(it => it.awaits_verification_by(board.viewer_id, @now))
+  live to_do = advice.outstanding(board.preparations, @now, @loading)
+    .sorted_by(it => advice.useful_after(it.step, @loading))
+
+  <ul class="next-up">
+    for preparation in @to_verify key preparation.step.id {
+      <li><span>{preparation.step.details.name}</span><strong>"You can verify this"</strong></li>
+    }
+    if frame.loading is not none {
+      for preparation in @to_do key preparation.step.id {
+        <li>
+          <span>{preparation.step.details.name}</span>
+          <span class="muted">{advice_text.instruction(preparation, @now, @loading)}</span>
+        </li>
+      }
+    }
+  </ul>
+}
