@@ -31,9 +31,13 @@ nav.segmented [aria-current] { background: var(--selected); color: var(--primary
 
 /* ## The list of dryers */
 
-.dryer { display: grid; grid-template-columns: minmax(0, 2fr) minmax(0, 3fr); gap: 0.5rem 2.5rem; margin-top: 1rem }
+.dryer { position: relative; display: grid; grid-template-columns: minmax(0, 2fr) minmax(0, 3fr); gap: 0.5rem 2.5rem; margin-top: 1rem }
 .dryer > *, .dryer-summary > *, .dryer-outlook > * { margin-block: 0 }
 .dryer h2 { font-size: 1.25rem; overflow-wrap: anywhere }
+.dryer:hover { border-color: var(--ring) }
+.dryer h2 a { color: inherit; text-decoration: none }
+.dryer h2 a::after { content: ""; position: absolute; inset: 0; z-index: 1 } /* The whole card is the link. */
+.dryer p a { position: relative; z-index: 2 }
 .dryer-summary { display: grid; gap: 0.375rem; align-content: start }
 .dryer-plan { display: flex; flex-wrap: wrap; gap: 0 0.75rem }
 .next-up { padding: 0; list-style: none; font-size: 0.875rem }
@@ -43,7 +47,7 @@ nav.segmented [aria-current] { background: var(--selected); color: var(--primary
 /* ## A dryer's board */
 
 /* These lay out their own parts, so the look's spacing between a card's children is turned off. */
-:is(.chart, .plan, .verdict, .verdict > div, .step-name, .step-next, .steps) > * { margin-block: 0 }
+:is(.chart, .plan, .verdict, .verdict > div, .step-name, .step-next, .steps) > :not(dialog) { margin-block: 0 }
 
 .steps { padding: 0; list-style: none }
 .step {
@@ -68,14 +72,14 @@ nav.segmented [aria-current] { background: var(--selected); color: var(--primary
 .advice small { color: var(--muted-foreground) }
 
 .board-top { display: grid; grid-template-columns: 3fr 2fr; gap: 1rem }
-.board-top h2 { font-size: 1.25rem; overflow-wrap: anywhere }
+:is(.plan, .verdict > div) > h2 { font-size: 1.25rem; overflow-wrap: anywhere }
 .plan { display: grid; gap: 0.25rem; align-content: center; justify-items: start }
 .plan > .row { width: 100%; --gap: 0.375rem }
 .verdict { display: flex; flex-wrap: wrap; align-items: center; gap: 1rem }
 .verdict > svg { flex: none; width: 2.25rem; height: 2.25rem; color: var(--warning-mark) }
 .verdict > div { flex: 1 1 14rem }
 .verdict.ready { border-color: var(--success-mark); background: var(--success-soft) }
-.verdict.ready > svg, .verdict.ready h2 { color: var(--success) }
+.verdict.ready > svg, .verdict.ready > div > h2 { color: var(--success) }
 
 .chart { margin-top: 1rem; padding: 0; overflow: clip }
 .slip { display: flex; flex-wrap: wrap; align-items: center; gap: 0.25rem 1rem; padding: 0.75rem 1.25rem }
@@ -131,7 +135,7 @@ nav.segmented [aria-current] { background: var(--selected); color: var(--primary
 
 .history { padding-block: 0.25rem }
 .history > li { overflow-wrap: anywhere }
-.history > li > svg { flex: none }
+.history > li > svg { flex: none; margin-top: 0.2rem }
 .history time { font-size: 0.8125rem }
 .record-facts { display: flex; flex-wrap: wrap; justify-content: space-between; gap: 1rem 2rem }
 .record-facts > div { margin: 0 }

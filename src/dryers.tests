@@ -37,7 +37,7 @@ test "the first screen puts the next loading first, and tells each person what i
     with test_tabs {
   play(() => {
     site = crew.set_up()
-    site.complete("Filter check")
+    site.ann.send(site.recording("Filter check"))
     site.ann.send(site.recording("Cleaning"))
     _ = site.plan("18:00")
     ready = Crew { ..site, dryer: site.sam.send(Server.dryers.add("Lyo 2", site.dryer)) }
@@ -50,7 +50,7 @@ test "the first screen puts the next loading first, and tells each person what i
     expect tab.texts(css(".dryer .badge")) == ["Ready to load", "Not ready", "Nothing planned"]
     expect tab.texts(css(".standing")) == [
       "Everything is valid together until today 12:30 PM, when Filter check expires.",
-      "1 of 3 valid now, with 1 to do and 1 to verify.",
+      "0 of 3 valid now, with 1 to do and 2 to verify.",
       "There's no checklist yet.",
     ]
     expect tab.texts(css(".next-up li > *")) == [

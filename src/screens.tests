@@ -63,3 +63,11 @@ test "no screen is wider than a phone" with scenarios, test_tabs {
     }
   })
 }
+
+test "random clicks and typing never break the page" with scenarios, test_tabs {
+  set_time_limit(2m)
+  play(() => {
+    site = busy_site()
+    site.open_board(each(copy site.sam, copy site.bo)).run_random_steps(60)
+  })
+}

@@ -46,12 +46,14 @@ test "a supervisor plans a loading, moves it and calls it off, and an operator's
     sam.type("Loading time", "2027-03-01T12:00")
     sam.click("Plan it")
     expect sam.is_visible("B-1041, today 12:00 PM") and sam.is_visible("In 2 h 59 min")
+    expect sam.count(css(".verdict .warning")) == 0
 
     sam.type(slider, "6")
     sam.click("Make this the plan")
     sam.click("Save")
     expect sam.is_visible("B-1041, today 2:00 PM") and sam.is_visible("No slip")
     expect becomes_true(5s, () => ann.is_visible("Repeat: finish after today 10:00 AM"))
+    expect ann.texts(css(".verdict .warning")) == ["That isn't long enough for the planned time."]
     expect ann.count(css(".plan button")) == 0
 
     sam.click("Call off")

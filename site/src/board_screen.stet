@@ -19,7 +19,7 @@ view BoardScreen(id: Text) at "/dryers/{id}" in DryerFrame {
   live clock = times.server_clock(@board.now)
 
   <div class="board-top">
-    <Verdict preparations={@board.preparations} now={@clock.now}>
+    <Verdict preparations={@board.preparations} planned={@board.plan?.at} now={@clock.now}>
       if @board.plan is some(plan) {
         <LoadButton board={@board} plan={plan} now={@clock.now}/>
       }

@@ -6,7 +6,7 @@ import ./advice_text
 import ./plan_card { LastLoading }
 import ./timeline { Frame, Ruler }
 import ./times
-import ./together_row { TogetherTrack }
+import ./together_row { TogetherCaption, TogetherTrack }
 import ./verdict
 
 pub view DryerCard(board: Board) {
@@ -41,17 +41,22 @@ pub view DryerCard(board: Board) {
       if board.plan is not none and not board.preparations.is_empty() {
         <Ruler frame={@frame}/>
         <TogetherTrack preparations={board.preparations} frame={@frame}/>
+        <TogetherCaption preparations={board.preparations} frame={@frame}/>
       }
       <NextUp board={board} frame={@frame}/>
     </div>
   </article>
 }
 
-// What this person can verify, and then the steps to do, in the order that they become useful.
+// What's worth this person's verifying, and then the steps to do, in the order that they become
+// useful.
 view NextUp(board: Board, frame: Frame) {
   live now = frame.now
   live loading = frame.loading else @now
-  live to_verify = board.preparations.filter(it => it.awaits_verification_by(board.viewer_id, @now))
+  live to_verify = board.preparations.filter(it => {
+    it.awaits_verification_by(board.viewer_id, @now) and not advice.needs_doing(it, @now, @loading)
+  })
+
   live to_do = advice.outstanding(board.preparations, @now, @loading)
     .sorted_by(it => advice.useful_after(it.step, @loading))
 

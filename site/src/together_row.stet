@@ -6,32 +6,15 @@ import ./timeline { Bar, Frame, Track }
 import ./times { length, when }
 
 pub view TogetherRow(preparations: List<Preparation>, frame: Frame) {
-  live now = frame.now
-
   <div class="step together-row">
     <div class="step-name"><h3>"All together"</h3></div>
     <div class="step-middle">
       <TogetherTrack preparations={preparations} frame={frame}/>
-      <p class="signatures">
-        if open_window(preparations, @now) is some(window) {
-          <span>
-            "Valid together until {when(window.until, @now)}"
-            if not readiness.is_ready_at(preparations, @now) { ", once verified" }
-          </span>
-        }
-        if forecast(preparations, frame) is some(window) {
-          from = if window.from == @now { "now" } else { when(window.from, @now) }
-          <span>
-            "Possible between {from} and {when(window.until, @now)}, if steps are done as advised"
-          </span>
-        } else if open_window(preparations, @now) is none {
-          <span>"The steps aren't valid together now"</span>
-        }
-      </p>
+      <TogetherCaption preparations={preparations} frame={frame}/>
     </div>
     <div class="step-next">
       if frame.loading is some(at) {
-        <p class="advice margin">{margin(preparations, @now, at)}</p>
+        <p class="advice margin">{margin(preparations, frame.now, at)}</p>
       }
     </div>
   </div>
@@ -47,6 +30,27 @@ pub view TogetherTrack(preparations: List<Preparation>, frame: Frame) {
       <Bar axis={frame.axis} span={window} class="together" class.unverified={not is_verified}/>
     }
   </Track>
+}
+
+pub view TogetherCaption(preparations: List<Preparation>, frame: Frame) {
+  now = frame.now
+
+  <p class="signatures">
+    if open_window(preparations, now) is some(window) {
+      <span>
+        "Valid together until {when(window.until, now)}"
+        if not readiness.is_ready_at(preparations, now) { ", once verified" }
+      </span>
+    }
+    if forecast(preparations, frame) is some(window) {
+      from = if window.from == now { "now" } else { when(window.from, now) }
+      <span>
+        "Possible between {from} and {when(window.until, now)}, if steps are done as advised"
+      </span>
+    } else if open_window(preparations, now) is none {
+      <span>"The steps aren't valid together now"</span>
+    }
+  </p>
 }
 
 fn open_window(preparations: [Preparation], now: Moment) -> Span? {

@@ -6,7 +6,7 @@ import ../../share/readiness
 import ./advice_text { names }
 import ./times { when }
 
-pub view Verdict(preparations: List<Preparation>, now: Moment, children: view()) {
+pub view Verdict(preparations: List<Preparation>, planned: Moment?, now: Moment, children: view()) {
   live is_ready = readiness.is_ready_at(preparations, now)
 
   <section class="card verdict" class.ready={@is_ready}>
@@ -16,6 +16,12 @@ pub view Verdict(preparations: List<Preparation>, now: Moment, children: view())
         if @is_ready { "Ready to load" } else { "Not ready to load" }
       </h2>
       <p>{explanation(preparations, now)}</p>
+      if @is_ready
+          and planned is some(at)
+          and at > now
+          and not readiness.is_ready_at(preparations, at) {
+        <p class="warning">"That isn't long enough for the planned time."</p>
+      }
     </div>
     children()
   </section>
