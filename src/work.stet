@@ -47,8 +47,12 @@ fn check_finish(current: Preparation, at: Moment, now: Moment) {
     fail calls.invalid("Work from that long ago has already expired.", field: "finished_at")
   }
 
-  if current.span() is some(earlier) and at < earlier.from {
-    fail calls.invalid("This step has been done again since that time.", field: "finished_at")
+  // Otherwise a colleague could enter the same work again, for whoever did it to verify.
+  if current.span() is some(earlier) and at <= earlier.from {
+    fail calls.invalid(
+      "This step is already recorded for that time or later.",
+      field: "finished_at",
+    )
   }
 }
 

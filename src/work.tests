@@ -57,7 +57,8 @@ test "a life runs from when the work was finished, which has to be a time that m
     for (at, refusal) in [
       (now + 1m, "That time hasn't come yet."),
       (now - 4h, "Work from that long ago has already expired."),
-      (now - 2h, "This step has been done again since that time."),
+      (now - 2h, "This step is already recorded for that time or later."),
+      (now - 1h, "This step is already recorded for that time or later."),
     ] {
       expect site.bo.send(site.recording("Filter check", finished_at: at)) fails e
         and e.message == refusal
