@@ -133,7 +133,7 @@ nav.segmented [aria-current] { background: var(--selected); color: var(--primary
 
 /* ## The history, and a loading's record */
 
-.history { padding-block: 0.25rem }
+.history, .people { padding-block: 0.25rem }
 .history > li { overflow-wrap: anywhere }
 .history > li > svg { flex: none; margin-top: 0.2rem }
 .history time { font-size: 0.8125rem }
