@@ -1,9 +1,15 @@
+import calls { Edit, Seen }
 import server/access_test { Customer }
-import server/scenarios { anonymous }
+import server/scenarios { TestClient, anonymous }
 import server/two_worlds
+import ../share/dryer { Life, StepDetails }
 import ./account { signed_in }
+import ./crew
 import ./main { play }
 import ./people { invited }
+import ./plans
+import ./dryers
+import ./checklists
 
 // Everyone at the site works on the same dryers, so this checks the roles, and that nobody gets in
 // without an account. It finds each export by itself.
@@ -15,15 +21,22 @@ test "each route is only for the roles that may use it" with scenarios {
 // The test above lets a `:shared` route send anything. This one plays a scene twice, changing only
 // a secret, and fails if any route then sends an outsider something different.
 test "an operator can't tell what a colleague's email address is" with scenarios {
-  set_time_limit(5m)
+  set_time_limit(15m)
   two_worlds.run(play, worlds => {
-    (admin, (bo, _)) = (signed_in("admin"), invited("bo"))
+    (admin, site) = (signed_in("admin"), crew.set_up())
+    plan = site.plan("12:00")
+    site.complete_all()
     _ = worlds.secretly_either(
       owner: admin,
-      outsiders: [bo, anonymous()],
-      () => admin.post_call(Server.people.invite("Ann", "ann@example.com", :operator)),
-      () => admin.post_call(Server.people.invite("Ann", "amy@example.com", :operator)),
+      outsiders: [copy site.bo, anonymous()],
+      () => admin.post_call(Server.people.invite("Cy", "cy@example.com", :operator)),
+      () => admin.post_call(Server.people.invite("Cy", "cyril@example.com", :operator)),
     )
+
+    // The test finds most calls by itself, but not these.
+    _ = site.bo.post_call(Server.plans.change(site.dryer, Edit.of(plan, plan)))
+    _ = site.bo.post_call(Server.plans.cancel(site.dryer, Seen.of(plan)))
+    _ = site.bo.send(site.loading())
   })
 }
 
@@ -49,6 +62,7 @@ fn set_up_users(name: Str) -> Customer {
   (supervisor, _) = invited("boss-{name}", :supervisor)
   (leaver, leaver_id) = invited("left-{name}", :supervisor)
   admin.send(Server.people.set_disabled(leaver_id, true))
+  set_up_dryer(supervisor, operator, name)
   Customer {
     people: [copy operator],
     staff: [admin, copy supervisor],
@@ -58,4 +72,30 @@ fn set_up_users(name: Str) -> Customer {
       (supervisor, only_for_admins),
     ],
   }
+}
+
+// With real ids to use, a refusal can only be for the caller's role.
+fn set_up_dryer(supervisor: TestClient, operator: TestClient, name: Str) {
+  dryer = supervisor.send(Server.dryers.add("Dryer of {name}"))
+  for step in ["Cleaning", "Leak test"] {
+    details = StepDetails { name: step, life: Life { amount: 4 } }
+    supervisor.send(Server.checklists.add_step(dryer, details))
+  }
+
+  steps = supervisor.send(Server.dryers.one(dryer)).steps
+  renamed = Edit.of(steps[0].details, StepDetails { ..steps[0].details, name: "Washing" })
+  _ = supervisor.send(Server.checklists.change_step(dryer, steps[0].id, renamed))
+  supervisor.send(Server.checklists.move_step(dryer, steps[1].id, steps[0].id))
+
+  _ = supervisor.send(Server.dryers.add("Copy for {name}", dryer))
+
+  site = crew.Crew { sam: supervisor, ann: operator, bo: supervisor, dryer }
+  _ = site.plan("12:00")
+  for step in site.steps() {
+    site.complete(step.details.name, finished_at: crew.monday("08:00"))
+  }
+
+  _ = operator.send(site.loading())
+  _ = site.plan("14:00")
+  site.ann.send(site.recording("Washing"))
 }
