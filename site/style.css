@@ -12,8 +12,11 @@
 .sign-in-again::backdrop { background: var(--background) }
 fieldset[name=code] { display: contents }
 
+/* ## Forms and the checklist */
+
 .form-dialog { width: 30rem }
 .form-dialog > h2 { margin-bottom: 1rem }
+.form-dialog form > p { margin-block: 0 }
 .field-pair { display: grid; grid-template-columns: 1fr 1fr; gap: 0.75rem; align-items: start }
 nav.segmented [aria-current] { background: var(--selected); color: var(--primary-text) }
 
@@ -22,12 +25,19 @@ nav.segmented [aria-current] { background: var(--selected); color: var(--primary
   display: flex; align-items: center; gap: 0.75rem; padding: 0.75rem 1rem;
   border: 1px solid var(--border); border-radius: var(--radius); background: var(--card);
 }
-.step-text { display: grid; flex: 1; min-width: 0; overflow-wrap: anywhere }
+.step-summary { display: flex; flex: 1; align-items: center; gap: 0.25rem 1rem; min-width: 0 }
+.step-text { display: grid; flex: 1; overflow-wrap: anywhere }
 .step-life { display: grid; text-align: end }
 
 .facts { display: grid; grid-template-columns: auto 1fr; gap: 0.5rem 1.5rem }
 .facts dt { color: var(--muted-foreground); font-weight: normal }
 .facts dd { margin: 0; overflow-wrap: anywhere }
+
+@media (max-width: 40rem) {
+  .checklist > li { gap: 0.25rem; padding-inline: 0.5rem }
+  .step-summary { display: grid; padding-inline: 0.25rem }
+  .step-life { text-align: start }
+}
 
 /* ## The list of dryers */
 
@@ -103,15 +113,15 @@ nav.segmented [aria-current] { background: var(--selected); color: var(--primary
 .track { position: relative; min-height: 2.5rem }
 .past, .loading-line { position: absolute; inset-block: 0 -1px }
 .past { left: 0; border-right: 1px solid var(--foreground); background: color-mix(in srgb, var(--row, var(--card)) 55%, transparent) }
-.loading-line { margin-left: -1px; border-left: 2px solid var(--primary) }
+.loading-line { margin-left: -1px; border-left: 2px solid var(--chart-1) }
 
 .bar { --color: var(--success-mark); position: absolute; top: 0.625rem; height: 1rem; min-width: 2px; border-radius: 3px; background: var(--color); print-color-adjust: exact }
 .bar.short { --color: var(--warning-mark) }
-.bar.together { --color: var(--primary) }
+.bar.together { --color: var(--chart-1) }
 .bar.unverified { background: repeating-linear-gradient(135deg, var(--color) 0 3px, transparent 3px 7px); box-shadow: inset 0 0 0 1px var(--color) }
 .bar.runs-on { clip-path: polygon(0 0, calc(100% - 0.5rem) 0, 100% 50%, calc(100% - 0.5rem) 100%, 0 100%) }
-.bar.possible { border: 1px dashed var(--primary); background: color-mix(in srgb, var(--primary) 14%, transparent) }
-.bar.useful { top: 1.875rem; height: 0.375rem; border-radius: 3px 0 0 3px; --color: var(--primary) }
+.bar.possible { border: 1px dashed var(--chart-1); background: color-mix(in srgb, var(--chart-1) 14%, transparent) }
+.bar.useful { top: 1.875rem; height: 0.375rem; border-radius: 3px 0 0 3px; --color: var(--chart-1) }
 
 .legend {
   display: flex; flex-wrap: wrap; gap: 0.25rem 1.25rem; margin: 0; padding: 0.75rem 1.25rem;
@@ -125,6 +135,7 @@ nav.segmented [aria-current] { background: var(--selected); color: var(--primary
   .step { grid-template-columns: minmax(0, 1fr); padding-inline: 1rem }
   .step-name { display: flex; flex-wrap: wrap; align-items: baseline; gap: 0.25rem 0.5rem; padding-bottom: 0.25rem }
   .step-next { padding-top: 0 }
+  .step-middle > .track { height: 2.5rem }
   .ruler { grid-column: 1 }
   .tick:nth-child(odd) { display: none }
   .slip label { flex: 1 0 100%; }
@@ -134,6 +145,7 @@ nav.segmented [aria-current] { background: var(--selected); color: var(--primary
 /* ## The history, and a loading's record */
 
 .history, .people { padding-block: 0.25rem }
+.people > li { align-items: center; gap: 0.5rem }
 .history > li { overflow-wrap: anywhere }
 .history > li > svg { flex: none; margin-top: 0.2rem }
 .history time { font-size: 0.8125rem }

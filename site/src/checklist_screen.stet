@@ -79,15 +79,17 @@ view SortableSteps(dryer_id: Str, steps: List<Step>) {
 view StepText(step: Step) {
   live details = step.details
 
-  <div class="step-text">
-    <strong>{@details.name}</strong>
-    if not @details.procedure.is_blank() { <small class="muted">{@details.procedure}</small> }
-  </div>
-  <div class="step-life">
-    <span>"Valid for {@details.life.text()}"</span>
-    if @details.minutes_to_do is some(minutes) {
-      <small class="muted">"Takes about {minutes.with_noun("minute", "minutes")}"</small>
-    }
+  <div class="step-summary">
+    <div class="step-text">
+      <strong>{@details.name}</strong>
+      if not @details.procedure.is_blank() { <small class="muted">{@details.procedure}</small> }
+    </div>
+    <div class="step-life">
+      <span>"Valid for {@details.life.text()}"</span>
+      if @details.minutes_to_do is some(minutes) {
+        <small class="muted">"Takes about {minutes.with_noun("minute", "minutes")}"</small>
+      }
+    </div>
   </div>
 }
 

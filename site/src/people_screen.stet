@@ -19,9 +19,7 @@ view PeopleScreen() at "/people" in Shell {
     <header>
       <hgroup>
         <h1>"People"</h1>
-        <p>
-          "Give each person one account, since that's how a step's verifier is told from its doer."
-        </p>
+        <p>"Give each person just one account, so that nobody can verify their own work."</p>
       </hgroup>
       <button class="primary" on.click={@is_inviting = true}>
         <Icon name={icons.user_plus}/>
