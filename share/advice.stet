@@ -52,3 +52,16 @@ pub fn possible_window(preparations: [Preparation], now: Moment, loading: Moment
 
   window
 }
+
+// Returns the first time from `loading` on by which the outstanding steps could be finished, if
+// they were all started now. Waiting for a slow step can cost another its life, which may be slower
+// yet.
+pub fn soonest_loading(preparations: [Preparation], now: Moment, loading: Moment) -> Moment {
+  var soonest = loading
+  loop {
+    steps = outstanding(preparations, now, soonest)
+    done = now + 1m * (steps.filter_map(it => it.step.details.minutes_to_do).max() else 0)
+    if done <= soonest { return soonest }
+    soonest = done
+  }
+}

@@ -25,3 +25,15 @@ test "the possible window opens with the last useful time, and closes with the f
   expect possible_window([cleaning, leak_test], hour(1), hour(3))
     == Span { from: hour(1), until: hour(8) }
 }
+
+fn taking(hours: Int, take preparation: Preparation) -> Preparation {
+  preparation.step.details.minutes_to_do = 60 * hours
+  preparation
+}
+
+test "waiting for one step can expire another, which puts the loading back again" {
+  (missing, expiring) = (taking(2, not_done(8)), taking(5, done_at(hour(0), 3)))
+  expect soonest_loading([missing, expiring], hour(0), hour(2)) == hour(2)
+  expect soonest_loading([missing, expiring], hour(1), hour(2)) == hour(6)
+  expect soonest_loading([missing, expiring], hour(1), hour(7)) == hour(7)
+}

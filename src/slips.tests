@@ -175,3 +175,19 @@ test "an overlap that still lacks a verification is drawn as one" {
       == ["8:00 AM", "12:00 PM", "4:00 PM", "8:00 PM", "Tue", "4:00 AM"]
   })
 }
+
+test "the board warns when waiting for a slow step will cost another its life" {
+  play(() => {
+    site = crew.set_up()
+    site.complete("Cleaning")
+    site.complete("Filter check", finished_at: monday("06:15"))
+    _ = site.plan("10:00")
+    tab = site.open_board(site.ann)
+    warning = "Unless the work is already under way, it can't be finished before today 10:30 AM."
+    expect tab.texts(css(".slip .warning")) == ["{warning} That means repeating Filter check too."]
+    tab.type(slider, "1")
+    expect tab.texts(css(".slip .warning")) == [warning]
+    tab.type(slider, "3")
+    expect tab.count(css(".slip .warning")) == 0
+  })
+}

@@ -51,6 +51,7 @@ pub view SlipControl(board: Board, plan: Plan, may_change: Bool, now: Moment, ed
     </label>
     <strong class="slip-amount">{@label}</strong>
     <p role="status">{consequence(board, now, @loading)}</p>
+    if delay(board, now, @loading) is some(warning) { <p class="warning">{warning}</p> }
     if @stop > 0 {
       <div class="row end">
         <button class="small ghost" on.click={@stop = 0}>"Back to the plan"</button>
@@ -77,4 +78,16 @@ fn consequence(board: Board, now: Moment, loading: Moment) -> Text {
   }
 
   if loading == now { "To load now, {work}." } else { "To load {when(loading, now)}, {work}." }
+}
+
+fn delay(board: Board, now: Moment, loading: Moment) -> Text? {
+  soonest = advice.soonest_loading(board.preparations, now, loading)
+  if soonest == loading { return none }
+  casualties = advice.outstanding(board.preparations, now, soonest)
+    .filter(it => not advice.needs_doing(it, now, loading))
+
+  warning =
+    "Unless the work is already under way, it can't be finished before {when(soonest, now)}."
+  if casualties.is_empty() { return warning }
+  "{warning} That means repeating {names(casualties)} too."
 }
