@@ -47,6 +47,17 @@ test "a supervisor puts the steps in order" {
   })
 }
 
+test "a step is moved on the page with the keys" with test_tabs {
+  play(() => {
+    site = crew.set_up()
+    tab = site.sam.open_tab("/dryers/{site.dryer}/checklist")
+    tab.focus("Move Cleaning")
+    for key in ["space", "down", "space"] { tab.press(key) }
+    expect tab.texts(css(".step-text strong")) == ["Leak test", "Cleaning", "Filter check"]
+    expect site.steps()[1].details.name == "Cleaning"
+  })
+}
+
 test "an operator reads the checklist, and can't change it" with test_tabs {
   play(() => {
     site = crew.set_up()
