@@ -1,6 +1,7 @@
 import calls { Edit, Seen }
 import test_tabs { css }
 import server/scenarios { move_clock, wait }
+import ../share/dryer { Life, StepDetails }
 import ./crew { Crew, monday }
 import ./main { play }
 import ./checklists
@@ -14,6 +15,9 @@ test "a loading's record shows who did and verified each step, and outlasts chan
     site = crew.set_up()
     site.complete_all()
     _ = site.plan("12:00")
+    step = site.step("Leak test")
+    longer = Edit.of(step.details, StepDetails { ..step.details, life: Life { amount: 12 } })
+    _ = site.sam.send(Server.checklists.change_step(site.dryer, step.id, longer))
     move_clock(2h)
     tab = site.open_board(site.sam)
     tab.click("Record loading")
@@ -29,6 +33,8 @@ test "a loading's record shows who did and verified each step, and outlasts chan
       == ["Cleaning", "Leak test", "Filter check"]
     expect tab.texts(css("td:nth-child(4) .two-lines span"))
       == ["Mar 4, 2027, 6:00 AM", "Mar 1, 2027, 3:00 PM", "Mar 1, 2027, 12:30 PM"]
+    expect tab.texts(css("td:nth-child(4) small"))
+      == ["A life of 3 days", "A life of 8 hours", "A life of 4 hours"]
     expect tab.texts(css("td:nth-child(2) .two-lines > *"))[2..4] == ["Ann", "Mar 1, 2027, 7:00 AM"]
     expect tab.texts(css("td:nth-child(3) .two-lines > *"))[2..4] == ["Bo", "Mar 1, 2027, 9:00 AM"]
   })

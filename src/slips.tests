@@ -70,6 +70,10 @@ test "once the planned time has passed, steps are judged against the present" {
     move_clock(4h)
     tab = site.open_board(site.ann)
     expect tab.is_visible("Overdue by 1 h") and tab.is_visible("To load now, repeat Filter check.")
+    expect tab.is_visible("2 of 3 valid now, with 1 to repeat.")
+    expect site.bo.open_tab("/").texts(css(".next-up li > *"))
+      == ["Filter check", "Repeat: any time from now"]
+    expect site.sam.open_tab("/").texts(css(".flag")) == ["Loading now"]
     tab.type(slider, "6")
     expect tab.is_visible("To load today 3:15 PM, repeat Leak test and Filter check.")
   })
