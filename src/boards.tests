@@ -92,7 +92,7 @@ test "a step expires on a screen that has lost its connection" {
   })
 }
 
-test "the board goes by the server's clock, and not the device's" {
+test "a board that's opened hours later says how long ago a step expired" {
   play(() => {
     site = crew.set_up()
     site.complete("Filter check")
