@@ -2,8 +2,9 @@
 
 ## Open questions
 - **Can repeating one step spoil another?** Cleaning again may well undo a sterilization. The brief doesn't link steps, so the app doesn't. Anyone can reject the spoiled step by hand.
-- **Does a changed life apply to work that's already done?** We took the safer answer both ways. A shorter life applies at once, and a longer one only from the next completion.
+- **Does a changed life apply to work that's already done?** We took the safer answer both ways. A shorter life applies at once, and work never gets more than the life that its step had when it was recorded. So undoing a mistaken shortening gives the work its first life back.
 - **Can a loading that was recorded by mistake be undone?** Not today. The page asks first, and the record is then permanent.
+- **Should a signature ask for the password again?** It doesn't, so on a shared terminal people have to sign out.
 - **Who should hand out accounts?** Supervisors can invite operators. The app tells people apart by their accounts, so it can't stop a supervisor who invites a second address of their own from verifying their own work.
 
 ## Rules that always hold
@@ -20,7 +21,7 @@
 - Nobody signs in someone else's name, or for another time than the present.
 - Work can't be recorded before it's finished.
 - A completion never lasts longer than the life that its step had when it was recorded.
-- A completion that has been rejected never counts again.
+- A completion that has been rejected never counts again. The step has to be recorded and verified afresh.
 
 ### Loading
 - Loading is recorded only while every step on the checklist is verified and unexpired, judged at the moment the button is pressed.
@@ -28,3 +29,18 @@
 - A loading uses up its preparations, and work from before it can't count toward the next one.
 - A loading's record and a dryer's history are never changed or removed.
 - Every change to a dryer is in its history.
+
+## Other rules that you'd notice
+- A life runs from when the work was finished, and not from its verification. At the very moment that it ends, the step has expired.
+- The moment of a press is when it reaches the server. It's also refused if the plan or a step has changed since it was on the screen.
+- An operator may give an earlier finishing time, and the verifier sees that it was entered later. It's refused if the work would already have expired, or if it's no later than the unrejected work that it replaces.
+- Anyone may reject work, with a reason, even their own or after it's verified. That's also how a wrong entry is corrected.
+- Expired work can't be verified. Work that's in the future because the server's clock was set back doesn't count.
+- A dryer has one planned loading at a time, in the next 366 days, and needs one to be loaded. It can be loaded before or after the planned time.
+- Once the planned time has passed, the advice is for loading now.
+- Steps belong to the dryer. They can be done with nothing planned, and they outlast a plan that's changed or called off.
+- The slider only changes your own screen, until a supervisor makes its time the plan.
+- Hints on when to start assume that steps can be done side by side, and that none is under way.
+- Renaming a step keeps its work, and removing one discards it. Dryers can be renamed, but not removed.
+- No two dryers, and no two steps of one dryer, have the same name.
+- Times are shown and entered in the device's time zone.
