@@ -1,6 +1,7 @@
 # Notes
 
 ## Open questions
+- **May rejected work be entered again without being done again?** Today it may, by anyone and with the same finishing time, since that's how a wrong reading or an entry under the wrong account is corrected. So if Bo enters Ann's rejected work as his own, Ann can verify it. Refusing the same time would block honest corrections, and a minute's difference would get round it. The history shows both entries and the rejection, but the verifier's dialog doesn't. If that isn't enough, a rejection should say whether the entry or the work was wrong.
 - **Can repeating one step spoil another?** Cleaning again may well undo a sterilization. The brief doesn't link steps, so the app doesn't. Anyone can reject the spoiled step by hand.
 - **Does a changed life apply to work that's already done?** We took the safer answer both ways. A shorter life applies at once, and work never gets more than the life that its step had when it was recorded. So undoing a mistaken shortening gives the work its first life back.
 - **Can a loading that was recorded by mistake be undone?** Not today. The page asks first, and the record is then permanent.
@@ -21,7 +22,7 @@
 - Nobody signs in someone else's name, or for another time than the present.
 - Work can't be recorded before it's finished.
 - A completion never lasts longer than the life that its step had when it was recorded.
-- A completion that has been rejected never counts again. The step has to be recorded and verified afresh.
+- A completion that has been rejected never counts again. The step has to be recorded and verified afresh, though the new entry may give the same finishing time.
 
 ### Loading
 - Loading is recorded only while every step on the checklist is verified and unexpired, judged at the moment the button is pressed.

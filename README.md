@@ -12,7 +12,8 @@ NOTES.md has the open questions, who may do what, and the rules. It's no validat
 `stet prove` shows these for every call that changes the data, including any that's added later. The proofs take the store's word for what it saves, and the server's clock for the time.
 - A loading is saved only if the checklist has steps, and each is verified by someone else and unexpired when the press reaches the server. Its record is a true copy of them, and they're then used up.
 - Nobody signs in another's name or for another time, and a repeat starts out unverified.
-- No step counts for longer than the life it had when it was recorded, and a rejection can only be replaced by new work.
+- No step counts for longer than the life it had when it was recorded.
+- A rejected entry can only be replaced by a new entry, which is signed by whoever makes it and starts out unverified. It may give the same finishing time, so this doesn't show that the work was done again.
 - Work isn't dated back to before the last loading. Finding that loading is only tested.
 - Only a supervisor or an admin changes a checklist or a plan, except that a loading ends its plan.
 - Records and history are never changed, and each change to a dryer adds a line to its history. What the line says is only tested.

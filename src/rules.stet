@@ -39,9 +39,25 @@ pub fn new_work_has_its_steps_life(before: State, after: State) -> Bool {
   })
 }
 
-pub fn rejections_stand(before: State, after: State) -> Bool {
+// The new entry may give the same finishing time, since that's how a wrong reading or a wrong
+// account is put right. Nothing that's saved can show whether the work was really done again.
+pub fn rejections_stand(before: State, after: State, tx: Tx) -> Bool {
   after.completions.all_changes(before.completions, (_, was, changed) => {
-    was?.review is not some(:rejected(_)) or was?.work != changed?.work
+    (some(earlier), some(completion)) = (was, changed) else return true
+    earlier.review is not :rejected(_)
+      or (completion.work.attempt > earlier.work.attempt
+        and is_by_caller(completion.work.signed, before, tx)
+        and completion.review is :pending)
+  })
+}
+
+// Work that's finished just now always passes, so a clock that was once wrong can't lock a step.
+pub fn repeats_are_later(before: State, after: State, tx: Tx) -> Bool {
+  after.completions.all_changes(before.completions, (_, was, changed) => {
+    (some(earlier), some(work)) = (was, changed?.work) else return true
+    if work == earlier.work { return true }
+    is_later = work.finished_at == tx.now or work.finished_at > earlier.work.finished_at
+    work.attempt == earlier.work.attempt + 1 and (is_later or earlier.review is :rejected(_))
   })
 }
 

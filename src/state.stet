@@ -90,9 +90,17 @@ pub State is saved_state.Stored {
     )
     proved require kept_lives
 
-    kept_rejections =
-      tx.keeps_rule("rejected work never counts again", rules.rejections_stand(before, after))
+    kept_rejections = tx.keeps_rule(
+      "a rejected entry gives way only to a new one",
+      rules.rejections_stand(before, after, tx),
+    )
     proved require kept_rejections
+
+    kept_order = tx.keeps_rule(
+      "a repeat is the next attempt, and is later than any unrejected work that it replaces",
+      rules.repeats_are_later(before, after, tx),
+    )
+    proved require kept_order
 
     kept_readiness = tx.keeps_rule(
       "a loading needs every step verified and unexpired at that moment",

@@ -9,8 +9,10 @@ const life = Life { amount: 4 }
 
 fn signed(name: Str, at: Moment = now) -> Signature { Signature { user_id: name, name, at } }
 
+// Work that's done now is a repeat of the sample's.
 fn work_by(name: Str, at: Moment = now) -> Work {
-  Work { attempt: 1, finished_at: at, life, note: "", signed: signed(name, at: at) }
+  attempt = if at < now { 1 } else { 2 }
+  Work { attempt, finished_at: at, life, note: "", signed: signed(name, at: at) }
 }
 
 // Ann did all three steps an hour ago. One is verified, one is pending and one was rejected.
@@ -97,11 +99,29 @@ test "work gets the life that its step has" {
     == "work gets the life that its step has"
 }
 
-test "rejected work never counts again" {
+test "a rejected entry gives way only to a new one" {
+  rule = "a rejected entry gives way only to a new one"
   expect rule_against("ann", "rejected", work_by("ann"), :pending) is none
   review = each(Review.pending, Review.verified(signed("bo")))
-  expect rule_against("bo", "rejected", work_by("ann", at: now - 1h), review)
-    == "rejected work never counts again"
+  expect rule_against("bo", "rejected", work_by("ann", at: now - 1h), review) == rule
+  expect rule_against("ann", "rejected", Work { ..work_by("ann"), attempt: 1 }, :pending) == rule
+
+  reworded = Rejection { reason: "It was nearly fine.", signed: signed("bo") }
+  expect rule_against("bo", "rejected", work_by("ann", at: now - 1h), :rejected(reworded)) == rule
+}
+
+test "a repeat is the next attempt, and is later than any unrejected work that it replaces" {
+  rule = "a repeat is the next attempt, and is later than any unrejected work that it replaces"
+  step = each("pending", "verified")
+  (later, same) = (
+    Work { ..work_by("bo"), finished_at: now - 1h + 1ms },
+    Work { ..work_by("bo"), finished_at: now - 1h },
+  )
+
+  expect rule_against("bo", step, later, :pending) is none
+  expect rule_against("bo", step, same, :pending) == rule
+  expect rule_against("bo", "rejected", same, :pending) is none
+  expect rule_against("bo", step, Work { ..later, attempt: each(1, 3) }, :pending) == rule
 }
 
 test "only a supervisor plans, moves or cancels a loading" {

@@ -70,6 +70,28 @@ test "a life runs from when the work was finished, which has to be a time that m
   })
 }
 
+// This is the first of the open questions in NOTES.md.
+test "anyone may enter rejected work again with the same time, but it needs a new verification" {
+  play(() => {
+    site = crew.set_up()
+    finished = crew.monday("08:00")
+    site.ann.send(site.recording("Leak test", finished_at: finished))
+    for_old_entry = site.verifying("Leak test")
+    site.sam.send(for_old_entry)
+    site.sam.send(site.rejecting("Leak test"))
+
+    (worker, colleague) = each((copy site.ann, copy site.bo), (copy site.bo, copy site.ann))
+    worker.send(site.recording("Leak test", finished_at: finished))
+    expect site.status("Leak test") is :unverified
+    expect site.sam.send(for_old_entry) fails e and e.message.contains("has been repeated since")
+    expect worker.send(site.verifying("Leak test")) fails e and e.kind is :forbidden
+
+    colleague.send(site.verifying("Leak test"))
+    expect site.status("Leak test") is :valid
+    expect site.preparation("Leak test").span()?.until == crew.monday("16:00")
+  })
+}
+
 test "a supervisor can't bring an expired step back by giving it a longer life" {
   play(() => {
     site = crew.set_up()
