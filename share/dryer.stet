@@ -40,5 +40,18 @@ pub data StepDetails {
 pub data Step { key id: Text, details: StepDetails }
 pub data Dryer { name: Name, steps: List<Step> = [] }
 
+// Two steps with one id would share a completion, so one verification would count for both.
+pub fn Dryer.has_distinct_ids(self) -> Bool {
+  claim result == every i in 0..@steps.size {
+    every j in 0..i { @steps[i].id != @steps[j].id }
+  }
+
+  for i, step in @steps {
+    if @steps[..i].any(earlier => earlier.id == step.id) { return false }
+  }
+
+  true
+}
+
 expect Life { amount: 72, unit: :hours }.text() == "72 hours"
 expect Life { amount: 1, unit: :days }.text() == "1 day"

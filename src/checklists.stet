@@ -9,6 +9,7 @@ import ./state { State }
 export mutation add_step(edit db: State, edit tx: Tx, dryer_id: Text, details: StepDetails) {
   var dryer = access.dryer_to_supervise(db, tx.role, dryer_id)
   step = Step { id: tx.new_id(), details }
+  if dryer.steps.any(it => it.id == step.id) { panic("the store never gives out an id twice") }
   check_name_is_free(dryer, step)
   dryer.steps.push(step)
   db.dryers.put(dryer_id, dryer)

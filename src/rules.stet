@@ -61,6 +61,21 @@ pub fn repeats_are_later(before: State, after: State, tx: Tx) -> Bool {
   })
 }
 
+// A completion that outlived its step would count for the next step to be given that id.
+pub fn completions_have_steps(before: State, after: State) -> Bool {
+  after.completions.all_changes(before.completions, (key, _, changed) => {
+    changed is none or has_step(after, key)
+  })
+    and after.dryers.all_changes(before.dryers, (id, was, _) => {
+      dryer = was else return true
+      dryer.steps.all(step => has_step(after, (id, step.id)) or not after.completions.has((id, step.id)))
+    })
+}
+
+fn has_step(db: State, key: (Text, Text)) -> Bool {
+  db.dryers.get(key.0) is some(dryer) and dryer.steps.any(step => step.id == key.1)
+}
+
 pub fn was_loaded(before: State, after: State, dryer_id: Str) -> Bool {
   after.loadings.count_under(dryer_id) > before.loadings.count_under(dryer_id)
 }

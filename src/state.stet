@@ -64,6 +64,12 @@ pub State is saved_state.Stored {
     )
     proved require kept_dryers
 
+    kept_every_dryer = tx.keeps_rule(
+      "a dryer is never removed",
+      dryers.all_changes(before.dryers, (_, _, dryer) => dryer is not none),
+    )
+    proved require kept_every_dryer
+
     kept_plans = tx.keeps_rule(
       "only a supervisor plans, moves or cancels a loading",
       plans.all_changes(before.plans, (dryer_id, _, plan) => {
@@ -136,8 +142,38 @@ pub State is saved_state.Stored {
       rules.changes_are_in_history(before, after),
     )
     proved require kept_trail
+
+    // No mutation gives two steps one id, so the guard in `invariants` never has to refuse one.
+    if not tx.skips_proof {
+      proved require if before.is_valid() { after.is_valid() }
+    }
+  }
+
+  // These are true of the rows themselves, so a new release also tests them as it starts.
+  fn invariants(before: State, after: State, edit checks: saved_state.Checks) {
+    checks.guard_rule(
+      "the steps of a checklist have different ids",
+      after.dryers.all_changes(before.dryers, (_, _, dryer) => dryer?.has_distinct_ids() else true),
+    )
+
+    kept_steps = checks.keeps_rule(
+      "every completion belongs to a step on its dryer's checklist",
+      rules.completions_have_steps(before, after),
+    )
+    proved require kept_steps
+
+    proved require if before.is_valid() and checks.have_passed() { after.is_valid() }
   }
 }
+
+// What the proofs may assume of the saved rows.
+spec fn State.is_valid(self) -> Bool {
+  every id: Text {
+    if @dryers.row(id) is some(dryer) { dryer.has_distinct_ids() }
+  }
+}
+
+pub proof fn new_state_is_valid() { claim State {}.is_valid() }
 
 pub fn State.signature(self, tx: saved_state.Tx) -> Signature {
   Signature { user_id: tx.user_id, name: @names.get(tx.user_id) else "", at: tx.now }

@@ -63,9 +63,38 @@ test "only a supervisor can set someone else's name" {
 
 test "only a supervisor changes a dryer or its checklist" {
   id = each("lyo", "new")
-  expect broken_rule("sam", db => db.dryers.put(id, Dryer { name: "Lyo 2" })) is none
-  expect broken_rule("ann", db => db.dryers.put(id, Dryer { name: "Lyo 2" }))
+  renamed = Dryer { ..sample_state().dryers.get("lyo") else never, name: "Lyo 2" }
+  expect broken_rule("sam", db => db.dryers.put(id, renamed)) is none
+  expect broken_rule("ann", db => db.dryers.put(id, renamed))
     == "only a supervisor changes a dryer or its checklist"
+}
+
+test "a dryer is never removed" {
+  expect broken_rule("sam", db => db.dryers.remove("lyo")) == "a dryer is never removed"
+}
+
+fn rule_against_adding(step_id: Str) -> Text? {
+  step = Step { id: step_id, details: StepDetails { name: "Another step", life } }
+  broken_rule("sam", db => { _ = db.dryers.update("lyo", dryer => dryer.steps.push(step)) })
+}
+
+test "the steps of a checklist have different ids" {
+  expect rule_against_adding("another") is none
+  expect rule_against_adding(each("verified", "rejected"))
+    == "the steps of a checklist have different ids"
+}
+
+test "every completion belongs to a step on its dryer's checklist" {
+  rule = "every completion belongs to a step on its dryer's checklist"
+  expect broken_rule("sam", db => {
+    _ = db.dryers.update("lyo", dryer => dryer.steps.truncate(2))
+  }) == rule
+
+  // A release tests the rows that it starts on as a change from no rows at all.
+  var saved = sample_state()
+  expect rules.completions_have_steps(State {}, saved)
+  saved.completions.put(("lyo", "stray"), Completion { work: work_by("sam") })
+  expect not rules.completions_have_steps(State {}, saved)
 }
 
 fn rule_against(user_id: Str, step_id: Str, work: Work, review: Review) -> Text? {
@@ -146,6 +175,10 @@ fn force_loading(edit db: State, name: Str = "ann", at: Moment = now) {
 fn with_only_steps(ids: [Str]) -> State {
   var sample = sample_state()
   _ = sample.dryers.update("lyo", dryer => dryer.steps.retain(step => ids.has(step.id)))
+  for key in sample.completions.all().keys() {
+    if not ids.has(key.1) { sample.completions.remove(key) }
+  }
+
   sample
 }
 
