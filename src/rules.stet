@@ -39,6 +39,33 @@ pub fn new_work_has_its_steps_life(before: State, after: State) -> Bool {
   })
 }
 
+// While an entry stays, it can only go from pending to verified, or from either to rejected. So
+// there's no way to put another verifier in place of the first, even in two steps.
+pub fn reviews_only_go_forward(before: State, after: State) -> Bool {
+  after.completions.all_changes(before.completions, (_, was, changed) => {
+    (some(earlier), some(completion)) = (was, changed) else return true
+    if completion.work != earlier.work { return true }
+    match (earlier.review, completion.review) {
+      (:pending, _) | (:verified(_), :rejected(_)) => true
+      else => completion.review == earlier.review
+    }
+  })
+}
+
+// This works out the lives for itself, so a slip in `Preparation.span` can't pass it too.
+pub fn only_live_work_is_signed(before: State, after: State, tx: Tx) -> Bool {
+  after.completions.all_changes(before.completions, (key, _, changed) => {
+    completion = changed else return true
+    if completion.review is :rejected(_) { return true }
+    dryer = before.dryers.get(key.0) else return false
+    work = completion.work
+    work.finished_at <= tx.now < work.finished_at + work.life.duration()
+      and dryer.steps.any(step => {
+        step.id == key.1 and tx.now < work.finished_at + step.details.life.duration()
+      })
+  })
+}
+
 // The new entry may give the same finishing time, since that's how a wrong reading or a wrong
 // account is put right. Nothing that's saved can show whether the work was really done again.
 pub fn rejections_stand(before: State, after: State, tx: Tx) -> Bool {
@@ -68,12 +95,21 @@ pub fn completions_have_steps(before: State, after: State) -> Bool {
   })
     and after.dryers.all_changes(before.dryers, (id, was, _) => {
       dryer = was else return true
-      dryer.steps.all(step => has_step(after, (id, step.id)) or not after.completions.has((id, step.id)))
+      dryer.steps.all(
+        step => has_step(after, (id, step.id)) or not after.completions.has((id, step.id))
+      )
     })
 }
 
 fn has_step(db: State, key: (Text, Text)) -> Bool {
   db.dryers.get(key.0) is some(dryer) and dryer.steps.any(step => step.id == key.1)
+}
+
+// Otherwise a rejection or a verifier could be wiped out by removing the entry and adding it again.
+pub fn completions_stay(before: State, after: State) -> Bool {
+  after.completions.all_changes(before.completions, (key, _, changed) => {
+    changed is not none or not has_step(after, key) or was_loaded(before, after, key.0)
+  })
 }
 
 pub fn was_loaded(before: State, after: State, dryer_id: Str) -> Bool {

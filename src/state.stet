@@ -108,6 +108,25 @@ pub State is saved_state.Stored {
     )
     proved require kept_order
 
+    kept_reviews = tx.keeps_rule(
+      "a verification is never replaced, except by a rejection or a repeat",
+      rules.reviews_only_go_forward(before, after),
+    )
+    proved require kept_reviews
+
+    kept_live_work = tx.keeps_rule(
+      "work is only recorded or verified while it's unexpired",
+      rules.only_live_work_is_signed(before, after, tx),
+    )
+    proved require kept_live_work
+
+    // The proof of this one needs a checklist's steps to have different ids.
+    completions_stay = rules.completions_stay(before, after)
+    tx.guard_rule("a completion is only removed with its step, or by a loading", completions_stay)
+    if not tx.skips_proof {
+      proved require if before.is_valid() { completions_stay }
+    }
+
     kept_readiness = tx.keeps_rule(
       "a loading needs every step verified and unexpired at that moment",
       rules.loadings_are_ready(before, after, tx),

@@ -153,6 +153,47 @@ test "a repeat is the next attempt, and is later than any unrejected work that i
   expect rule_against("bo", step, Work { ..later, attempt: each(1, 3) }, :pending) == rule
 }
 
+test "a verification is never replaced, except by a rejection or a repeat" {
+  done = work_by("ann", at: now - 1h)
+  rejection = Rejection { reason: "No.", signed: signed("sam") }
+  expect rule_against("sam", "verified", done, :rejected(rejection)) is none
+  expect rule_against("sam", "verified", done, each(Review.pending, Review.verified(signed("sam"))))
+    == "a verification is never replaced, except by a rejection or a repeat"
+}
+
+// Returns the rule that stops Bo from verifying Ann's pending work, once its step has this life.
+fn rule_against_verifying(at: Moment, hours_of_life: Int = 4) -> Text? {
+  var before = sample_state()
+  _ = before.dryers.update("lyo", dryer => { dryer.steps[1].details.life.amount = hours_of_life })
+  verified = Completion {
+    work: work_by("ann", at: now - 1h),
+    review: :verified(signed("bo", at: at)),
+  }
+
+  broken_rule("bo", before: before, at: at, db => db.completions.put(("lyo", "pending"), verified))
+}
+
+test "work is only recorded or verified while it's unexpired" {
+  rule = "work is only recorded or verified while it's unexpired"
+  expect rule_against_verifying(each(now - 1h, now + 3h - 1ms)) is none
+  expect rule_against_verifying(each(now - 1h - 1ms, now + 3h)) == rule
+  expect rule_against_verifying(now + 1h, hours_of_life: 2) == rule
+  expect rule_against_verifying(now + 3h, hours_of_life: 24) == rule
+
+  expired = Work { ..work_by("ann"), finished_at: now - 4h }
+  expect rule_against("ann", "rejected", expired, :pending) == rule
+}
+
+test "a completion is only removed with its step, or by a loading" {
+  id = each("verified", "pending", "rejected")
+  expect broken_rule("sam", db => db.completions.remove(("lyo", id)))
+    == "a completion is only removed with its step, or by a loading"
+  expect broken_rule("sam", db => {
+    db.completions.remove(("lyo", id))
+    _ = db.dryers.update("lyo", dryer => dryer.steps.retain(step => step.id != id))
+  }) is none
+}
+
 test "only a supervisor plans, moves or cancels a loading" {
   rule = "only a supervisor plans, moves or cancels a loading"
   moved = Plan { batch: "B-1", at: now + 2h }
@@ -228,7 +269,7 @@ test "every change to a dryer adds to its history" {
   broken = broken_rule("sam", adds_history: false, db => match kind {
     0 => db.dryers.put("lyo", Dryer { name: "Lyo 2" })
     1 => db.plans.remove("lyo")
-    else => db.completions.remove(("lyo", "pending"))
+    else => db.completions.put(("lyo", "pending"), Completion { work: work_by("sam") })
   })
 
   expect broken == "every change to a dryer adds to its history"
