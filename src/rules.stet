@@ -124,6 +124,7 @@ pub fn loadings_are_ready(before: State, after: State, tx: Tx) -> Bool {
     preparations = before.preparations(key.0, dryer)
     readiness.is_ready_at(preparations, tx.now)
       and loading.preparations == preparations
+      and loading.dryer_name == dryer.name
       and before.plans.get(key.0) == loading.plan
       and is_by_caller(loading.signed, before, tx)
   })
@@ -133,6 +134,14 @@ pub fn loadings_use_up_work(before: State, after: State) -> Bool {
   after.loadings.all_changes(before.loadings, (key, _, _) => {
     dryer = before.dryers.get(key.0) else return true
     dryer.steps.all(step => not after.completions.has((key.0, step.id)))
+  })
+}
+
+// The rules above judge each loading by the rows before the change, so two at once would both pass.
+pub fn loadings_end_their_plans(before: State, after: State) -> Bool {
+  after.loadings.all_changes(before.loadings, (key, _, _) => {
+    not after.plans.has(key.0)
+      and after.loadings.count_under(key.0) <= before.loadings.count_under(key.0) + 1
   })
 }
 

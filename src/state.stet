@@ -78,6 +78,12 @@ pub State is saved_state.Stored {
     )
     proved require kept_plans
 
+    kept_plan_times = tx.keeps_rule(
+      "a loading is planned for the next 366 days",
+      plans.all_new_values(before.plans, plan => plan.at, at => tx.now < at <= tx.now + 366 * 24h),
+    )
+    proved require kept_plan_times
+
     kept_signatures = tx.keeps_rule(
       "nobody signs for someone else, or for another time",
       rules.completions_are_signed(before, after, tx),
@@ -136,6 +142,12 @@ pub State is saved_state.Stored {
     kept_used_up =
       tx.keeps_rule("a loading uses up its preparations", rules.loadings_use_up_work(before, after))
     proved require kept_used_up
+
+    kept_one_loading = tx.keeps_rule(
+      "a plan is loaded once, and that ends it",
+      rules.loadings_end_their_plans(before, after),
+    )
+    proved require kept_one_loading
 
     kept_fresh_work = tx.keeps_rule(
       "work isn't dated back to before the last loading",

@@ -202,6 +202,13 @@ test "only a supervisor plans, moves or cancels a loading" {
   expect broken_rule("ann", db => db.plans.remove("lyo")) == rule
 }
 
+test "a loading is planned for the next 366 days" {
+  (ahead, is_allowed) = each((0ms, false), (1ms, true), (8_784h, true), (8_784h + 1ms, false))
+  broken = broken_rule("sam", db => db.plans.put("new", Plan { batch: "B-2", at: now + ahead }))
+  expect broken
+    == if is_allowed { none } else { some("a loading is planned for the next 366 days") }
+}
+
 // Loads the dryer as the mutation does, with none of its checks.
 fn force_loading(edit db: State, name: Str = "ann", at: Moment = now) {
   dryer = db.dryers.get("lyo") else never
@@ -240,6 +247,33 @@ test "a loading needs every step verified and unexpired at that moment" {
   expect broken_rule("sam", before: unready, db => {
     _ = db.dryers.update("lyo", dryer => dryer.steps.truncate(1))
     force_loading(edit db, name: "sam")
+  }) == rule
+}
+
+test "a loading's record is a true copy" {
+  part = each(0..3)
+  broken = broken_rule("ann", before: with_only_steps(["verified"]), db => {
+    force_loading(edit db)
+    _ = db.loadings.update(("lyo", "first"), loading => match part {
+      0 => loading.dryer_name = "Lyo 2"
+      1 => loading.plan.batch = "B-2"
+      else => loading.preparations.clear()
+    })
+  })
+
+  expect broken == "a loading needs every step verified and unexpired at that moment"
+}
+
+test "a plan is loaded once, and that ends it" {
+  (rule, ready) = ("a plan is loaded once, and that ends it", with_only_steps(["verified"]))
+  expect broken_rule("ann", before: ready, db => {
+    force_loading(edit db)
+    db.plans.put("lyo", ready.plans.get("lyo") else never)
+  }) == rule
+
+  expect broken_rule("ann", before: ready, db => {
+    force_loading(edit db)
+    db.loadings.put(("lyo", "second"), db.loadings.get(("lyo", "first")) else never)
   }) == rule
 }
 
