@@ -37,6 +37,8 @@
 - An operator may give an earlier finishing time, and the verifier sees that it was entered later. It's refused if the work would already have expired, or if it's no later than the unrejected work that it replaces.
 - Anyone may reject work, with a reason, even their own or after it's verified. That's also how a wrong entry is corrected.
 - Expired work can't be verified. Work that's in the future because the server's clock was set back doesn't count.
+- Work can't be dated at or before the dryer's last loading, nor past any other of its loadings, which matters once the server's clock has been set back. Work that's finished just now is always taken.
+- Setting the server's clock back gives expired work its life again, since that looks just like a fast clock being put right.
 - A dryer has one planned loading at a time, in the next 366 days, and needs one to be loaded. It can be loaded before or after the planned time.
 - Once the planned time has passed, the advice is for loading now.
 - Steps belong to the dryer. They can be done with nothing planned, and they outlast a plan that's changed or called off.

@@ -154,6 +154,23 @@ pub fn new_work_follows_last_loading(before: State, after: State, tx: Tx) -> Boo
   })
 }
 
+// This goes by the times on the records, and not by their order. A loading that's dated in the
+// future is left to the rule above, or a clock that was once a year fast would be felt for a year.
+pub fn new_work_skips_no_loading(before: State, after: State, tx: Tx) -> Bool {
+  after.completions.all_changes(before.completions, (key, was, changed) => {
+    work = changed?.work else return true
+    was?.work == work
+      or work.finished_at == tx.now
+      or not before.has_loading_dated(key.0, work.finished_at, tx.now)
+  })
+}
+
+pub fn new_loadings_are_last(before: State, after: State) -> Bool {
+  after.loadings.all_changes(before.loadings, (key, was, _) => {
+    was is not none or before.last_loading(key.0) is not some((last, _)) or last.1 < key.1
+  })
+}
+
 pub fn history_is_signed(before: State, after: State, tx: Tx) -> Bool {
   after.history.all_new_values(
     before.history,

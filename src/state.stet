@@ -26,11 +26,20 @@ pub type State {
   pub completions: store.Table<(Text, Text), Completion> = store.Table(),
 
   // By the ids of the dryer and the loading, so each dryer's are in the order they happened.
-  pub loadings: store.Table<(Text, Text), Loading> = store.Table(),
+  pub loadings: store.Table<(Text, Text), Loading, store.InMemory, LoadingIndexes> = store.Table(),
   pub history: store.Table<(Text, Text), Event> = store.Table(),  // keyed in the same way
 }
 
 pub State is store.Tables
+
+// Once the clock has been set back, a dryer's loadings may be dated in another order than that.
+pub data LoadingIndexes { dated: store.Index<(Text, Moment)> }
+
+pub LoadingIndexes is store.Indexes<(Text, Text), Loading> {
+  fn add_keys(edit self, key: (Text, Text), loading: Loading) {
+    @dated.add((key.0, loading.signed.at))
+  }
+}
 
 pub const database = saved_state.Database<State>.new()
 
@@ -155,6 +164,15 @@ pub State is saved_state.Stored {
     )
     proved require kept_fresh_work
 
+    kept_past_loadings = tx.keeps_rule(
+      "work isn't dated back past any loading",
+      rules.new_work_skips_no_loading(before, after, tx),
+    )
+    proved require kept_past_loadings
+
+    // The store promises this of its ids, but the prover doesn't know that.
+    tx.guard_rule("a new loading is its dryer's last", rules.new_loadings_are_last(before, after))
+
     kept_loadings = tx.keeps_rule(
       "a loading's record is never changed",
       loadings.all_old_rows(before.loadings, _ => false),
@@ -232,6 +250,41 @@ pub fn State.preparations(self, dryer_id: Str, dryer: Dryer) -> List<Preparation
   dryer.steps.map(step => Preparation { step, completion: @completions.get((dryer_id, step.id)) })
 }
 
+// The rules and the code both call the next two, so only their claims would notice a slip.
+
+// Returns the loading that was recorded last, which is the one with the greatest id.
 pub fn State.last_loading(self, dryer_id: Str) -> ((Text, Text), Loading)? {
+  claim if result is some((key, loading)) { key.0 == dryer_id and @loadings.row(key) == loading }
+  claim every key: (Text, Text) {
+    if key.0 == dryer_id and @loadings.row(key) is not none {
+      result is some((last, _)) and key.1 <= last.1
+    }
+  }
+
   @loadings.all().under(dryer_id).reversed().limit(1).to_list().first()
+}
+
+pub fn State.has_loading_dated(self, dryer_id: Str, from: Moment, through: Moment) -> Bool {
+  claim result == any key: (Text, Text) {
+    key.0 == dryer_id
+      and @loadings.row(key) is some(loading)
+      and from <= loading.signed.at <= through
+  }
+
+  dated = @loadings.all_by(it => it.dated).from((dryer_id, from)).through((dryer_id, through))
+  found = dated.keys()
+  prove every key in found { @loadings.row(key) is not none and key.0 == dryer_id }
+  prove every key in found {
+    @loadings.row(key) is some(loading) and from <= loading.signed.at <= through
+  }
+
+  prove every key: (Text, Text) {
+    if key.0 == dryer_id
+        and @loadings.row(key) is some(loading)
+        and from <= loading.signed.at <= through {
+      found.has(key)
+    }
+  }
+
+  not found.is_empty()
 }

@@ -298,6 +298,35 @@ test "once a dryer is loaded, the record is fixed, and work isn't dated back to 
   expect (broken == "work isn't dated back to before the last loading") == (minutes_ago == 10)
 }
 
+// A dryer that's ready, and has had loadings with these ids and times.
+fn with_loadings(dated: [(Str, Moment)]) -> State {
+  var sample = with_only_steps(["verified"]), loaded = with_only_steps(["verified"])
+  force_loading(edit loaded)
+  loading = loaded.loadings.get(("lyo", "first")) else never
+  for (id, at) in dated {
+    sample.loadings.put(("lyo", id), Loading { ..loading, signed: signed("ann", at: at) })
+  }
+
+  sample
+}
+
+test "work isn't dated back past any loading" {
+  before = with_loadings([("a", now + 9_000h), ("b", now - 10m), ("c", now - 30m)])
+  (ago, is_allowed) = each((10m - 1ms, true), (10m, false), (20m, false))
+  completion = Completion { work: Work { ..work_by("ann"), finished_at: now - ago } }
+  broken =
+    broken_rule("ann", before: before, db => db.completions.put(("lyo", "verified"), completion))
+  expect broken == if is_allowed { none } else { some("work isn't dated back past any loading") }
+}
+
+test "a new loading is its dryer's last" {
+  (sorts_earlier, sorts_later) =
+    (with_loadings([("a", now - 2h)]), with_loadings([("z", now - 2h)]))
+  expect broken_rule("ann", before: sorts_earlier, db => force_loading(edit db)) is none
+  expect broken_rule("ann", before: sorts_later, db => force_loading(edit db))
+    == "a new loading is its dryer's last"
+}
+
 test "every change to a dryer adds to its history" {
   kind = each(0..3)
   broken = broken_rule("sam", adds_history: false, db => match kind {

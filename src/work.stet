@@ -21,7 +21,8 @@ export mutation record(
   seen.check_unchanged(current.completion?.work, message: "Someone has just recorded this step.")
   if finished_at is some(at) {
     check_finish(current, at, tx.now)
-    if db.last_loading(dryer_id) is some((_, loading)) and at <= loading.signed.at {
+    is_before_last = db.last_loading(dryer_id) is some((_, loading)) and at <= loading.signed.at
+    if is_before_last or db.has_loading_dated(dryer_id, at, tx.now) {
       fail calls.invalid("The dryer has been loaded since that time.", field: "finished_at")
     }
   }
