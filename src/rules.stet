@@ -1,5 +1,6 @@
 // The rules about how saved rows may change. `State.rules` holds every change to each of them.
 import server/saved_state { Tx }
+import ../share/event { Happening }
 import ../share/preparation { Completion, Signature }
 import ../share/readiness
 import ./state { State }
@@ -190,6 +191,25 @@ pub fn changes_are_in_history(before: State, after: State) -> Bool {
       before.loadings,
       (key, _, _) => history_grew(before, after, key.0),
     )
+}
+
+// A repeat overwrites its completion, so the history is all that's left of the earlier work.
+pub fn work_is_in_history(before: State, after: State) -> Bool {
+  after.completions.all_changes(before.completions, (key, _, changed) => {
+    completion = changed else return true
+    not after.history.all_changes(before.history, (line_key, _, line) => {
+      not (line_key.0 == key.0 and line is some(event) and tells_of(event.happening, completion))
+    })
+  })
+}
+
+fn tells_of(happening: Happening, completion: Completion) -> Bool {
+  match (happening, completion.review) {
+    (:recorded(_, work), :pending) | (:verified(_, work), :verified(_)) => work == completion.work
+    (:rejected(_, work, reason), :rejected(rejection)) =>
+      work == completion.work and reason == rejection.reason
+    else => false
+  }
 }
 
 fn history_grew(before: State, after: State, dryer_id: Str) -> Bool {

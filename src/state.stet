@@ -192,6 +192,12 @@ pub State is saved_state.Stored {
     )
     proved require kept_trail
 
+    kept_work_lines = tx.keeps_rule(
+      "the history has each entry, verification and rejection as it was saved",
+      rules.work_is_in_history(before, after),
+    )
+    proved require kept_work_lines
+
     // No mutation gives two steps one id, so the guard in `invariants` never has to refuse one.
     if not tx.skips_proof {
       proved require if before.is_valid() { after.is_valid() }

@@ -36,6 +36,14 @@ fn sample_state() -> State {
   sample
 }
 
+fn line_for(completion: Completion) -> Happening {
+  match completion.review {
+    :pending => :recorded("A step", completion.work)
+    :verified(_) => :verified("A step", completion.work)
+    :rejected(rejection) => :rejected("A step", completion.work, rejection.reason)
+  }
+}
+
 // Returns the rule that stops `user_id` from making this edit, if any does. Sam is the supervisor.
 fn broken_rule(
   user_id: Str,
@@ -51,6 +59,12 @@ fn broken_rule(
   }
 
   make_edit(edit after)
+  for (key, completion) in after.completions.all().to_list() {
+    if adds_history and before.completions.get(key) != completion {
+      after.add_to_history(edit tx, key.0, line_for(completion))
+    }
+  }
+
   saved_state.run_rules(before, after, edit tx)
   tx.broken_rule.map(broken => Text(broken.text()))
 }
@@ -336,6 +350,27 @@ test "every change to a dryer adds to its history" {
   })
 
   expect broken == "every change to a dryer adds to its history"
+}
+
+// Returns the rule that stops Bo from rejecting Ann's work, with this line in a dryer's history.
+fn rule_against_line(dryer_id: Str, happening: Happening) -> Text? {
+  rejection = Rejection { reason: "No.", signed: signed("bo") }
+  rejected = Completion { work: work_by("ann", at: now - 1h), review: :rejected(rejection) }
+  broken_rule("bo", adds_history: false, db => {
+    db.completions.put(("lyo", "pending"), rejected)
+    db.history.put(("lyo", "1"), Event { happening: :step_moved("A step"), signed: signed("bo") })
+    db.history.put((dryer_id, "2"), Event { happening, signed: signed("bo") })
+  })
+}
+
+test "the history has each entry, verification and rejection as it was saved" {
+  rule = "the history has each entry, verification and rejection as it was saved"
+  done = work_by("ann", at: now - 1h)
+  expect rule_against_line("lyo", :rejected("A step", done, "No.")) is none
+  expect rule_against_line("new", :rejected("A step", done, "No.")) == rule
+  expect rule_against_line("lyo", :rejected("A step", done, "Maybe.")) == rule
+  expect rule_against_line("lyo", :rejected("A step", work_by("bo"), "No.")) == rule
+  expect rule_against_line("lyo", :verified("A step", done)) == rule
 }
 
 test "a dryer's history is only added to, in the caller's name" {
