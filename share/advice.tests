@@ -37,3 +37,21 @@ test "waiting for one step can expire another, which puts the loading back again
   expect soonest_loading([missing, expiring], hour(1), hour(2)) == hour(6)
   expect soonest_loading([missing, expiring], hour(1), hour(7)) == hour(7)
 }
+
+test "with no steps, or none that has a time to do, the loading isn't put back" {
+  expect soonest_loading([], hour(1), hour(2)) == hour(2)
+  expect soonest_loading([not_done(4)], hour(1), hour(1)) == hour(1)
+}
+
+test "a step that would be finished just at the loading is in time" {
+  expect soonest_loading([taking(2, not_done(8))], hour(0), hour(2)) == hour(2)
+  expect soonest_loading([taking(2, not_done(8))], hour(0), hour(2) - 1ms) == hour(2)
+}
+
+test "unverified work is forecast as if it were verified, until it would expire" {
+  waiting = taking(5, done_at(hour(0), 4, review: :pending))
+  expect possible_window([waiting, not_done(8)], hour(1), hour(3))
+    == Span { from: hour(1), until: hour(4) }
+  expect soonest_loading([waiting], hour(1), hour(3)) == hour(3)
+  expect soonest_loading([waiting], hour(1), hour(4)) == hour(6)
+}

@@ -40,7 +40,12 @@ pub fn Preparation.span(self) -> Span? {
   Span { from: completion.work.finished_at, until: completion.work.finished_at + life }
 }
 
-pub fn Preparation.is_alive_at(self, at: Moment) -> Bool { @span() is some(span) and span.has(at) }
+pub fn Preparation.is_alive_at(self, at: Moment) -> Bool {
+  claim result == @could_count_at(at)
+
+  @span() is some(span) and span.has(at)
+}
+
 pub fn Preparation.is_verified(self) -> Bool { @completion?.review is some(:verified(_)) }
 
 // Work is `misdated` if it lies in the future, as it does after the server's clock is set back.
@@ -57,6 +62,12 @@ pub fn Preparation.status_at(self, at: Moment) -> Status {
 }
 
 pub fn Preparation.awaits_verification_by(self, user_id: Str, at: Moment) -> Bool {
+  claim result
+    == (@could_count_at(at)
+      and @completion is some(done)
+      and done.review is :pending
+      and done.work.signed.user_id != user_id)
+
   @status_at(at) is :unverified and @completion?.work.signed.user_id != user_id
 }
 
@@ -65,6 +76,15 @@ pub spec fn Preparation.counts_at(self, at: Moment) -> Bool {
   @completion is some(done)
     and done.review is :verified(verifier)
     and verifier.user_id != done.work.signed.user_id
+    and done.work.finished_at <= at
+    and at < done.work.finished_at + done.work.life.duration()
+    and at < done.work.finished_at + @step.details.life.duration()
+}
+
+// Whether the step lacks nothing at that time, except perhaps its verification.
+pub spec fn Preparation.could_count_at(self, at: Moment) -> Bool {
+  @completion is some(done)
+    and done.review is not :rejected(_)
     and done.work.finished_at <= at
     and at < done.work.finished_at + done.work.life.duration()
     and at < done.work.finished_at + @step.details.life.duration()
