@@ -46,4 +46,5 @@
 - Hints on when to start assume that steps can be done side by side, and that none is under way.
 - Renaming a step keeps its work, and removing one discards it. Dryers can be renamed, but not removed.
 - No two dryers, and no two steps of one dryer, have the same name.
+- The board goes by the server's clock. Offline, it counts on from the last time that it was told. Setting the device's clock back doesn't stop that, but setting it forward looks like sleep, so steps are shown to expire early until it reconnects.
 - Times are shown and entered in the device's time zone.

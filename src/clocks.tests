@@ -1,7 +1,8 @@
 // What happens when a clock is wrong. Scenes begin on a Monday, just after 9:00.
-import server/scenarios { kill, move_clock, start }
+import test_tabs { BrowserTab, css }
+import server/scenarios { kill, move_clock, start, wait }
 import ./crew { Crew, monday }
-import ./main { play }
+import ./main { play, play_with_device_clock }
 import ./plans
 
 with scenarios
@@ -76,5 +77,88 @@ test "work that the clock has put in the future can't be verified or loaded, but
 
     site.complete("Leak test")
     expect site.ann.send(site.loading()) succeeds
+  })
+}
+
+// ## A device's clock
+
+fn filter_badge(tab: BrowserTab) -> Text { tab.texts(css(".step .badge"))[2] }
+
+// Its Filter check expires in 90 seconds.
+fn nearly_expired_site() -> Crew {
+  site = crew.set_up()
+  for name in ["Cleaning", "Leak test"] { site.complete(name) }
+  site.complete("Filter check", finished_at: site.board().now - 4h + 90s)
+  _ = site.plan("12:00")
+  site
+}
+
+test "a device whose clock is wrong shows the true lives, even once it's offline" with test_tabs {
+  play_with_device_clock(() => {
+    site = nearly_expired_site()
+    wrong_by = each(-30h, 30h)
+    move_clock(wrong_by)
+    expect wrong_by - 1s < Clock.now() - site.board().now < wrong_by + 1s
+
+    (board, first_screen) = (site.open_board(site.ann), site.bo.open_tab("/"))
+    for tab in [board, first_screen] { tab.set_network(:offline) }
+    wait(10s)
+    expect filter_badge(board) == "Verified, 1 min left" and board.is_enabled("Record loading")
+    expect board.is_visible("B-1041, today 12:00 PM") and board.is_visible("In 2 h 59 min")
+    expect first_screen.texts(css(".dryer .badge")) == ["Ready to load"]
+
+    wait(90s)
+    expect filter_badge(board) == "Expired under a minute ago"
+      and board.is_disabled("Record loading")
+    expect first_screen.texts(css(".dryer .badge")) == ["Not ready"]
+  })
+}
+
+test "what's signed on a device whose clock is wrong has the server's time" with test_tabs {
+  play_with_device_clock(() => {
+    site = nearly_expired_site()
+    move_clock(each(-30h, 30h))
+    tab = site.open_board(site.ann)
+    tab.click("Repeat Filter check")
+    tab.click("I did this step")
+    expect tab.is_visible("Unverified, 3 h 59 min left")
+    finished = site.preparation("Filter check").completion?.work.finished_at else never
+    expect monday("09:00") <= finished < monday("09:01")
+  })
+}
+
+test "a connected board isn't misled when its device's clock is changed" with test_tabs {
+  play_with_device_clock(() => {
+    site = nearly_expired_site()
+    tab = site.open_board(site.ann)
+    move_clock(each(-2h, 2h))
+    wait(10s)
+    expect filter_badge(tab) == "Verified, 1 min left"
+  })
+}
+
+test "steps go on expiring offline, even if the device's clock is then set back" with test_tabs {
+  play_with_device_clock(() => {
+    site = nearly_expired_site()
+    tab = site.open_board(site.ann)
+    tab.set_network(:offline)
+    wait(50s)
+    move_clock(-2h)
+    wait(50s)
+    expect filter_badge(tab) == "Expired under a minute ago" and tab.is_disabled("Record loading")
+  })
+}
+
+// Sleep moves the date on, but on many devices not the steady clock.
+test "a step that expires while an offline device sleeps is shown as expired" with test_tabs {
+  play_with_device_clock(() => {
+    site = nearly_expired_site()
+    tab = site.open_board(site.ann)
+    tab.set_network(:offline)
+    move_clock(each(0s, -24h))
+    wait(10s)
+    move_clock(2h)
+    wait(10s)
+    expect filter_badge(tab) == "Expired 1 h 58 min ago"
   })
 }

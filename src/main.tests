@@ -1,9 +1,20 @@
 // Scenes run the real main on a simulated network, disk and clock.
+import clock { FakeClock }
 import server/scenarios
 import ./people { invited }  // so that stet eval has it
 
-// Starts the server and runs a scene. Put any settings that the server needs here, as in "LIMIT=5".
-pub fn play(scene: fn()) {
+// Starts the server and runs a scene.
+pub fn play(scene: fn()) { play_on(main, scene) }
+
+// Gives the server a clock of its own, so that `move_clock` changes only the devices'.
+pub fn play_with_device_clock(scene: fn()) { play_on(main_with_own_clock, scene) }
+
+fn main_with_own_clock() -> u8 {
+  with Clock = FakeClock.new() { return main() }
+}
+
+// Put any settings that the server needs here, as in "LIMIT=5".
+fn play_on(server: concurrent fn() -> u8, scene: fn()) {
   settings: [Str] = [
     "ADMIN_NAME=Ada",
     "ADMIN_EMAIL=admin@example.com",
@@ -13,5 +24,5 @@ pub fn play(scene: fn()) {
     "SITE_URL=https://app.example",
   ]
 
-  scenarios.run(main, settings: settings, scene)
+  scenarios.run(server, settings: settings, scene)
 }

@@ -12,10 +12,14 @@ pub helper server_clock(told: Moment) {
   task tick {
     restart on told
 
-    started = Clock.now()
+    var passed = 0s
     loop {
+      (date, steady) = (Clock.now(), Clock.monotonic())
       await sleep(5s)
-      @ticked = (told, max(Clock.now() - started, 0s))
+
+      // The date can be set back, and the steady clock may stop while the device sleeps.
+      passed += max(Clock.now() - date, Clock.monotonic() - steady)
+      @ticked = (told, passed)
     }
   }
 }
