@@ -51,6 +51,8 @@ export mutation cancel(
 }
 
 fn check_time(at: Moment, now: Moment) {
+  claim succeeds == (now < at <= now + 8_784h)
+
   if at <= now {
     fail calls.invalid("That time has already passed.", field: "at")
   }

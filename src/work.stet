@@ -40,6 +40,13 @@ export mutation record(
 }
 
 fn check_finish(current: Preparation, at: Moment, now: Moment) {
+  // This is exactly when an earlier time is taken, so a wrong entry can always be corrected.
+  claim succeeds
+    == (at <= now < at + current.step.details.life.duration()
+      and (current.completion is not some(done)
+        or done.review is :rejected(_)
+        or at > done.work.finished_at))
+
   if at > now {
     fail calls.invalid("That time hasn't come yet.", field: "finished_at")
   }

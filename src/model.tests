@@ -1,0 +1,170 @@
+// Runs generated work on the server and on a plain model of NOTES.md. A server that refused
+// everything would keep every proved rule, so this shows that it takes just what it should.
+import calls { Edit, Seen }
+import server/scenarios { kill, move_clock, start }
+import ../share/dryer { Life, StepDetails }
+import ../share/preparation { Status }
+import ./checklists
+import ./crew { Crew, monday }
+import ./main { play }
+import ./plans
+
+with scenarios
+
+type Person = ann | bo | sam
+type Check = leak | filter
+type Hours = Int where 1 <= it <= 6
+type HoursAgo = Int where -1 <= it <= 5  // 0 is just now.
+
+type Action =
+  | record(Person, Check, HoursAgo)
+  | verify(Person, Check)
+  | reject(Person, Check)
+  | complete_both  // Without this, few runs would get as far as a loading.
+  | load(Person)
+  | set_life(Check, Hours)
+  | pass(Hours)
+  | set_clock_back(Hours)
+  | restart
+
+type Actions = List<Action> where it.size <= 30
+
+// The model counts in minutes, and each action takes one.
+data Entry {
+  by: Person,
+  finished: Int,
+  life: Int,
+  is_verified: Bool = false,
+  is_rejected: Bool = false,
+}
+
+data Model {
+  now: Int = 0,
+  lives: List<Int> = [480, 240],
+  entries: List<Entry?> = [none, none],
+  loadings: List<Int> = [],
+}
+
+fn Model.status(self, check: Check) -> Status {
+  entry = @entries[Int(check)] else return :not_done
+  age = @now - entry.finished
+  if entry.is_rejected { return :rejected }
+  if age >= entry.life or age >= @lives[Int(check)] { return :expired }
+  if age < 0 { return :misdated }
+  if entry.is_verified { :valid } else { :unverified }
+}
+
+fn Model.may_date_back(self, check: Check, finished: Int) -> Bool {
+  0 < @now - finished < @lives[Int(check)]
+    and (@entries[Int(check)] is not some(entry) or entry.is_rejected or entry.finished < finished)
+    and (@loadings.last() is not some(last) or last < finished)
+    and not @loadings.any(at => finished <= at <= @now)
+}
+
+// Returns whether the action is allowed.
+fn Model.apply(edit self, action: Action) -> Bool {
+  match action {
+    :record(by, check, ago) => {
+      finished = @now - 60 * ago
+      if ago != 0 and not @may_date_back(check, finished) { return false }
+      @entries[Int(check)] = Entry { by, finished, life: @lives[Int(check)] }
+    }
+    :verify(by, check) => {
+      entry = @entries[Int(check)] else return false
+      if entry.by == by or @status(check) is not :unverified { return false }
+      @entries[Int(check)] = Entry { ..entry, is_verified: true }
+    }
+    :reject(_, check) => {
+      entry = @entries[Int(check)] else return false
+      if entry.is_rejected { return false }
+      @entries[Int(check)] = Entry { ..entry, is_rejected: true }
+    }
+    :complete_both => {
+      @entries =
+        @lives.map(life => some(Entry { by: :ann, finished: @now, life, is_verified: true }))
+    }
+    :load(_) => {
+      if Check.all.any(check => @status(check) is not :valid) { return false }
+      @loadings.push(@now)
+      @entries = [none, none]
+    }
+    :set_life(check, hours) => @lives[Int(check)] = 60 * hours
+    :pass(hours) => @now += 60 * hours
+    :set_clock_back(hours) => @now -= 60 * hours
+    :restart => {}
+  }
+
+  true
+}
+
+table title(check: Check) -> Str {
+  :leak   => "Leak test"
+  :filter => "Filter check"
+}
+
+fn moment(minutes: Int) -> Moment { monday("10:00") + 1m * minutes }
+
+// Returns whether the server took the action. It may only refuse one as the caller's mistake.
+fn perform(site: Crew, action: Action, now: Int) -> Bool {
+  people = [copy site.ann, copy site.bo, copy site.sam]
+  {
+    match action {
+      :record(by, check, ago) => {
+        finished_at = if ago == 0 { none } else { some(moment(now - 60 * ago)) }
+        people[Int(by)].send(site.recording(title(check), finished_at: finished_at))
+      }
+      :verify(_, check) | :reject(_, check) if site.status(title(check)) is :not_done =>
+        return false
+      :verify(by, check) => people[Int(by)].send(site.verifying(title(check)))
+      :reject(by, check) => people[Int(by)].send(site.rejecting(title(check)))
+      :complete_both => for check in Check.all { site.complete(title(check)) }
+      :load(by) => {
+        if site.board().plan is none {
+          site.sam.send(Server.plans.add(site.dryer, "B-1", moment(now + 30)))
+        }
+
+        _ = people[Int(by)].send(site.loading())
+      }
+      :set_life(check, amount) => {
+        step = site.step(title(check))
+        change = Edit.of(step.details, StepDetails { ..step.details, life: Life { amount } })
+        _ = site.sam.send(Server.checklists.change_step(site.dryer, step.id, change))
+      }
+      :pass(hours) => move_clock(1h * hours)
+      :set_clock_back(hours) => move_clock(-1h * hours)
+      :restart => {
+        kill()
+        start([])
+      }
+    }
+  } catch e {
+    expect e.kind is :invalid | :forbidden
+    return false
+  }
+
+  true
+}
+
+fn compare(actions: [Action]) {
+  play(() => {
+    site = crew.set_up()
+    site.sam.send(Server.checklists.remove_step(site.dryer, Seen.of(site.step("Cleaning"))))
+    var model = Model {}
+    for action in actions {
+      model.now += 1
+      move_clock(moment(model.now) - site.board().now)
+      was_taken = perform(site, action, model.now)
+      expect was_taken == model.apply(action)
+
+      board = site.board()
+      expect board.preparations.map(it => it.status_at(board.now))
+        == Check.all.map(check => model.status(check))
+      expect board.last_loaded?.at.round_down(1m) == model.loadings.last().map(at => moment(at))
+    }
+  })
+}
+
+test "the server takes and refuses just what a plain model does" (actions: Actions) {
+  set_time_limit(2m)
+  compare(actions)
+}
