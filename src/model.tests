@@ -20,8 +20,9 @@ type Action =
   | record(Person, Check, HoursAgo)
   | verify(Person, Check)
   | reject(Person, Check)
-  | complete_both  // Without this, few runs would get as far as a loading.
   | load(Person)
+  | complete_both  // Without these two, few runs would get to a loading, or to what follows one.
+  | run_batch(Hours)
   | set_life(Check, Hours)
   | pass(Hours)
   | set_clock_back(Hours)
@@ -88,6 +89,8 @@ fn Model.apply(edit self, action: Action) -> Bool {
       @loadings.push(@now)
       @entries = [none, none]
     }
+    :run_batch(hours) =>
+      return @apply(:complete_both) and @apply(:load(:ann)) and @apply(:pass(hours))
     :set_life(check, hours) => @lives[Int(check)] = 60 * hours
     :pass(hours) => @now += 60 * hours
     :set_clock_back(hours) => @now -= 60 * hours
@@ -124,6 +127,10 @@ fn perform(site: Crew, action: Action, now: Int) -> Bool {
         }
 
         _ = people[Int(by)].send(site.loading())
+      }
+      :run_batch(hours) => {
+        parts: [Action] = [:complete_both, :load(:ann), :pass(hours)]
+        return parts.all(part => perform(site, part, now))
       }
       :set_life(check, amount) => {
         step = site.step(title(check))
