@@ -61,3 +61,15 @@ test "an admin can disable another, even the first, but not themselves" with sce
     expect ann.send(Server.people.set_disabled(ann_id, true)) fails e and e.kind is :forbidden
   })
 }
+
+// Signatures carry the name, so this would let a supervisor change who seems to have signed.
+test "inviting someone who has joined doesn't change their name or their role" with scenarios {
+  play(() => {
+    ((sam, _), _) = (invited("sam", :supervisor), invited("ann"))
+    (admin, name) = (signed_in("admin"), each("ann", "sam", "admin"))
+    before = admin.send(Server.people.list())
+    expect sam.send(Server.people.invite("bo", email_of(name), :operator)) fails e
+      and e.message == "That name or email address already has an account."
+    expect admin.send(Server.people.list()) == before
+  })
+}
