@@ -21,13 +21,15 @@
 - Repeating a step needs a new verification.
 - Nobody signs in someone else's name, or for another time than the present.
 - Work can't be recorded before it's finished.
+- A verification stays until its work is rejected or repeated, its step is removed, or the dryer is loaded.
+- The steps of a checklist have different ids, and every completion belongs to one of them.
 - A completion never lasts longer than the life that its step had when it was recorded.
 - A completion that has been rejected never counts again. The step has to be recorded and verified afresh, though the new entry may give the same finishing time.
 
 ### Loading
 - Loading is recorded only while every step on the checklist is verified and unexpired, judged at the moment the button is pressed.
 - A dryer with an empty checklist can't be loaded.
-- A loading uses up its preparations, and work from before it can't count toward the next one.
+- A loading ends its plan and uses up its preparations, and work from before it can't count toward the next one.
 - A loading's record and a dryer's history are never changed or removed.
 - Every change to a dryer is in its history.
 
@@ -37,7 +39,7 @@
 - An operator may give an earlier finishing time, and the verifier sees that it was entered later. It's refused if the work would already have expired, or if it's no later than the unrejected work that it replaces.
 - Anyone may reject work, with a reason, even their own or after it's verified. That's also how a wrong entry is corrected.
 - Expired work can't be verified. Work that's in the future because the server's clock was set back doesn't count.
-- Work can't be dated at or before the dryer's last loading, nor past any other of its loadings, which matters once the server's clock has been set back. Work that's finished just now is always taken.
+- An earlier finishing time has to be after the dryer's last loading, and after every other that isn't dated in the future. Those only differ once the server's clock has been set back. Work that's finished just now is always taken.
 - Setting the server's clock back gives expired work its life again, since that looks just like a fast clock being put right.
 - A dryer has one planned loading at a time, in the next 366 days, and needs one to be loaded. It can be loaded before or after the planned time.
 - Once the planned time has passed, the advice is for loading now.

@@ -9,25 +9,40 @@ Open http://127.0.0.1:8081, sign in, add a dryer and write its checklist. Then i
 NOTES.md has the open questions, who may do what, and the rules. It's no validated electronic batch record: a signature is only the account that was signed in.
 
 ## What's proved
-`stet prove` shows these for every call that changes the data, including any that's added later. The proofs take the store's word for what it saves, and the server's clock for the time.
-- A loading is saved only if the checklist has steps, and each is verified by someone else and unexpired when the press reaches the server. Its record is a true copy of them, and they're then used up.
-- Nobody signs in another's name or for another time, and a repeat starts out unverified.
-- No step counts for longer than the life it had when it was recorded.
-- A rejected entry can only be replaced by a new entry, which is signed by whoever makes it and starts out unverified. It may give the same finishing time, so this doesn't show that the work was done again.
-- Work isn't dated back to before the last loading. Finding that loading is only tested.
-- Only a supervisor or an admin changes a checklist or a plan, except that a loading ends its plan.
-- Records and history are never changed, and each change to a dryer adds a line to its history. What the line says is only tested.
+`stet prove` shows these for every call that changes the data, including any that's added later. The proofs take the store's word for what it saves, and the server's clock for the time. They're about what's entered, and can't show who really did the work, or when.
+- A loading is saved only if the checklist has steps, and each is verified by someone else and unexpired when the press reaches the server. Its record is a true copy of them. It uses them up and ends its plan, so a plan is loaded once.
+- Nobody signs in another's name or for another time, and a repeat starts out unverified. Only a supervisor or an admin can set someone else's name.
+- No step counts for longer than the life it had when it was recorded. Work that has expired, or lies in the future, can't be recorded or verified.
+- An entry keeps its first verifier until it's rejected or repeated. It's only removed with its step or by a loading, and never outlives its step.
+- A rejected entry is never verified. It can only be replaced by a new entry, which is signed by whoever makes it and starts out unverified. That may give the same finishing time, so this doesn't show that the work was done again. NOTES.md has that as an open question.
+- Work that's given an earlier finishing time is later than any unrejected work that it replaces, than its dryer's last loading, and than every loading of that dryer that isn't dated in the future.
+- Only a supervisor or an admin changes a checklist or a plan, except that a loading ends its plan. A time that's planned is in the next 366 days, and no dryer is removed.
+- Records and history are never changed, and each change to a dryer adds a line to its history. The line for an entry, a verification or a rejection has that very work, and any reason. The step's name in it, and what the other lines say, are only tested.
 
 These are proved of the functions that decide, in share/ and src/. That the calls and screens use them rightly is only tested.
-- The check before a loading passes whenever everything is verified and unexpired.
-- Once all the steps are verified, the window in which they're valid together is exactly when that check passes.
-- A verified step that isn't marked for repeating will count at the loading, and one that counts now and then isn't marked.
+- The check before a loading passes whenever everything is verified and unexpired. The check before a verification passes for any colleague while the work is unverified and unexpired.
+- Once all the steps are verified, the window in which they're valid together is exactly when the check before a loading passes.
+- A step is marked to be done unless it has unrejected work that's alive both now and at the loading. One that isn't marked will count at the loading, once a colleague has verified it.
 - A verified repeat that's finished by the loading counts if it was finished after the advised time, and not otherwise.
+- The forecast window is the time from now on in which the unmarked steps are alive, and each marked one could be if it's finished between its advised time and the loading. It includes the loading.
+- The soonest loading is the first time, from the one that's asked about, by which every step that it calls for would be finished if started now.
 
-That nobody verifies their own step, and that work isn't dated in the future, are part of the saved types, and are checked whenever one is made.
+The last three leave out dates before 1970 or after 9999, and the last two a loading time that has passed, which the page replaces with the present.
+
+## What's checked as it runs
+- That nobody verifies their own entry, and that work isn't finished after it's signed, are part of the saved types, and are checked whenever one is made.
+- The steps of a checklist have different ids. Adding a step checks that its id is new, and it's proved that no other call can break this.
+- A dryer's last loading is proved to be the one with the greatest id. That a new loading's id is the greatest is checked on every call.
+- A new release won't start on saved data in which two steps of a checklist share an id, or a completion has no step. The other rules don't look at data that's already saved.
 
 ## What's only tested
-`stet test --thorough --scripts` covers signing in and who may call what, the figures, lists and bars on the screens, the forecast window and the hints on when to start, out-of-date screens, people acting at once, lost replies, crashes and restarts. The board goes by the server's clock, but no test gives a device a wrong one.
+`stet test --thorough --scripts` covers these.
+- Signing in, who may call what, and that an operator can't learn an email address.
+- That whole calls are taken when they should be. src/model.tests compares the server with a plain model on generated work.
+- That no two dryers, or steps of one dryer, have the same name.
+- The figures, lists and bars on the screens, and the hints on when to start.
+- Out-of-date screens, people acting at once, lost replies, crashes and restarts.
+- A server whose clock is set back, and a device whose clock is wrong or is changed while the board is open.
 
 ## Where things are
 - share/ has the arithmetic of lives, windows and advice, which the server and the page both use. Start at preparation.stet.
