@@ -37,6 +37,9 @@ pub data StepDetails {
   minutes_to_do: Amount? = none,
 }
 
+// What someone signs for having done, when they record a step.
+pub data Wording { name: Name, procedure: Note }
+
 pub data Step { key id: Text, details: StepDetails }
 pub data Dryer { name: Name, steps: List<Step> = [] }
 

@@ -1,14 +1,14 @@
 // One step of a checklist, the latest time that it was done, and how long that counts. The server
 // decides with these functions, and the page draws with them, so the two can't disagree.
 import json { Json }
-import ./dryer { Life, Note, Step }
+import ./dryer { Life, Note, Step, Wording }
 
 // Who did something, and when the server took it down.
 pub data Signature { user_id: Text, name: Text, at: Moment }
 
-// `attempt` counts from 1, and tells a repeat from the work that it replaces. `life` is the one
-// that the step had when this was recorded.
-pub data Work { attempt: Int, finished_at: Moment, life: Life, note: Note, signed: Signature }
+// `attempt` counts from 1, and tells a repeat from the work that it replaces. `life` and `wording`
+// are the ones that the step had when this was recorded. Work from an earlier release has no wording.
+pub data Work { attempt: Int, finished_at: Moment, life: Life, note: Note, signed: Signature, wording: Wording? = none }
   where finished_at <= signed.at
 
 pub type Reason = Text

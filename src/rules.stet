@@ -40,6 +40,19 @@ pub fn new_work_has_its_steps_life(before: State, after: State) -> Bool {
   })
 }
 
+pub fn new_work_has_its_steps_wording(before: State, after: State) -> Bool {
+  after.completions.all_changes(before.completions, (key, was, changed) => {
+    work = changed?.work else return true
+    if was?.work == work { return true }
+    (some(dryer), some(wording)) = (before.dryers.get(key.0), work.wording) else return false
+    dryer.steps.any(step => {
+      step.id == key.1
+        and step.details.name == wording.name
+        and step.details.procedure == wording.procedure
+    })
+  })
+}
+
 // While an entry stays, it can only go from pending to verified, or from either to rejected. So
 // there's no way to put another verifier in place of the first, even in two steps.
 pub fn reviews_only_go_forward(before: State, after: State) -> Bool {

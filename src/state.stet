@@ -113,6 +113,12 @@ pub State is saved_state.Stored {
     )
     proved require kept_lives
 
+    kept_wordings = tx.keeps_rule(
+      "work keeps the name and the procedure that it was signed for",
+      rules.new_work_has_its_steps_wording(before, after),
+    )
+    proved require kept_wordings
+
     kept_rejections = tx.keeps_rule(
       "a rejected entry gives way only to a new one",
       rules.rejections_stand(before, after, tx),

@@ -1,18 +1,19 @@
 // These tests break each rule in `State.rules` on purpose. The mutations never do, so nothing else
 // would notice if a rule were weakened or removed.
 
-import ../share/dryer { Life, Step, StepDetails }
+import ../share/dryer { Life, Step, StepDetails, Wording }
 import ../share/preparation { Rejection, Review, Work }
 
 const now = Moment.from_seconds(1_800_000_000)
 const life = Life { amount: 4 }
+const wording = Wording { name: "A step", procedure: "" }
 
 fn signed(name: Str, at: Moment = now) -> Signature { Signature { user_id: name, name, at } }
 
 // Work that's done now is a repeat of the sample's.
 fn work_by(name: Str, at: Moment = now) -> Work {
   attempt = if at < now { 1 } else { 2 }
-  Work { attempt, finished_at: at, life, note: "", signed: signed(name, at: at) }
+  Work { attempt, finished_at: at, life, note: "", signed: signed(name, at: at), wording }
 }
 
 // Ann did all three steps an hour ago. One is verified, one is pending and one was rejected.
@@ -140,6 +141,17 @@ test "work gets the life that its step has" {
   stretched = Work { ..work_by("ann"), life: Life { amount: 5 } }
   expect rule_against("ann", "pending", stretched, :pending)
     == "work gets the life that its step has"
+}
+
+test "work keeps the name and the procedure that it was signed for" {
+  other: Wording? = each(
+    none,
+    some(Wording { ..wording, name: "Another step" }),
+    some(Wording { ..wording, procedure: "SOP-104" }),
+  )
+
+  expect rule_against("ann", "pending", Work { ..work_by("ann"), wording: other }, :pending)
+    == "work keeps the name and the procedure that it was signed for"
 }
 
 test "a rejected entry gives way only to a new one" {
