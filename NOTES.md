@@ -24,6 +24,7 @@
 - A verification stays until its work is rejected or repeated, its step is removed, or the dryer is loaded.
 - The steps of a checklist have different ids, and every completion belongs to one of them.
 - A completion never lasts longer than the life that its step had when it was recorded.
+- Work keeps the name and the procedure that its step had when it was recorded.
 - A completion that has been rejected never counts again. The step has to be recorded and verified afresh, though the new entry may give the same finishing time.
 
 ### Loading
@@ -46,7 +47,8 @@
 - Steps belong to the dryer. They can be done with nothing planned, and they outlast a plan that's changed or called off.
 - The slider only changes your own screen, until a supervisor makes its time the plan.
 - Hints on when to start assume that steps can be done side by side, and that none is under way.
-- Renaming a step keeps its work, and removing one discards it. Dryers can be renamed, but not removed.
+- Editing a step's name or procedure keeps its work. The board, the verifier and the loading's record then show what it was done as. Work from a release that didn't save this is shown under its step's wording.
+- Removing a step discards its work. Dryers can be renamed, but not removed.
 - No two dryers, and no two steps of one dryer, have the same name.
 - The board goes by the server's clock. Offline, it counts on from the last time that it was told. Setting the device's clock back doesn't stop that, but setting it forward looks like sleep, so steps are shown to expire early until it reconnects.
 - Times are shown and entered in the device's time zone.

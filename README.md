@@ -12,6 +12,7 @@ NOTES.md has the open questions, who may do what, and the rules. It's no validat
 `stet prove` shows these for every call that changes the data, including any that's added later. The proofs take the store's word for what it saves, and the server's clock for the time. They're about what's entered, and can't show who really did the work, or when.
 - A loading is saved only if the checklist has steps, and each is verified by someone else and unexpired when the press reaches the server. Its record is a true copy of them. It uses them up and ends its plan, so a plan is loaded once.
 - Nobody signs in another's name or for another time, and a repeat starts out unverified. Only a supervisor or an admin can set someone else's name.
+- An entry keeps the name and the procedure that its step had when it was recorded. That the screens and the printed record show those is only tested.
 - No step counts for longer than the life it had when it was recorded. Work that has expired, or lies in the future, can't be recorded or verified.
 - An entry keeps its first verifier until it's rejected or repeated. It's only removed with its step or by a loading, and never outlives its step.
 - A rejected entry is never verified. It can only be replaced by a new entry, which is signed by whoever makes it and starts out unverified. That may give the same finishing time, so this doesn't show that the work was done again. NOTES.md has that as an open question.

@@ -40,6 +40,12 @@ pub data StepDetails {
 // What someone signs for having done, when they record a step.
 pub data Wording { name: Name, procedure: Note }
 
+pub fn StepDetails.wording(self) -> Wording { Wording { name: @name, procedure: @procedure } }
+
+pub fn Wording.text(self) -> Text {
+  if @procedure.is_blank() { @name } else { "{@name} ({@procedure})" }
+}
+
 pub data Step { key id: Text, details: StepDetails }
 pub data Dryer { name: Name, steps: List<Step> = [] }
 

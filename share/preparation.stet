@@ -7,9 +7,16 @@ import ./dryer { Life, Note, Step, Wording }
 pub data Signature { user_id: Text, name: Text, at: Moment }
 
 // `attempt` counts from 1, and tells a repeat from the work that it replaces. `life` and `wording`
-// are the ones that the step had when this was recorded. Work from an earlier release has no wording.
-pub data Work { attempt: Int, finished_at: Moment, life: Life, note: Note, signed: Signature, wording: Wording? = none }
-  where finished_at <= signed.at
+// are the ones that the step had when this was recorded. Work from an earlier release has no
+// wording.
+pub data Work {
+  attempt: Int,
+  finished_at: Moment,
+  life: Life,
+  note: Note,
+  signed: Signature,
+  wording: Wording? = none,
+} where finished_at <= signed.at
 
 pub type Reason = Text
   where not it.is_blank() and it.char_count() <= 500, "Give a reason of up to 500 characters."
@@ -25,6 +32,13 @@ pub data Completion { work: Work, review: Review = :pending }
 pub Completion is Json
 
 pub data Preparation { step: Step, completion: Completion? = none }
+
+// Returns what the step's work was signed for, which the checklist may no longer say.
+pub fn Preparation.signed_wording(self) -> Wording {
+  @completion?.work.wording else @step.details.wording()
+}
+
+pub fn Preparation.was_reworded(self) -> Bool { @signed_wording() != @step.details.wording() }
 
 // A stretch of time. It has its start, but not its end.
 pub data Span { from: Moment, until: Moment }

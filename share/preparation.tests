@@ -38,3 +38,8 @@ test "a shorter life applies to work that's done, and a longer one doesn't" {
   step.step.details.life.amount = 24
   expect step.span()?.until == hour(4)
 }
+
+test "work that was saved with no wording goes by its step's" {
+  step = done_at(hour(0), 4)
+  expect step.signed_wording().name == "A step" and not step.was_reworded()
+}

@@ -12,7 +12,7 @@ import ./people { invited }
 import ./dryers
 import ./checklists
 import ./boards
-import ./work
+import ./work { Assignment }
 import ./plans
 
 // Sam supervises, and Ann and Bo are operators.
@@ -52,7 +52,8 @@ pub fn Crew.status(self, name: Str) -> Status { @preparation(name).status_at(@bo
 
 pub fn Crew.recording(self, name: Str, finished_at: Moment? = none) -> ExportCall<()> {
   shown = @preparation(name)
-  Server.work.record(@dryer, shown.step.id, Seen.of(shown.completion?.work), finished_at)
+  seen = Assignment { wording: shown.step.details.wording(), replaces: shown.completion?.work }
+  Server.work.record(@dryer, shown.step.id, Seen.of(seen), finished_at)
 }
 
 pub fn Crew.verifying(self, name: Str) -> ExportCall<()> {

@@ -1,7 +1,7 @@
 // What becomes of signed work when a supervisor changes its step's name or procedure.
 import calls { Edit }
 import test_tabs { css }
-import server/scenarios
+import server/scenarios { wait }
 import ../share/dryer { StepDetails }
 import ./checklists
 import ./crew { Crew }
@@ -22,9 +22,13 @@ test "a loading's record has the name and the procedure that were signed for" {
     site.complete_all()
     _ = site.plan("12:00")
     reword(site, "Sterilization", "SOP-104")
-    id = site.ann.send(site.loading())
-    tab = site.ann.open_tab("/loadings/{site.dryer}/{id}")
+    tab = site.open_board(site.ann)
+    expect tab.texts(css(".steps small.warning")) == ["Done as Cleaning (SOP-101)"]
+    tab.click("Record loading")
+    expect tab.texts(css(".last-look small")) == ["Done as Cleaning (SOP-101)"]
+    tab.click("Load now")
     expect tab.texts(css("td:nth-child(1) .two-lines > *"))[..2] == ["Cleaning", "SOP-101"]
+    expect tab.texts(css("td .warning")) == ["Listed at loading as Sterilization (SOP-104)"]
   })
 }
 
@@ -36,6 +40,8 @@ test "a verifier is shown the procedure that the work was done by" {
     tab = site.open_board(site.bo)
     tab.click("Verify Cleaning")
     expect tab.texts(css(".facts dd"))[0] == "SOP-101"
+    expect tab.texts(css("dialog .alert"))
+      == ["This was done as Cleaning (SOP-101). The checklist now says Cleaning (SOP-104)."]
   })
 }
 
@@ -45,5 +51,39 @@ test "a screen that's behind can't sign for a procedure that it hasn't shown" {
     for_old_procedure = site.recording("Cleaning")
     reword(site, "Cleaning", "SOP-104")
     expect site.ann.send(for_old_procedure) fails e and e.code == "changed_elsewhere"
+  })
+}
+
+test "someone who is recording a step is stopped once if it's edited meanwhile" {
+  play(() => {
+    site = crew.set_up()
+    tab = site.open_board(site.ann)
+    tab.click("Record Cleaning")
+    reword(site, "Cleaning", "SOP-104")
+    wait(3s)
+    tab.click("I did this step")
+    expect tab.has_text(css("dialog"), "has changed since")
+    expect site.status("Cleaning") is :not_done
+
+    wait(1s)
+    tab.click("I did this step")
+    expect site.preparation("Cleaning").completion?.work.wording?.procedure == "SOP-104"
+  })
+}
+
+test "the history names the work that was verified or rejected as it was signed for" {
+  play(() => {
+    site = crew.set_up()
+    site.ann.send(site.recording("Cleaning"))
+    reword(site, "Sterilization", "SOP-101")
+    site.bo.send(site.verifying("Sterilization"))
+    site.bo.send(site.rejecting("Sterilization"))
+    tab = site.ann.open_tab("/dryers/{site.dryer}/history")
+    expect tab.texts(css(".history p"))[..4] == [
+      "Bo rejected Cleaning",
+      "Bo verified Cleaning",
+      "Sam changed the step Cleaning",
+      "Ann did Cleaning",
+    ]
   })
 }

@@ -2,10 +2,13 @@
 // was on the screen, so nobody verifies, rejects or replaces a repeat that they haven't seen.
 import calls { Seen }
 import server/backend { Tx }
-import ../share/dryer { Note }
+import ../share/dryer { Note, Wording }
 import ../share/preparation { Completion, Preparation, Reason, Rejection, Work }
 import ./access
 import ./state { State }
+
+// What the person who records a step is signing for.
+pub data Assignment { wording: Wording, replaces: Work? }
 
 // With no `finished_at`, the step was finished just now.
 export mutation record(
@@ -13,12 +16,19 @@ export mutation record(
   edit tx: Tx,
   dryer_id: Text,
   step_id: Text,
-  seen: Seen<Work?>,
+  seen: Seen<Assignment>,
   finished_at: Moment? = none,
   note: Note = "",
 ) {
   current = access.preparation(db, dryer_id, step_id)
-  seen.check_unchanged(current.completion?.work, message: "Someone has just recorded this step.")
+  (wording, replaces) = (current.step.details.wording(), current.completion?.work)
+  message = if seen.value.replaces == replaces {
+    "This step has been edited since you saw it. Check it again."
+  } else {
+    "Someone has just recorded this step."
+  }
+
+  seen.check_unchanged(Assignment { wording, replaces }, message: message)
   if finished_at is some(at) {
     check_finish(current, at, tx.now)
     is_before_last = db.last_loading(dryer_id) is some((_, loading)) and at <= loading.signed.at
@@ -28,11 +38,12 @@ export mutation record(
   }
 
   work = Work {
-    attempt: (current.completion?.work.attempt else 0) + 1,
+    attempt: (replaces?.attempt else 0) + 1,
     finished_at: finished_at else tx.now,
     life: current.step.details.life,
     note,
     signed: db.signature(tx),
+    wording,
   }
 
   db.completions.put((dryer_id, step_id), Completion { work })
@@ -75,7 +86,7 @@ export mutation verify(
   work = work_that_was_seen(current, seen)
   access.check_may_verify(tx.user_id, current, tx.now)
   db.completions.put((dryer_id, step_id), Completion { work, review: :verified(db.signature(tx)) })
-  db.add_to_history(edit tx, dryer_id, :verified(current.step.details.name, work))
+  db.add_to_history(edit tx, dryer_id, :verified(current.signed_wording().name, work))
 }
 
 // Anyone may do this, even to their own work or after it's verified, since it can only hold a
@@ -96,7 +107,7 @@ export mutation reject(
 
   rejection = Rejection { reason, signed: db.signature(tx) }
   db.completions.put((dryer_id, step_id), Completion { work, review: :rejected(rejection) })
-  db.add_to_history(edit tx, dryer_id, :rejected(current.step.details.name, work, reason))
+  db.add_to_history(edit tx, dryer_id, :rejected(current.signed_wording().name, work, reason))
 }
 
 fn work_that_was_seen(current: Preparation, seen: Seen<Work>) -> Work {

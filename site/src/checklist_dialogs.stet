@@ -38,6 +38,7 @@ pub view StepEditor(dryer_id: Str, step: Step, on.close) {
       <StepFields step={edit @draft}/>
       <p class="alert">
         "A shorter life applies at once. A longer one applies from the next time the step is done."
+        " Work that's already done still counts under a new name or procedure, so reject any that mustn't."
       </p>
       <Buttons accept="Save" on.cancel={on.close()}/>
     </form>

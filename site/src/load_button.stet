@@ -8,7 +8,7 @@ import ../../share/plan { Plan }
 import ../../share/readiness
 import ../../src/loadings { Clearance }
 import ./forms { Buttons, FormDialog }
-import ./step_row { StatusBadge }
+import ./step_row { Rewording, StatusBadge }
 import ./times { length }
 
 pub view LoadButton(board: Board, plan: Plan, now: Moment) {
@@ -39,7 +39,10 @@ view LoadDialog(board: Board, plan: Plan, now: Moment, on.close) {
       <ul class="list last-look">
         for preparation in board.preparations key preparation.step.id {
           <li>
-            <div>{preparation.step.details.name}</div>
+            <div>
+              <p>{preparation.step.details.name}</p>
+              <Rewording preparation={preparation}/>
+            </div>
             <StatusBadge preparation={preparation} now={now}/>
           </li>
         }

@@ -39,6 +39,7 @@ data SignedStep {
   id: Text,
   name: Text,
   procedure: Text,
+  listed_as: Text?,  // what the checklist said at loading, if the step was edited after the work
   done_by: Text,
   finished_at: Moment,
   verified_by: Text,
@@ -62,8 +63,9 @@ fn signed_step(preparation: Preparation) -> SignedStep {
 
   SignedStep {
     id: preparation.step.id,
-    name: details.name,
-    procedure: details.procedure,
+    name: preparation.signed_wording().name,
+    procedure: preparation.signed_wording().procedure,
+    listed_as: if preparation.was_reworded() { details.wording().text() } else { none },
     done_by: done.work.signed.name,
     finished_at: done.work.finished_at,
     verified_by: verifier.name,
@@ -88,7 +90,12 @@ view StepTable(preparations: List<Preparation>) {
   <data_table.Table table={@table} label="Steps">
     view cell(row, field) {
       match field {
-        "name" => <TwoLines first={row.name} second={row.procedure}/>
+        "name" => {
+          <TwoLines first={row.name} second={row.procedure}/>
+          if row.listed_as is some(listed) {
+            <small class="warning">"Listed at loading as {listed}"</small>
+          }
+        }
         "done_by" => <TwoLines first={row.done_by} second={locale.date_time(row.finished_at)}/>
         "verified_by" => <TwoLines
           first={row.verified_by}

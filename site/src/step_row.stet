@@ -58,11 +58,19 @@ pub view StatusBadge(preparation: Preparation, now: Moment) {
   </span>
 }
 
+// The work still counts after its step is edited, so people need to know what it was.
+pub view Rewording(preparation: Preparation) {
+  if preparation.was_reworded() {
+    <small class="warning">"Done as {preparation.signed_wording().text()}"</small>
+  }
+}
+
 view Signatures(preparation: Preparation, now: Moment) {
   Completion { work, review } = preparation.completion else return
 
   <p class="signatures">
     <span>"Done by {work.signed.name}, {when(work.finished_at, now)}"</span>
+    <Rewording preparation={preparation}/>
     match review {
       :pending => {}
       :verified(signed) => <span>"Verified by {signed.name}"</span>

@@ -4,7 +4,7 @@ import calls
 import ../../share/advice
 import ../../share/dryer { Step }
 import ../../share/preparation { Preparation, Work }
-import ../../src/work
+import ../../src/work { Assignment }
 import ./forms { Buttons, Field, FormDialog }
 import ./times { when }
 
@@ -16,7 +16,11 @@ pub view RecordDialog(
   on.close,
 ) {
   live step = preparation.step
-  live decision = calls.deciding_on(preparation.completion?.work)
+  live decision = calls.deciding_on(Assignment {
+    wording: preparation.step.details.wording(),
+    replaces: preparation.completion?.work,
+  })
+
   var was_earlier = false
 
   <FormDialog title="Record {@step.details.name}" on.close={on.close()}>
@@ -98,10 +102,18 @@ pub view RejectDialog(dryer_id: Str, step: Step, work: Work, now: Moment, on.clo
 }
 
 view WorkFacts(step: Step, work: Work, now: Moment) {
+  live listed = step.details.wording()
+  live wording = work.wording else @listed
+
+  if @wording != @listed {
+    <p class="alert warning">
+      "This was done as {@wording.text()}. The checklist now says {@listed.text()}."
+    </p>
+  }
   <dl class="facts">
-    if not step.details.procedure.is_blank() {
+    if not @wording.procedure.is_blank() {
       <dt>"Procedure"</dt>
-      <dd>{step.details.procedure}</dd>
+      <dd>{@wording.procedure}</dd>
     }
     <dt>"Done by"</dt>
     <dd>{work.signed.name}</dd>
