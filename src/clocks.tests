@@ -162,3 +162,17 @@ test "a step that expires while an offline device sleeps is shown as expired" wi
     expect filter_badge(tab) == "Expired 1 h 58 min ago"
   })
 }
+
+// ## Moving between screens
+
+test "going back to an offline board doesn't bring an expired step back" with test_tabs {
+  play(() => {
+    site = nearly_expired_site()
+    tab = site.open_board(site.ann)
+    tab.click("Checklist")
+    tab.set_network(:offline)
+    wait(4m)
+    tab.back()
+    expect filter_badge(tab) == "Expired 2 min ago" and tab.is_disabled("Record loading")
+  })
+}
