@@ -1,5 +1,5 @@
 // What happens when a clock is wrong. Scenes begin on a Monday, just after 9:00.
-import test_tabs { BrowserTab, css }
+import test_tabs { BrowserTab, css, role }
 import server/scenarios { kill, move_clock, start, wait }
 import ./crew { Crew, monday }
 import ./main { play, play_with_device_clock }
@@ -174,5 +174,52 @@ test "going back to an offline board doesn't bring an expired step back" with te
     wait(4m)
     tab.back()
     expect filter_badge(tab) == "Expired 2 min ago" and tab.is_disabled("Record loading")
+  })
+}
+
+type Minutes = Int where 0 <= it <= 4
+type Move = to_dryers | to_board | to_checklist | back | forward
+
+// Someone waits for a while, with or without a connection, and then moves.
+data Leg { is_online: Bool, pause: Minutes, move: Move }
+type Walk = List<Leg> where it.size <= 8
+
+// The board and the first screen both count down to the plan, by the clock that judges the steps.
+// That ticks every 5 seconds.
+fn check_countdown(tab: BrowserTab, planned: Moment) {
+  allowed = [0s, 6s].map(lag => "In {(planned - Clock.now() + lag) / 1m} min")
+  for shown in tab.texts(css(".plan .row > span, .dryer-plan > span")) { expect allowed.has(shown) }
+}
+
+fn follow_if_shown(tab: BrowserTab, link: Str) {
+  if tab.is_visible(role(:link, name: link)) { tab.click(role(:link, name: link)) }
+}
+
+test "however someone gets to a screen, it goes by the present" (walk: Walk) with test_tabs {
+  set_time_limit(2m)
+  play(() => {
+    site = crew.set_up()
+    plan = site.plan("09:59")
+    tab = site.ann.open_tab("/")
+
+    // This gives Back somewhere to go, however often it's pressed.
+    for _ in 0..4 {
+      for link in ["Lyo 1", "Dryers"] { tab.click(link) }
+    }
+
+    for i, leg in walk {
+      tab.set_network(if leg.is_online { :ok } else { :offline })
+      wait(1s + 1m * leg.pause)
+      check_countdown(tab, plan.at)
+      match leg.move {
+        :to_dryers => tab.click("Dryers")
+        :to_board => follow_if_shown(tab, "Lyo 1")
+        :to_checklist => follow_if_shown(tab, "Checklist")
+        :back => tab.back()
+        :forward => if i > 0 and walk[i - 1].move is :back { tab.forward() }
+      }
+
+      check_countdown(tab, plan.at)
+    }
   })
 }
