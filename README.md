@@ -44,6 +44,7 @@ The last three leave out dates before 1970 or after 9999, and the last two a loa
 - The figures, lists and bars on the screens, and the hints on when to start.
 - Out-of-date screens, people acting at once, lost replies, crashes and restarts.
 - A server whose clock is set back, and a device whose clock is wrong or is changed while the board is open.
+- That a screen goes by the present however it was reached, even by Back with no connection.
 
 ## Where things are
 - share/ has the arithmetic of lives, windows and advice, which the server and the page both use. Start at preparation.stet.

@@ -223,3 +223,16 @@ test "however someone gets to a screen, it goes by the present" (walk: Walk) wit
     }
   })
 }
+
+test "a screen that's opened after the server's clock is set back soon goes by it" with test_tabs {
+  play(() => {
+    site = crew.set_up()
+    _ = site.plan("12:00")
+    tab = site.open_board(site.ann)
+    tab.click("Checklist")
+    set_server_clock(site, "07:00")
+    tab.click("Readiness")
+    wait(5s)
+    expect tab.is_visible("In 4 h 59 min")
+  })
+}

@@ -3,23 +3,44 @@
 import locale
 import time
 
+// The server's time as it's worked out from `told`, and what the device's clocks read just then.
+data Reading { told: Moment, now: Moment, date: Moment, steady: MonotonicTime }
+
+// This outlasts the screen that took it.
+var latest: Reading? = none
+
+fn fresh_reading(told: Moment) -> Reading {
+  Reading { told, now: told, date: Clock.now(), steady: Clock.monotonic() }
+}
+
+// The date can be set back, and the steady clock may stop while the device sleeps.
+fn Reading.run_on(self) -> Reading {
+  (date, steady) = (Clock.now(), Clock.monotonic())
+  Reading { told: @told, now: @now + max(date - @date, steady - @steady), date, steady }
+}
+
+// Back and Forward draw a screen from its old results, so the time that it opens with may be no
+// news.
+fn opening_reading(told: Moment) -> Reading {
+  if @latest is some(last) and told <= last.told { last.run_on() } else { fresh_reading(told) }
+}
+
 // Runs on from the latest time that the server gave. So a device whose clock is wrong shows the
 // truth, and one that has lost its connection still sees steps expire.
 pub helper server_clock(told: Moment) {
-  var ticked = (told, 0s)
-  pub live now = if @ticked.0 == told { told + @ticked.1 } else { told }
+  var opened_with = told
+  var ticked = (told, opening_reading(told).now)
+  pub live now = if @ticked.0 == told { @ticked.1 } else { told }
 
   task tick {
     restart on told
 
-    var passed = 0s
+    var reading = if told == @opened_with { opening_reading(told) } else { fresh_reading(told) }
     loop {
-      (date, steady) = (Clock.now(), Clock.monotonic())
+      @latest = reading
       await sleep(5s)
-
-      // The date can be set back, and the steady clock may stop while the device sleeps.
-      passed += max(Clock.now() - date, Clock.monotonic() - steady)
-      @ticked = (told, passed)
+      reading = reading.run_on()
+      @ticked = (told, reading.now)
     }
   }
 }
