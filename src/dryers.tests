@@ -1,5 +1,7 @@
 import test_tabs { css }
 import server/scenarios { anonymous }
+import ../share/dryer { StepDetails }
+import ./checklists
 import ./crew { Crew }
 import ./main { play }
 import ./people { invited }
@@ -64,5 +66,19 @@ test "the first screen puts the next loading first, and tells each person what i
     tab.reload()
     expect tab.texts(css(".dryer h2")) == ["Lyo 1", "Bench dryer", "Lyo 2"]
     expect tab.is_visible("B-1041 was loaded today 9:00 AM")
+  })
+}
+
+// A page draws a run of spaces as one.
+test "names that differ only in their spaces are the same name" {
+  play(() => {
+    site = crew.set_up()
+    gap = each("  ", "\u{a0}", "\t")
+    expect site.sam.send(Server.dryers.add("Lyo{gap}1")) fails e
+      and e.message == "Another dryer has that name."
+
+    twin = StepDetails { ..site.step("Leak test").details, name: "Leak{gap}test" }
+    expect site.sam.send(Server.checklists.add_step(site.dryer, twin)) fails e
+      and e.message == "Another step has that name."
   })
 }
