@@ -49,6 +49,6 @@
 - Hints on when to start assume that steps can be done side by side, and that none is under way.
 - Editing a step's name or procedure keeps its work. The board, the verifier and the loading's record then show what it was done as. Work from a release that didn't save this is shown under its step's wording.
 - Removing a step discards its work. Dryers can be renamed, but not removed.
-- No two dryers, and no two steps of one dryer, have the same name.
+- No two dryers, and no two steps of one dryer, have the same name. Capitals and extra spaces make no difference.
 - The board goes by the server's clock. Offline, it counts on from the last time that it was told. Setting the device's clock back doesn't stop that, but setting it forward looks like sleep, so steps are shown to expire early until it reconnects.
 - Times are shown and entered in the device's time zone.

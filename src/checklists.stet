@@ -1,9 +1,9 @@
 // A supervisor's changes to the list of steps that a dryer needs.
 import calls { Edit, Seen }
-import unicode
 import server/backend { Tx, User }
 import ../share/dryer { Dryer, Step, StepDetails }
 import ./access
+import ./naming
 import ./state { State }
 
 export mutation add_step(edit db: State, edit tx: Tx, dryer_id: Text, details: StepDetails) {
@@ -62,8 +62,9 @@ export mutation move_step(
 }
 
 fn check_name_is_free(dryer: Dryer, step: Step) {
-  name = unicode.name_key(step.details.name)
-  if dryer.steps.any(it => it.id != step.id and unicode.name_key(it.details.name) == name) {
+  if dryer.steps.any(
+    it => it.id != step.id and naming.are_alike(it.details.name, step.details.name)
+  ) {
     fail calls.invalid("Another step has that name.", field: "name")
   }
 }

@@ -1,9 +1,9 @@
 // The site's freeze dryers.
 import calls { Edit }
-import unicode
 import server/backend { Tx, User }
 import ../share/dryer { Dryer, Name, Step }
 import ./access
+import ./naming
 import ./state { State }
 
 pub data ShownDryer { name: Name, steps: List<Step> }
@@ -37,7 +37,7 @@ export mutation rename(edit db: State, edit tx: Tx, id: Text, change: Edit<Name>
 // With two dryers of one name, work could be recorded on the wrong one.
 fn check_name_is_free(db: State, id: Str, name: Str) {
   for row in db.dryers.all() {
-    if row.key() != id and unicode.name_key(row.value().name) == unicode.name_key(name) {
+    if row.key() != id and naming.are_alike(row.value().name, name) {
       fail calls.invalid("Another dryer has that name.", field: "name")
     }
   }
