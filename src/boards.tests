@@ -1,7 +1,10 @@
 // Scenes begin on a Monday, just after 9:00.
+import calls { Edit }
 import test_tabs { css, open_blank_tab }
 import server/scenarios { becomes_true, move_clock, wait }
+import ../share/dryer { Life, StepDetails }
 import ./account { sign_in_by_form }
+import ./checklists
 import ./crew
 import ./main { play }
 
@@ -111,5 +114,26 @@ test "a step is recorded once, whatever the network does" {
     wait(45s)
     expect site.preparation("Cleaning").completion?.work.attempt == 1
     expect tab.count(css("dialog")) == 0
+  })
+}
+
+test "work that has expired can be rejected, so that it doesn't come back with its life" {
+  play(() => {
+    site = crew.set_up()
+    site.complete("Leak test", finished_at: crew.monday("07:00"))
+    step = site.step("Leak test")
+    mistaken = StepDetails { ..step.details, life: Life { amount: 8, unit: :minutes } }
+    _ = site.sam.send(
+      Server.checklists.change_step(site.dryer, step.id, Edit.of(step.details, mistaken))
+    )
+
+    tab = site.open_board(site.bo)
+    tab.click("Reject Leak test")
+    tab.type("Reason", "The door was opened.")
+    tab.click("Reject it")
+    _ = site.sam.send(
+      Server.checklists.change_step(site.dryer, step.id, Edit.of(mistaken, step.details))
+    )
+    expect site.status("Leak test") is :rejected
   })
 }
