@@ -3,9 +3,10 @@ import calls { Edit }
 import test_tabs { css, open_blank_tab }
 import server/scenarios { becomes_true, move_clock, wait }
 import ../share/dryer { Life, StepDetails }
+import ../share/preparation { Status }
 import ./account { sign_in_by_form }
 import ./checklists
-import ./crew
+import ./crew { Crew }
 import ./main { play }
 
 with scenarios, test_tabs
@@ -135,5 +136,36 @@ test "work that has expired can be rejected, so that it doesn't come back with i
       Server.checklists.change_step(site.dryer, step.id, Edit.of(mistaken, step.details))
     )
     expect site.status("Leak test") is :rejected
+  })
+}
+
+// Leaves Ann's Filter check with that status.
+fn bring_to(site: Crew, status: Status) {
+  if status is not :not_done { site.ann.send(site.recording("Filter check")) }
+  match status {
+    :not_done | :unverified => {}
+    :valid => site.bo.send(site.verifying("Filter check"))
+    :rejected => site.bo.send(site.rejecting("Filter check"))
+    :expired => move_clock(5h)
+    :misdated => move_clock(-1h)
+  }
+
+  expect site.status("Filter check") == status
+}
+
+test "the board offers a verification or a rejection exactly when the server would take it" {
+  play(() => {
+    site = crew.set_up()
+    status = each(Status.all)
+    bring_to(site, status)
+    viewer = each(copy site.ann, copy site.bo)
+    tab = site.open_board(viewer)
+    offered = ["Verify", "Reject"].map(verb => tab.is_visible("{verb} Filter check"))
+    if status is :not_done {
+      expect offered == [false, false]
+    } else {
+      presses = [site.verifying("Filter check"), site.rejecting("Filter check")]
+      expect offered == presses.map(call => viewer.post_call(call).status() < 300)
+    }
   })
 }
