@@ -114,7 +114,8 @@ view StepButtons(
       </button>
     }
     <button class="small" aria-label="{@verb} {@name}" on.click={@asking = :record}>{@verb}</button>
-    if @status is :valid | :unverified | :misdated {
+    // Even expired work can count again, if its life is put back or the clock is.
+    if @status is not :not_done | :rejected {
       <button class="small ghost" aria-label="Reject {@name}" on.click={@asking = :reject}>
         "Reject"
       </button>
