@@ -80,6 +80,22 @@ test "work that the clock has put in the future can't be verified or loaded, but
   })
 }
 
+// NOTES.md asks the owner whether this should be allowed.
+test "work that a fast clock dated in the future counts once that time comes, unless it's rejected" {
+  play(() => {
+    site = crew.set_up()
+    set_server_clock(site, "15:00")
+    for name in ["Leak test", "Filter check"] { site.complete(name) }
+    set_server_clock(site, "09:00")
+    expect site.status("Filter check") is :misdated
+    site.bo.send(site.rejecting("Leak test"))
+
+    // The filter check lasts 4 hours, and is really 9 hours old.
+    move_clock(9h)
+    expect site.status("Filter check") is :valid and site.status("Leak test") is :rejected
+  })
+}
+
 // ## A device's clock
 
 fn filter_badge(tab: BrowserTab) -> Text { tab.texts(css(".step .badge"))[2] }

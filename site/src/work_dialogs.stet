@@ -90,7 +90,7 @@ pub view RejectDialog(dryer_id: Str, step: Step, work: Work, now: Moment, on.clo
       <WorkFacts step={step} work={work} now={now}/>
       <Field
         label="Reason"
-        hint="The step will have to be done and verified again."
+        hint="The step will have to be recorded and verified again."
         name="reason"
         required
         autocomplete="off"
