@@ -1,15 +1,7 @@
 # Notes
 
 ## Open questions
-- **May rejected work be entered again without being done again?** Today it may, by anyone and with the same finishing time, since that's how a wrong reading or an entry under the wrong account is corrected. So if Bo enters Ann's rejected work as his own, Ann can verify it. Refusing the same time would block honest corrections, and a minute's difference would get round it. The history shows both entries and the rejection, but the verifier's dialog doesn't. The new entry also gets the step's present life, which may have been lengthened. If that isn't enough, a rejection should say whether the entry or the work was wrong.
-- **Should setting the server's clock back void the work that's on the board?** Today it doesn't, and a dryer can then be loaded on work that has really expired. Expired work gets its life again. Work that was recorded while the clock was fast is marked as dated in the future, but counts once that time comes: after a clock that was 6 hours fast, a 4-hour check passes when it's 9 hours old. The server would have to watch its clock, and reject work in nobody's name. Until then, reject or repeat every step after putting the clock right.
-- **Should work still count after its step's name or procedure is edited?** Today it does, so that mending a typo doesn't cost a sterilization. The board and the loading's record say what it was done as. The alternative is that a new procedure always needs new work.
-- **May a supervisor remove a step that's in the way, and load?** Today they may, alone, even if the step was just rejected. The history shows it, but the loading's printed record doesn't. The record could list the steps that were removed since the last loading, or a removal could need a second person.
 - **Can repeating one step spoil another?** Cleaning again may well undo a sterilization. The brief doesn't link steps, so the app doesn't. Anyone can reject the spoiled step by hand.
-- **Does a changed life apply to work that's already done?** We took the safer answer both ways. A shorter life applies at once, and work never gets more than the life that its step had when it was recorded. So undoing a mistaken shortening gives the work its first life back.
-- **Can a loading that was recorded by mistake be undone?** Not today. The page asks first, and the record is then permanent.
-- **Should a signature ask for the password again?** It doesn't, so on a shared terminal people have to sign out.
-- **Who should hand out accounts?** Supervisors can invite operators. The app tells people apart by their accounts, so it can't stop a supervisor who invites a second address of their own from verifying their own work. Two accounts may also have the same name, and the screens and records show only names, so that second account can be called after a colleague. Invitations and roles aren't in any history. The alternative is that only admins invite, and that names have to differ.
 
 ## Rules that always hold
 ### Who may see and do what
@@ -40,17 +32,23 @@
 ## Other rules that you'd notice
 - A life runs from when the work was finished, and not from its verification. At the very moment that it ends, the step has expired.
 - The moment of a press is when it reaches the server. It's also refused if the plan or a step has changed since it was on the screen.
+- A changed life applies to work that's already done. A shorter one applies at once, and a longer one never gives work more than the life that it was recorded with. So undoing a mistaken shortening gives the work its first life back.
 - An operator may give an earlier finishing time, and the verifier sees that it was entered later. It's refused if the work would already have expired, or if it's no later than the unrejected work that it replaces.
 - Anyone may reject work, with a reason, even their own, or after it's verified or has expired. That's also how a wrong entry is corrected.
-- Expired work can't be verified. Work that's in the future because the server's clock was set back doesn't count until that time comes.
+- Rejected work may be entered again, by anyone and with the same finishing time, and gets its step's present life. Any other account may verify the new entry, even whoever made the rejected one.
+- Expired work can't be verified.
+- Setting the server's clock back voids no work. Expired work gets its life again, and work that's dated in the future counts once that time comes. README.md says what to do after correcting the clock.
 - An earlier finishing time has to be after the dryer's last loading, and after every other that isn't dated in the future. Those only differ once the server's clock has been set back. Work that's finished just now is always taken.
 - A dryer has one planned loading at a time, in the next 366 days, and needs one to be loaded. It can be loaded before or after the planned time.
+- A loading can't be undone. The page asks first.
 - Once the planned time has passed, the advice is for loading now.
 - Steps belong to the dryer. They can be done with nothing planned, and they outlast a plan that's changed or called off.
 - The slider only changes your own screen, until a supervisor makes its time the plan.
 - Hints on when to start assume that steps can be done side by side, and that none is under way. They leave no time for verifying.
 - Editing a step's name or procedure keeps its work. The board, the verifier and the loading's record then show what it was done as. Work from a release that didn't save this is shown under its step's wording.
-- Removing a step discards its work. Dryers can be renamed, but not removed.
+- A supervisor may remove a step alone, even one that was just rejected, and that discards its work. Dryers can be renamed, but not removed.
 - No two dryers, and no two steps of one dryer, have the same name. Capitals and extra spaces make no difference.
+- The app tells people apart by their accounts, so it can't stop a supervisor who invites a second address of their own from verifying their own work. Invitations and roles aren't in any history.
+- A signature doesn't ask for the password, so on a shared terminal people have to sign out.
 - The board goes by the server's clock. Offline, it counts on from the last time that it was told. Setting the device's clock back doesn't stop that, but setting it forward looks like sleep, so steps are shown to expire early until it reconnects.
 - Times are shown and entered in the device's time zone. When summer time ends, a time in the hour that comes twice is taken as the first.

@@ -9,13 +9,13 @@ Open http://127.0.0.1:8081, sign in, add a dryer and write its checklist. Then i
 NOTES.md has the open questions, who may do what, and the rules. It's no validated electronic batch record: a signature is only the account that was signed in.
 
 ## What's proved
-`stet prove` shows these for every call that changes the data, including any that's added later. The proofs take the store's word for what it saves, and the server's clock for the time. They're about what's entered, and can't show who really did the work, or when. "Someone else" means another account, and two accounts may have the same name. If the server's clock is set back, work can count after it has really expired. NOTES.md has both as open questions.
+`stet prove` shows these for every call that changes the data, including any that's added later. The proofs take the store's word for what it saves, and the server's clock for the time. They're about what's entered, and can't show who really did the work, or when. "Someone else" means another account, and two accounts may have the same name. If the server's clock is set back, work can count after it has really expired.
 - A loading is saved only if the checklist, as it is then, has steps, and each is verified by someone else and unexpired when the press reaches the server. Its record is a true copy of them. It uses them up and ends its plan, so a plan is loaded once.
 - A signature has the account that made it, that account's name and the present time, and a repeat starts out unverified. Only a supervisor or an admin can set someone else's name.
 - An entry keeps the name and the procedure that its step had when it was recorded. That the screens and the printed record show those is only tested.
 - No step counts for longer than the life it had when it was recorded. Work that has expired, or lies in the future, can't be recorded or verified.
 - An entry keeps its first verifier until it's rejected or repeated. It's only removed with its step or by a loading, and never outlives its step.
-- A rejected entry is never verified. It can only be replaced by a new entry, which is signed by whoever makes it and starts out unverified. That may give the same finishing time, so this doesn't show that the work was done again. NOTES.md has that as an open question.
+- A rejected entry is never verified. It can only be replaced by a new entry, which is signed by whoever makes it and starts out unverified. That may give the same finishing time, so this doesn't show that the work was done again.
 - Work that's given an earlier finishing time is later than any unrejected work that it replaces, than its dryer's last loading, and than every loading of that dryer that isn't dated in the future.
 - Only a supervisor or an admin changes a checklist or a plan, except that a loading ends its plan. A time that's planned is in the next 366 days, and no dryer is removed.
 - Records and history are never changed, and each change to a dryer adds a line to its history. The line for an entry, a verification or a rejection has that very work, and any reason. The step's name in it, and what the other lines say, are only tested.
@@ -55,7 +55,9 @@ The last three leave out dates before 1970 or after 9999, and the last two a loa
 The page uses Stet's look, data_table, sortable, dialog, menus, toasts, avatar and icons. It leaves out tabs, since a dryer's sections are links with addresses, and relative_time, which goes by the device's clock. The timeline is drawn by hand, as there's no part for charts, and it picks its own scale in place of zoomable.
 
 ## Putting it online
-Stet's pages are experimental. Keep the server's clock right, since every life is measured by it. After changing a saved type, run `stet accept`.
+Stet's pages are experimental. After changing a saved type, run `stet accept`.
+
+Keep the server's clock right, since every life is measured by it. **After correcting the clock, reject or repeat every step.** Setting it back voids no work, so a dryer could otherwise be loaded on work that has really expired.
 
 For a hosting service, run `stet release --verify --target x86_64-linux-gnu` and then `stet deploy docker`, which adds a Dockerfile and out/backup. Ship everything in out/, and give it these settings. `stet doc DEPLOY BACKUPS` has the rest.
 - HOST=0.0.0.0 serves other machines, and PORT is 8080 by default. HOSTS lists the names that people call it by, separated by commas, such as notes.example.com or a router's nas.lan or nas.fritz.box. The server refuses any other, apart from an address or a local name such as localhost.

@@ -80,7 +80,6 @@ test "work that the clock has put in the future can't be verified or loaded, but
   })
 }
 
-// NOTES.md asks the owner whether this should be allowed.
 test "work that a fast clock dated in the future counts once that time comes, unless it's rejected" {
   play(() => {
     site = crew.set_up()

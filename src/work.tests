@@ -70,7 +70,6 @@ test "a life runs from when the work was finished, which has to be a time that m
   })
 }
 
-// NOTES.md asks the owner whether this should be allowed.
 test "anyone may enter rejected work again with the same time, but it needs a new verification" {
   play(() => {
     site = crew.set_up()
