@@ -5,7 +5,7 @@ import time
 import server/scenarios { TestClient }
 import ../share/board { Board }
 import ../share/plan { Plan }
-import ../share/preparation { Preparation, Status }
+import ../share/preparation { Preparation, Reason, Status }
 import ../share/dryer { Life, Step, StepDetails }
 import ./loadings { Clearance }
 import ./people { invited }
@@ -61,10 +61,14 @@ pub fn Crew.verifying(self, name: Str) -> ExportCall<()> {
   Server.work.verify(@dryer, shown.step.id, Seen.of(shown.completion?.work else panic("not done")))
 }
 
-pub fn Crew.rejecting(self, name: Str) -> ExportCall<()> {
+pub fn Crew.rejecting(self, name: Str, reason: Reason = "The door was opened.") -> ExportCall<()> {
   shown = @preparation(name)
   work = shown.completion?.work else panic("not done")
-  Server.work.reject(@dryer, shown.step.id, Seen.of(work), "The door was opened.")
+  Server.work.reject(@dryer, shown.step.id, Seen.of(work), reason)
+}
+
+pub fn Crew.removing(self, name: Str) -> ExportCall<()> {
+  Server.checklists.remove_step(@dryer, Seen.of(@step(name)))
 }
 
 pub fn Crew.loading(self) -> ExportCall<Text> {
