@@ -1,0 +1,152 @@
+// Draws histories of two dryers, and compares the rejections and removals that the page shows with
+// a plain model, which keeps a list for each dryer and hands it to the next loading.
+import calls { Edit, Seen }
+import test_tabs { BrowserTab, css }
+import server/scenarios { kill, move_clock, start }
+import ../share/dryer { StepDetails }
+import ./checklists
+import ./crew { Crew }
+import ./dryers
+import ./main { play }
+import ./plans
+
+with scenarios, test_tabs
+
+type Lyo = first | second
+type Place = Int where 0 <= it <= 1   // A step's place on its checklist.
+type StepName = leak | filter | seal  // With so few, one step often takes another's old name.
+
+type Action =
+  | reject(Lyo, Place)
+  | rename_and_reject(Lyo, Place, StepName)
+  | repeat(Lyo, Place)
+  | replace(Lyo, Place)  // Removes the step, and adds another of the same name.
+  | plan_again(Lyo)
+  | load(Lyo)
+  | set_clock_back
+  | restart
+
+type Actions = List<Action> where it.size <= 16
+
+table title(name: StepName) -> Str {
+  :leak   => "Leak test"
+  :filter => "Filter check"
+  :seal   => "Door seal"
+}
+
+// A dryer, and what has gone wrong since it was last loaded.
+data Modeled { site: Crew, lines: List<Text> = [], records: List<(Text, List<Text>)> = [] }
+
+fn Modeled.name_at(self, place: Place) -> Text { @site.steps()[place].details.name }
+
+fn Modeled.reject(edit self, place: Place, reason: Str, new_name: Str? = none) {
+  step = @site.steps()[place]
+  @site.ann.send(@site.recording(step.details.name))
+  if new_name is some(name) and @site.steps().all(it => it.details.name != name) {
+    change = Edit.of(step.details, StepDetails { ..step.details, name })
+    _ = @site.sam.send(Server.checklists.change_step(@site.dryer, step.id, change))
+  }
+
+  @site.bo.send(@site.rejecting(@name_at(place), reason: reason))
+  @lines.push("{step.details.name} was rejected by Bo: {reason}")
+}
+
+fn Modeled.replace(edit self, place: Place) {
+  details = @site.steps()[place].details
+  @site.sam.send(@site.removing(details.name))
+  @site.sam.send(Server.checklists.add_step(@site.dryer, details))
+  @lines.push("{details.name} was removed by Sam")
+}
+
+fn Modeled.plan_again(self) {
+  plan = @site.board().plan else panic("there's always a plan")
+  @site.sam.send(Server.plans.cancel(@site.dryer, Seen.of(plan)))
+  _ = @site.plan("12:00")
+}
+
+fn Modeled.prepare(self) {
+  for step in @site.steps() { @site.complete(step.details.name) }
+}
+
+fn Modeled.load(edit self) {
+  @prepare()
+  @records.push((@site.ann.send(@site.loading()), replace(edit @lines, [])))
+  _ = @site.plan("12:00")
+}
+
+// The list that's on the screen, without its times.
+fn shown(tab: BrowserTab) -> List<Text> {
+  tab.texts(css(".setbacks p")).map(line => match line.cut_text(": ") {
+    (start, some(reason)) => "{start.cut(',').0}: {reason}"
+    (start, none) => Text(start.cut(',').0)
+  })
+}
+
+fn Modeled.check(self, tab: BrowserTab) {
+  for (id, lines) in @records {
+    tab.visit("/loadings/{@site.dryer}/{id}")
+    expect shown(tab) == lines and tab.is_visible("None") == lines.is_empty()
+  }
+
+  @prepare()
+  tab.visit("/dryers/{@site.dryer}")
+  tab.click("Record loading")
+  expect shown(tab) == @lines and tab.is_visible("None") == @lines.is_empty()
+}
+
+fn compare(actions: [Action]) {
+  play(() => {
+    site = crew.set_up()
+    site.sam.send(site.removing("Cleaning"))
+    other = Crew { ..site, dryer: site.sam.send(Server.dryers.add("Lyo 2", site.dryer)) }
+    var lyos = [Modeled { site, lines: ["Cleaning was removed by Sam"] }, Modeled { site: other }]
+    for lyo in lyos { _ = lyo.site.plan("12:00") }
+    for i, action in actions {
+      match action {
+        :reject(lyo, place) => lyos[Int(lyo)].reject(place, "Reason {i}")
+        :rename_and_reject(lyo, place, name) =>
+          lyos[Int(lyo)].reject(place, "Reason {i}", new_name: title(name))
+        :repeat(lyo, place) => lyos[Int(lyo)].site.complete(lyos[Int(lyo)].name_at(place))
+        :replace(lyo, place) => lyos[Int(lyo)].replace(place)
+        :plan_again(lyo) => lyos[Int(lyo)].plan_again()
+        :load(lyo) => lyos[Int(lyo)].load()
+        :set_clock_back => move_clock(-1h)
+        :restart => {
+          kill()
+          start([])
+        }
+      }
+    }
+
+    tab = site.bo.open_tab("/account")
+    for lyo in lyos { lyo.check(tab) }
+  })
+}
+
+test "each rejection and removal is shown with the next loading, and no other" (actions: Actions) {
+  set_time_limit(2m)
+  compare(actions)
+}
+
+// Few drawn histories are as tangled as this.
+test "the lists keep their order and their loadings while the clock goes back" {
+  set_time_limit(2m)
+  compare([
+    :reject(:first, 0),
+    :set_clock_back,
+    :restart,
+    :rename_and_reject(:first, 0, :seal),
+    :reject(:second, 0),
+    :set_clock_back,
+    :load(:first),
+    :set_clock_back,
+    :rename_and_reject(:first, 1, :leak),
+    :replace(:first, 0),
+    :plan_again(:first),
+    :load(:first),
+    :load(:first),
+    :reject(:first, 0),
+    :rename_and_reject(:first, 0, :filter),
+    :rename_and_reject(:first, 1, :leak),
+  ])
+}
