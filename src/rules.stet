@@ -185,6 +185,17 @@ pub fn new_loadings_are_last(before: State, after: State) -> Bool {
   })
 }
 
+// A line belongs to the first loading with a greater id. If either were added out of order, a line
+// could turn up on a record that's already been printed, or miss the loading that followed it.
+pub fn history_and_loadings_are_in_order(before: State, after: State) -> Bool {
+  after.history.all_changes(before.history, (key, was, _) => {
+    was is not none or before.loadings.all().under(key.0).from(key).count() == 0
+  })
+    and after.loadings.all_changes(before.loadings, (key, was, _) => {
+      was is not none or before.history.all().under(key.0).from(key).count() == 0
+    })
+}
+
 pub fn history_is_signed(before: State, after: State, tx: Tx) -> Bool {
   after.history.all_new_values(
     before.history,
@@ -223,6 +234,21 @@ fn tells_of(happening: Happening, completion: Completion) -> Bool {
       work == completion.work and reason == rejection.reason
     else => false
   }
+}
+
+// Once a step is removed, the history is all that's left of it.
+pub fn removals_are_in_history(before: State, after: State) -> Bool {
+  after.dryers.all_changes(before.dryers, (id, was, _) => {
+    dryer = was else return true
+    dryer.steps.all(step => {
+      has_step(after, (id, step.id))
+        or not after.history.all_changes(before.history, (line_key, _, line) => {
+          not (line_key.0 == id
+            and line?.happening is some(:step_removed(name))
+            and name == step.details.name)
+        })
+    })
+  })
 }
 
 fn history_grew(before: State, after: State, dryer_id: Str) -> Bool {

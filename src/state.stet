@@ -180,6 +180,10 @@ pub State is saved_state.Stored {
 
     // The store promises this of its ids, but the prover doesn't know that.
     tx.guard_rule("a new loading is its dryer's last", rules.new_loadings_are_last(before, after))
+    tx.guard_rule(
+      "a dryer's history and its loadings are added in one order",
+      rules.history_and_loadings_are_in_order(before, after),
+    )
 
     kept_loadings = tx.keeps_rule(
       "a loading's record is never changed",
@@ -205,6 +209,12 @@ pub State is saved_state.Stored {
       rules.work_is_in_history(before, after),
     )
     proved require kept_work_lines
+
+    kept_removal_lines = tx.keeps_rule(
+      "the history has each step that's removed",
+      rules.removals_are_in_history(before, after),
+    )
+    proved require kept_removal_lines
 
     // No mutation gives two steps one id, so the guard in `invariants` never has to refuse one.
     if not tx.skips_proof {

@@ -45,6 +45,12 @@ fn line_for(completion: Completion) -> Happening {
   }
 }
 
+// Its id sorts after that of any loading here.
+fn add_line(edit db: State, tx: saved_state.Tx, dryer_id: Str, take happening: Happening) {
+  event = Event { happening, signed: db.signature(tx) }
+  db.history.put((dryer_id, "zz{db.history.size()}"), event)
+}
+
 // Returns the rule that stops `user_id` from making this edit, if any does. Sam is the supervisor.
 fn broken_rule(
   user_id: Str,
@@ -56,13 +62,13 @@ fn broken_rule(
   role = if user_id == "sam" { Role.supervisor } else { Role.operator }
   var after = copy before, tx = saved_state.fake_tx(user_id, at, role.rank())
   if adds_history {
-    for id in ["lyo", "new"] { after.add_to_history(edit tx, id, :step_moved("A step")) }
+    for id in ["lyo", "new"] { add_line(edit after, tx, id, :step_removed("A step")) }
   }
 
   make_edit(edit after)
   for (key, completion) in after.completions.all().to_list() {
     if adds_history and before.completions.get(key) != completion {
-      after.add_to_history(edit tx, key.0, line_for(completion))
+      add_line(edit after, tx, key.0, line_for(completion))
     }
   }
 
@@ -353,6 +359,20 @@ test "a new loading is its dryer's last" {
     == "a new loading is its dryer's last"
 }
 
+test "a dryer's history and its loadings are added in one order" {
+  rule = "a dryer's history and its loadings are added in one order"
+  event = Event { happening: :step_moved("A step"), signed: signed("ann") }
+  (line_id, is_late) = each(("a", false), ("g", true))
+  loaded = with_loadings([("first", now - 2h)])
+  expect broken_rule("ann", before: loaded, db => db.history.put(("lyo", line_id), event))
+    == if is_late { none } else { some(rule) }
+
+  var ready = with_only_steps(["verified"])
+  ready.history.put(("lyo", line_id), event)
+  expect broken_rule("ann", before: ready, db => force_loading(edit db))
+    == if is_late { some(rule) } else { none }
+}
+
 test "every change to a dryer adds to its history" {
   kind = each(0..3)
   broken = broken_rule("sam", adds_history: false, db => match kind {
@@ -383,6 +403,24 @@ test "the history has each entry, verification and rejection as it was saved" {
   expect rule_against_line("lyo", :rejected("A step", done, "Maybe.")) == rule
   expect rule_against_line("lyo", :rejected("A step", work_by("bo"), "No.")) == rule
   expect rule_against_line("lyo", :verified("A step", done)) == rule
+}
+
+// Returns the rule that stops Sam from removing a step, with this line in a dryer's history.
+fn rule_against_removal_line(dryer_id: Str, happening: Happening) -> Text? {
+  broken_rule("sam", adds_history: false, db => {
+    db.completions.remove(("lyo", "rejected"))
+    _ = db.dryers.update("lyo", dryer => dryer.steps.truncate(2))
+    db.history.put(("lyo", "1"), Event { happening: :step_moved("A step"), signed: signed("sam") })
+    db.history.put((dryer_id, "2"), Event { happening, signed: signed("sam") })
+  })
+}
+
+test "the history has each step that's removed" {
+  rule = "the history has each step that's removed"
+  expect rule_against_removal_line("lyo", :step_removed("A step")) is none
+  expect rule_against_removal_line("new", :step_removed("A step")) == rule
+  expect rule_against_removal_line("lyo", :step_removed("Another step")) == rule
+  expect rule_against_removal_line("lyo", :step_moved("A step")) == rule
 }
 
 test "a dryer's history is only added to, in the caller's name" {
