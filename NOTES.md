@@ -28,6 +28,7 @@
 - A loading ends its plan and uses up its preparations, and work from before it can't count toward the next one.
 - A loading's record and a dryer's history are never changed or removed.
 - Every change to a dryer is in its history.
+- Every rejection and removal before a dryer's latest loading is on exactly one record: that of the first loading after it.
 
 ## Other rules that you'd notice
 - A life runs from when the work was finished, and not from its verification. At the very moment that it ends, the step has expired.
@@ -40,6 +41,8 @@
 - Setting the server's clock back voids no work. Expired work gets its life again, and work that's dated in the future counts once that time comes. README.md says what to do after correcting the clock.
 - An earlier finishing time has to be after the dryer's last loading, and after every other that isn't dated in the future. Those only differ once the server's clock has been set back. Work that's finished just now is always taken.
 - A dryer has one planned loading at a time, in the next 366 days, and needs one to be loaded. It can be loaded before or after the planned time.
+- A record's "Rejections and removals" lists that dryer's since its previous loading, or since it was added, in the order that they happened, whatever the clock said. A rejection has the step's name as it was signed for, who did the work and when it was finished, and who rejected it, when and why. A removal, of a step with or without work, has its name, who removed it and when. With nothing to list, it says "None". Records from earlier releases have it too.
+- The dialog that confirms a loading has the same list. Nothing on it holds a loading back, even if it grows while the dialog is open.
 - A loading can't be undone. The page asks first.
 - Once the planned time has passed, the advice is for loading now.
 - Steps belong to the dryer. They can be done with nothing planned, and they outlast a plan that's changed or called off.

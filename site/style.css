@@ -154,6 +154,8 @@ nav.segmented [aria-current] { background: var(--selected); color: var(--primary
 .record-facts dt { color: var(--muted-foreground); font-size: 0.8125rem; font-weight: normal }
 .record-facts dd { margin: 0; font-weight: 600 }
 .two-lines { display: grid; padding-block: 0.25rem }
+.setbacks > li { margin-top: 0.5rem; break-inside: avoid; overflow-wrap: anywhere }
+.setbacks p { max-width: none; margin: 0 }
 
 @media print {
   .screen-only { display: none }

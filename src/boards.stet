@@ -3,11 +3,18 @@ import unicode
 import server/backend { Now, User }
 import ../share/board { Board, LastLoaded }
 import ../share/dryer { Dryer }
+import ../share/setback { Setback }
 import ./access
+import ./setbacks
 import ./state { State }
 
-export query one(user: User, db: State, now: Now, id: Text) -> Board {
-  board_for(user, db, now, id, access.dryer(db, id))
+// `setbacks` are those since the last loading. They come in the same reply as the work, so a dialog
+// can't show one without the other.
+pub data ShownBoard { board: Board, setbacks: List<Setback> }
+
+export query one(user: User, db: State, now: Now, id: Text) -> ShownBoard {
+  board = board_for(user, db, now, id, access.dryer(db, id))
+  ShownBoard { board, setbacks: setbacks.leading_to(db, id, none) }
 }
 
 // The dryer that's to be loaded soonest comes first, and those with no plan come last, by name.

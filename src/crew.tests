@@ -40,7 +40,7 @@ pub fn Crew.step(self, name: Str) -> Step {
   @steps().first_where(step => step.details.name == name) else panic("there's no such step")
 }
 
-pub fn Crew.board(self) -> Board { @sam.send(Server.boards.one(@dryer)) }
+pub fn Crew.board(self) -> Board { @sam.send(Server.boards.one(@dryer)).board }
 
 pub fn Crew.preparation(self, name: Str) -> Preparation {
   @board().preparations.first_where(it => it.step.details.name == name) else panic("no such step")

@@ -7,6 +7,8 @@ import unicode
 import extra/data_table { Query, ServerPage }
 import server/backend { User }
 import ../share/loading { Loading }
+import ../share/setback { Setback }
+import ./setbacks
 import ./state { State }
 
 pub data ListedLoading {
@@ -55,6 +57,9 @@ export query list(_user: User, db: State, query: Query) -> ServerPage<ListedLoad
   query.page_of(found)
 }
 
-export query one(_user: User, db: State, dryer_id: Text, id: Text) -> Loading {
-  db.loadings.get((dryer_id, id)) else fail calls.not_found("There's no such loading.")
+pub data Record { loading: Loading, setbacks: List<Setback> }
+
+export query one(_user: User, db: State, dryer_id: Text, id: Text) -> Record {
+  loading = db.loadings.get((dryer_id, id)) else fail calls.not_found("There's no such loading.")
+  Record { loading, setbacks: setbacks.leading_to(db, dryer_id, id) }
 }

@@ -1,8 +1,13 @@
 // Where rejections and removals are shown.
+import tasks
 import test_tabs { BrowserTab, css }
-import server/scenarios { move_clock }
+import server/scenarios { becomes_true, kill, move_clock, start }
+import ../share/dryer { Life, StepDetails }
+import ./boards
+import ./checklists
 import ./crew { Crew }
 import ./main { play }
+import ./records
 
 with scenarios, test_tabs
 
@@ -42,5 +47,87 @@ test "a step that was rejected and then removed is in the loading's dialog, and 
     expect tab.texts(css("td:nth-child(1) .two-lines span")) == ["Cleaning", "Leak test"]
     expect listed(tab) == filter_check_lines and in_dialog == filter_check_lines
     expect tab.is_visible("Rejections and removals")
+  })
+}
+
+test "a record's list stays as it was, whatever comes after it" {
+  play(() => {
+    site = planned_site()
+    reject_and_remove_filter_check(site)
+    first = site.sam.send(site.loading())
+    _ = site.plan("14:00")
+    for name in ["Cleaning", "Leak test"] { site.complete(name) }
+    second = site.sam.send(site.loading())
+    site.ann.send(site.recording("Cleaning"))
+    site.bo.send(site.rejecting("Cleaning"))
+    kill()
+    start([])
+
+    tab = site.ann.open_tab("/loadings/{site.dryer}/{first}")
+    expect listed(tab) == filter_check_lines and not tab.is_visible("None")
+    tab.visit("/loadings/{site.dryer}/{second}")
+    expect listed(tab).is_empty() and tab.is_visible("None")
+  })
+}
+
+test "a rejection and a removal that come while the dialog is open don't hold the loading back" {
+  play(() => {
+    site = planned_site()
+    site.complete_all()
+    tab = site.open_board(site.ann)
+    tab.click("Record loading")
+    tab.set_network(:offline)
+    seal = StepDetails { name: "Door seal", life: Life { amount: 4 } }
+    site.sam.send(Server.checklists.add_step(site.dryer, seal))
+    site.ann.send(site.recording("Door seal"))
+    site.bo.send(site.rejecting("Door seal"))
+    site.sam.send(site.removing("Door seal"))
+    tab.set_network(:ok)
+    expect becomes_true(1m, () => tab.count(css(".setbacks li")) == 2)
+    tab.click("Load now")
+    expect tab.texts(css("h1")) == ["Loading of B-1041"] and tab.count(css(".setbacks li")) == 2
+  })
+}
+
+test "a removal that races a loading is on its record if it came first, and else waits for the next" {
+  play(() => {
+    site = planned_site()
+    site.complete_all()
+    simulate(only: [], () => {
+      racing = [site.ann.new_call(site.loading()), site.sam.new_call(site.removing("Cleaning"))]
+      _ = tasks.map_index(2, i => racing[i].send())
+
+      // If the removal came first, the press was for another checklist, and was refused.
+      was_loaded_first = site.board().last_loaded is not none
+      id = site.board().last_loaded?.id else site.ann.send(site.loading())
+      recorded = site.bo.send(Server.records.one(site.dryer, id))
+      waiting = site.bo.send(Server.boards.one(site.dryer)).setbacks
+      expect (recorded.setbacks.size, waiting.size)
+        == if was_loaded_first { (0, 1) } else { (1, 0) }
+    })
+  })
+}
+
+test "a record has all of 60 rejections, oldest first, on the screen and in print" {
+  set_time_limit(2m)
+  play(() => {
+    site = planned_site()
+    reasons: List<Text> = List.filled_by(60, i => "Residue on shelf {i + 1}")
+    for reason in reasons {
+      site.ann.send(site.recording("Cleaning"))
+      site.bo.send(site.rejecting("Cleaning", reason: reason))
+    }
+
+    site.complete_all()
+    tab = site.open_board(site.sam)
+    tab.click("Record loading")
+    expect tab.texts(css(".setbacks q")) == reasons
+    tab.click("Load now")
+    tab.set_printing(each(false, true))
+    expect tab.texts(css(".setbacks q")) == reasons
+
+    // Nothing cuts the list off.
+    (last, page) = (tab.bounding_box(css(".setbacks li:last-child")), tab.bounding_box(css("main")))
+    expect last.y + last.height <= page.y + page.height
   })
 }

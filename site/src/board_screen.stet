@@ -15,13 +15,14 @@ import ./verdict { Verdict }
 
 view BoardScreen(id: Text) at "/dryers/{id}" in DryerFrame {
   live me = await Server.account.me()
-  live board = await Server.boards.one(id)
+  live shown = await Server.boards.one(id)
+  live board = @shown.board
   live clock = times.server_clock(@board.now)
 
   <div class="board-top">
     <Verdict preparations={@board.preparations} planned={@board.plan?.at} now={@clock.now}>
       if @board.plan is some(plan) {
-        <LoadButton board={@board} plan={plan} now={@clock.now}/>
+        <LoadButton board={@board} setbacks={@shown.setbacks} plan={plan} now={@clock.now}/>
       }
     </Verdict>
     <PlanCard board={@board} may_change={@me.may_supervise} now={@clock.now}/>

@@ -6,12 +6,14 @@ import widgets/toasts
 import ../../share/board { Board }
 import ../../share/plan { Plan }
 import ../../share/readiness
+import ../../share/setback { Setback }
 import ../../src/loadings { Clearance }
 import ./forms { Buttons, FormDialog }
+import ./setback_list { SetbackList }
 import ./step_row { Rewording, StatusBadge }
 import ./times { length }
 
-pub view LoadButton(board: Board, plan: Plan, now: Moment) {
+pub view LoadButton(board: Board, setbacks: List<Setback>, plan: Plan, now: Moment) {
   live is_ready = readiness.is_ready_at(board.preparations, now)
   var is_asking = false
 
@@ -20,12 +22,18 @@ pub view LoadButton(board: Board, plan: Plan, now: Moment) {
     "Record loading"
   </button>
   if @is_asking {
-    <LoadDialog board={board} plan={plan} now={now} on.close={@is_asking = false}/>
+    <LoadDialog
+      board={board}
+      setbacks={setbacks}
+      plan={plan}
+      now={now}
+      on.close={@is_asking = false}
+    />
   }
 }
 
 // Its button stays on even if a step expires meanwhile, since the server's refusal says which.
-view LoadDialog(board: Board, plan: Plan, now: Moment, on.close) {
+view LoadDialog(board: Board, setbacks: List<Setback>, plan: Plan, now: Moment, on.close) {
   live decision = calls.deciding_on(Clearance { plan, preparations: board.preparations })
 
   <FormDialog title="Load {plan.batch} into {board.name}?" on.close={on.close()}>
@@ -47,6 +55,10 @@ view LoadDialog(board: Board, plan: Plan, now: Moment, on.close) {
           </li>
         }
       </ul>
+      <div>
+        <h3>"Rejections and removals"</h3>
+        <SetbackList setbacks={setbacks}/>
+      </div>
       if plan.at - now >= 1h {
         <p class="alert warning">"This is {length(plan.at - now)} before the planned time."</p>
       }

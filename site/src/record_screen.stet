@@ -7,10 +7,12 @@ import extra/data_table
 import ../../share/preparation { Preparation }
 import ../../src/records
 import ./layout { Shell }
+import ./setback_list { SetbackList }
 import ./times { length }
 
 view RecordScreen(dryer_id: Text, id: Text) at "/loadings/{dryer_id}/{id}" in Shell {
-  live loading = await Server.records.one(dryer_id, id)
+  live record = await Server.records.one(dryer_id, id)
+  live loading = @record.loading
 
   <title>"Loading of {@loading.plan.batch}"</title>
   <main class="flow record">
@@ -31,6 +33,10 @@ view RecordScreen(dryer_id: Text, id: Text) at "/loadings/{dryer_id}/{id}" in Sh
       <div><dt>"Time to spare"</dt><dd>{length(@loading.time_to_spare())}</dd></div>
     </dl>
     <StepTable preparations={@loading.preparations}/>
+    <section>
+      <h2>"Rejections and removals"</h2>
+      <SetbackList setbacks={@record.setbacks}/>
+    </section>
     <p class="muted">"Times are in {locale.zone_name() else "UTC"}."</p>
   </main>
 }
