@@ -18,9 +18,10 @@ NOTES.md has the open questions, who may do what, and the rules. It's no validat
 - A rejected entry is never verified. It can only be replaced by a new entry, which is signed by whoever makes it and starts out unverified. That may give the same finishing time, so this doesn't show that the work was done again.
 - Work that's given an earlier finishing time is later than any unrejected work that it replaces, than its dryer's last loading, and than every loading of that dryer that isn't dated in the future.
 - Only a supervisor or an admin changes a checklist or a plan, except that a loading ends its plan. A time that's planned is in the next 366 days, and no dryer is removed.
-- Records and history are never changed, and each change to a dryer adds a line to its history. The line for an entry, a verification or a rejection has that very work, and any reason. The step's name in it, and what the other lines say, are only tested.
+- Records and history are never changed, and each change to a dryer adds a line to its history. The line for an entry, a verification or a rejection has that very work, and any reason, and a step that's removed gets a line with its name. The step's name in a line about work, and what the other lines say, are only tested.
 
 These are proved of the functions that decide, in share/ and src/. That the calls and screens use them rightly is only tested.
+- Each rejection and removal in a dryer's history is in the list for the first loading after it, and for no other. The list has true copies, each once, in the history's order. Those since the last loading are in the list for the one that's to come.
 - The check before a loading passes whenever everything is verified and unexpired. The check before a verification passes for any colleague while the work is unverified and unexpired.
 - Once all the steps are verified, the window in which they're valid together is exactly when the check before a loading passes.
 - A step is marked to be done unless it has unrejected work that's alive both now and at the loading. One that isn't marked will count at the loading, once a colleague has verified it.
@@ -34,12 +35,14 @@ The last three leave out dates before 1970 or after 9999, and the last two a loa
 - That nobody verifies their own entry, and that work isn't finished after it's signed, are part of the saved types, and are checked whenever one is made.
 - The steps of a checklist have different ids. Adding a step checks that its id is new, and it's proved that no other call can break this.
 - A dryer's last loading is proved to be the one with the greatest id. That a new loading's id is the greatest is checked on every call.
+- "Before" and "after" a loading go by ids too. That a new line of history follows every loading of its dryer, and a new loading every line, is checked on every call.
 - A new release won't start on saved data in which two steps of a checklist share an id, or a completion has no step. The other rules don't look at data that's already saved.
 
 ## What's only tested
 `stet test --thorough --scripts` covers these.
 - Signing in, who may call what, and that an operator can't learn an email address.
 - That whole calls are taken when they should be. src/model.tests compares the server with a plain model on generated work.
+- That records and the loading's dialog show those lists of rejections and removals. src/setbacks_model.tests compares them with a plain model on generated histories.
 - That no two dryers, or steps of one dryer, have the same name.
 - The figures, lists and bars on the screens, and the hints on when to start.
 - Out-of-date screens, people acting at once, lost replies, crashes and restarts.
@@ -52,7 +55,7 @@ The last three leave out dates before 1970 or after 9999, and the last two a loa
 - src/ is the server. state.stet has the data and names the rules, which rules.stet spells out. No table is private, since everyone at the site may read them all.
 - site/ is the page. src/screens.tests says how to take pictures of it.
 
-The page uses Stet's look, data_table, sortable, dialog, menus, toasts, avatar and icons. It leaves out tabs, since a dryer's sections are links with addresses, and relative_time, which goes by the device's clock. The timeline is drawn by hand, as there's no part for charts, and it picks its own scale in place of zoomable.
+The page uses Stet's look, data_table, sortable, dialog, menus, toasts, avatar and icons. It leaves out tabs, since a dryer's sections are links with addresses, and relative_time, which goes by the device's clock. The timeline is drawn by hand, as there's no part for charts, and it picks its own scale in place of zoomable. Rejections and removals are a numbered list and not a data_table, since the two have different facts, and have to fit in a dialog.
 
 ## Putting it online
 Stet's pages are experimental. After changing a saved type, run `stet accept`.
