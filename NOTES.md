@@ -34,7 +34,7 @@
 - A life runs from when the work was finished, and not from its verification. At the very moment that it ends, the step has expired.
 - The moment of a press is when it reaches the server. It's also refused if the plan or a step has changed since it was on the screen.
 - A changed life applies to work that's already done. A shorter one applies at once, and a longer one never gives work more than the life that it was recorded with. So undoing a mistaken shortening gives the work its first life back.
-- An operator may give an earlier finishing time, and the verifier sees that it was entered later. It's refused if the work would already have expired, or if it's no later than the unrejected work that it replaces.
+- An operator may give an earlier finishing time, and the verifier and the loading's record then show when it was entered. It's refused if the work would already have expired, or if it's no later than the unrejected work that it replaces.
 - Anyone may reject work, with a reason, even their own, or after it's verified or has expired. That's also how a wrong entry is corrected.
 - Rejected work may be entered again, by anyone and with the same finishing time, and gets its step's present life. Any other account may verify the new entry, even whoever made the rejected one.
 - Expired work can't be verified.

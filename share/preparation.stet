@@ -18,6 +18,8 @@ pub data Work {
   wording: Wording? = none,
 } where finished_at <= signed.at
 
+pub fn Work.was_entered_later(self) -> Bool { @finished_at != @signed.at }
+
 pub type Reason = Text
   where not it.is_blank() and it.char_count() <= 500, "Give a reason of up to 500 characters."
 

@@ -40,6 +40,24 @@ test "a loading's record shows who did and verified each step, and outlasts chan
   })
 }
 
+test "a record says when work was entered, if that was after it was finished" {
+  play(() => {
+    site = crew.set_up()
+    for name in ["Cleaning", "Filter check"] { site.complete(name) }
+    site.ann.send(site.recording("Leak test", finished_at: monday("08:00")))
+    move_clock(10m)
+    site.bo.send(site.verifying("Leak test"))
+    _ = site.plan("12:00")
+    tab = site.ann.open_tab("/loadings/{site.dryer}/{site.ann.send(site.loading())}")
+    expect tab.texts(css("td:nth-child(2) small")) == [
+      "Mar 1, 2027, 9:00 AM",
+      "Mar 1, 2027, 8:00 AM",
+      "Entered Mar 1, 2027, 9:00 AM",
+      "Mar 1, 2027, 9:00 AM",
+    ]
+  })
+}
+
 // Prepares the dryer, and loads it some time later.
 fn load(site: Crew, batch: Str, after: Duration) {
   site.sam.send(Server.plans.add(site.dryer, batch, monday("23:00")))

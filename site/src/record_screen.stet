@@ -48,6 +48,7 @@ data SignedStep {
   listed_as: Text?,  // what the checklist said at loading, if the step was edited after the work
   done_by: Text,
   finished_at: Moment,
+  entered_at: Moment?,  // if that was later
   verified_by: Text,
   verified_at: Moment,
   expires_at: Moment,
@@ -74,6 +75,7 @@ fn signed_step(preparation: Preparation) -> SignedStep {
     listed_as: if preparation.was_reworded() { details.wording().text() } else { none },
     done_by: done.work.signed.name,
     finished_at: done.work.finished_at,
+    entered_at: if done.work.was_entered_later() { done.work.signed.at } else { none },
     verified_by: verifier.name,
     verified_at: verifier.at,
     expires_at: span.until,
@@ -102,7 +104,10 @@ view StepTable(preparations: List<Preparation>) {
             <small class="warning">"Listed at loading as {listed}"</small>
           }
         }
-        "done_by" => <TwoLines first={row.done_by} second={locale.date_time(row.finished_at)}/>
+        "done_by" => {
+          <TwoLines first={row.done_by} second={locale.date_time(row.finished_at)}/>
+          if row.entered_at is some(at) { <small>"Entered {locale.date_time(at)}"</small> }
+        }
         "verified_by" => <TwoLines
           first={row.verified_by}
           second={locale.date_time(row.verified_at)}

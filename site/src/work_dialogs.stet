@@ -119,7 +119,7 @@ view WorkFacts(step: Step, work: Work, now: Moment) {
     <dd>{work.signed.name}</dd>
     <dt>"Finished"</dt>
     <dd>{when(work.finished_at, now)}</dd>
-    if work.finished_at != work.signed.at {
+    if work.was_entered_later() {
       <dt>"Entered later"</dt>
       <dd>{when(work.signed.at, now)}</dd>
     }
