@@ -5,7 +5,7 @@ import server/scenarios { becomes_true, kill, move_clock, start }
 import ../share/dryer { Life, StepDetails }
 import ./boards
 import ./checklists
-import ./crew { Crew }
+import ./crew { Crew, monday }
 import ./main { play }
 import ./records
 
@@ -129,5 +129,35 @@ test "a record has all of 60 rejections, oldest first, on the screen and in prin
     // Nothing cuts the list off.
     (last, page) = (tab.bounding_box(css(".setbacks li:last-child")), tab.bounding_box(css("main")))
     expect last.y + last.height <= page.y + page.height
+  })
+}
+
+// ## The verifier's dialog
+
+test "a verifier is warned that their own work was rejected and entered again, and may still verify" {
+  play(() => {
+    site = planned_site()
+    site.ann.send(site.recording("Leak test", finished_at: monday("08:00")))
+    site.bo.send(site.rejecting("Leak test", reason: "Gauge not zeroed"))
+    site.bo.send(site.recording("Leak test", finished_at: monday("08:00")))
+    lines: List<Text> = [
+      "Leak test was rejected by Bo, Mar 1, 2027, 9:00 AM: Gauge not zeroed",
+      "Done by Ann, finished Mar 1, 2027, 8:00 AM",
+    ]
+
+    tab = site.open_board(site.ann)
+    tab.click("Verify Leak test")
+    expect listed(tab) == lines
+    expect tab.has_text(css("dialog .alert"), "Earlier work on this step was rejected.")
+    tab.click("I verify this step")
+    expect site.status("Leak test") is :valid
+
+    for name in ["Cleaning", "Filter check"] { site.complete(name) }
+    tab.visit("/loadings/{site.dryer}/{site.sam.send(site.loading())}")
+    expect listed(tab) == lines
+    expect tab.texts(css("td:nth-child(2) :is(span, small)"))[..5] == [
+      "Ann", "Mar 1, 2027, 9:00 AM",
+      "Bo", "Mar 1, 2027, 8:00 AM", "Entered Mar 1, 2027, 9:00 AM",
+    ]
   })
 }
