@@ -1,5 +1,5 @@
 // Draws histories of two dryers, and compares the rejections and removals that the page shows with
-// a plain model, which keeps a list for each dryer and hands it to the next loading.
+// a plain model, which keeps a list for each dryer and each step, and clears them at a loading.
 import calls { Edit, Seen }
 import test_tabs { BrowserTab, css }
 import server/scenarios { kill, move_clock, start }
@@ -35,7 +35,12 @@ table title(name: StepName) -> Str {
 }
 
 // A dryer, and what has gone wrong since it was last loaded.
-data Modeled { site: Crew, lines: List<Text> = [], records: List<(Text, List<Text>)> = [] }
+data Modeled {
+  site: Crew,
+  lines: List<Text> = [],
+  warnings: List<List<Text>> = [[], []],  // by place
+  records: List<(Text, List<Text>)> = [],
+}
 
 fn Modeled.name_at(self, place: Place) -> Text { @site.steps()[place].details.name }
 
@@ -48,7 +53,9 @@ fn Modeled.reject(edit self, place: Place, reason: Str, new_name: Str? = none) {
   }
 
   @site.bo.send(@site.rejecting(@name_at(place), reason: reason))
-  @lines.push("{step.details.name} was rejected by Bo: {reason}")
+  line = "{step.details.name} was rejected by Bo: {reason}"
+  @lines.push(line)
+  @warnings[place].push(line)
 }
 
 fn Modeled.replace(edit self, place: Place) {
@@ -56,6 +63,8 @@ fn Modeled.replace(edit self, place: Place) {
   @site.sam.send(@site.removing(details.name))
   @site.sam.send(Server.checklists.add_step(@site.dryer, details))
   @lines.push("{details.name} was removed by Sam")
+  @warnings.remove(place)
+  @warnings.push([])
 }
 
 fn Modeled.plan_again(self) {
@@ -71,6 +80,7 @@ fn Modeled.prepare(self) {
 fn Modeled.load(edit self) {
   @prepare()
   @records.push((@site.ann.send(@site.loading()), replace(edit @lines, [])))
+  @warnings = [[], []]
   _ = @site.plan("12:00")
 }
 
@@ -88,8 +98,15 @@ fn Modeled.check(self, tab: BrowserTab) {
     expect shown(tab) == lines and tab.is_visible("None") == lines.is_empty()
   }
 
-  @prepare()
+  names = @site.steps().map(step => step.details.name)
+  for name in names { @site.ann.send(@site.recording(name)) }
   tab.visit("/dryers/{@site.dryer}")
+  for place, name in names {
+    tab.click("Verify {name}")
+    expect shown(tab) == @warnings[place]
+    tab.click("I verify this step")
+  }
+
   tab.click("Record loading")
   expect shown(tab) == @lines and tab.is_visible("None") == @lines.is_empty()
 }
@@ -123,7 +140,9 @@ fn compare(actions: [Action]) {
   })
 }
 
-test "each rejection and removal is shown with the next loading, and no other" (actions: Actions) {
+test "each rejection and removal is shown for its own step and the next loading, and no other" (
+  actions: Actions,
+) {
   set_time_limit(2m)
   compare(actions)
 }
