@@ -37,6 +37,7 @@
 - An operator may give an earlier finishing time, and the verifier and the loading's record then show when it was entered. It's refused if the work would already have expired, or if it's no later than the unrejected work that it replaces.
 - Anyone may reject work, with a reason, even their own, or after it's verified or has expired. That's also how a wrong entry is corrected.
 - Rejected work may be entered again, by anyone and with the same finishing time, and gets its step's present life. Any other account may verify the new entry, even whoever made the rejected one.
+- A verifier's dialog warns of every rejection of that step since the dryer's last loading, with the same facts as the record, even after repeats or a new name. It never has another step's, even one that had the same name. A rejection from a release that didn't save its step is only on the record and in the loading's dialog.
 - Expired work can't be verified.
 - Setting the server's clock back voids no work. Expired work gets its life again, and work that's dated in the future counts once that time comes. README.md says what to do after correcting the clock.
 - An earlier finishing time has to be after the dryer's last loading, and after every other that isn't dated in the future. Those only differ once the server's clock has been set back. Work that's finished just now is always taken.

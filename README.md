@@ -18,7 +18,7 @@ NOTES.md has the open questions, who may do what, and the rules. It's no validat
 - A rejected entry is never verified. It can only be replaced by a new entry, which is signed by whoever makes it and starts out unverified. That may give the same finishing time, so this doesn't show that the work was done again.
 - Work that's given an earlier finishing time is later than any unrejected work that it replaces, than its dryer's last loading, and than every loading of that dryer that isn't dated in the future.
 - Only a supervisor or an admin changes a checklist or a plan, except that a loading ends its plan. A time that's planned is in the next 366 days, and no dryer is removed.
-- Records and history are never changed, and each change to a dryer adds a line to its history. The line for an entry, a verification or a rejection has that very work, and any reason, and a step that's removed gets a line with its name. The step's name in a line about work, and what the other lines say, are only tested.
+- Records and history are never changed, and each change to a dryer adds a line to its history. The line for an entry, a verification or a rejection has that very work, and a rejection's has its reason and its step's id. A step that's removed gets a line with its name. The step's name in a line about work, and what the other lines say, are only tested.
 
 These are proved of the functions that decide, in share/ and src/. That the calls and screens use them rightly is only tested.
 - Each rejection and removal in a dryer's history is in the list for the first loading after it, and for no other. The list has true copies, each once, in the history's order. Those since the last loading are in the list for the one that's to come.
@@ -42,7 +42,7 @@ The last three leave out dates before 1970 or after 9999, and the last two a loa
 `stet test --thorough --scripts` covers these.
 - Signing in, who may call what, and that an operator can't learn an email address.
 - That whole calls are taken when they should be. src/model.tests compares the server with a plain model on generated work.
-- That records and the loading's dialog show those lists of rejections and removals. src/setbacks_model.tests compares them with a plain model on generated histories.
+- That records and the loading's dialog show those lists of rejections and removals, and that a verifier is warned of just their step's. src/setbacks_model.tests compares them with a plain model on generated histories.
 - That no two dryers, or steps of one dryer, have the same name.
 - The figures, lists and bars on the screens, and the hints on when to start.
 - Out-of-date screens, people acting at once, lost replies, crashes and restarts.

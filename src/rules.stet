@@ -1,6 +1,6 @@
 // The rules about how saved rows may change. `State.rules` holds every change to each of them.
 import server/saved_state { Tx }
-import ../share/event { Happening }
+import ../share/event { Event }
 import ../share/preparation { Completion, Signature }
 import ../share/readiness
 import ./state { State }
@@ -222,16 +222,16 @@ pub fn work_is_in_history(before: State, after: State) -> Bool {
   after.completions.all_changes(before.completions, (key, _, changed) => {
     completion = changed else return true
     not after.history.all_changes(before.history, (line_key, _, line) => {
-      not (line_key.0 == key.0 and line is some(event) and tells_of(event.happening, completion))
+      not (line_key.0 == key.0 and line is some(event) and tells_of(event, key.1, completion))
     })
   })
 }
 
-fn tells_of(happening: Happening, completion: Completion) -> Bool {
-  match (happening, completion.review) {
+fn tells_of(event: Event, step_id: Str, completion: Completion) -> Bool {
+  match (event.happening, completion.review) {
     (:recorded(_, work), :pending) | (:verified(_, work), :verified(_)) => work == completion.work
     (:rejected(_, work, reason), :rejected(rejection)) =>
-      work == completion.work and reason == rejection.reason
+      work == completion.work and reason == rejection.reason and event.step_id == step_id
     else => false
   }
 }

@@ -64,7 +64,12 @@ fn lines_between(db: State, dryer_id: Str, start: Str, end: Text?) -> List<((Tex
 fn setback_in(id: Str, event: Event) -> Setback? {
   signed = event.signed
   match event.happening {
-    :rejected(step, work, reason) => Setback { id, step, kind: :rejection(work, reason), signed }
+    :rejected(step, work, reason) => Setback {
+      id,
+      step,
+      kind: :rejection(work, reason, event.step_id),
+      signed,
+    }
     :step_removed(step) => Setback { id, step, kind: :removal, signed }
     else => none
   }
@@ -81,11 +86,11 @@ spec fn went_wrong(db: State, dryer_id: Str, line_id: Str) -> Bool {
 }
 
 spec fn is_copy_of(setback: Setback, event: Event) -> Bool {
-  event.signed == setback.signed
-    and event.happening == match setback.kind {
-      :rejection(work, reason) => :rejected(setback.step, work, reason)
-      :removal => :step_removed(setback.step)
-    }
+  event.signed == setback.signed and match setback.kind {
+    :rejection(work, reason, step_id) =>
+      event.happening == :rejected(setback.step, work, reason) and event.step_id == step_id
+    :removal => event.happening == :step_removed(setback.step)
+  }
 }
 
 // Whether the loading comes after that line of the history, with no other between them.

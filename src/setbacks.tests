@@ -1,4 +1,5 @@
 // Where rejections and removals are shown.
+import calls { Edit, Seen }
 import tasks
 import test_tabs { BrowserTab, css }
 import server/scenarios { becomes_true, kill, move_clock, start }
@@ -6,7 +7,9 @@ import ../share/dryer { Life, StepDetails }
 import ./boards
 import ./checklists
 import ./crew { Crew, monday }
+import ./dryers
 import ./main { play }
+import ./plans
 import ./records
 
 with scenarios, test_tabs
@@ -158,6 +161,74 @@ test "a verifier is warned that their own work was rejected and entered again, a
     expect tab.texts(css("td:nth-child(2) :is(span, small)"))[..5] == [
       "Ann", "Mar 1, 2027, 9:00 AM",
       "Bo", "Mar 1, 2027, 8:00 AM", "Entered Mar 1, 2027, 9:00 AM",
+    ]
+  })
+}
+
+// Returns the lines that Bo is warned of, in his dialog for that step.
+fn warnings_for(site: Crew, name: Str) -> List<Text> {
+  tab = site.open_board(site.bo)
+  tab.click("Verify {name}")
+  lines = tab.texts(css(".setbacks p"))
+  expect tab.is_visible(css("dialog .alert", showing: "was rejected")) == not lines.is_empty()
+  tab.close()
+  lines
+}
+
+// Does every step, loads the dryer, and returns the lines on its record.
+fn load_and_read(site: Crew) -> List<Text> {
+  for step in site.steps() { site.complete(step.details.name) }
+  site.ann.open_tab("/loadings/{site.dryer}/{site.sam.send(site.loading())}")
+    .texts(css(".setbacks p"))
+}
+
+test "a warning outlasts repeats, a new name and a new plan, and ends with the loading" {
+  play(() => {
+    site = crew.set_up()
+    plan = site.plan("12:00")
+    for reason in ["First", "Second"] {
+      site.ann.send(site.recording("Leak test"))
+      site.bo.send(site.rejecting("Leak test", reason: reason))
+    }
+
+    for name in ["Leak test", "Leak test", "Cleaning"] { site.ann.send(site.recording(name)) }
+    step = site.step("Leak test")
+    renaming = Edit.of(step.details, StepDetails { ..step.details, name: "Vacuum test" })
+    _ = site.sam.send(Server.checklists.change_step(site.dryer, step.id, renaming))
+    site.sam.send(Server.plans.cancel(site.dryer, Seen.of(plan)))
+    _ = site.plan("13:00")
+
+    lines: List<Text> = [
+      "Leak test was rejected by Bo, Mar 1, 2027, 9:00 AM: First",
+      "Leak test was rejected by Bo, Mar 1, 2027, 9:00 AM: Second",
+    ]
+
+    expect warnings_for(site, "Vacuum test") == lines
+    expect warnings_for(site, "Cleaning").is_empty()
+    expect load_and_read(site) == lines
+    site.ann.send(site.recording("Vacuum test"))
+    expect warnings_for(site, "Vacuum test").is_empty()
+  })
+}
+
+// A checklist that's copied keeps its steps' ids.
+test "a step doesn't get the rejections of one that had its name, or of its copy on another dryer" {
+  play(() => {
+    site = planned_site()
+    site.ann.send(site.recording("Filter check"))
+    site.bo.send(site.rejecting("Filter check", reason: "Torn"))
+    details = site.step("Filter check").details
+    site.sam.send(site.removing("Filter check"))
+    site.sam.send(Server.checklists.add_step(site.dryer, details))
+    site.ann.send(site.recording("Filter check"))
+    other = Crew { ..site, dryer: site.sam.send(Server.dryers.add("Lyo 2", site.dryer)) }
+    other.ann.send(other.recording("Filter check"))
+    other.bo.send(other.rejecting("Filter check"))
+
+    expect warnings_for(site, "Filter check").is_empty()
+    expect load_and_read(site) == [
+      "Filter check was rejected by Bo, Mar 1, 2027, 9:00 AM: Torn",
+      "Filter check was removed by Sam, Mar 1, 2027, 9:00 AM",
     ]
   })
 }

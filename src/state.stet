@@ -257,8 +257,9 @@ pub fn State.add_to_history(
   edit tx: saved_state.Tx,
   dryer_id: Str,
   take happening: Happening,
+  take step_id: Text? = none,
 ) {
-  event = Event { happening, signed: @signature(tx) }
+  event = Event { happening, signed: @signature(tx), step_id }
   @history.insert((dryer_id, tx.new_id()), event)
 }
 

@@ -46,8 +46,14 @@ fn line_for(completion: Completion) -> Happening {
 }
 
 // Its id sorts after that of any loading here.
-fn add_line(edit db: State, tx: saved_state.Tx, dryer_id: Str, take happening: Happening) {
-  event = Event { happening, signed: db.signature(tx) }
+fn add_line(
+  edit db: State,
+  tx: saved_state.Tx,
+  dryer_id: Str,
+  take happening: Happening,
+  step_id: Text? = none,
+) {
+  event = Event { happening, signed: db.signature(tx), step_id }
   db.history.put((dryer_id, "zz{db.history.size()}"), event)
 }
 
@@ -68,7 +74,7 @@ fn broken_rule(
   make_edit(edit after)
   for (key, completion) in after.completions.all().to_list() {
     if adds_history and before.completions.get(key) != completion {
-      add_line(edit after, tx, key.0, line_for(completion))
+      add_line(edit after, tx, key.0, line_for(completion), step_id: key.1)
     }
   }
 
@@ -385,13 +391,13 @@ test "every change to a dryer adds to its history" {
 }
 
 // Returns the rule that stops Bo from rejecting Ann's work, with this line in a dryer's history.
-fn rule_against_line(dryer_id: Str, happening: Happening) -> Text? {
+fn rule_against_line(dryer_id: Str, happening: Happening, step_id: Text? = "pending") -> Text? {
   rejection = Rejection { reason: "No.", signed: signed("bo") }
   rejected = Completion { work: work_by("ann", at: now - 1h), review: :rejected(rejection) }
   broken_rule("bo", adds_history: false, db => {
     db.completions.put(("lyo", "pending"), rejected)
     db.history.put(("lyo", "1"), Event { happening: :step_moved("A step"), signed: signed("bo") })
-    db.history.put((dryer_id, "2"), Event { happening, signed: signed("bo") })
+    db.history.put((dryer_id, "2"), Event { happening, signed: signed("bo"), step_id })
   })
 }
 
@@ -403,6 +409,9 @@ test "the history has each entry, verification and rejection as it was saved" {
   expect rule_against_line("lyo", :rejected("A step", done, "Maybe.")) == rule
   expect rule_against_line("lyo", :rejected("A step", work_by("bo"), "No.")) == rule
   expect rule_against_line("lyo", :verified("A step", done)) == rule
+  for step_id in [none, some(Text("verified"))] {
+    expect rule_against_line("lyo", :rejected("A step", done, "No."), step_id: step_id) == rule
+  }
 }
 
 // Returns the rule that stops Sam from removing a step, with this line in a dryer's history.

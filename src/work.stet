@@ -107,7 +107,8 @@ export mutation reject(
 
   rejection = Rejection { reason, signed: db.signature(tx) }
   db.completions.put((dryer_id, step_id), Completion { work, review: :rejected(rejection) })
-  db.add_to_history(edit tx, dryer_id, :rejected(current.signed_wording().name, work, reason))
+  name = current.signed_wording().name
+  db.add_to_history(edit tx, dryer_id, :rejected(name, work, reason), step_id: step_id)
 }
 
 fn work_that_was_seen(current: Preparation, seen: Seen<Work>) -> Work {

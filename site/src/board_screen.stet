@@ -1,6 +1,7 @@
 // How one dryer stands against its planned loading, and where its steps are recorded and verified.
 import icons { Icon }
 import ../../share/board { Board }
+import ../../share/setback { Setback }
 import ../../src/account
 import ../../src/boards
 import ./dryer_frame { DryerFrame }
@@ -36,11 +37,11 @@ view BoardScreen(id: Text) at "/dryers/{id}" in DryerFrame {
       }
     </div>
   } else {
-    <Steps board={@board} may_supervise={@me.may_supervise} now={@clock.now}/>
+    <Steps board={@board} setbacks={@shown.setbacks} may_supervise={@me.may_supervise} now={@clock.now}/>
   }
 }
 
-view Steps(board: Board, may_supervise: Bool, now: Moment) {
+view Steps(board: Board, setbacks: List<Setback>, may_supervise: Bool, now: Moment) {
   var slip_stop = 0
   live plan = board.plan
   live frame = timeline.frame_for(now, @plan.map(it => slip_control.time_at(@slip_stop, it, now)))
@@ -69,6 +70,7 @@ view Steps(board: Board, may_supervise: Bool, now: Moment) {
         <StepRow
           dryer_id={board.id}
           preparation={preparation}
+          setbacks={setbacks}
           my_id={board.viewer_id}
           frame={@frame}
         />

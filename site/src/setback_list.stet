@@ -18,7 +18,7 @@ view SetbackItem(setback: Setback) {
 
   <li>
     match setback.kind {
-      :rejection(work, reason) => {
+      :rejection(work, reason, _) => {
         <p><strong>{setback.step}</strong>" was rejected by {@signed}: "<q>{reason}</q></p>
         <small>"Done by {work.signed.name}, finished {locale.date_time(work.finished_at)}"</small>
       }

@@ -1,12 +1,13 @@
 // One step on a dryer's board.
 import icons { Icon }
 import ../../share/preparation { Completion, Preparation, Status }
+import ../../share/setback { Setback }
 import ./advice_text { StepAdvice }
 import ./timeline { Frame, StepTrack }
 import ./times { length, when }
 import ./work_dialogs { RecordDialog, RejectDialog, VerifyDialog }
 
-pub view StepRow(dryer_id: Str, preparation: Preparation, my_id: Str, frame: Frame) {
+pub view StepRow(dryer_id: Str, preparation: Preparation, setbacks: List<Setback>, my_id: Str, frame: Frame) {
   live now = frame.now
   live details = preparation.step.details
 
@@ -27,6 +28,7 @@ pub view StepRow(dryer_id: Str, preparation: Preparation, my_id: Str, frame: Fra
       <StepButtons
         dryer_id={dryer_id}
         preparation={preparation}
+        setbacks={setbacks}
         my_id={my_id}
         now={@now}
         loading={frame.loading}
@@ -90,6 +92,7 @@ type Asking = nothing | record | verify | reject
 view StepButtons(
   dryer_id: Str,
   preparation: Preparation,
+  setbacks: List<Setback>,
   my_id: Str,
   now: Moment,
   loading: Moment?,
@@ -133,6 +136,7 @@ view StepButtons(
       dryer_id={dryer_id}
       step={preparation.step}
       work={work}
+      setbacks={setbacks}
       now={now}
       on.close={@asking = :nothing}
     />

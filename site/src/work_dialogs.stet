@@ -4,8 +4,10 @@ import calls
 import ../../share/advice
 import ../../share/dryer { Step }
 import ../../share/preparation { Preparation, Work }
+import ../../share/setback { Setback }
 import ../../src/work { Assignment }
 import ./forms { Buttons, Field, FormDialog }
+import ./setback_list { SetbackList }
 import ./times { when }
 
 pub view RecordDialog(
@@ -60,8 +62,9 @@ pub view RecordDialog(
   </FormDialog>
 }
 
-pub view VerifyDialog(dryer_id: Str, step: Step, work: Work, now: Moment, on.close) {
+pub view VerifyDialog(dryer_id: Str, step: Step, work: Work, setbacks: List<Setback>, now: Moment, on.close) {
   live decision = calls.deciding_on(work)
+  live rejections = setbacks.filter(it => it.is_rejection_of(step.id))
 
   <FormDialog title="Verify {step.details.name}" on.close={on.close()}>
     <form
@@ -70,6 +73,15 @@ pub view VerifyDialog(dryer_id: Str, step: Step, work: Work, now: Moment, on.clo
         await on.close()
       }
     >
+      // A long dialog opens at its buttons, so the work that's being signed for goes next to them.
+      if not @rejections.is_empty() {
+        <div class="alert warning">
+          <div>
+            <p>"Earlier work on this step was rejected."</p>
+            <SetbackList setbacks={@rejections}/>
+          </div>
+        </div>
+      }
       <WorkFacts step={step} work={work} now={now}/>
       <Buttons accept="I verify this step" on.cancel={on.close()}/>
     </form>
