@@ -1,5 +1,5 @@
 import test_tabs { css }
-import server/scenarios { TestClient, anonymous, checkpoint }
+import server/scenarios { TestClient, anonymous, checkpoint, wait }
 import ./account { email_of, mailed_code, signed_in }
 import ./main { play }
 import ./people
@@ -71,5 +71,25 @@ test "inviting someone who has joined doesn't change their name or their role" w
     expect sam.send(Server.people.invite("bo", email_of(name), :operator)) fails e
       and e.message == "That name or email address already has an account."
     expect admin.send(Server.people.list()) == before
+  })
+}
+
+// ## Names
+
+const name_is_taken = "Someone else has that name."
+
+test "an invitation under someone else's name is refused at that field, and sends no mail"
+    with scenarios, test_tabs {
+  play(() => {
+    ((sam, _), (_, bo_id)) = (invited("Sam", :supervisor), invited("Bo"))
+    if each(false, true) { sam.send(Server.people.set_disabled(bo_id, true)) }
+    (tab, before, since) = (sam.open_tab("/people"), sam.send(Server.people.list()), checkpoint())
+    tab.click("Invite someone")
+    tab.type("Their name", each("Bo", " bo "))
+    tab.type("Their email", "other@example.com")
+    tab.click("Invite")
+    expect tab.is_visible(name_is_taken) and tab.attribute("Their name", "aria-invalid") == "true"
+    wait(1m)
+    expect sam.send(Server.people.list()) == before and since.outgoing_calls("MAIL").is_empty()
   })
 }
