@@ -69,6 +69,12 @@ pub State is saved_state.Stored {
       tx.keeps_rule("only a supervisor can set someone else's name", only_own_name or is_supervisor)
     proved require kept_names
 
+    kept_own_names = tx.keeps_rule(
+      "nobody is given a name that another account has",
+      rules.new_names_are_free(before, after, tx),
+    )
+    proved require kept_own_names
+
     kept_dryers = tx.keeps_rule(
       "only a supervisor changes a dryer or its checklist",
       dryers.all_changes(before.dryers, (_, _, _) => is_supervisor),

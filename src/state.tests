@@ -57,7 +57,8 @@ fn add_line(
   db.history.put((dryer_id, "zz{db.history.size()}"), event)
 }
 
-// Returns the rule that stops `user_id` from making this edit, if any does. Sam is the supervisor.
+// Returns the rule that stops `user_id` from making this edit, if any does. Sam is the supervisor,
+// and Ada is an admin who has no name yet.
 fn broken_rule(
   user_id: Str,
   before: State = sample_state(),
@@ -65,7 +66,12 @@ fn broken_rule(
   adds_history: Bool = true,
   make_edit: fn(edit State),
 ) -> Text? {
-  role = if user_id == "sam" { Role.supervisor } else { Role.operator }
+  role = match user_id {
+    "sam" => Role.supervisor
+    "ada" => Role.admin
+    else => Role.operator
+  }
+
   var after = copy before, tx = saved_state.fake_tx(user_id, at, role.rank())
   if adds_history {
     for id in ["lyo", "new"] { add_line(edit after, tx, id, :step_removed("A step")) }
@@ -86,6 +92,20 @@ test "only a supervisor can set someone else's name" {
   expect broken_rule(each("ann", "sam"), db => db.names.put("ann", "Ann")) is none
   expect broken_rule("bo", db => db.names.put("ann", "Ann"))
     == "only a supervisor can set someone else's name"
+}
+
+test "nobody is given a name that another account has" {
+  rule = "nobody is given a name that another account has"
+  (by, id) = each(("sam", "cy"), ("sam", "ann"), ("ada", "cy"), ("ann", "ann"), ("cy", "cy"))
+  expect broken_rule(by, db => db.names.put(id, "Bo K")) is none
+  expect broken_rule(by, db => db.names.put(id, each("bo", " BO "))) == rule
+  expect broken_rule("sam", db => for new in ["cy", "di"] { db.names.put(new, "Cy") }) == rule
+
+  // This is how the settings add an admin.
+  expect broken_rule("ada", db => db.names.put("ada", "Bo")) is none
+  var named = sample_state()
+  named.names.put("ada", "Ada")
+  expect broken_rule("ada", before: named, db => db.names.put("ada", "Bo")) == rule
 }
 
 test "only a supervisor changes a dryer or its checklist" {
