@@ -18,6 +18,6 @@ pub type Happening =
   | called_off(plan: Plan, reason: Note)
   | loaded(batch: Text, loading_id: Text)
 
-// A rejection has its step's id, since the name may change, or pass to another step. Other lines have
-// none, and nor does a rejection from an earlier release.
+// A rejection has its step's id, since the name may change, or pass to another step. Other lines
+// have none, and nor does a rejection from an earlier release.
 pub data Event { happening: Happening, signed: Signature, step_id: Text? = none }

@@ -37,7 +37,12 @@ view BoardScreen(id: Text) at "/dryers/{id}" in DryerFrame {
       }
     </div>
   } else {
-    <Steps board={@board} setbacks={@shown.setbacks} may_supervise={@me.may_supervise} now={@clock.now}/>
+    <Steps
+      board={@board}
+      setbacks={@shown.setbacks}
+      may_supervise={@me.may_supervise}
+      now={@clock.now}
+    />
   }
 }
 

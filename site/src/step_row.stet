@@ -7,7 +7,13 @@ import ./timeline { Frame, StepTrack }
 import ./times { length, when }
 import ./work_dialogs { RecordDialog, RejectDialog, VerifyDialog }
 
-pub view StepRow(dryer_id: Str, preparation: Preparation, setbacks: List<Setback>, my_id: Str, frame: Frame) {
+pub view StepRow(
+  dryer_id: Str,
+  preparation: Preparation,
+  setbacks: List<Setback>,
+  my_id: Str,
+  frame: Frame,
+) {
   live now = frame.now
   live details = preparation.step.details
 

@@ -62,7 +62,14 @@ pub view RecordDialog(
   </FormDialog>
 }
 
-pub view VerifyDialog(dryer_id: Str, step: Step, work: Work, setbacks: List<Setback>, now: Moment, on.close) {
+pub view VerifyDialog(
+  dryer_id: Str,
+  step: Step,
+  work: Work,
+  setbacks: List<Setback>,
+  now: Moment,
+  on.close,
+) {
   live decision = calls.deciding_on(work)
   live rejections = setbacks.filter(it => it.is_rejection_of(step.id))
 
