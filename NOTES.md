@@ -10,6 +10,7 @@
 - A **supervisor** also adds dryers, writes their checklists, and plans, moves and cancels loadings. They invite and disable operators.
 - An **admin** also gives out roles.
 - Only supervisors and admins see email addresses.
+- No invitation gives an account a name that another account has.
 
 ### Steps
 - Nobody verifies their own step, whatever their role.
@@ -52,7 +53,9 @@
 - Editing a step's name or procedure keeps its work. The board, the verifier and the loading's record then show what it was done as. Work from a release that didn't save this is shown under its step's wording.
 - A supervisor may remove a step alone, even one that was just rejected, and that discards its work. Dryers can be renamed, but not removed.
 - No two dryers, and no two steps of one dryer, have the same name. Capitals and extra spaces make no difference.
-- The app tells people apart by their accounts, so it can't stop a supervisor who invites a second address of their own from verifying their own work. Invitations and roles aren't in any history.
+- An invitation under another account's name is refused on that field, with "Someone else has that name.", and sends no mail. Capitals and extra spaces make no difference, but accents and look-alike letters do. Invited and disabled accounts hold their names, and withdrawing an invitation frees one. An address can be invited again under its own name, unless another account has it too.
+- Accounts that already share a name keep working, and an admin who's added by the server's settings may have any name.
+- The app tells people apart by their accounts, so it can't stop a supervisor who invites a second address of their own, under another name, from verifying their own work. Invitations and roles aren't in any history.
 - A signature doesn't ask for the password, so on a shared terminal people have to sign out.
 - The board goes by the server's clock. Offline, it counts on from the last time that it was told. Setting the device's clock back doesn't stop that, but setting it forward looks like sleep, so steps are shown to expire early until it reconnects.
 - Times are shown and entered in the device's time zone. When summer time ends, a time in the hour that comes twice is taken as the first.

@@ -9,9 +9,10 @@ Open http://127.0.0.1:8081, sign in, add a dryer and write its checklist. Then i
 NOTES.md has the open questions, who may do what, and the rules. It's no validated electronic batch record: a signature is only the account that was signed in.
 
 ## What's proved
-`stet prove` shows these for every call that changes the data, including any that's added later. The proofs take the store's word for what it saves, and the server's clock for the time. They're about what's entered, and can't show who really did the work, or when. "Someone else" means another account, and two accounts may have the same name. If the server's clock is set back, work can count after it has really expired.
+`stet prove` shows these for every call that changes the data, including any that's added later. The proofs take the store's word for what it saves, and the server's clock for the time. They're about what's entered, and can't show who really did the work, or when. "Someone else" means another account. If the server's clock is set back, work can count after it has really expired.
 - A loading is saved only if the checklist, as it is then, has steps, and each is verified by someone else and unexpired when the press reaches the server. Its record is a true copy of them. It uses them up and ends its plan, so a plan is loaded once.
 - A signature has the account that made it, that account's name and the present time, and a repeat starts out unverified. Only a supervisor or an admin can set someone else's name.
+- No account is given a name that another has, except an admin who's added by the server's settings. Accounts that already share one keep it. Which spellings count as the same name is only tested.
 - An entry keeps the name and the procedure that its step had when it was recorded. That the screens and the printed record show those is only tested.
 - No step counts for longer than the life it had when it was recorded. Work that has expired, or lies in the future, can't be recorded or verified.
 - An entry keeps its first verifier until it's rejected or repeated. It's only removed with its step or by a loading, and never outlives its step.
@@ -43,6 +44,7 @@ The last three leave out dates before 1970 or after 9999, and the last two a loa
 - Signing in, who may call what, and that an operator can't learn an email address.
 - That whole calls are taken when they should be. src/model.tests compares the server with a plain model on generated work.
 - That records and the loading's dialog show those lists of rejections and removals, and that a verifier is warned of just their step's. src/setbacks_model.tests compares them with a plain model on generated histories.
+- That an invitation under a free name is taken, and that one that's refused sends no mail.
 - That no two dryers, or steps of one dryer, have the same name.
 - The figures, lists and bars on the screens, and the hints on when to start.
 - Out-of-date screens, people acting at once, lost replies, crashes and restarts.

@@ -1,4 +1,4 @@
-// When two dryers, or two steps, count as having the same name.
+// When two dryers, two steps or two accounts count as having the same name.
 import unicode
 
 // A page draws a run of spaces as one, so names that differ only in those can't be told apart.

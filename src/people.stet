@@ -4,6 +4,7 @@
 //
 // Nothing here sets a password or an address, since whoever can do that can sign in as anyone, and
 // verify their own work. People choose their own passwords, by a link that's mailed to them.
+import calls
 import settings
 import server/backend { After, Staff, Tx }
 import server/config
@@ -12,6 +13,7 @@ import server/password_reset
 import ./account
 import ./account { UserName }
 import ./account_mail
+import ./naming
 import ./roles
 import ./roles { Role }
 import ./state { database, State }
@@ -27,7 +29,14 @@ pub fn add_first_admin() {
     "ADMIN_PASSWORD",
     database,
     Role.admin.rank(),
-    (draft, admin) => { draft.state.names.insert(admin.id, name) },
+    (draft, admin) => {
+      // The rule on names lets this change off, and its proof has to know which change it is.
+      if draft.tx.user_id != admin.id or draft.tx.role < Role.admin.rank() {
+        panic("the change that adds an admin is their own")
+      }
+
+      draft.state.names.insert(admin.id, name)
+    },
   )
 }
 
@@ -69,7 +78,15 @@ Invitation is backend.Change {
     if @role is not :operator { roles.check_at_least(staff.role, :admin) }
     member = password_reset.invite(edit tx, @email, members.as_staff(staff), database)
     members.set_role(edit tx, member.id, @role.rank(), members.as_staff(staff), database)
+    check_name_is_free(db, member.id, @name)  // A refusal also undoes the account and its mail.
     db.names.put(member.id, @name)
+  }
+}
+
+// Screens and records show only names, so two accounts with one name would sign as one person.
+fn check_name_is_free(db: State, id: Str, name: Str) {
+  if db.names.all().to_list().any(((other, held)) => other != id and naming.are_alike(held, name)) {
+    fail calls.invalid("Someone else has that name.", field: "name")
   }
 }
 

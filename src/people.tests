@@ -1,5 +1,7 @@
+import tasks
 import test_tabs { css }
-import server/scenarios { TestClient, anonymous, checkpoint, wait }
+import server/scenarios { TestClient, anonymous, checkpoint, start, wait }
+import ./account
 import ./account { email_of, mailed_code, signed_in }
 import ./main { play }
 import ./people
@@ -91,5 +93,62 @@ test "an invitation under someone else's name is refused at that field, and send
     expect tab.is_visible(name_is_taken) and tab.attribute("Their name", "aria-invalid") == "true"
     wait(1m)
     expect sam.send(Server.people.list()) == before and since.outgoing_calls("MAIL").is_empty()
+  })
+}
+
+fn answer_to_inviting(staff: TestClient, name: Str, address: Str) -> Text {
+  staff.send(Server.people.invite(name, email_of(address), :operator)) catch e { return e.message }
+  "It was sent."
+}
+
+test "an invitation holds its name until it's withdrawn, and can be sent again" with scenarios {
+  play(() => {
+    ((sam, _), _, since) = (invited("Sam", :supervisor), invited("Bo"), checkpoint())
+    expect answer_to_inviting(sam, "Bo K", "bok") == "It was sent."
+    (first_code, later) = (mailed_code("bok", since), checkpoint())
+    expect answer_to_inviting(sam, "Bo K", "bok") == "It was sent."
+    expect mailed_code("bok", later) != first_code
+
+    expect answer_to_inviting(sam, "bo  k", "other") == name_is_taken
+    sam.send(Server.people.withdraw(id_of(sam, "bok")))
+    expect answer_to_inviting(sam, "bo  k", "other") == "It was sent."
+  })
+}
+
+test "inviting an address again can't take a colleague's name, and leaves its link working"
+    with scenarios {
+  play(() => {
+    ((sam, _), since) = (invited("Sam", :supervisor), checkpoint())
+    expect answer_to_inviting(sam, "Cy", "cy") == "It was sent."
+    code = mailed_code("cy", since)
+    expect answer_to_inviting(sam, "SAM", "cy") == name_is_taken
+    anonymous().send(Server.reset.set_password(code, "a-password"))
+    expect signed_in("cy").send(Server.account.me()).name == "Cy"
+  })
+}
+
+test "of two invitations under one name at once, one is taken" with scenarios {
+  play(() => {
+    staff = [signed_in("admin"), invited("Sam", :supervisor).0]
+    simulate(only: [], () => {
+      replies = tasks.map_index(2, i => {
+        staff[i].post_call(Server.people.invite("Cy", email_of("cy{i}"), :operator))
+      })
+
+      expect replies.count(reply => reply.contains(name_is_taken)) == 1
+      expect staff[0].send(Server.people.list()).count(it => it.name == "Cy") == 1
+    })
+  })
+}
+
+test "an admin who's added by the settings may share a name, which then can't be invited again"
+    with scenarios {
+  play(() => {
+    (sam, _) = invited("Sam", :supervisor)
+    expect answer_to_inviting(sam, "Cy", "cy") == "It was sent."
+    start(["ADMIN_NAME=Cy", "ADMIN_EMAIL=chief@example.com"])
+    me = signed_in("chief").send(Server.account.me())
+    expect me.name == "Cy" and me.role is :admin
+    expect answer_to_inviting(sam, "Cy", "cy") == name_is_taken
   })
 }

@@ -7,14 +7,16 @@ import ./naming
 import ./roles { Role }
 import ./state { State }
 
-// The one exception is an admin whom the server's settings add, since that's the way back in when no
-// admin can sign in. That change is their own, which an invitation never is. This isn't an invariant,
-// because saved accounts may already share a name.
+// The one exception is an admin whom the server's settings add, since that's the way back in when
+// no admin can sign in. That change is their own, which an invitation never is. This isn't an
+// invariant, because saved accounts may already share a name.
 pub fn new_names_are_free(before: State, after: State, tx: Tx) -> Bool {
   after.names.all_changes(before.names, (id, was, changed) => {
     name = changed else return true
     if was is none and id == tx.user_id and tx.role >= Role.admin.rank() { return true }
-    after.names.all().to_list().all(((other, held)) => other == id or not naming.are_alike(held, name))
+    after.names.all()
+      .to_list()
+      .all(((other, held)) => other == id or not naming.are_alike(held, name))
   })
 }
 
