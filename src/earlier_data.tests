@@ -1,0 +1,66 @@
+// Starts this build on a data folder that the release before rejections were listed (saved/0003)
+// wrote in a scene. There, after `crew.set_up`:
+// - Sam invited bo2 and bo3 as "Bo", and bo2 joined.
+// - Bo rejected Ann's Filter check, Sam removed that step, and Lyo 1 was loaded.
+// - Bo then rejected Ann's Cleaning, and Ann did Leak test.
+import test_tabs { css }
+import server/scenarios
+import ./account { email_of, signed_in }
+import ./boards
+import ./crew { Crew }
+import ./main { play_on_files }
+import ./people
+
+with scenarios, test_tabs
+
+const saved_files = embed "earlier_data/"
+
+fn play_on_earlier_data(scene: fn(Crew)) {
+  paths = saved_files.map(file => Text("data/{file.0}"))
+  var files = List<(Str, [u8])>()
+  for i, file in saved_files { files.push((paths[i], file.1)) }
+  play_on_files(files, () => {
+    sam = signed_in("sam")
+    dryer = sam.send(Server.boards.all())[0].id
+    scene(Crew { sam, ann: signed_in("ann"), bo: signed_in("bo"), dryer })
+  })
+}
+
+test "saved accounts that share a name keep working, but can't be invited again under it" {
+  play_on_earlier_data(site => {
+    site.bo.send(site.recording("Cleaning"))
+    signed_in("bo2").send(site.recording("Leak test"))
+    expect site.board().preparations.all(it => it.completion?.work.signed.name == "Bo")
+
+    expect site.sam.send(Server.people.invite("Bo", email_of("bo3"), :operator)) fails e
+      and e.message == "Someone else has that name."
+    site.sam.send(Server.people.invite("Bo K", email_of("bo3"), :operator))
+  })
+}
+
+test "a saved record lists the rejection and the removal that came before it" {
+  play_on_earlier_data(site => {
+    tab = site.open_board(site.ann)
+    tab.click("B-1041")
+    expect tab.texts(css(".setbacks :is(p, small)")) == [
+      "Filter check was rejected by Bo, Mar 1, 2027, 9:00 AM: The door was opened.",
+      "Done by Ann, finished Mar 1, 2027, 9:00 AM",
+      "Filter check was removed by Sam, Mar 1, 2027, 9:00 AM",
+    ]
+  })
+}
+
+test "saved work that's rejected now gives a warning, and joins a saved rejection on the next record" {
+  play_on_earlier_data(site => {
+    site.bo.send(site.rejecting("Leak test", reason: "Gauge not zeroed"))
+    site.ann.send(site.recording("Leak test"))
+    site.complete("Cleaning")
+    _ = site.plan("12:00")
+    tab = site.open_board(site.bo)
+    tab.click("Verify Leak test")
+    expect tab.texts(css(".setbacks q")) == ["Gauge not zeroed"]
+    tab.click("I verify this step")
+    tab.visit("/loadings/{site.dryer}/{site.sam.send(site.loading())}")
+    expect tab.texts(css(".setbacks strong")) == ["Cleaning", "Leak test"]
+  })
+}
