@@ -169,3 +169,17 @@ test "the board offers a verification or a rejection exactly when the server wou
     }
   })
 }
+
+test "each entry in the legend says what its bar means" {
+  play(() => {
+    site = crew.set_up()
+    expect site.open_board(site.ann).texts(css(".legend li")) == [
+      "Lasts until loading",
+      "Expires too soon",
+      "Not verified yet",
+      "When to finish it",
+      "All valid together",
+      "Possible, if done as advised",
+    ]
+  })
+}
