@@ -121,7 +121,7 @@ nav.segmented [aria-current] { background: var(--selected); color: var(--primary
 .bar.unverified { background: repeating-linear-gradient(135deg, var(--color) 0 3px, transparent 3px 7px); box-shadow: inset 0 0 0 1px var(--color) }
 .bar.runs-on { clip-path: polygon(0 0, calc(100% - 0.5rem) 0, 100% 50%, calc(100% - 0.5rem) 100%, 0 100%) }
 .bar.possible { border: 1px dashed var(--chart-1); background: color-mix(in srgb, var(--chart-1) 14%, transparent) }
-.bar.useful { top: 1.875rem; height: 0.375rem; border-radius: 3px 0 0 3px; --color: var(--chart-1) }
+.bar.useful { top: 1.875rem; height: 0.375rem; border-radius: 3px 0 0 3px; --color: var(--chart-4) }
 
 .legend {
   display: flex; flex-wrap: wrap; gap: 0.25rem 1.25rem; margin: 0; padding: 0.75rem 1.25rem;

@@ -93,6 +93,6 @@ pub view Legend() {
     <li><i class="bar life unverified"></i>"Not verified yet"</li>
     <li><i class="bar useful"></i>"When to finish it"</li>
     <li><i class="bar together"></i>"All valid together"</li>
-    <li><i class="bar possible"></i>"Could be"</li>
+    <li><i class="bar possible"></i>"Possible, if done as advised"</li>
   </ul>
 }
