@@ -253,10 +253,10 @@ fn tells_of(event: Event, step_id: Str, completion: Completion) -> Bool {
 
 // Once a step is removed, the history is all that's left of it.
 pub fn removals_are_in_history(before: State, after: State) -> Bool {
-  after.dryers.all_changes(before.dryers, (id, was, _) => {
+  after.dryers.all_changes(before.dryers, (id, was, changed) => {
     dryer = was else return true
     dryer.steps.all(step => {
-      has_step(after, (id, step.id))
+      (changed is some(kept) and kept.steps.any(it => it.id == step.id))
         or not after.history.all_changes(before.history, (line_key, _, line) => {
           not (line_key.0 == id
             and line?.happening is some(:step_removed(name))
