@@ -37,6 +37,7 @@ The last three leave out dates before 1970 or after 9999, and the last two a loa
 - The steps of a checklist have different ids. Adding a step checks that its id is new, and it's proved that no other call can break this.
 - A dryer's last loading is proved to be the one with the greatest id. That a new loading's id is the greatest is checked on every call.
 - "Before" and "after" a loading go by ids too. That a new line of history follows every loading of its dryer, and a new loading every line, is checked on every call.
+- The rule on names lets off an admin who's naming their own new account. That the settings' change is one of those is checked when it's made.
 - A new release won't start on saved data in which two steps of a checklist share an id, or a completion has no step. The other rules don't look at data that's already saved.
 
 ## What's only tested
@@ -45,6 +46,7 @@ The last three leave out dates before 1970 or after 9999, and the last two a loa
 - That whole calls are taken when they should be. src/model.tests compares the server with a plain model on generated work.
 - That records and the loading's dialog show those lists of rejections and removals, and that a verifier is warned of just their step's. src/setbacks_model.tests compares them with a plain model on generated histories.
 - That an invitation under a free name is taken, and that one that's refused sends no mail.
+- That the last release's data opens, with its shared names, and that its records get their lists. src/earlier_data/ has a sample.
 - That no two dryers, or steps of one dryer, have the same name.
 - The figures, lists and bars on the screens, and the hints on when to start.
 - Out-of-date screens, people acting at once, lost replies, crashes and restarts.
