@@ -1,7 +1,7 @@
 # Notes
 
 ## Open questions
-- **Can repeating one step spoil another?** Cleaning again may well undo a sterilization. The brief doesn't link steps, so the app doesn't. Anyone can reject the spoiled step by hand.
+None.
 
 ## Rules that always hold
 ### Who may see and do what
@@ -23,13 +23,21 @@
 - Work keeps the name and the procedure that its step had when it was recorded.
 - A completion that has been rejected never counts again. The step has to be recorded and verified afresh, though the new entry may give the same finishing time.
 
+### Links
+- A step only follows steps of its own checklist, and never itself, even through others. So a step that another must follow can't be removed.
+- Work is in sequence if every step that it must follow has unrejected work that was finished strictly earlier, and is itself in sequence. That work may be unverified or expired.
+- Work that's out of sequence can't be verified. Recording is never refused for sequence.
+- Once the marked steps are done in sequence and as advised, and everything is verified, the dryer is ready at the loading.
+- None of this affects a checklist that has no links.
+
 ### Loading
 - Loading is recorded only while every step on the checklist is verified and unexpired, judged at the moment the button is pressed.
+- A loading is recorded only if every step was finished later than each step that it must follow, judged at the same moment.
 - A dryer with an empty checklist can't be loaded.
 - A loading ends its plan and uses up its preparations, and work from before it can't count toward the next one.
 - A loading's record and a dryer's history are never changed or removed.
 - Every change to a dryer is in its history.
-- Every rejection and removal before a dryer's latest loading is on exactly one record: that of the first loading after it.
+- Every rejection, and every removal of a step or a link, before a dryer's latest loading is on exactly one record: that of the first loading after it.
 
 ## Other rules that you'd notice
 - A life runs from when the work was finished, and not from its verification. At the very moment that it ends, the step has expired.
@@ -43,13 +51,20 @@
 - Setting the server's clock back voids no work. Expired work gets its life again, and work that's dated in the future counts once that time comes. README.md says what to do after correcting the clock.
 - An earlier finishing time has to be after the dryer's last loading, and after every other that isn't dated in the future. Those only differ once the server's clock has been set back. Work that's finished just now is always taken.
 - A dryer has one planned loading at a time, in the next 366 days, and needs one to be loaded. It can be loaded before or after the planned time.
-- A record's "Rejections and removals" lists that dryer's since its previous loading, or since it was added, in the order that they happened, whatever the clock said. A rejection has the step's name as it was signed for, who did the work and when it was finished, and who rejected it, when and why. A removal, of a step with or without work, has its name, who removed it and when. With nothing to list, it says "None". Records from earlier releases have it too.
+- A record's "Rejections and removals" lists that dryer's since its previous loading, or since it was added, in the order that they happened, whatever the clock said. A rejection has the step's name as it was signed for, who did the work and when it was finished, and who rejected it, when and why. A removal, of a step with or without work, has its name, who removed it and when. Taking a link away has both steps' names as that edit left them, who did it and when, and links that one edit takes away share an entry. Removing a step that follows others lists just the removal. With nothing to list, it says "None". Records from earlier releases have it too.
 - The dialog that confirms a loading has the same list. Nothing on it holds a loading back, even if it grows while the dialog is open.
 - A loading can't be undone. The page asks first.
 - Once the planned time has passed, the advice is for loading now.
 - Steps belong to the dryer. They can be done with nothing planned, and they outlast a plan that's changed or called off.
 - The slider only changes your own screen, until a supervisor makes its time the plan.
-- Hints on when to start assume that steps can be done side by side, and that none is under way. They leave no time for verifying.
+- A supervisor ticks what a step "Must follow" when adding or editing it. A circle is refused with "That would make a step follow itself." Links survive renaming, moving and copying. The checklist, the history and a record show them in the checklist's order, under the names that it had then.
+- Sequence is judged from the entries and links as they stand, so correcting either can make work count again, with its verification.
+- Work that isn't in sequence shows "Out of sequence", and names the steps at fault among those that it directly follows, unless it's rejected, expired or dated in the future. It counts as "to repeat", and is in no window of "valid together".
+- The dialog for recording names every other step whose unrejected work, even if it has expired, is in sequence and wouldn't be if this were finished now. It warns of each marked step that this one directly follows, going by the loading time on the screen, or the present if nothing is planned.
+- A step is marked to be done if its work isn't alive both now and at the loading, is out of sequence, or follows a marked step. Its advice names the marked steps that it directly follows, and the list of dryers puts it after them.
+- Hints on when to start assume that linked steps are done in turn and others side by side, and that none is under way. They leave no time for verifying. A step with no duration takes no time, and has no hint.
+- A step's earliest start waits for the earliest finish of each marked step that it follows. Its latest start, and the end of its "When to finish it" bar, leave time for the longest chain after it. If the earliest is after the latest, the hint says that loading would be delayed.
+- The warning that work can't be finished in time goes by the longest chain of marked steps, and counts steps that expire meanwhile. If that calls for a step whose life is no longer than the longest chain after it, the app says so of each such step, in place of that warning, every hint on starting and the forecast.
 - Editing a step's name or procedure keeps its work. The board, the verifier and the loading's record then show what it was done as. Work from a release that didn't save this is shown under its step's wording.
 - A supervisor may remove a step alone, even one that was just rejected, and that discards its work. Dryers can be renamed, but not removed.
 - No two dryers, and no two steps of one dryer, have the same name. Capitals and extra spaces make no difference.
