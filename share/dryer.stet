@@ -35,6 +35,7 @@ pub data StepDetails {
   life: Life,
   procedure: Note = "",  // which of the site's procedures to follow
   minutes_to_do: Amount? = none,
+  follows: List<Text> = [],  // the ids of the steps that have to be finished before it
 }
 
 // What someone signs for having done, when they record a step.

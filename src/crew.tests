@@ -1,5 +1,5 @@
 // The people and the dryer that most scenes begin with.
-import calls { ExportCall, Seen }
+import calls { Edit, ExportCall, Seen }
 import test_tabs { BrowserTab }
 import time
 import server/scenarios { TestClient }
@@ -34,6 +34,24 @@ pub fn set_up() -> Crew {
   Crew { sam, ann: invited("Ann").0, bo: invited("Bo").0, dryer }
 }
 
+// Here Leak test must follow Steam, which must follow Clean, and a loading is planned for 12:00.
+pub fn set_up_linked() -> Crew {
+  sam = invited("Sam", :supervisor).0
+  dryer = sam.send(Server.dryers.add("Lyo 1"))
+  site = Crew { sam, ann: invited("Ann").0, bo: invited("Bo").0, dryer }
+  site.add_step("Clean", 72, minutes_to_do: 120)
+  site.add_step("Steam", 48, minutes_to_do: 300, followed: ["Clean"])
+  site.add_step("Leak test", 8, minutes_to_do: 90, followed: ["Steam"])
+  site.add_step("Filter check", 4)
+  _ = site.plan("12:00")
+  site
+}
+
+fn Crew.add_step(self, name: Str, hours_of_life: Int, minutes_to_do: Int? = none, followed: [Str] = []) {
+  (life, follows) = (Life { amount: hours_of_life }, followed.map(it => @step(it).id))
+  @sam.send(Server.checklists.add_step(@dryer, StepDetails { name, life, minutes_to_do, follows }))
+}
+
 pub fn Crew.steps(self) -> List<Step> { @sam.send(Server.dryers.one(@dryer)).steps }
 
 pub fn Crew.step(self, name: Str) -> Step {
@@ -65,6 +83,18 @@ pub fn Crew.rejecting(self, name: Str, reason: Reason = "The door was opened.") 
   shown = @preparation(name)
   work = shown.completion?.work else panic("not done")
   Server.work.reject(@dryer, shown.step.id, Seen.of(work), reason)
+}
+
+pub fn Crew.editing(self, name: Str, change: fn(edit StepDetails)) -> ExportCall<StepDetails> {
+  step = @step(name)
+  var details = copy step.details
+  change(edit details)
+  Server.checklists.change_step(@dryer, step.id, Edit.of(step.details, details))
+}
+
+// The step then follows these and no others.
+pub fn Crew.linking(self, name: Str, followed: [Str]) -> ExportCall<StepDetails> {
+  @editing(name, details => { details.follows = followed.map(it => @step(it).id) })
 }
 
 pub fn Crew.removing(self, name: Str) -> ExportCall<()> {

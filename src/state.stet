@@ -5,6 +5,7 @@ import server/saved_state
 import server/store
 import ../share/dryer { Dryer }
 import ../share/event { Event, Happening }
+import ../share/links
 import ../share/loading { Loading }
 import ../share/plan { Plan }
 import ../share/preparation { Completion, Preparation, Signature }
@@ -233,6 +234,15 @@ pub State is saved_state.Stored {
     checks.guard_rule(
       "the steps of a checklist have different ids",
       after.dryers.all_changes(before.dryers, (_, _, dryer) => dryer?.has_distinct_ids() else true),
+    )
+
+    checks.guard_rule(
+      "a step only follows steps of its checklist, and never itself",
+      after.dryers.all_new_values(
+        before.dryers,
+        it => it.steps,
+        steps => links.in_turn(steps) is not none,
+      ),
     )
 
     kept_steps = checks.keeps_rule(

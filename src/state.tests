@@ -131,6 +131,22 @@ test "the steps of a checklist have different ids" {
     == "the steps of a checklist have different ids"
 }
 
+// Returns the rule that stops Sam from making the first step follow the second, and that another.
+fn rule_against_following(id: Str) -> Text? {
+  broken_rule("sam", db => {
+    _ = db.dryers.update("lyo", dryer => {
+      dryer.steps[0].details.follows = ["pending"]
+      dryer.steps[1].details.follows = [id]
+    })
+  })
+}
+
+test "a step only follows steps of its checklist, and never itself" {
+  expect rule_against_following("rejected") is none
+  expect rule_against_following(each("verified", "pending", "stray"))
+    == "a step only follows steps of its checklist, and never itself"
+}
+
 test "every completion belongs to a step on its dryer's checklist" {
   rule = "every completion belongs to a step on its dryer's checklist"
   expect broken_rule("sam", db => {

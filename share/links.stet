@@ -1,0 +1,16 @@
+// Which steps of a checklist must follow which.
+import graph
+import ./dryer { Step }
+
+// Returns the steps' positions, with each step after those that it must follow, and otherwise in
+// the order that they're given. It's none if the links make a circle, or one leads to no step.
+pub fn in_turn(steps: [Step]) -> List<u32>? {
+  var positions = Map<Text, Int>(), edges = List<(Int, Int)>()
+  for at, step in steps { positions[step.id] = at }
+  for at, step in steps {
+    for id in step.details.follows { edges.push((at, try positions.get(id))) }
+  }
+
+  linked = graph.Graph.from_edges(steps.size, edges) else panic("each position is a step's")
+  linked.reverse_toposort() catch _ { return none }
+}

@@ -1,0 +1,96 @@
+// Making steps follow each other, and where that's shown.
+import tasks
+import server/scenarios
+import ../share/dryer { Life, StepDetails }
+import ./checklists
+import ./crew { Crew }
+import ./dryers
+import ./main { play }
+
+with scenarios
+
+test "no step can follow itself, directly or through others" {
+  play(() => {
+    site = crew.set_up_linked()
+    for name in ["Clean", "Steam", "Leak test"] {
+      expect site.sam.send(site.linking("Clean", ["Filter check", name])) fails e
+        and e.message == "That would make a step follow itself."
+    }
+
+    expect site.step("Clean").details.follows.is_empty()
+  })
+}
+
+test "of two edits that race to make a circle, just one is taken" {
+  play(() => {
+    site = crew.set_up_linked()
+    simulate(only: [], () => {
+      racing = [
+        site.sam.new_call(site.linking("Clean", ["Filter check"])),
+        site.sam.new_call(site.linking("Filter check", ["Clean"])),
+      ]
+
+      replies = tasks.map_index(2, i => racing[i].send())
+      expect replies.count(reply => reply.status() == 200) == 1
+      expect replies.count(reply => reply.contains("That would make a step follow itself.")) == 1
+    })
+  })
+}
+
+test "a step can't be removed while another must follow it" {
+  play(() => {
+    site = crew.set_up_linked()
+    expect site.sam.send(site.removing("Steam")) fails e
+      and e.message == "Steam can't be removed. Leak test must follow it."
+    _ = site.sam.send(site.linking("Filter check", ["Steam"]))
+    expect site.sam.send(site.removing("Steam")) fails e
+      and e.message
+        == "Steam can't be removed. Leak test must follow it. Filter check must follow it."
+
+    for name in ["Leak test", "Filter check", "Steam"] { site.sam.send(site.removing(name)) }
+  })
+}
+
+test "a screen that's behind can't make a step follow one that has been removed" {
+  play(() => {
+    site = crew.set_up_linked()
+    follows: List<Text> = [site.step("Filter check").id]
+    seal = StepDetails { name: "Door seal", life: Life { amount: 4 }, follows }
+    late = site.linking("Clean", ["Filter check"])
+    site.sam.send(site.removing("Filter check"))
+    refusal = "A step that it must follow is no longer on the checklist."
+    expect site.sam.send(late) fails e and e.message == refusal
+    expect site.sam.send(Server.checklists.add_step(site.dryer, seal)) fails e
+      and e.message == refusal
+  })
+}
+
+test "an operator can't change a link" {
+  play(() => {
+    site = crew.set_up_linked()
+    for call in [site.linking("Steam", []), site.linking("Filter check", ["Clean"])] {
+      expect site.ann.send(call) fails e and e.message == "Only a supervisor can do that."
+    }
+  })
+}
+
+test "links that are given twice, or in another order, are the same links" {
+  play(() => {
+    site = crew.set_up_linked()
+    saved = site.sam.send(site.linking("Leak test", ["Steam", "Filter check"]))
+    expect site.sam.send(site.linking("Leak test", ["Filter check", "Steam", "Steam"])) == saved
+  })
+}
+
+test "links survive renaming, moving and copying" {
+  play(() => {
+    site = crew.set_up_linked()
+    _ = site.sam.send(site.editing("Clean", details => { details.name = "Wash" }))
+    site.sam.send(Server.checklists.move_step(site.dryer, site.step("Wash").id, none))
+    other = Crew { ..site, dryer: site.sam.send(Server.dryers.add("Lyo 2", site.dryer)) }
+    for lyo in [site, other] {
+      expect lyo.steps().map(it => it.details.follows)
+        == [[lyo.step("Wash").id], [lyo.step("Steam").id], [], []]
+    }
+  })
+}
