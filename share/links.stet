@@ -2,6 +2,11 @@
 import graph
 import ./dryer { Step }
 
+// Returns the names of the steps that have these ids, in the checklist's order.
+pub fn names_of(steps: [Step], ids: [Text]) -> List<Text> {
+  steps.filter(step => ids.has(step.id)).map(step => Text(step.details.name))
+}
+
 // Returns the steps' positions, with each step after those that it must follow, and otherwise in
 // the order that they're given. It's none if the links make a circle, or one leads to no step.
 pub fn in_turn(steps: [Step]) -> List<u32>? {

@@ -47,7 +47,13 @@ pub fn set_up_linked() -> Crew {
   site
 }
 
-fn Crew.add_step(self, name: Str, hours_of_life: Int, minutes_to_do: Int? = none, followed: [Str] = []) {
+fn Crew.add_step(
+  self,
+  name: Str,
+  hours_of_life: Int,
+  minutes_to_do: Int? = none,
+  followed: [Str] = [],
+) {
   (life, follows) = (Life { amount: hours_of_life }, followed.map(it => @step(it).id))
   @sam.send(Server.checklists.add_step(@dryer, StepDetails { name, life, minutes_to_do, follows }))
 }

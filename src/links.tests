@@ -1,13 +1,14 @@
 // Making steps follow each other, and where that's shown.
 import tasks
-import server/scenarios
+import test_tabs { css }
+import server/scenarios { becomes_true }
 import ../share/dryer { Life, StepDetails }
 import ./checklists
 import ./crew { Crew }
 import ./dryers
 import ./main { play }
 
-with scenarios
+with scenarios, test_tabs
 
 test "no step can follow itself, directly or through others" {
   play(() => {
@@ -92,5 +93,53 @@ test "links survive renaming, moving and copying" {
       expect lyo.steps().map(it => it.details.follows)
         == [[lyo.step("Wash").id], [lyo.step("Steam").id], [], []]
     }
+  })
+}
+
+// ## Through the page
+
+test "a supervisor ticks the steps that one must follow, and everyone sees them on the checklist" {
+  play(() => {
+    site = crew.set_up_linked()
+    tab = site.sam.open_tab("/dryers/{site.dryer}/checklist")
+    tab.click("Add a step")
+    tab.type("Step", "Door seal")
+    tab.type("Stays valid for", "2")
+    for target in ["Filter check", "Clean", "Add"] { tab.click(target) }
+
+    tab.click("Edit Leak test")
+    expect tab.texts(css(".must-follow label")) == ["Clean", "Steam", "Filter check", "Door seal"]
+    expect tab.is_checked("Steam") and not tab.is_checked("Clean")
+    for target in ["Steam", "Door seal", "Save"] { tab.click(target) }
+
+    for target in ["Edit Clean", "Leak test", "Save"] { tab.click(target) }
+    expect tab.has_text(css("dialog"), "That would make a step follow itself.")
+    tab.click("Leak test")
+    tab.type("Step", "Wash")
+    tab.click("Save")
+    for viewer in [tab, site.ann.open_tab("/dryers/{site.dryer}/checklist")] {
+      expect viewer.texts(css(".step-text > *")) == [
+        "Wash",
+        "Steam",
+        "Must follow Wash",
+        "Leak test",
+        "Must follow Door seal",
+        "Filter check",
+        "Door seal",
+        "Must follow Wash and Filter check",
+      ]
+    }
+  })
+}
+
+test "a tick is forgotten if its step is removed while the form is open" {
+  play(() => {
+    site = crew.set_up_linked()
+    tab = site.sam.open_tab("/dryers/{site.dryer}/checklist")
+    for target in ["Edit Leak test", "Filter check", "Clean"] { tab.click(target) }
+    site.sam.send(site.removing("Filter check"))
+    expect becomes_true(5s, () => tab.count(css(".must-follow label")) == 2)
+    tab.click("Save")
+    expect tab.is_visible("Must follow Clean and Steam")
   })
 }

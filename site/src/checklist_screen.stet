@@ -1,9 +1,11 @@
 // The steps that a dryer needs before loading. A supervisor edits them here, and others read them.
 import calls
 import icons { Icon }
+import locale
 import extra/sortable { Sortable }
 import widgets/dialog
 import ../../share/dryer { Step }
+import ../../share/links
 import ../../src/account
 import ../../src/checklists
 import ../../src/dryers
@@ -36,11 +38,11 @@ view ChecklistScreen(id: Text) at "/dryers/{id}/checklist" in DryerFrame {
     <SortableSteps dryer_id={id} steps={@dryer.steps}/>
   } else {
     <ul class="checklist">
-      for step in @dryer.steps { <li><StepText step={step}/></li> }
+      for step in @dryer.steps { <li><StepText step={step} steps={@dryer.steps}/></li> }
     </ul>
   }
   if @is_adding {
-    <NewStepDialog dryer_id={id} on.close={@is_adding = false}/>
+    <NewStepDialog dryer_id={id} steps={@dryer.steps} on.close={@is_adding = false}/>
   }
   if @is_renaming {
     <RenameDialog id={id} name={@dryer.name} on.close={@is_renaming = false}/>
@@ -70,19 +72,22 @@ view SortableSteps(dryer_id: Str, steps: List<Step>) {
     on.move={Server.checklists.move_step(dryer_id, value.id, value.before)}
   >
     view row(step) {
-      <StepText step={step}/>
-      <StepButtons dryer_id={dryer_id} step={step}/>
+      <StepText step={step} steps={steps}/>
+      <StepButtons dryer_id={dryer_id} step={step} steps={steps}/>
     }
   </Sortable>
 }
 
-view StepText(step: Step) {
+view StepText(step: Step, steps: List<Step>) {
   live details = step.details
 
   <div class="step-summary">
     <div class="step-text">
       <strong>{@details.name}</strong>
       if not @details.procedure.is_blank() { <small class="muted">{@details.procedure}</small> }
+      if not @details.follows.is_empty() {
+        <small>"Must follow {locale.list(links.names_of(steps, @details.follows))}"</small>
+      }
     </div>
     <div class="step-life">
       <span>"Valid for {@details.life.text()}"</span>
@@ -93,7 +98,7 @@ view StepText(step: Step) {
   </div>
 }
 
-view StepButtons(dryer_id: Str, step: Step) {
+view StepButtons(dryer_id: Str, step: Step, steps: List<Step>) {
   live name = step.details.name
   live decision = calls.deciding_on(step)
   var is_editing = false
@@ -119,6 +124,6 @@ view StepButtons(dryer_id: Str, step: Step) {
     <Icon name={icons.trash_2}/>
   </button>
   if @is_editing {
-    <StepEditor dryer_id={dryer_id} step={step} on.close={@is_editing = false}/>
+    <StepEditor dryer_id={dryer_id} step={step} steps={steps} on.close={@is_editing = false}/>
   }
 }
