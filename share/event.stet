@@ -18,6 +18,13 @@ pub type Happening =
   | called_off(plan: Plan, reason: Note)
   | loaded(batch: Text, loading_id: Text)
 
+pub data NamedStep { id: Text, name: Text }
+
 // A rejection has its step's id, since the name may change, or pass to another step. Other lines
 // have none, and nor does a rejection from an earlier release.
-pub data Event { happening: Happening, signed: Signature, step_id: Text? = none }
+pub data Event {
+  happening: Happening,
+  signed: Signature,
+  step_id: Text? = none,
+  followed: List<NamedStep> = [],  // the steps that this line's links lead to
+}

@@ -1,10 +1,17 @@
 // Which steps of a checklist must follow which.
 import graph
-import ./dryer { Step }
+import ./dryer { Step, StepDetails }
+import ./event { NamedStep }
 
 // Returns the names of the steps that have these ids, in the checklist's order.
 pub fn names_of(steps: [Step], ids: [Text]) -> List<Text> {
   steps.filter(step => ids.has(step.id)).map(step => Text(step.details.name))
+}
+
+// Returns the steps that any of these follow, so that a line of history can keep their names.
+pub fn followed_by(steps: [Step], followers: [StepDetails]) -> List<NamedStep> {
+  ids = Set.of(followers.flat_map(it => it.follows))
+  steps.filter(it => ids.has(it.id)).map(it => NamedStep { id: it.id, name: it.details.name })
 }
 
 // Returns the steps' positions, with each step after those that it must follow, and otherwise in

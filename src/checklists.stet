@@ -15,7 +15,8 @@ export mutation add_step(edit db: State, edit tx: Tx, dryer_id: Text, details: S
   dryer.steps.push(step)
   check_links(dryer, step)
   db.dryers.put(dryer_id, dryer)
-  db.add_to_history(edit tx, dryer_id, :step_added(step.details))
+  followed = links.followed_by(dryer.steps, [step.details])
+  db.add_to_history(edit tx, dryer_id, :step_added(step.details), followed: followed)
 }
 
 export mutation change_step(
@@ -35,7 +36,8 @@ export mutation change_step(
   dryer.steps[at] = step
   check_links(dryer, step)
   db.dryers.put(dryer_id, dryer)
-  db.add_to_history(edit tx, dryer_id, :step_changed(was, details))
+  followed = links.followed_by(dryer.steps, [was, details])
+  db.add_to_history(edit tx, dryer_id, :step_changed(was, details), followed: followed)
   details
 }
 

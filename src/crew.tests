@@ -126,6 +126,15 @@ pub fn Crew.complete_all(self) {
   @complete("Filter check", finished_at: monday("08:30"))
 }
 
+// Does the linked checklist in sequence. Clean then expires today at 20:00, Steam on Wednesday at
+// 2:00, Leak test today at 15:00, and Filter check at 12:30.
+pub fn Crew.prepare(self) {
+  @complete("Clean", finished_at: monday("20:00") - 72h)
+  @complete("Steam", finished_at: monday("02:00"))
+  @complete("Leak test", finished_at: monday("07:00"))
+  @complete("Filter check", finished_at: monday("08:30"))
+}
+
 pub fn Crew.open_board(self, viewer: TestClient) -> BrowserTab {
   viewer.open_tab("/dryers/{@dryer}")
 }

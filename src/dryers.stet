@@ -2,6 +2,7 @@
 import calls { Edit }
 import server/backend { Tx, User }
 import ../share/dryer { Dryer, Name, Step }
+import ../share/links
 import ./access
 import ./naming
 import ./state { State }
@@ -20,7 +21,9 @@ export mutation add(edit db: State, edit tx: Tx, name: Name, copy_from: Text? = 
   check_name_is_free(db, id, name)
   steps: List<Step> = if copy_from is some(other) { access.dryer(db, other).steps } else { [] }
   db.dryers.insert(id, Dryer { name, steps })
-  db.add_to_history(edit tx, id, :dryer_added(name, steps.map(step => step.details)))
+  details = steps.map(step => step.details)
+  followed = links.followed_by(steps, details)
+  db.add_to_history(edit tx, id, :dryer_added(name, details), followed: followed)
   id
 }
 

@@ -1,10 +1,16 @@
 // Reading what has happened to a dryer.
 import server/backend { User }
-import ../share/event { Happening }
+import ../share/event { Happening, NamedStep }
 import ./access
 import ./state { State }
 
-pub data Entry { key id: Text, happening: Happening, by: Text, at: Moment }
+pub data Entry {
+  key id: Text,
+  happening: Happening,
+  followed: List<NamedStep>,
+  by: Text,
+  at: Moment,
+}
 
 // `next` is what to pass as `before` for the following page, if there is one.
 pub data HistoryPage { entries: List<Entry>, next: Text? }
@@ -17,6 +23,7 @@ export query list(_user: User, db: State, dryer_id: Text, before: Text?) -> Hist
   page = newest_first.page(before else "", page_size, (key, event) => Entry {
     id: key.1,
     happening: event.happening,
+    followed: event.followed,
     by: event.signed.name,
     at: event.signed.at,
   })

@@ -143,3 +143,44 @@ test "a tick is forgotten if its step is removed while the form is open" {
     expect tab.is_visible("Must follow Clean and Steam")
   })
 }
+
+test "the history shows links under the names that their steps had then" {
+  play(() => {
+    site = crew.set_up_linked()
+    other = site.sam.send(Server.dryers.add("Lyo 2", site.dryer))
+    _ = site.sam.send(site.linking("Steam", ["Filter check"]))
+    site.sam.send(site.removing("Clean"))
+    _ = site.sam.send(site.editing("Filter check", details => { details.name = "Vent check" }))
+
+    tab = site.ann.open_tab("/dryers/{site.dryer}/history")
+    steam = "Steam, valid for 48 hours, takes 300 min, must follow"
+    expect tab.is_visible("{steam} Clean")
+      and tab.is_visible("{steam} Clean → {steam} Filter check")
+    tab.visit("/dryers/{other}/history")
+    expect tab.texts(css(".history small"))[0].split_text(" · ").list() == [
+      "Clean, valid for 72 hours, takes 120 min",
+      "Steam, valid for 48 hours, takes 300 min, must follow Clean",
+      "Leak test, valid for 8 hours, takes 90 min, must follow Steam",
+      "Filter check, valid for 4 hours",
+    ]
+  })
+}
+
+test "a record keeps the links that its checklist had at the loading" {
+  play(() => {
+    site = crew.set_up_linked()
+    site.prepare()
+    id = site.ann.send(site.loading())
+    for name in ["Steam", "Leak test"] { _ = site.sam.send(site.linking(name, [])) }
+    site.sam.send(site.removing("Clean"))
+    tab = site.ann.open_tab("/loadings/{site.dryer}/{id}")
+    expect tab.texts(css("td:nth-child(1) :is(.two-lines span, p)")) == [
+      "Clean",
+      "Steam",
+      "Had to follow Clean",
+      "Leak test",
+      "Had to follow Steam",
+      "Filter check",
+    ]
+  })
+}

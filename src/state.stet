@@ -4,7 +4,7 @@ import server/members
 import server/saved_state
 import server/store
 import ../share/dryer { Dryer }
-import ../share/event { Event, Happening }
+import ../share/event { Event, Happening, NamedStep }
 import ../share/links
 import ../share/loading { Loading }
 import ../share/plan { Plan }
@@ -274,8 +274,9 @@ pub fn State.add_to_history(
   dryer_id: Str,
   take happening: Happening,
   take step_id: Text? = none,
+  take followed: List<NamedStep> = [],
 ) {
-  event = Event { happening, signed: @signature(tx), step_id }
+  event = Event { happening, signed: @signature(tx), step_id, followed }
   @history.insert((dryer_id, tx.new_id()), event)
 }
 

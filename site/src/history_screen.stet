@@ -2,7 +2,7 @@
 import icons { Icon }
 import locale
 import ../../share/dryer { StepDetails }
-import ../../share/event { Happening }
+import ../../share/event { Happening, NamedStep }
 import ../../share/plan { Plan }
 import ../../share/preparation { Work }
 import ../../src/history { Entry }
@@ -23,7 +23,7 @@ view HistoryScreen(id: Text, before: Text? = none) at "/dryers/{id}/history" in 
 }
 
 view EntryRow(dryer_id: Str, entry: Entry) {
-  live detail = detail_of(entry.happening)
+  live detail = detail_of(entry.happening, entry.followed)
 
   <li>
     <Symbol happening={entry.happening}/>
@@ -67,11 +67,11 @@ fn deed(happening: Happening) -> Text {
   }
 }
 
-fn detail_of(happening: Happening) -> Text {
+fn detail_of(happening: Happening, followed: [NamedStep]) -> Text {
   match happening {
-    :dryer_added(_, steps) => steps.map(about_step).join(" · ")
-    :step_added(details) => about_step(details)
-    :step_changed(was, details) => "{about_step(was)} → {about_step(details)}"
+    :dryer_added(_, steps) => steps.map(it => about_step(it, followed)).join(" · ")
+    :step_added(details) => about_step(details, followed)
+    :step_changed(was, details) => "{about_step(was, followed)} → {about_step(details, followed)}"
     :recorded(_, work) => "Finished {locale.date_time(work.finished_at)}. {work.note}"
     :verified(_, work) => about_work(work)
     :rejected(_, work, reason) => "{about_work(work)} {reason}"
@@ -87,9 +87,11 @@ fn about_work(work: Work) -> Text {
   "Done by {work.signed.name}, {locale.date_time(work.finished_at)}."
 }
 
-fn about_step(details: StepDetails) -> Text {
+fn about_step(details: StepDetails, followed: [NamedStep]) -> Text {
   var text = "{details.name}, valid for {details.life.text()}"
   if details.minutes_to_do is some(minutes) { text.add(", takes {minutes} min") }
   if not details.procedure.is_blank() { text.add(" ({details.procedure})") }
+  names = followed.filter(it => details.follows.has(it.id)).map(it => it.name)
+  if not names.is_empty() { text.add(", must follow {locale.list(names)}") }
   text
 }

@@ -4,6 +4,8 @@ import fields
 import icons { Icon }
 import locale
 import extra/data_table
+import ../../share/dryer { Step }
+import ../../share/links
 import ../../share/preparation { Preparation }
 import ../../src/records
 import ./layout { Shell }
@@ -46,6 +48,7 @@ data SignedStep {
   name: Text,
   procedure: Text,
   listed_as: Text?,  // what the checklist said at loading, if the step was edited after the work
+  followed: Text,
   done_by: Text,
   finished_at: Moment,
   entered_at: Moment?,  // if that was later
@@ -58,7 +61,7 @@ data SignedStep {
 
 SignedStep is fields.Fields
 
-fn signed_step(preparation: Preparation) -> SignedStep {
+fn signed_step(preparation: Preparation, steps: [Step]) -> SignedStep {
   (some(done), some(span)) = (preparation.completion, preparation.span()) else panic("it was valid")
   :verified(verifier) = done.review else panic("it was verified")
   details = preparation.step.details
@@ -73,6 +76,7 @@ fn signed_step(preparation: Preparation) -> SignedStep {
     name: preparation.signed_wording().name,
     procedure: preparation.signed_wording().procedure,
     listed_as: if preparation.was_reworded() { details.wording().text() } else { none },
+    followed: locale.list(links.names_of(steps, details.follows)),
     done_by: done.work.signed.name,
     finished_at: done.work.finished_at,
     entered_at: if done.work.was_entered_later() { done.work.signed.at } else { none },
@@ -92,7 +96,8 @@ view StepTable(preparations: List<Preparation>) {
     data_table.column("expires_at", "Valid until", sortable: false),
     data_table.column("note", "Note", sortable: false, cell_class: "wrap"),
   ]
-  live rows = preparations.map(signed_step)
+  live steps = preparations.map(it => it.step)
+  live rows = preparations.map(it => signed_step(it, @steps))
   live table = data_table.table(@rows, row => row.id, @columns, is_paged: false)
 
   <data_table.Table table={@table} label="Steps">
@@ -100,6 +105,7 @@ view StepTable(preparations: List<Preparation>) {
       match field {
         "name" => {
           <TwoLines first={row.name} second={row.procedure}/>
+          if not row.followed.is_empty() { <p><small>"Had to follow {row.followed}"</small></p> }
           if row.listed_as is some(listed) {
             <small class="warning">"Listed at loading as {listed}"</small>
           }
