@@ -17,6 +17,7 @@ pub type Happening =
   | plan_changed(was: Plan, plan: Plan, reason: Note)
   | called_off(plan: Plan, reason: Note)
   | loaded(batch: Text, loading_id: Text)
+  | links_removed(step: Text, followed: List<Text>)
 
 pub data NamedStep { id: Text, name: Text }
 

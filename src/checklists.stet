@@ -33,11 +33,16 @@ export mutation change_step(
   if details == was { return details }
   step = Step { id: step_id, details }
   check_name_is_free(dryer, step)
+  unlinked = links.names_of(dryer.steps, was.follows.filter(id => not details.follows.has(id)))
   dryer.steps[at] = step
   check_links(dryer, step)
   db.dryers.put(dryer_id, dryer)
   followed = links.followed_by(dryer.steps, [was, details])
   db.add_to_history(edit tx, dryer_id, :step_changed(was, details), followed: followed)
+  if not unlinked.is_empty() {
+    db.add_to_history(edit tx, dryer_id, :links_removed(details.name, unlinked))
+  }
+
   details
 }
 

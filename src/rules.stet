@@ -1,5 +1,6 @@
 // The rules about how saved rows may change. `State.rules` holds every change to each of them.
 import server/saved_state { Tx }
+import ../share/dryer { Step }
 import ../share/event { Event }
 import ../share/preparation { Completion, Signature }
 import ../share/readiness
@@ -263,6 +264,32 @@ pub fn removals_are_in_history(before: State, after: State) -> Bool {
             and name == step.details.name)
         })
     })
+  })
+}
+
+// Taking a link away can make a dryer ready. The links of a step that's removed just go with it.
+pub fn unlinkings_are_in_history(before: State, after: State) -> Bool {
+  after.dryers.all_changes(before.dryers, (id, was, changed) => {
+    (some(earlier), some(dryer)) = (was, changed) else return true
+    earlier.steps.all(step => {
+      dryer.steps.all(kept => {
+        if kept.id != step.id or kept.details.follows == step.details.follows { return true }
+        earlier.steps.all(followed => {
+          not step.details.follows.has(followed.id)
+            or kept.details.follows.has(followed.id)
+            or tells_of_unlinking(before, after, id, kept, followed)
+        })
+      })
+    })
+  })
+}
+
+fn tells_of_unlinking(before: State, after: State, id: Str, step: Step, followed: Step) -> Bool {
+  not after.history.all_changes(before.history, (line_key, _, line) => {
+    not (line_key.0 == id
+      and line?.happening is some(:links_removed(name, names))
+      and name == step.details.name
+      and names.has(followed.details.name))
   })
 }
 

@@ -71,6 +71,7 @@ fn setback_in(id: Str, event: Event) -> Setback? {
       signed,
     }
     :step_removed(step) => Setback { id, step, kind: :removal, signed }
+    :links_removed(step, followed) => Setback { id, step, kind: :unlinking(followed), signed }
     else => none
   }
 }
@@ -82,7 +83,8 @@ spec fn has_loading(db: State, dryer_id: Str, id: Str) -> Bool {
 }
 
 spec fn went_wrong(db: State, dryer_id: Str, line_id: Str) -> Bool {
-  db.history.row((dryer_id, line_id))?.happening is some(:rejected(_, _, _) | :step_removed(_))
+  db.history.row((dryer_id, line_id))?.happening
+    is some(:rejected(_, _, _) | :step_removed(_) | :links_removed(_, _))
 }
 
 spec fn is_copy_of(setback: Setback, event: Event) -> Bool {
@@ -90,6 +92,7 @@ spec fn is_copy_of(setback: Setback, event: Event) -> Bool {
     :rejection(work, reason, step_id) =>
       event.happening == :rejected(setback.step, work, reason) and event.step_id == step_id
     :removal => event.happening == :step_removed(setback.step)
+    :unlinking(followed) => event.happening == :links_removed(setback.step, followed)
   }
 }
 

@@ -232,3 +232,48 @@ test "a step doesn't get the rejections of one that had its name, or of its copy
     ]
   })
 }
+
+test "a link that's taken away is in the loading's dialog and on its record, and not on the next" {
+  play(() => {
+    site = crew.set_up_linked()
+    site.prepare()
+    site.complete("Clean")
+    move_clock(10m)
+    _ = site.sam.send(site.linking("Steam", []))
+    lines: List<Text> = ["Sam stopped Steam having to follow Clean, Mar 1, 2027, 9:10 AM"]
+    tab = site.open_board(site.ann)
+    expect tab.is_visible("Ready to load")
+    tab.click("Record loading")
+    expect listed(tab) == lines
+    tab.click("Load now")
+    expect tab.is_visible("Loading of B-1041") and listed(tab) == lines
+
+    _ = site.plan("12:00")
+    for step in site.steps() {
+      move_clock(1m)
+      site.complete(step.details.name)
+    }
+
+    tab.visit("/loadings/{site.dryer}/{site.ann.send(site.loading())}")
+    expect listed(tab).is_empty() and tab.is_visible("None")
+    tab.visit("/dryers/{site.dryer}/history")
+    expect tab.is_visible("Sam stopped Steam having to follow Clean")
+  })
+}
+
+test "just the links that an edit takes away are listed, and none of a step that's removed" {
+  play(() => {
+    site = crew.set_up_linked()
+    site.prepare()
+    _ = site.sam.send(site.linking("Filter check", ["Clean", "Steam", "Leak test"]))
+    _ = site.sam.send(site.linking("Filter check", ["Steam"]))
+    site.sam.send(site.removing("Leak test"))
+    _ = site.sam.send(site.editing("Clean", details => { details.name = "Wash" }))
+    tab = site.open_board(site.ann)
+    tab.click("Record loading")
+    expect listed(tab) == [
+      "Sam stopped Filter check having to follow Clean and Leak test, Mar 1, 2027, 9:00 AM",
+      "Leak test was removed by Sam, Mar 1, 2027, 9:00 AM",
+    ]
+  })
+}

@@ -223,6 +223,13 @@ pub State is saved_state.Stored {
     )
     proved require kept_removal_lines
 
+    // This proof needs a checklist's steps to have different ids too.
+    has_unlinkings = rules.unlinkings_are_in_history(before, after)
+    tx.guard_rule("the history has each link that's taken away", has_unlinkings)
+    if not tx.skips_proof {
+      proved require if before.is_valid() { has_unlinkings }
+    }
+
     // No mutation gives two steps one id, so the guard in `invariants` never has to refuse one.
     if not tx.skips_proof {
       proved require if before.is_valid() { after.is_valid() }

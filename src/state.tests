@@ -468,6 +468,28 @@ test "the history has each step that's removed" {
   expect rule_against_removal_line("lyo", :step_moved("A step")) == rule
 }
 
+// Returns the rule that stops Sam from taking a link away, with this line in a dryer's history.
+fn rule_against_unlinking_line(dryer_id: Str, happening: Happening) -> Text? {
+  var linked = sample_state()
+  _ = linked.dryers.update("lyo", dryer => {
+    dryer.steps[1].details = StepDetails { name: "Steam", life, follows: ["verified"] }
+  })
+
+  broken_rule("sam", before: linked, db => {
+    _ = db.dryers.update("lyo", dryer => dryer.steps[1].details.follows.clear())
+    db.history.put((dryer_id, "1"), Event { happening, signed: signed("sam") })
+  })
+}
+
+test "the history has each link that's taken away" {
+  rule = "the history has each link that's taken away"
+  expect rule_against_unlinking_line("lyo", :links_removed("Steam", ["A step"])) is none
+  expect rule_against_unlinking_line("new", :links_removed("Steam", ["A step"])) == rule
+  expect rule_against_unlinking_line("lyo", :links_removed("A step", ["A step"])) == rule
+  expect rule_against_unlinking_line("lyo", :links_removed("Steam", ["Steam"])) == rule
+  expect rule_against_unlinking_line("lyo", :step_moved("Steam")) == rule
+}
+
 test "a dryer's history is only added to, in the caller's name" {
   rule = "a dryer's history is only added to, in the caller's name"
   event = Event { happening: :step_removed("A step"), signed: signed("sam") }

@@ -56,6 +56,7 @@ fn deed(happening: Happening) -> Text {
     :step_added(details) => "added the step {details.name}"
     :step_changed(was, _) => "changed the step {was.name}"
     :step_removed(step) => "removed the step {step}"
+    :links_removed(step, followed) => "stopped {step} having to follow {locale.list(followed)}"
     :step_moved(step) => "moved {step} on the checklist"
     :recorded(step, work) => "{if work.attempt == 1 { "did" } else { "repeated" }} {step}"
     :verified(step, _) => "verified {step}"

@@ -23,6 +23,11 @@ view SetbackItem(setback: Setback) {
         <small>"Done by {work.signed.name}, finished {locale.date_time(work.finished_at)}"</small>
       }
       :removal => <p><strong>{setback.step}</strong>" was removed by {@signed}"</p>
+      :unlinking(followed) => <p>
+        "{setback.signed.name} stopped "
+        <strong>{setback.step}</strong>
+        " having to follow {locale.list(followed)}, {locale.date_time(setback.signed.at)}"
+      </p>
     }
   </li>
 }
