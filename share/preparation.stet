@@ -62,11 +62,23 @@ pub fn Preparation.is_alive_at(self, at: Moment) -> Bool {
   @span() is some(span) and span.has(at)
 }
 
+pub fn Preparation.was_finished_before(self, later: Preparation) -> Bool {
+  claim result
+    == (@completion is some(first)
+      and later.completion is some(second)
+      and first.review is not :rejected(_)
+      and second.review is not :rejected(_)
+      and first.work.finished_at < second.work.finished_at)
+
+  @span() is some(own) and later.span() is some(other) and own.from < other.from
+}
+
 pub fn Preparation.is_verified(self) -> Bool { @completion?.review is some(:verified(_)) }
 
 // Work is `misdated` if it lies in the future, as it does after the server's clock is set back.
-pub type Status = not_done | rejected | misdated | expired | unverified | valid
+pub type Status = not_done | rejected | misdated | expired | out_of_sequence | unverified | valid
 
+// This looks at the step alone. It takes `Standing.status_at` to find that it's out of sequence.
 pub fn Preparation.status_at(self, at: Moment) -> Status {
   claim (result is :valid) == @counts_at(at)
 

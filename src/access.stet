@@ -4,6 +4,7 @@ import calls
 import ../share/dryer { Dryer }
 import ../share/plan { Plan }
 import ../share/preparation { Preparation }
+import ../share/sequence { Standing }
 import ./roles { Role }
 import ./state { State }
 
@@ -38,11 +39,16 @@ pub fn preparation(db: State, dryer_id: Str, step_id: Str) -> Preparation {
   Preparation { step, completion: db.completions.get((dryer_id, step_id)) }
 }
 
-pub fn check_may_verify(user_id: Str, current: Preparation, now: Moment) {
+pub fn standing(db: State, dryer_id: Str, step_id: Str) -> Standing {
+  found = dryer(db, dryer_id)
+  sequence.standings(db.preparations(dryer_id, found))[position_of_step(found, step_id)]
+}
+
+pub fn check_may_verify(user_id: Str, current: Standing, now: Moment) {
   // The server takes a verification exactly when the page offers one.
   claim succeeds == current.awaits_verification_by(user_id, now)
 
-  if current.completion?.work.signed.user_id == user_id {
+  if current.preparation.completion?.work.signed.user_id == user_id {
     fail calls.forbidden("You can't verify your own step. Ask a colleague.")
   }
 
@@ -52,6 +58,7 @@ pub fn check_may_verify(user_id: Str, current: Preparation, now: Moment) {
     :rejected => fail calls.invalid("That has been rejected, so it has to be repeated.")
     :expired => fail calls.invalid("That has expired, so it has to be repeated.")
     :misdated => fail calls.invalid("That is dated in the future, so it has to be repeated.")
+    :out_of_sequence => fail calls.invalid("That is out of sequence, so it can't be verified.")
     :not_done => fail calls.invalid("That hasn't been done yet.")
   }
 }

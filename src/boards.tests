@@ -148,6 +148,7 @@ fn bring_to(site: Crew, status: Status) {
     :rejected => site.bo.send(site.rejecting("Filter check"))
     :expired => move_clock(5h)
     :misdated => move_clock(-1h)
+    :out_of_sequence => _ = site.sam.send(site.linking("Filter check", ["Cleaning"]))
   }
 
   expect site.status("Filter check") == status

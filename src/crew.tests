@@ -6,6 +6,7 @@ import server/scenarios { TestClient }
 import ../share/board { Board }
 import ../share/plan { Plan }
 import ../share/preparation { Preparation, Reason, Status }
+import ../share/sequence
 import ../share/dryer { Life, Step, StepDetails }
 import ./loadings { Clearance }
 import ./people { invited }
@@ -70,7 +71,12 @@ pub fn Crew.preparation(self, name: Str) -> Preparation {
   @board().preparations.first_where(it => it.step.details.name == name) else panic("no such step")
 }
 
-pub fn Crew.status(self, name: Str) -> Status { @preparation(name).status_at(@board().now) }
+pub fn Crew.status(self, name: Str) -> Status {
+  board = @board()
+  standings = sequence.standings(board.preparations)
+  standing = standings.first_where(it => it.step().details.name == name) else panic("no such step")
+  standing.status_at(board.now)
+}
 
 // These give the call that a page would make if it showed the step as it is now.
 

@@ -6,6 +6,8 @@ import ../share/dryer { Step }
 import ../share/loading { Loading }
 import ../share/plan { Plan }
 import ../share/preparation { Completion, Preparation }
+import ../share/readiness
+import ../share/sequence { Standing }
 import ./access
 import ./state { State }
 
@@ -43,26 +45,30 @@ fn use_up(edit completions: store.Table<(Text, Text), Completion>, dryer_id: Str
 
 // The rules would all hold if every loading were refused, so this claims exactly when one isn't.
 fn check_ready(preparations: [Preparation], now: Moment) {
-  claim succeeds == (preparations.size > 0 and every it in preparations { it.counts_at(now) })
+  claim succeeds
+    == (preparations.size > 0
+      and every it in preparations { it.counts_at(now) }
+      and sequence.is_kept(preparations))
 
   if preparations.is_empty() {
     fail calls.invalid("Loading wasn't recorded. The checklist is empty.")
   }
 
-  if preparations.any(it => it.status_at(now) is not :valid) {
-    problems = preparations.filter_map(it => problem_with(it, now))
+  if not readiness.is_ready_at(preparations, now) {
+    problems = sequence.standings(preparations).filter_map(it => problem_with(it, now))
     fail calls.invalid("Loading wasn't recorded. {problems.join(" ")}")
   }
 }
 
-fn problem_with(preparation: Preparation, now: Moment) -> Text? {
-  name = preparation.step.details.name
-  match preparation.status_at(now) {
+fn problem_with(standing: Standing, now: Moment) -> Text? {
+  name = standing.step().details.name
+  match standing.status_at(now) {
     :valid => none
     :not_done => "{name} hasn't been done."
     :rejected => "{name} was rejected."
     :misdated => "{name} is dated in the future."
     :expired => "{name} has expired."
+    :out_of_sequence => "{name} is out of sequence."
     :unverified => "{name} isn't verified."
   }
 }

@@ -4,6 +4,7 @@ import ../share/dryer { Step }
 import ../share/event { Event }
 import ../share/preparation { Completion, Signature }
 import ../share/readiness
+import ../share/sequence
 import ./naming
 import ./roles { Role }
 import ./state { State }
@@ -96,6 +97,15 @@ pub fn only_live_work_is_signed(before: State, after: State, tx: Tx) -> Bool {
   })
 }
 
+pub fn only_work_in_sequence_is_verified(before: State, after: State) -> Bool {
+  after.completions.all_changes(before.completions, (key, _, changed) => {
+    if changed?.review is not some(:verified(_)) { return true }
+    dryer = before.dryers.get(key.0) else return false
+    standings = sequence.standings(before.preparations(key.0, dryer))
+    standings.any(it => it.step().id == key.1 and it.is_in_sequence())
+  })
+}
+
 // The new entry may give the same finishing time, since that's how a wrong reading or a wrong
 // account is put right. Nothing that's saved can show whether the work was really done again.
 pub fn rejections_stand(before: State, after: State, tx: Tx) -> Bool {
@@ -157,6 +167,21 @@ pub fn loadings_are_ready(before: State, after: State, tx: Tx) -> Bool {
       and loading.dryer_name == dryer.name
       and before.plans.get(key.0) == loading.plan
       and is_by_caller(loading.signed, before, tx)
+  })
+}
+
+// This compares the saved times for itself, so a slip in share/sequence.stet can't pass it too.
+pub fn loadings_are_in_sequence(before: State, after: State) -> Bool {
+  after.loadings.all_changes(before.loadings, (key, _, changed) => {
+    if changed is none { return true }
+    dryer = before.dryers.get(key.0) else return false
+    dryer.steps.all(step => {
+      step.details.follows.all(id => {
+        before.completions.get((key.0, id)) is some(earlier)
+          and before.completions.get((key.0, step.id)) is some(done)
+          and earlier.work.finished_at < done.work.finished_at
+      })
+    })
   })
 }
 

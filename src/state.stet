@@ -150,12 +150,24 @@ pub State is saved_state.Stored {
     )
     proved require kept_live_work
 
+    kept_verifications = tx.keeps_rule(
+      "work is only verified while it's in sequence",
+      rules.only_work_in_sequence_is_verified(before, after),
+    )
+    proved require kept_verifications
+
     // The proof of this one needs a checklist's steps to have different ids.
     completions_stay = rules.completions_stay(before, after)
     tx.guard_rule("a completion is only removed with its step, or by a loading", completions_stay)
     if not tx.skips_proof {
       proved require if before.is_valid() { completions_stay }
     }
+
+    kept_sequence = tx.keeps_rule(
+      "a loading needs every step finished later than those that it must follow",
+      rules.loadings_are_in_sequence(before, after),
+    )
+    proved require kept_sequence
 
     kept_readiness = tx.keeps_rule(
       "a loading needs every step verified and unexpired at that moment",

@@ -324,6 +324,35 @@ test "a loading needs every step verified and unexpired at that moment" {
   }) == rule
 }
 
+// The step follows another, which is verified, and was finished this much sooner.
+fn with_step_before(step_id: Str, lead: Duration) -> State {
+  var sample = with_only_steps([step_id])
+  _ = sample.dryers.update("lyo", dryer => {
+    dryer.steps.push(Step { id: "first", details: dryer.steps[0].details })
+    dryer.steps[0].details.follows = ["first"]
+  })
+
+  work = work_by("ann", at: now - 1h - lead)
+  sample.completions.put(("lyo", "first"), Completion { work, review: :verified(signed("bo")) })
+  sample
+}
+
+test "work is only verified while it's in sequence" {
+  lead = each(1ms, 0ms, -1ms)
+  verified = Completion { work: work_by("ann", at: now - 1h), review: :verified(signed("bo")) }
+  before = with_step_before("pending", lead)
+  expect broken_rule("bo", before: before, db => db.completions.put(("lyo", "pending"), verified))
+    == if lead > 0ms { none } else { some("work is only verified while it's in sequence") }
+}
+
+test "a loading needs every step finished later than those that it must follow" {
+  rule = "a loading needs every step finished later than those that it must follow"
+  lead = each(1ms, 0ms, -1ms)
+  before = with_step_before("verified", lead)
+  expect broken_rule("ann", before: before, db => force_loading(edit db))
+    == if lead > 0ms { none } else { some(rule) }
+}
+
 test "a loading's record is a true copy" {
   part = each(0..3)
   broken = broken_rule("ann", before: with_only_steps(["verified"]), db => {

@@ -82,9 +82,10 @@ export mutation verify(
   step_id: Text,
   seen: Seen<Work>,
 ) {
-  current = access.preparation(db, dryer_id, step_id)
+  standing = access.standing(db, dryer_id, step_id)
+  current = standing.preparation
   work = work_that_was_seen(current, seen)
-  access.check_may_verify(tx.user_id, current, tx.now)
+  access.check_may_verify(tx.user_id, standing, tx.now)
   db.completions.put((dryer_id, step_id), Completion { work, review: :verified(db.signature(tx)) })
   db.add_to_history(edit tx, dryer_id, :verified(current.signed_wording().name, work))
 }

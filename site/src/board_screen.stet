@@ -1,6 +1,7 @@
 // How one dryer stands against its planned loading, and where its steps are recorded and verified.
 import icons { Icon }
 import ../../share/board { Board }
+import ../../share/sequence
 import ../../share/setback { Setback }
 import ../../src/account
 import ../../src/boards
@@ -49,6 +50,7 @@ view BoardScreen(id: Text) at "/dryers/{id}" in DryerFrame {
 view Steps(board: Board, setbacks: List<Setback>, may_supervise: Bool, now: Moment) {
   var slip_stop = 0
   live plan = board.plan
+  live standings = sequence.standings(board.preparations)
   live frame = timeline.frame_for(now, @plan.map(it => slip_control.time_at(@slip_stop, it, now)))
 
   // A slip that was tried on the old plan would be added to the new one.
@@ -71,10 +73,11 @@ view Steps(board: Board, setbacks: List<Setback>, may_supervise: Bool, now: Mome
     <div class="step ruler-row"><Ruler frame={@frame}/></div>
     <TogetherRow preparations={board.preparations} frame={@frame}/>
     <ul class="steps">
-      for preparation in board.preparations key preparation.step.id {
+      for standing in @standings key standing.step().id {
         <StepRow
           dryer_id={board.id}
-          preparation={preparation}
+          standing={standing}
+          standings={@standings}
           setbacks={setbacks}
           my_id={board.viewer_id}
           frame={@frame}

@@ -6,6 +6,7 @@ import widgets/toasts
 import ../../share/board { Board }
 import ../../share/plan { Plan }
 import ../../share/readiness
+import ../../share/sequence
 import ../../share/setback { Setback }
 import ../../src/loadings { Clearance }
 import ./forms { Buttons, FormDialog }
@@ -35,6 +36,7 @@ pub view LoadButton(board: Board, setbacks: List<Setback>, plan: Plan, now: Mome
 // Its button stays on even if a step expires meanwhile, since the server's refusal says which.
 view LoadDialog(board: Board, setbacks: List<Setback>, plan: Plan, now: Moment, on.close) {
   live decision = calls.deciding_on(Clearance { plan, preparations: board.preparations })
+  live standings = sequence.standings(board.preparations)
 
   <FormDialog title="Load {plan.batch} into {board.name}?" on.close={on.close()}>
     <form
@@ -45,13 +47,13 @@ view LoadDialog(board: Board, setbacks: List<Setback>, plan: Plan, now: Moment, 
       }
     >
       <ul class="list last-look">
-        for preparation in board.preparations key preparation.step.id {
+        for standing in @standings key standing.step().id {
           <li>
             <div>
-              <p>{preparation.step.details.name}</p>
-              <Rewording preparation={preparation}/>
+              <p>{standing.step().details.name}</p>
+              <Rewording preparation={standing.preparation}/>
             </div>
-            <StatusBadge preparation={preparation} now={now}/>
+            <StatusBadge standing={standing} now={now}/>
           </li>
         }
       </ul>

@@ -1,39 +1,45 @@
 // One step on a dryer's board.
 import icons { Icon }
 import ../../share/preparation { Completion, Preparation, Status }
+import ../../share/sequence { Standing }
 import ../../share/setback { Setback }
-import ./advice_text { StepAdvice }
+import ./advice_text { StepAdvice, names }
 import ./timeline { Frame, StepTrack }
 import ./times { length, when }
 import ./work_dialogs { RecordDialog, RejectDialog, VerifyDialog }
 
 pub view StepRow(
   dryer_id: Str,
-  preparation: Preparation,
+  standing: Standing,
+  standings: List<Standing>,
   setbacks: List<Setback>,
   my_id: Str,
   frame: Frame,
 ) {
   live now = frame.now
-  live details = preparation.step.details
+  live preparation = standing.preparation
+  live details = @preparation.step.details
 
   <li class="step">
     <div class="step-name">
       <h3>{@details.name}</h3>
       <small class="muted">"Valid for {@details.life.text()}"</small>
-      <StatusBadge preparation={preparation} now={@now}/>
+      <StatusBadge standing={standing} now={@now}/>
+      if standing.status_at(@now) is :out_of_sequence {
+        <small class="danger">"Must follow {names(sequence.at_fault(standings, standing))}"</small>
+      }
     </div>
     <div class="step-middle">
-      <StepTrack preparation={preparation} frame={frame}/>
-      <Signatures preparation={preparation} now={@now}/>
+      <StepTrack preparation={@preparation} frame={frame}/>
+      <Signatures preparation={@preparation} now={@now}/>
     </div>
     <div class="step-next">
       if frame.loading is some(at) {
-        <StepAdvice preparation={preparation} now={@now} loading={at}/>
+        <StepAdvice preparation={@preparation} now={@now} loading={at}/>
       }
       <StepButtons
         dryer_id={dryer_id}
-        preparation={preparation}
+        standing={standing}
         setbacks={setbacks}
         my_id={my_id}
         now={@now}
@@ -44,15 +50,15 @@ pub view StepRow(
 }
 
 table tone(status: Status) -> Literal {
-  :valid                             => "success"
-  :unverified                        => "warning"
-  :rejected or :expired or :misdated => "danger"
-  :not_done                          => ""
+  :valid      => "success"
+  :unverified => "warning"
+  :rejected or :expired or :misdated or :out_of_sequence => "danger"
+  :not_done   => ""
 }
 
-pub view StatusBadge(preparation: Preparation, now: Moment) {
-  live status = preparation.status_at(now)
-  live left = (preparation.span()?.until else now) - now
+pub view StatusBadge(standing: Standing, now: Moment) {
+  live status = standing.status_at(now)
+  live left = (standing.preparation.span()?.until else now) - now
 
   <span class="badge {tone(@status)}">
     match @status {
@@ -60,6 +66,7 @@ pub view StatusBadge(preparation: Preparation, now: Moment) {
       :rejected => "Rejected"
       :misdated => "Dated in the future"
       :expired => "Expired {length(-@left)} ago"
+      :out_of_sequence => "Out of sequence"
       :unverified => "Unverified, {length(@left)} left"
       :valid => "Verified, {length(@left)} left"
     }
@@ -97,14 +104,14 @@ type Asking = nothing | record | verify | reject
 
 view StepButtons(
   dryer_id: Str,
-  preparation: Preparation,
+  standing: Standing,
   setbacks: List<Setback>,
   my_id: Str,
   now: Moment,
   loading: Moment?,
 ) {
-  live name = preparation.step.details.name
-  live status = preparation.status_at(now)
+  live name = standing.step().details.name
+  live status = standing.status_at(now)
   live verb = if @status is :not_done { "Record" } else { "Repeat" }
   var asking = Asking.nothing
 
@@ -116,7 +123,7 @@ view StepButtons(
   }
 
   <div class="row step-buttons">
-    if preparation.awaits_verification_by(my_id, now) {
+    if standing.awaits_verification_by(my_id, now) {
       <button class="small primary" aria-label="Verify {@name}" on.click={@asking = :verify}>
         <Icon name={icons.check}/>
         "Verify"
@@ -130,17 +137,17 @@ view StepButtons(
       </button>
     }
   </div>
-  match (@asking, preparation.completion?.work) {
+  match (@asking, standing.preparation.completion?.work) {
     (:record, _) => <RecordDialog
       loading={loading}
       dryer_id={dryer_id}
-      preparation={preparation}
+      preparation={standing.preparation}
       now={now}
       on.close={@asking = :nothing}
     />
     (:verify, some(work)) => <VerifyDialog
       dryer_id={dryer_id}
-      step={preparation.step}
+      step={standing.step()}
       work={work}
       setbacks={setbacks}
       now={now}
@@ -148,7 +155,7 @@ view StepButtons(
     />
     (:reject, some(work)) => <RejectDialog
       dryer_id={dryer_id}
-      step={preparation.step}
+      step={standing.step()}
       work={work}
       now={now}
       on.close={@asking = :nothing}

@@ -3,6 +3,7 @@ import icons { Icon }
 import locale
 import ../../share/preparation { Preparation }
 import ../../share/readiness
+import ../../share/sequence
 import ./advice_text { names }
 import ./times { when }
 
@@ -35,10 +36,10 @@ pub fn explanation(preparations: [Preparation], now: Moment) -> Text {
     return "Everything is valid together until {when(window.until, now)}, when {names(first)} {expire}."
   }
 
-  statuses = preparations.map(it => it.status_at(now))
+  statuses = sequence.standings(preparations).map(it => it.status_at(now))
   counts = [
     (statuses.count(it => it is :not_done), "to do"),
-    (statuses.count(it => it is :expired | :rejected | :misdated), "to repeat"),
+    (statuses.count(it => it is :expired | :rejected | :misdated | :out_of_sequence), "to repeat"),
     (statuses.count(it => it is :unverified), "to verify"),
   ]
 

@@ -1,0 +1,111 @@
+// Whether work was done in the order that its checklist asks for. None of this is saved, so it's
+// always judged from the entries and the links as they stand.
+import ./dryer { Step }
+import ./preparation { Preparation, Span, Status }
+
+// A step and its work, seen together with the steps that it's linked to.
+pub data Standing {
+  preparation: Preparation,
+
+  // When its work expires, or any that it follows, even through other steps. It's none unless the
+  // step has unrejected work that's in sequence.
+  holds_until: Moment?,
+}
+
+pub fn Standing.step(self) -> read Step { @preparation.step }
+
+pub fn Standing.follows(self, other: Standing) -> Bool {
+  @step().details.follows.has(other.step().id)
+}
+
+pub fn Standing.is_in_sequence(self) -> Bool { @holds_until is not none }
+
+pub fn Standing.status_at(self, at: Moment) -> Status {
+  claim (result is :valid) == (@preparation.counts_at(at) and @is_in_sequence())
+  claim (result is :out_of_sequence) == (@preparation.could_count_at(at) and not @is_in_sequence())
+
+  alone = @preparation.status_at(at)
+  if alone is :valid | :unverified and not @is_in_sequence() { :out_of_sequence } else { alone }
+}
+
+pub fn Standing.awaits_verification_by(self, user_id: Str, at: Moment) -> Bool {
+  @is_in_sequence() and @preparation.awaits_verification_by(user_id, at)
+}
+
+pub fn standings(preparations: [Preparation]) -> List<Standing> {
+  claim result.size == preparations.size
+  claim every i in 0..result.size { result[i].preparation == preparations[i] }
+  claim if have_distinct_ids(preparations) {
+    every it in result { it.is_in_sequence() == comes_after_sound_work(it, result) }
+  }
+
+  spans = joint_spans(preparations)
+  preparations.map(it => Standing { preparation: it, holds_until: joint_span(it, spans)?.until })
+}
+
+// What the owner means by "in sequence", written apart from the code that decides it.
+pub spec fn comes_after_sound_work(standing: Standing, all: [Standing]) -> Bool {
+  standing.preparation.span() is not none and every id in standing.step().details.follows {
+    any earlier in all {
+      earlier.step().id == id
+        and earlier.preparation.was_finished_before(standing.preparation)
+        and earlier.is_in_sequence()
+    }
+  }
+}
+
+// The store makes sure of this for every checklist.
+pub spec fn have_distinct_ids(preparations: [Preparation]) -> Bool {
+  every a in preparations {
+    every b in preparations { a.step.id != b.step.id or identical(a, b) }
+  }
+}
+
+// Returns the joint span of each step that has one, by its id. Only earlier work has a say in that,
+// so one pass in the order of finishing is enough.
+fn joint_spans(preparations: [Preparation]) -> Map<Text, Span> {
+  var spans = Map<Text, Span>()
+  for preparation in preparations.sorted_by(it => it.span()?.from.micros() else 0) {
+    if joint_span(preparation, spans) is some(span) { spans[preparation.step.id] = span }
+  }
+
+  spans
+}
+
+// Returns the time in which a step's work and all that it follows are alive, if it's in sequence.
+// That's empty if some of it expired before this was finished.
+fn joint_span(preparation: Preparation, spans: Map<Text, Span>) -> Span? {
+  var span = try preparation.span()
+  for id in preparation.step.details.follows {
+    earlier = try spans.get(id)
+    if earlier.from >= span.from { return none }
+    span.until = min(span.until, earlier.until)
+  }
+
+  span
+}
+
+// Returns the steps that this one follows, and that keep its work from being in sequence.
+pub fn at_fault(all: [Standing], standing: Standing) -> List<Preparation> {
+  all
+    .filter(it => {
+      standing.follows(it)
+        and not (it.is_in_sequence() and it.preparation.was_finished_before(standing.preparation))
+    })
+    .map(it => it.preparation)
+}
+
+// Whether every step was finished later than each step that it must follow.
+pub fn is_kept(preparations: [Preparation]) -> Bool {
+  claim result == every it in preparations {
+    every id in it.step.details.follows {
+      any earlier in preparations { earlier.step.id == id and earlier.was_finished_before(it) }
+    }
+  }
+
+  preparations.all(it => {
+    it.step.details.follows.all(id => {
+      preparations.any(earlier => earlier.step.id == id and earlier.was_finished_before(it))
+    })
+  })
+}
