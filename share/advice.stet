@@ -2,45 +2,67 @@
 import ./dryer { Step }
 import ./preparation { Completion, Preparation, Signature, Span }
 import ./readiness
+import ./sequence { Standing }
 
 // Whether the step has to be done, or done again. One that only lacks its verification doesn't.
-pub fn needs_doing(preparation: Preparation, now: Moment, loading: Moment) -> Bool {
-  claim result == not (preparation.could_count_at(now) and preparation.could_count_at(loading))
-
+pub fn needs_doing(standing: Standing, now: Moment, loading: Moment) -> Bool {
   // Nobody is told to leave a step that would stop the loading.
-  claim if not result and preparation.is_verified() { preparation.counts_at(loading) }
+  claim if not result and standing.preparation.is_verified() {
+    standing.preparation.counts_at(loading) and standing.is_in_sequence()
+  }
 
-  // Nobody is told to repeat one that's good now and would still be good then.
-  claim if preparation.counts_at(now) and preparation.counts_at(loading) { not result }
+  not (standing.holds_at(now) and standing.holds_at(loading))
+}
 
-  not (preparation.is_alive_at(now) and preparation.is_alive_at(loading))
+// A step is marked for these reasons and no other.
+pub proof fn marks_have_their_reasons(preparations: [Preparation], now: Moment, loading: Moment) {
+  require sequence.have_distinct_ids(preparations)
+
+  claim if sequence.standings(preparations) returns all {
+    every it in all {
+      needs_doing(it, now, loading)
+        == (not (it.preparation.could_count_at(now) and it.preparation.could_count_at(loading))
+          or not it.is_in_sequence()
+          or any earlier in all { it.follows(earlier) and needs_doing(earlier, now, loading) })
+    }
+  }
 }
 
 // A step that's neither marked nor verified needs only a colleague's signature. Any of them may
 // give it at any time up to the loading, and the step then counts.
 pub proof fn verifying_is_enough(
-  preparation: Preparation,
+  standing: Standing,
   now: Moment,
   loading: Moment,
   verifier: Signature,
 ) {
-  claim if not needs_doing(preparation, now, loading) and not preparation.is_verified() {
-    preparation.completion is some(done)
+  claim if not needs_doing(standing, now, loading) and not standing.preparation.is_verified() {
+    standing.preparation.completion is some(done)
       and if verifier.user_id != done.work.signed.user_id and now <= verifier.at <= loading {
-        preparation.awaits_verification_by(verifier.user_id, verifier.at)
+        standing.awaits_verification_by(verifier.user_id, verifier.at)
           and Preparation {
-            ..preparation,
+            ..standing.preparation,
             completion: Completion { ..done, review: :verified(verifier) },
           }.counts_at(loading)
       }
   }
 }
 
-pub fn outstanding(preparations: [Preparation], now: Moment, loading: Moment) -> List<Preparation> {
-  claim every it in preparations { result.has(it) == needs_doing(it, now, loading) }
-  claim every it in result { preparations.has(it) }
+pub fn outstanding(standings: [Standing], now: Moment, loading: Moment) -> List<Standing> {
+  claim every it in standings { result.has(it) == needs_doing(it, now, loading) }
+  claim every it in result { standings.has(it) }
 
-  preparations.filter(it => needs_doing(it, now, loading))
+  standings.filter(it => needs_doing(it, now, loading))
+}
+
+// Returns the marked steps that this one directly follows.
+pub fn awaited(
+  standings: [Standing],
+  standing: Standing,
+  now: Moment,
+  loading: Moment,
+) -> List<Standing> {
+  outstanding(sequence.followed(standings, standing), now, loading)
 }
 
 // Work that's finished at this time or earlier will have expired by the loading.
@@ -65,11 +87,10 @@ spec fn is_this_era(at: Moment) -> Bool { 0 <= at.seconds() < 253_402_300_800 }
 
 // Returns the times at which everything can be valid together, if each outstanding step is finished
 // between its earliest useful time and the loading. How much of that comes true depends on when.
-pub fn possible_window(preparations: [Preparation], now: Moment, loading: Moment) -> Span {
-  claim if now <= loading and is_this_era(now) and is_this_era(loading) and preparations.size > 0 {
+pub fn possible_window(standings: [Standing], now: Moment, loading: Moment) -> Span {
+  claim if now <= loading and is_this_era(now) and is_this_era(loading) and standings.size > 0 {
     every at: Moment {
-      result.has(at)
-        == (now <= at and every it in preparations { can_be_valid(it, now, loading, at) })
+      result.has(at) == (now <= at and every it in standings { can_be_valid(it, now, loading, at) })
     }
   }
 
@@ -77,12 +98,12 @@ pub fn possible_window(preparations: [Preparation], now: Moment, loading: Moment
   claim if now <= loading and is_this_era(now) and is_this_era(loading) { result.has(loading) }
 
   var window = Span { from: now, until: loading + 9_999 * 24h }
-  for preparation in preparations {
-    if not needs_doing(preparation, now, loading) and preparation.span() is some(span) {
+  for standing in standings {
+    if not needs_doing(standing, now, loading) and standing.preparation.span() is some(span) {
       window.until = min(window.until, span.until)
     } else {
-      window.from = max(window.from, useful_after(preparation.step, loading))
-      window.until = min(window.until, loading + preparation.step.details.life.duration())
+      window.from = max(window.from, useful_after(standing.step(), loading))
+      window.until = min(window.until, loading + standing.step().details.life.duration())
     }
   }
 
@@ -91,16 +112,16 @@ pub fn possible_window(preparations: [Preparation], now: Moment, loading: Moment
 
 // A repeat is valid soonest if it's finished at its earliest useful time, and longest if it's
 // finished at the loading.
-spec fn can_be_valid(preparation: Preparation, now: Moment, loading: Moment, at: Moment) -> Bool {
-  if not needs_doing(preparation, now, loading) { return preparation.could_count_at(at) }
-  life = preparation.step.details.life.duration()
+spec fn can_be_valid(standing: Standing, now: Moment, loading: Moment, at: Moment) -> Bool {
+  if not needs_doing(standing, now, loading) { return standing.preparation.could_count_at(at) }
+  life = standing.step().details.life.duration()
   loading - life <= at < loading + life
 }
 
 // However the outstanding steps are repeated, if the dryer is then ready for the loading, it's only
 // ever ready from now on inside the forecast.
 pub proof fn forecast_holds_every_outcome(
-  planned: [Preparation],
+  planned: [Standing],
   repeated: [Preparation],
   now: Moment,
   loading: Moment,
@@ -111,8 +132,8 @@ pub proof fn forecast_holds_every_outcome(
     and is_this_era(now)
     and is_this_era(loading)
   require every i in 0..planned.size {
-    repeated[i].step == planned[i].step
-      and (needs_doing(planned[i], now, loading) or repeated[i] == planned[i])
+    repeated[i].step == planned[i].step()
+      and (needs_doing(planned[i], now, loading) or repeated[i] == planned[i].preparation)
   }
 
   claim if now <= at
@@ -125,10 +146,10 @@ pub proof fn forecast_holds_every_outcome(
 // Returns the first time from `loading` on by which the outstanding steps could be finished, if
 // they were all started now. Waiting for a slow step can cost another its life, which may be slower
 // yet.
-pub fn soonest_loading(preparations: [Preparation], now: Moment, loading: Moment) -> Moment {
-  claim result >= loading and is_reachable(preparations, now, result)
+pub fn soonest_loading(standings: [Standing], now: Moment, loading: Moment) -> Moment {
+  claim result >= loading and is_reachable(standings, now, result)
   claim every at: Moment {
-    if now <= loading <= at < result { not is_reachable(preparations, now, at) }
+    if now <= loading <= at < result { not is_reachable(standings, now, at) }
   }
 
   claim terminates
@@ -137,17 +158,17 @@ pub fn soonest_loading(preparations: [Preparation], now: Moment, loading: Moment
   loop {
     decreases max(now.micros() + 9_999 * 60_000_000 - soonest.micros(), 0)
 
-    steps = outstanding(preparations, now, soonest)
-    done = now + 1m * (steps.filter_map(it => it.step.details.minutes_to_do).max() else 0)
+    steps = outstanding(standings, now, soonest)
+    done = now + 1m * (steps.filter_map(it => it.step().details.minutes_to_do).max() else 0)
     if done <= soonest { return soonest }
     soonest = done
   }
 }
 
 // Whether every step that a loading at that time calls for would be finished by then.
-spec fn is_reachable(preparations: [Preparation], now: Moment, at: Moment) -> Bool {
-  every it in preparations {
-    if needs_doing(it, now, at) and it.step.details.minutes_to_do is some(minutes) {
+spec fn is_reachable(standings: [Standing], now: Moment, at: Moment) -> Bool {
+  every it in standings {
+    if needs_doing(it, now, at) and it.step().details.minutes_to_do is some(minutes) {
       now + 1m * minutes <= at
     }
   }

@@ -1,6 +1,7 @@
 // Whether work was done in the order that its checklist asks for. None of this is saved, so it's
 // always judged from the entries and the links as they stand.
 import ./dryer { Step }
+import ./links
 import ./preparation { Preparation, Span, Status }
 
 // A step and its work, seen together with the steps that it's linked to.
@@ -20,6 +21,11 @@ pub fn Standing.follows(self, other: Standing) -> Bool {
 
 pub fn Standing.is_in_sequence(self) -> Bool { @holds_until is not none }
 
+// Whether its work is in sequence, and is alive then along with all that it follows.
+pub fn Standing.holds_at(self, at: Moment) -> Bool {
+  @preparation.is_alive_at(at) and @holds_until is some(until) and at < until
+}
+
 pub fn Standing.status_at(self, at: Moment) -> Status {
   claim (result is :valid) == (@preparation.counts_at(at) and @is_in_sequence())
   claim (result is :out_of_sequence) == (@preparation.could_count_at(at) and not @is_in_sequence())
@@ -37,6 +43,19 @@ pub fn standings(preparations: [Preparation]) -> List<Standing> {
   claim every i in 0..result.size { result[i].preparation == preparations[i] }
   claim if have_distinct_ids(preparations) {
     every it in result { it.is_in_sequence() == comes_after_sound_work(it, result) }
+  }
+
+  claim if have_distinct_ids(preparations) {
+    every it in result {
+      every at: Moment {
+        it.holds_at(at)
+          == (it.is_in_sequence()
+            and it.preparation.could_count_at(at)
+            and every earlier in result {
+              if it.follows(earlier) { earlier.holds_at(at) }
+            })
+      }
+    }
   }
 
   spans = joint_spans(preparations)
@@ -85,14 +104,23 @@ fn joint_span(preparation: Preparation, spans: Map<Text, Span>) -> Span? {
   span
 }
 
-// Returns the steps that this one follows, and that keep its work from being in sequence.
-pub fn at_fault(all: [Standing], standing: Standing) -> List<Preparation> {
-  all
-    .filter(it => {
-      standing.follows(it)
-        and not (it.is_in_sequence() and it.preparation.was_finished_before(standing.preparation))
-    })
-    .map(it => it.preparation)
+// Returns all of a checklist's steps, with each after those that it must follow.
+pub fn in_turn(all: [Standing]) -> List<Standing> {
+  order = links.in_turn(all.map(it => it.step())) else panic("the store only saves sound links")
+  order.map(at => all[at])
+}
+
+// Returns the steps that this one directly follows, in the checklist's order.
+pub fn followed(all: [Standing], standing: Standing) -> List<Standing> {
+  ids = Set.of(standing.step().details.follows)
+  if ids.is_empty() { [] } else { all.filter(it => ids.has(it.step().id)) }
+}
+
+// Returns those of them that keep its work from being in sequence.
+pub fn at_fault(all: [Standing], standing: Standing) -> List<Standing> {
+  followed(all, standing).filter(it => {
+    not (it.is_in_sequence() and it.preparation.was_finished_before(standing.preparation))
+  })
 }
 
 // Whether every step was finished later than each step that it must follow.

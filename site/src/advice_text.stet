@@ -2,27 +2,34 @@
 import locale
 import ../../share/advice
 import ../../share/dryer { Step }
-import ../../share/preparation { Preparation }
+import ../../share/sequence { Standing }
 import ./times { length, when }
 
-pub view StepAdvice(preparation: Preparation, now: Moment, loading: Moment) {
+pub view StepAdvice(standing: Standing, standings: List<Standing>, now: Moment, loading: Moment) {
   <p class="advice">
-    if advice.needs_doing(preparation, now, loading) {
-      <strong>{instruction(preparation, now, loading)}</strong>
-      if starting_hint(preparation.step, now, loading) is some(hint) { <small>{hint}</small> }
-    } else if preparation.span() is some(span) and loading > now {
+    if advice.needs_doing(standing, now, loading) {
+      <strong>{instruction(standings, standing, now, loading)}</strong>
+      if starting_hint(standing.step(), now, loading) is some(hint) { <small>{hint}</small> }
+    } else if standing.preparation.span() is some(span) and loading > now {
       <span class="muted">"Outlasts loading by {length(span.until - loading)}"</span>
     }
   </p>
 }
 
-pub fn instruction(preparation: Preparation, now: Moment, loading: Moment) -> Text {
-  verb = if preparation.completion is none { "To do" } else { "Repeat" }
-  useful = advice.useful_after(preparation.step, loading)
-  if now > useful {
-    "{verb}: any time from now"
-  } else {
-    "{verb}: finish after {when(useful, now)}"
+pub fn instruction(
+  standings: [Standing],
+  standing: Standing,
+  now: Moment,
+  loading: Moment,
+) -> Text {
+  verb = if standing.preparation.completion is none { "To do" } else { "Repeat" }
+  useful = advice.useful_after(standing.step(), loading)
+  awaited = advice.awaited(standings, standing, now, loading)
+  match (awaited.is_empty(), now > useful) {
+    (true, true) => "{verb}: any time from now"
+    (true, false) => "{verb}: finish after {when(useful, now)}"
+    (false, true) => "{verb}: after {names(awaited)}"
+    (false, false) => "{verb}: after {names(awaited)}, and finish after {when(useful, now)}"
   }
 }
 
@@ -38,6 +45,6 @@ fn starting_hint(step: Step, now: Moment, loading: Moment) -> Text? {
   "Start between {when(earliest, now)} and {when(latest, now)}"
 }
 
-pub fn names(preparations: [Preparation]) -> Text {
-  locale.list(preparations.map(it => Text(it.step.details.name)))
+pub fn names(standings: [Standing]) -> Text {
+  locale.list(standings.map(it => Text(it.step().details.name)))
 }

@@ -63,7 +63,8 @@ view Steps(board: Board, setbacks: List<Setback>, may_supervise: Bool, now: Mome
   <section class="card chart" aria-label="Steps">
     if @plan is some(planned) {
       <SlipControl
-        board={board}
+        dryer_id={board.id}
+        standings={@standings}
         plan={planned}
         may_change={may_supervise}
         now={now}
@@ -84,6 +85,6 @@ view Steps(board: Board, setbacks: List<Setback>, may_supervise: Bool, now: Mome
         />
       }
     </ul>
-    <Legend/>
+    <Legend has_links={board.preparations.any(it => not it.step.details.follows.is_empty())}/>
   </section>
 }

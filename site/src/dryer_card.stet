@@ -2,6 +2,7 @@
 import ../../share/advice
 import ../../share/board { Board }
 import ../../share/readiness
+import ../../share/sequence
 import ./advice_text
 import ./plan_card { LastLoading }
 import ./timeline { Frame, Ruler }
@@ -49,26 +50,27 @@ pub view DryerCard(board: Board) {
 }
 
 // What's worth this person's verifying, and then the steps to do, in the order that they become
-// useful.
+// useful, but none before a step that it must follow.
 view NextUp(board: Board, frame: Frame) {
   live now = frame.now
   live loading = frame.loading else @now
-  live to_verify = board.preparations.filter(it => {
+  live standings = sequence.standings(board.preparations)
+  live to_verify = @standings.filter(it => {
     it.awaits_verification_by(board.viewer_id, @now) and not advice.needs_doing(it, @now, @loading)
   })
 
-  live to_do = advice.outstanding(board.preparations, @now, @loading)
-    .sorted_by(it => advice.useful_after(it.step, @loading))
+  live by_usefulness = @standings.sorted_by(it => advice.useful_after(it.step(), @loading))
+  live to_do = advice.outstanding(sequence.in_turn(@by_usefulness), @now, @loading)
 
   <ul class="next-up">
-    for preparation in @to_verify key preparation.step.id {
-      <li><span>{preparation.step.details.name}</span><strong>"You can verify this"</strong></li>
+    for standing in @to_verify key standing.step().id {
+      <li><span>{standing.step().details.name}</span><strong>"You can verify this"</strong></li>
     }
     if frame.loading is not none {
-      for preparation in @to_do key preparation.step.id {
+      for standing in @to_do key standing.step().id {
         <li>
-          <span>{preparation.step.details.name}</span>
-          <span class="muted">{advice_text.instruction(preparation, @now, @loading)}</span>
+          <span>{standing.step().details.name}</span>
+          <span class="muted">{advice_text.instruction(@standings, standing, @now, @loading)}</span>
         </li>
       }
     }

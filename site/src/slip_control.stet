@@ -1,7 +1,7 @@
 // Lets anyone see what a later loading would cost, and a supervisor make that the plan.
 import ../../share/advice
-import ../../share/board { Board }
 import ../../share/plan { Plan }
+import ../../share/sequence { Standing }
 import ./advice_text { names }
 import ./plan_card { PlanEditor }
 import ./times { length, when }
@@ -39,7 +39,14 @@ pub fn time_at(stop: Int, plan: Plan, now: Moment) -> Moment {
   from + slips[stop]
 }
 
-pub view SlipControl(board: Board, plan: Plan, may_change: Bool, now: Moment, edit stop: Int) {
+pub view SlipControl(
+  dryer_id: Str,
+  standings: List<Standing>,
+  plan: Plan,
+  may_change: Bool,
+  now: Moment,
+  edit stop: Int,
+) {
   live loading = time_at(@stop, plan, now)
   live label = if @stop == 0 { "No slip" } else { "{length(slips[@stop])} later" }
   var is_moving = false
@@ -50,8 +57,8 @@ pub view SlipControl(board: Board, plan: Plan, may_change: Bool, now: Moment, ed
       <input type="range" min="0" max={slips.size - 1} aria-valuetext={@label} value={edit @stop}/>
     </label>
     <strong class="slip-amount">{@label}</strong>
-    <p role="status">{consequence(board, now, @loading)}</p>
-    if delay(board, now, @loading) is some(warning) { <p class="warning">{warning}</p> }
+    <p role="status">{consequence(standings, now, @loading)}</p>
+    if delay(standings, now, @loading) is some(warning) { <p class="warning">{warning}</p> }
     if @stop > 0 {
       <div class="row end">
         <button class="small ghost" on.click={@stop = 0}>"Back to the plan"</button>
@@ -62,14 +69,14 @@ pub view SlipControl(board: Board, plan: Plan, may_change: Bool, now: Moment, ed
     }
   </div>
   if @is_moving {
-    <PlanEditor dryer_id={board.id} plan={plan} suggested={@loading} on.close={@is_moving = false}/>
+    <PlanEditor dryer_id={dryer_id} plan={plan} suggested={@loading} on.close={@is_moving = false}/>
   }
 }
 
-fn consequence(board: Board, now: Moment, loading: Moment) -> Text {
-  steps = advice.outstanding(board.preparations, now, loading)
-  firsts = steps.filter(it => it.completion is none)
-  repeats = steps.filter(it => it.completion is not none)
+fn consequence(standings: [Standing], now: Moment, loading: Moment) -> Text {
+  steps = advice.outstanding(standings, now, loading)
+  firsts = steps.filter(it => it.preparation.completion is none)
+  repeats = steps.filter(it => it.preparation.completion is not none)
   work = match (firsts.is_empty(), repeats.is_empty()) {
     (true, true) => "nothing needs repeating"
     (true, false) => "repeat {names(repeats)}"
@@ -80,10 +87,10 @@ fn consequence(board: Board, now: Moment, loading: Moment) -> Text {
   if loading == now { "To load now, {work}." } else { "To load {when(loading, now)}, {work}." }
 }
 
-fn delay(board: Board, now: Moment, loading: Moment) -> Text? {
-  soonest = advice.soonest_loading(board.preparations, now, loading)
+fn delay(standings: [Standing], now: Moment, loading: Moment) -> Text? {
+  soonest = advice.soonest_loading(standings, now, loading)
   if soonest == loading { return none }
-  casualties = advice.outstanding(board.preparations, now, soonest)
+  casualties = advice.outstanding(standings, now, soonest)
     .filter(it => not advice.needs_doing(it, now, loading))
 
   warning =

@@ -17,8 +17,7 @@ pub view StepRow(
   frame: Frame,
 ) {
   live now = frame.now
-  live preparation = standing.preparation
-  live details = @preparation.step.details
+  live details = standing.step().details
 
   <li class="step">
     <div class="step-name">
@@ -30,12 +29,12 @@ pub view StepRow(
       }
     </div>
     <div class="step-middle">
-      <StepTrack preparation={@preparation} frame={frame}/>
-      <Signatures preparation={@preparation} now={@now}/>
+      <StepTrack standing={standing} frame={frame}/>
+      <Signatures preparation={standing.preparation} now={@now}/>
     </div>
     <div class="step-next">
       if frame.loading is some(at) {
-        <StepAdvice preparation={@preparation} now={@now} loading={at}/>
+        <StepAdvice standing={standing} standings={standings} now={@now} loading={at}/>
       }
       <StepButtons
         dryer_id={dryer_id}
@@ -50,10 +49,11 @@ pub view StepRow(
 }
 
 table tone(status: Status) -> Literal {
-  :valid      => "success"
-  :unverified => "warning"
-  :rejected or :expired or :misdated or :out_of_sequence => "danger"
-  :not_done   => ""
+  :valid                             => "success"
+  :unverified                        => "warning"
+  :rejected or :expired or :misdated => "danger"
+  :out_of_sequence                   => "danger"
+  :not_done                          => ""
 }
 
 pub view StatusBadge(standing: Standing, now: Moment) {

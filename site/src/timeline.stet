@@ -3,7 +3,8 @@
 import locale
 import time
 import ../../share/advice
-import ../../share/preparation { Preparation, Span }
+import ../../share/preparation { Span }
+import ../../share/sequence { Standing }
 import ./axis { Axis }
 
 // What all the rows of one chart are drawn against. `loading` is none if nothing is planned.
@@ -37,22 +38,22 @@ pub view Bar(axis: Axis, span: Span, ...div) {
 }
 
 // A step's life, and if that won't do, the time in which to finish it again.
-pub view StepTrack(preparation: Preparation, frame: Frame) {
+pub view StepTrack(standing: Standing, frame: Frame) {
   live loading = frame.loading else frame.now
-  live falls_short = advice.needs_doing(preparation, frame.now, @loading)
+  live falls_short = advice.needs_doing(standing, frame.now, @loading)
 
   <Track frame={frame}>
-    if preparation.span() is some(span) {
+    if standing.preparation.span() is some(span) {
       <Bar
         axis={frame.axis}
         span={span}
         class="life"
         class.short={@falls_short}
-        class.unverified={not preparation.is_verified()}
+        class.unverified={not standing.preparation.is_verified()}
       />
     }
     if @falls_short and @loading > frame.now {
-      from = max(advice.useful_after(preparation.step, @loading), frame.now)
+      from = max(advice.useful_after(standing.step(), @loading), frame.now)
       <Bar axis={frame.axis} span={Span { from, until: @loading }} class="useful"/>
     }
   </Track>
@@ -86,10 +87,14 @@ fn label(tick: Moment, on: Axis) -> Text {
   locale.date(day, if on.interval < 48h { :short_weekday } else { :month_and_day })
 }
 
-pub view Legend() {
+// With links, work that would outlast the loading may have to be repeated too.
+pub view Legend(has_links: Bool) {
   <ul class="legend" aria-hidden="true">
     <li><i class="bar life"></i>"Lasts until loading"</li>
-    <li><i class="bar life short"></i>"Expires too soon"</li>
+    <li>
+      <i class="bar life short"></i>
+      if has_links { "Has to be repeated" } else { "Expires too soon" }
+    </li>
     <li><i class="bar life unverified"></i>"Not verified yet"</li>
     <li><i class="bar useful"></i>"When to finish it"</li>
     <li><i class="bar together"></i>"All valid together"</li>

@@ -2,6 +2,7 @@
 import ../../share/advice
 import ../../share/preparation { Preparation, Span }
 import ../../share/readiness
+import ../../share/sequence
 import ./timeline { Bar, Frame, Track }
 import ./times { length, when }
 
@@ -61,8 +62,9 @@ fn open_window(preparations: [Preparation], now: Moment) -> Span? {
 // There's only something to forecast if there's work to do for a planned loading.
 fn forecast(preparations: [Preparation], frame: Frame) -> Span? {
   loading = try frame.loading
-  if advice.outstanding(preparations, frame.now, loading).is_empty() { return none }
-  advice.possible_window(preparations, frame.now, loading)
+  standings = sequence.standings(preparations)
+  if advice.outstanding(standings, frame.now, loading).is_empty() { return none }
+  advice.possible_window(standings, frame.now, loading)
 }
 
 fn margin(preparations: [Preparation], now: Moment, loading: Moment) -> Text {
@@ -70,6 +72,6 @@ fn margin(preparations: [Preparation], now: Moment, loading: Moment) -> Text {
     return "{length(window.until - loading)} to spare at loading"
   }
 
-  count = advice.outstanding(preparations, now, loading).size
+  count = advice.outstanding(sequence.standings(preparations), now, loading).size
   "{count.with_noun("step", "steps")} to finish before loading"
 }

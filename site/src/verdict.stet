@@ -30,13 +30,14 @@ pub view Verdict(preparations: List<Preparation>, planned: Moment?, now: Moment,
 
 pub fn explanation(preparations: [Preparation], now: Moment) -> Text {
   if preparations.is_empty() { return "There's no checklist yet." }
+  standings = sequence.standings(preparations)
   if readiness.is_ready_at(preparations, now) and readiness.overlap(preparations) is some(window) {
-    first = preparations.filter(it => it.span()?.until == window.until)
+    first = standings.filter(it => it.preparation.span()?.until == window.until)
     expire = if first.size == 1 { "expires" } else { "expire" }
     return "Everything is valid together until {when(window.until, now)}, when {names(first)} {expire}."
   }
 
-  statuses = sequence.standings(preparations).map(it => it.status_at(now))
+  statuses = standings.map(it => it.status_at(now))
   counts = [
     (statuses.count(it => it is :not_done), "to do"),
     (statuses.count(it => it is :expired | :rejected | :misdated | :out_of_sequence), "to repeat"),
