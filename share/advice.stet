@@ -144,8 +144,8 @@ pub proof fn forecast_holds_every_outcome(
 }
 
 // Returns the first time from `loading` on by which the outstanding steps could be finished, if
-// they were all started now. Waiting for a slow step can cost another its life, which may be slower
-// yet.
+// every chain of them were started now. Waiting for a slow chain can cost a step its life, whose
+// chain may be slower yet.
 pub fn soonest_loading(standings: [Standing], now: Moment, loading: Moment) -> Moment {
   claim result >= loading and is_reachable(standings, now, result)
   claim every at: Moment {
@@ -154,22 +154,52 @@ pub fn soonest_loading(standings: [Standing], now: Moment, loading: Moment) -> M
 
   claim terminates
 
+  spec longest = standings.map(minutes_from).max() else 0
   var soonest = loading
   loop {
-    decreases max(now.micros() + 9_999 * 60_000_000 - soonest.micros(), 0)
+    decreases max((now + 1m * longest).micros() - soonest.micros(), 0)
 
     steps = outstanding(standings, now, soonest)
-    done = now + 1m * (steps.filter_map(it => it.step().details.minutes_to_do).max() else 0)
+    done = now + 1m * (steps.map(minutes_from).max() else 0)
     if done <= soonest { return soonest }
     soonest = done
   }
 }
 
-// Whether every step that a loading at that time calls for would be finished by then.
+// Returns how long the longest chain that begins with a step takes. If it's marked, all of that is.
+fn minutes_from(standing: Standing) -> Int {
+  standing.step().details.minutes() + standing.minutes_after
+}
+
+// Whether every step that a loading at that time calls for would be finished by then, and the chain
+// after it too.
 spec fn is_reachable(standings: [Standing], now: Moment, at: Moment) -> Bool {
   every it in standings {
-    if needs_doing(it, now, at) and it.step().details.minutes_to_do is some(minutes) {
-      now + 1m * minutes <= at
+    if needs_doing(it, now, at) {
+      now + 1m * ((it.step().details.minutes_to_do else 0) + it.minutes_after) <= at
     }
   }
+}
+
+// Work that's finished later than this leaves too little time for the steps that follow it.
+pub fn finish_by(standing: Standing, loading: Moment) -> Moment {
+  loading - 1m * standing.minutes_after
+}
+
+// When to start a step. If the earliest time is after the latest, the loading would be delayed.
+pub data Start { earliest: Moment, latest: Moment }
+
+// Returns when to start each marked step, by its id.
+pub fn starts(standings: [Standing], now: Moment, loading: Moment) -> Map<Text, Start> {
+  var found = Map<Text, Start>(), earliest_finishes = Map<Text, Moment>()
+  for standing in outstanding(sequence.in_turn(standings), now, loading) {
+    step = standing.step()
+    takes = 1m * step.details.minutes()
+    its_turn = step.details.follows.filter_map(id => earliest_finishes.get(id)).max() else now
+    earliest = max(its_turn, useful_after(step, loading) - takes)
+    earliest_finishes[step.id] = earliest + takes
+    found[step.id] = Start { earliest, latest: finish_by(standing, loading) - takes }
+  }
+
+  found
 }

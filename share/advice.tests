@@ -80,3 +80,15 @@ test "work that's out of sequence is marked, and has nothing to wait for" {
   expect outstanding(steps, hour(2), hour(3)) == steps[1..]
   expect awaited(steps, steps[1], hour(2), hour(3)).is_empty()
 }
+
+test "a step that expires meanwhile brings the whole chain after it" {
+  var steps =
+    chained([taking(1, done_at(hour(0), 3)), done_at(hour(1), 72), taking(4, done_at(hour(2), 72))])
+  steps.push(taking(1, not_done(8)))
+  expect soonest_loading(sequence.standings(steps), hour(2), hour(2)) == hour(7)
+}
+
+test "a step with no duration takes no time, but is still waited for" {
+  found = starts(in_turn([not_done(3), taking(2, not_done(72))]), hour(0), hour(10))
+  expect found.get("1") == Start { earliest: hour(7), latest: hour(8) }
+}

@@ -38,6 +38,9 @@ pub data StepDetails {
   follows: List<Text> = [],  // the ids of the steps that have to be finished before it
 }
 
+// A step with no duration takes no time.
+pub fn StepDetails.minutes(self) -> Int { @minutes_to_do else 0 }
+
 // What someone signs for having done, when they record a step.
 pub data Wording { name: Name, procedure: Note }
 

@@ -26,3 +26,16 @@ pub fn in_turn(steps: [Step]) -> List<u32>? {
   linked = graph.Graph.from_edges(steps.size, edges) else panic("each position is a step's")
   linked.reverse_toposort() catch _ { return none }
 }
+
+// Returns how long the longest chain after a step takes, by the id of each step that's followed.
+pub fn minutes_after(steps: [Step]) -> Map<Text, Size> {
+  var longest = Map<Text, Size>()
+  order = in_turn(steps) else panic("the store only saves sound links")
+  for at in reverse order {
+    step = steps[at]
+    chain = step.details.minutes() + (longest.get(step.id) else 0)
+    for id in step.details.follows { longest[id] = max(longest.get(id) else 0, chain) }
+  }
+
+  longest
+}

@@ -11,6 +11,7 @@ pub data Standing {
   // When its work expires, or any that it follows, even through other steps. It's none unless the
   // step has unrejected work that's in sequence.
   holds_until: Moment?,
+  minutes_after: Size,  // how long the longest chain of steps after it takes
 }
 
 pub fn Standing.step(self) -> read Step { @preparation.step }
@@ -59,7 +60,12 @@ pub fn standings(preparations: [Preparation]) -> List<Standing> {
   }
 
   spans = joint_spans(preparations)
-  preparations.map(it => Standing { preparation: it, holds_until: joint_span(it, spans)?.until })
+  chains = links.minutes_after(preparations.map(it => it.step))
+  preparations.map(it => Standing {
+    preparation: it,
+    holds_until: joint_span(it, spans)?.until,
+    minutes_after: chains.get(it.step.id) else 0,
+  })
 }
 
 // What the owner means by "in sequence", written apart from the code that decides it.

@@ -1,14 +1,33 @@
 // What the board advises when Leak test must follow Steam, which must follow Clean.
+import calls { Edit }
 import test_tabs { BrowserTab, css }
 import server/scenarios
+import ../share/dryer { Life }
+import ../share/plan { Plan }
 import ./crew { Crew, monday }
 import ./main { play }
+import ./plans
 
 with scenarios, test_tabs
 
 const slider = "What if loading slips?"
 
 fn instructions(tab: BrowserTab) -> List<Text> { tab.texts(css(".advice strong")) }
+fn hints(tab: BrowserTab) -> List<Text> { tab.texts(css(".advice small")) }
+fn warnings(tab: BrowserTab) -> List<Text> { tab.texts(css(".slip .warning")) }
+
+fn not_before(time: Str) -> Text {
+  "Unless the work is already under way, it can't be finished before today {time}."
+}
+
+fn move_plan(site: Crew, at: Moment) {
+  plan = site.board().plan else panic("nothing is planned")
+  _ = site.sam.send(Server.plans.change(site.dryer, Edit.of(plan, Plan { ..plan, at })))
+}
+
+fn set_life(site: Crew, name: Str, life: Life) {
+  _ = site.sam.send(site.editing(name, details => { details.life = life }))
+}
 
 test "a slip that costs a step its life marks the steps that follow it too" {
   play(() => {
@@ -19,6 +38,7 @@ test "a slip that costs a step its life marks the steps that follow it too" {
     expect tab.is_visible("To load today 6:00 PM, repeat Leak test and Filter check.")
     expect instructions(tab)
       == ["Repeat: finish after today 10:00 AM", "Repeat: finish after today 2:00 PM"]
+    expect hints(tab) == ["Start by today 4:30 PM"]
 
     tab.type(slider, "11")
     expect instructions(tab) == [
@@ -27,6 +47,16 @@ test "a slip that costs a step its life marks the steps that follow it too" {
       "Repeat: after Steam, and finish after today 12:00 PM",
       "Repeat: finish after today 4:00 PM",
     ]
+    expect hints(tab) == [
+      "Start by today 11:30 AM",
+      "Start between today 11:00 AM and today 1:30 PM",
+      "Start between today 4:00 PM and today 6:30 PM",
+    ]
+    expect warnings(tab).is_empty()
+
+    // The axis runs for 24 hours from 5:00, so this is from 9:00 to 13:30.
+    expect tab.attribute(css(".steps > :first-child .useful"), "style")
+      == "left: 16.67%; width: 18.75%;"
     expect tab.count(css(".track .short")) == 4
       and tab.texts(css(".legend li"))[1] == "Has to be repeated"
     expect tab.is_visible(
@@ -50,5 +80,41 @@ test "the list of dryers puts a step after those that it must follow, even if it
       "Leak test",
       "To do: after Steam",
     ]
+  })
+}
+
+test "work stays verified when what it follows expires, but the whole chain has to be repeated" {
+  play(() => {
+    site = crew.set_up_linked()
+    site.prepare()
+    set_life(site, "Clean", Life { amount: 48 })
+    tab = site.open_board(site.ann)
+    expect tab.texts(css(".step .badge")).map(it => Text(it.cut(',').0))
+      == ["Expired 13 h ago", "Verified", "Verified", "Verified"]
+    expect instructions(tab)
+      == ["Repeat: any time from now", "Repeat: after Clean", "Repeat: after Steam"]
+    expect warnings(tab) == ["{not_before("5:30 PM")} That means repeating Filter check too."]
+  })
+}
+
+test "the warning goes by the longest chain, and steps that aren't linked are done side by side" {
+  play(() => {
+    site = crew.set_up_linked()
+    move_plan(site, monday("14:30"))
+    tab = site.open_board(site.ann)
+    expect warnings(tab) == [not_before("5:30 PM")]
+    expect hints(tab) == ["2 h", "5 h", "1 h 30 min"].map(takes => {
+      "Takes {takes}, so doing the linked steps in turn would delay loading"
+    })
+
+    expect tab.count(css(".steps > :first-child .useful")) == 0
+
+    (minutes, soonest) = each((60, "5:30 PM"), (360, "6:30 PM"))
+    _ = site.sam.send(site.linking("Filter check", ["Clean"]))
+    _ = site.sam.send(site.editing("Filter check", details => { details.minutes_to_do = minutes }))
+    _ = site.sam.send(site.linking("Leak test", ["Filter check", "Steam"]))
+    tab.reload()
+    expect instructions(tab)[2] == "To do: after Steam and Filter check"
+    expect warnings(tab) == [not_before(soonest)]
   })
 }

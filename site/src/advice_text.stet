@@ -1,15 +1,21 @@
 // Puts the advice about one step into words.
 import locale
-import ../../share/advice
+import ../../share/advice { Start }
 import ../../share/dryer { Step }
 import ../../share/sequence { Standing }
 import ./times { length, when }
 
-pub view StepAdvice(standing: Standing, standings: List<Standing>, now: Moment, loading: Moment) {
+pub view StepAdvice(
+  standing: Standing,
+  standings: List<Standing>,
+  start: Start?,
+  now: Moment,
+  loading: Moment,
+) {
   <p class="advice">
     if advice.needs_doing(standing, now, loading) {
       <strong>{instruction(standings, standing, now, loading)}</strong>
-      if starting_hint(standing.step(), now, loading) is some(hint) { <small>{hint}</small> }
+      if starting_hint(standing.step(), start, now, loading) is some(hint) { <small>{hint}</small> }
     } else if standing.preparation.span() is some(span) and loading > now {
       <span class="muted">"Outlasts loading by {length(span.until - loading)}"</span>
     }
@@ -34,14 +40,21 @@ pub fn instruction(
 }
 
 // The app doesn't know whether a step is already under way, so this is only a hint.
-fn starting_hint(step: Step, now: Moment, loading: Moment) -> Text? {
+fn starting_hint(step: Step, start: Start?, now: Moment, loading: Moment) -> Text? {
   takes = 1m * (try step.details.minutes_to_do)
-  (earliest, latest) = (advice.useful_after(step, loading) - takes, loading - takes)
-  if latest < now {
+  Start { earliest, latest } = try start
+  if loading - takes < now {
     return "Takes {length(takes)}, so starting now would delay loading"
   }
 
-  if earliest < now { return "Start by {when(latest, now)}" }
+  if earliest > latest {
+    return "Takes {length(takes)}, so doing the linked steps in turn would delay loading"
+  }
+
+  if earliest == now and now + takes > advice.useful_after(step, loading) {
+    return "Start by {when(latest, now)}"
+  }
+
   "Start between {when(earliest, now)} and {when(latest, now)}"
 }
 

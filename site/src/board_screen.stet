@@ -1,5 +1,6 @@
 // How one dryer stands against its planned loading, and where its steps are recorded and verified.
 import icons { Icon }
+import ../../share/advice
 import ../../share/board { Board }
 import ../../share/sequence
 import ../../share/setback { Setback }
@@ -52,6 +53,7 @@ view Steps(board: Board, setbacks: List<Setback>, may_supervise: Bool, now: Mome
   live plan = board.plan
   live standings = sequence.standings(board.preparations)
   live frame = timeline.frame_for(now, @plan.map(it => slip_control.time_at(@slip_stop, it, now)))
+  live starts = advice.starts(@standings, now, @frame.loading else now)
 
   // A slip that was tried on the old plan would be added to the new one.
   task follow_plan {
@@ -79,6 +81,7 @@ view Steps(board: Board, setbacks: List<Setback>, may_supervise: Bool, now: Mome
           dryer_id={board.id}
           standing={standing}
           standings={@standings}
+          start={@starts.get(standing.step().id)}
           setbacks={setbacks}
           my_id={board.viewer_id}
           frame={@frame}

@@ -1,5 +1,6 @@
 // One step on a dryer's board.
 import icons { Icon }
+import ../../share/advice { Start }
 import ../../share/preparation { Completion, Preparation, Status }
 import ../../share/sequence { Standing }
 import ../../share/setback { Setback }
@@ -12,6 +13,7 @@ pub view StepRow(
   dryer_id: Str,
   standing: Standing,
   standings: List<Standing>,
+  start: Start?,
   setbacks: List<Setback>,
   my_id: Str,
   frame: Frame,
@@ -34,7 +36,13 @@ pub view StepRow(
     </div>
     <div class="step-next">
       if frame.loading is some(at) {
-        <StepAdvice standing={standing} standings={standings} now={@now} loading={at}/>
+        <StepAdvice
+          standing={standing}
+          standings={standings}
+          start={start}
+          now={@now}
+          loading={at}
+        />
       }
       <StepButtons
         dryer_id={dryer_id}

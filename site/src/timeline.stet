@@ -52,9 +52,10 @@ pub view StepTrack(standing: Standing, frame: Frame) {
         class.unverified={not standing.preparation.is_verified()}
       />
     }
-    if @falls_short and @loading > frame.now {
-      from = max(advice.useful_after(standing.step(), @loading), frame.now)
-      <Bar axis={frame.axis} span={Span { from, until: @loading }} class="useful"/>
+    from = max(advice.useful_after(standing.step(), @loading), frame.now)
+    until = advice.finish_by(standing, @loading)
+    if @falls_short and from < until {
+      <Bar axis={frame.axis} span={Span { from, until }} class="useful"/>
     }
   </Track>
 }
