@@ -181,6 +181,13 @@ spec fn is_reachable(standings: [Standing], now: Moment, at: Moment) -> Bool {
   }
 }
 
+// Returns the steps that the soonest loading calls for, and that would expire before the steps
+// after them were finished. If there are any, no time will do.
+pub fn too_short_lived(standings: [Standing], now: Moment, loading: Moment) -> List<Standing> {
+  called_for = outstanding(standings, now, soonest_loading(standings, now, loading))
+  called_for.filter(it => it.step().details.life.duration() <= 1m * it.minutes_after)
+}
+
 // Work that's finished later than this leaves too little time for the steps that follow it.
 pub fn finish_by(standing: Standing, loading: Moment) -> Moment {
   loading - 1m * standing.minutes_after
@@ -189,8 +196,9 @@ pub fn finish_by(standing: Standing, loading: Moment) -> Moment {
 // When to start a step. If the earliest time is after the latest, the loading would be delayed.
 pub data Start { earliest: Moment, latest: Moment }
 
-// Returns when to start each marked step, by its id.
+// Returns when to start each marked step, by its id. It's empty if no time will do.
 pub fn starts(standings: [Standing], now: Moment, loading: Moment) -> Map<Text, Start> {
+  if not too_short_lived(standings, now, loading).is_empty() { return Map() }
   var found = Map<Text, Start>(), earliest_finishes = Map<Text, Moment>()
   for standing in outstanding(sequence.in_turn(standings), now, loading) {
     step = standing.step()

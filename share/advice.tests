@@ -92,3 +92,12 @@ test "a step with no duration takes no time, but is still waited for" {
   found = starts(in_turn([not_done(3), taking(2, not_done(72))]), hour(0), hour(10))
   expect found.get("1") == Start { earliest: hour(7), latest: hour(8) }
 }
+
+test "a life that's too short for its chain only matters once that step is called for" {
+  chain = chained([done_at(hour(0), 4), taking(4, done_at(hour(1), 72))])
+  expect too_short_lived(sequence.standings(chain), hour(2), hour(3)).is_empty()
+
+  // Waiting for another step takes the loading past the first one's life.
+  steps = sequence.standings(chain + [taking(2, not_done(8))])
+  expect too_short_lived(steps, hour(2), hour(3)) == steps[..1]
+}

@@ -118,3 +118,32 @@ test "the warning goes by the longest chain, and steps that aren't linked are do
     expect warnings(tab) == [not_before(soonest)]
   })
 }
+
+test "no time will do for a step that lasts no longer than the chain after it" {
+  play(() => {
+    site = crew.set_up_linked()
+    move_plan(site, monday("12:00") + 24h)
+    set_life(site, "Clean", Life { amount: 390, unit: :minutes })
+    reason: List<Text> = ["Clean doesn't last long enough for the steps that follow it."]
+    expect site.bo.open_tab("/").texts(css(".dryer .signatures")) == reason
+    tab = site.open_board(site.ann)
+    expect warnings(tab) == reason and tab.texts(css(".together-row .signatures")) == reason
+    expect hints(tab).is_empty() and tab.count(css(".track .possible")) == 0
+
+    set_life(site, "Clean", Life { amount: 391, unit: :minutes })
+    tab.reload()
+    expect warnings(tab).is_empty() and tab.count(css(".track .possible")) == 1
+    expect instructions(tab)[0] == "To do: finish after tomorrow 5:29 AM"
+    expect hints(tab) == [
+      "Start between tomorrow 3:29 AM and tomorrow 3:30 AM",
+      "Start between tomorrow 5:29 AM and tomorrow 5:30 AM",
+      "Start between tomorrow 10:29 AM and tomorrow 10:30 AM",
+    ]
+
+    // This loading is too soon as well, but no later one would help.
+    move_plan(site, monday("12:00"))
+    set_life(site, "Clean", Life { amount: 390, unit: :minutes })
+    tab.reload()
+    expect warnings(tab) == reason and hints(tab).is_empty()
+  })
+}

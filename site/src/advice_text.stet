@@ -58,6 +58,12 @@ fn starting_hint(step: Step, start: Start?, now: Moment, loading: Moment) -> Tex
   "Start between {when(earliest, now)} and {when(latest, now)}"
 }
 
+pub fn why_no_time_will_do(standings: [Standing], now: Moment, loading: Moment) -> Text? {
+  reasons = advice.too_short_lived(standings, now, loading)
+    .map(it => "{it.step().details.name} doesn't last long enough for the steps that follow it.")
+  if reasons.is_empty() { none } else { reasons.join(" ") }
+}
+
 pub fn names(standings: [Standing]) -> Text {
   locale.list(standings.map(it => Text(it.step().details.name)))
 }

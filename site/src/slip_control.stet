@@ -88,6 +88,7 @@ fn consequence(standings: [Standing], now: Moment, loading: Moment) -> Text {
 }
 
 fn delay(standings: [Standing], now: Moment, loading: Moment) -> Text? {
+  if advice_text.why_no_time_will_do(standings, now, loading) is some(reason) { return reason }
   soonest = advice.soonest_loading(standings, now, loading)
   if soonest == loading { return none }
   casualties = advice.outstanding(standings, now, soonest)

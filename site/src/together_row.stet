@@ -3,6 +3,7 @@ import ../../share/advice
 import ../../share/preparation { Preparation, Span }
 import ../../share/readiness
 import ../../share/sequence
+import ./advice_text
 import ./timeline { Bar, Frame, Track }
 import ./times { length, when }
 
@@ -48,6 +49,10 @@ pub view TogetherCaption(preparations: List<Preparation>, frame: Frame) {
       <span>
         "Possible between {from} and {when(window.until, now)}, if steps are done as advised"
       </span>
+    } else if frame.loading is some(at)
+        and advice_text.why_no_time_will_do(sequence.standings(preparations), now, at)
+          is some(reason) {
+      <span class="warning">{reason}</span>
     } else if open_window(preparations, now) is none {
       <span>"The steps aren't valid together now"</span>
     }
@@ -64,6 +69,7 @@ fn forecast(preparations: [Preparation], frame: Frame) -> Span? {
   loading = try frame.loading
   standings = sequence.standings(preparations)
   if advice.outstanding(standings, frame.now, loading).is_empty() { return none }
+  if not advice.too_short_lived(standings, frame.now, loading).is_empty() { return none }
   advice.possible_window(standings, frame.now, loading)
 }
 
