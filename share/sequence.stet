@@ -2,7 +2,7 @@
 // always judged from the entries and the links as they stand.
 import ./dryer { Step }
 import ./links
-import ./preparation { Preparation, Span, Status }
+import ./preparation { Completion, Preparation, Signature, Span, Status, Work }
 
 // A step and its work, seen together with the steps that it's linked to.
 pub data Standing {
@@ -127,6 +127,16 @@ pub fn at_fault(all: [Standing], standing: Standing) -> List<Standing> {
   followed(all, standing).filter(it => {
     not (it.is_in_sequence() and it.preparation.was_finished_before(standing.preparation))
   })
+}
+
+// Returns the other steps whose work would go out of sequence if this one were finished then.
+pub fn spoiled_by(all: [Standing], step: Step, finished_at: Moment) -> List<Standing> {
+  signed = Signature { user_id: "", name: "", at: finished_at }
+  work = Work { attempt: 1, finished_at, life: step.details.life, note: "", signed }
+  supposed = Preparation { step, completion: Completion { work } }
+  spans =
+    joint_spans(all.map(it => if it.step().id == step.id { supposed } else { it.preparation }))
+  all.filter(it => it.step().id != step.id and it.is_in_sequence() and not spans.has(it.step().id))
 }
 
 // Whether every step was finished later than each step that it must follow.

@@ -45,3 +45,17 @@ test "work that's rejected or dated in the future is shown as that, though it's 
   expect statuses([not_done(8), rejected_at(hour(1)), done_at(hour(6), 8)])
     == [:not_done, :rejected, :misdated]
 }
+
+test "a repeat spoils the work after it, unless that's missing, rejected or already out of sequence" {
+  (clean, expired) = (done_at(hour(0), 8), done_at(hour(1), 1))
+  last = each(not_done(8), rejected_at(hour(3)), done_at(hour(2), 8))
+  all = standings(chained([clean, expired, done_at(hour(2), 8), last]))
+  expect spoiled_by(all, all[0].step(), each(hour(1), hour(5))) == all[1..3]
+  expect spoiled_by(all, all[2].step(), hour(5)).is_empty()
+}
+
+test "after the clock is set back, a repeat only spoils work that it leaves out of sequence" {
+  all = standings(chained([done_at(hour(2), 8), done_at(hour(4), 8), done_at(hour(6), 8)]))
+  expect spoiled_by(all, all[1].step(), hour(3)).is_empty()
+  expect spoiled_by(all, all[1].step(), hour(1)) == all[2..]
+}

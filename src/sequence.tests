@@ -138,3 +138,53 @@ test "of the steps that one follows, only those at fault are named" {
     expect site.open_board(site.bo).count(css(".step-name small.danger")) == 0
   })
 }
+
+test "the dialog for a repeat names the work that it would put out of sequence" {
+  play(() => {
+    site = crew.set_up_linked()
+    site.prepare()
+    tab = site.open_board(site.ann)
+    tab.click("Repeat Clean")
+    expect tab.texts(css("dialog .alert"))[1..]
+      == ["If it's finished now, this puts Steam and Leak test out of sequence."]
+    tab.click("I did this step")
+    expect statuses(site) == [:unverified, :out_of_sequence, :out_of_sequence, :valid]
+
+    tab.click("Repeat Steam")
+    expect tab.texts(css("dialog .alert"))
+      == ["This replaces what Ann did today 2:00 AM, and needs a new verification."]
+    tab.click("Cancel")
+    tab.click("Repeat Leak test")
+    expect tab.texts(css("dialog .alert"))[1..]
+      == ["Steam is still to be repeated, and this step must follow it."]
+  })
+}
+
+test "the dialog warns that an earlier step is still to be done, but takes the work" {
+  play(() => {
+    site = crew.set_up_linked()
+    tab = site.open_board(site.ann)
+    tab.click("Record Steam")
+    expect tab.texts(css("dialog .alert"))
+      == ["Clean is still to be done, and this step must follow it."]
+    tab.click("I finished it earlier, and not just now")
+    tab.type("Finished at", "2027-03-01T08:00")
+    tab.click("I did this step")
+    expect tab.is_visible("Out of sequence")
+    expect not site.open_board(site.bo).is_visible("Verify Steam")
+  })
+}
+
+test "the dialog warns of an earlier step that's valid now, but won't last until the loading" {
+  play(() => {
+    site = crew.set_up_linked()
+    site.prepare()
+    tab = site.open_board(site.ann)
+    tab.type("What if loading slips?", "11")
+    tab.click("Repeat Steam")
+    expect tab.texts(css("dialog .alert"))[1..] == [
+      "Clean is still to be repeated, and this step must follow it.",
+      "If it's finished now, this puts Leak test out of sequence.",
+    ]
+  })
+}

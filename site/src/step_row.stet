@@ -47,6 +47,7 @@ pub view StepRow(
       <StepButtons
         dryer_id={dryer_id}
         standing={standing}
+        standings={standings}
         setbacks={setbacks}
         my_id={my_id}
         now={@now}
@@ -113,6 +114,7 @@ type Asking = nothing | record | verify | reject
 view StepButtons(
   dryer_id: Str,
   standing: Standing,
+  standings: List<Standing>,
   setbacks: List<Setback>,
   my_id: Str,
   now: Moment,
@@ -149,7 +151,8 @@ view StepButtons(
     (:record, _) => <RecordDialog
       loading={loading}
       dryer_id={dryer_id}
-      preparation={standing.preparation}
+      standing={standing}
+      standings={standings}
       now={now}
       on.close={@asking = :nothing}
     />

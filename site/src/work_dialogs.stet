@@ -3,24 +3,28 @@
 import calls
 import ../../share/advice
 import ../../share/dryer { Step }
-import ../../share/preparation { Preparation, Work }
+import ../../share/preparation { Work }
+import ../../share/sequence { Standing }
 import ../../share/setback { Setback }
 import ../../src/work { Assignment }
+import ./advice_text { names }
 import ./forms { Buttons, Field, FormDialog }
 import ./setback_list { SetbackList }
 import ./times { when }
 
 pub view RecordDialog(
   dryer_id: Str,
-  preparation: Preparation,
+  standing: Standing,
+  standings: List<Standing>,
   now: Moment,
   loading: Moment?,
   on.close,
 ) {
-  live step = preparation.step
+  live preparation = standing.preparation
+  live step = @preparation.step
   live decision = calls.deciding_on(Assignment {
-    wording: preparation.step.details.wording(),
-    replaces: preparation.completion?.work,
+    wording: @preparation.step.details.wording(),
+    replaces: @preparation.completion?.work,
   })
 
   var was_earlier = false
@@ -34,7 +38,7 @@ pub view RecordDialog(
       }
     >
       if not @step.details.procedure.is_blank() { <p class="muted">{@step.details.procedure}</p> }
-      if preparation.completion is some(done) and preparation.is_alive_at(now) {
+      if @preparation.completion is some(done) and @preparation.is_alive_at(now) {
         <p class="alert warning">
           "This replaces what {done.work.signed.name} did {when(done.work.finished_at, now)}, and needs a new verification."
         </p>
@@ -44,6 +48,12 @@ pub view RecordDialog(
           "This is too early for loading {when(at, now)}. It will have expired unless it's finished after {when(advice.useful_after(@step, at), now)}."
         </p>
       }
+      <SequenceWarnings
+        standing={standing}
+        standings={standings}
+        now={now}
+        loading={loading else now}
+      />
       <label>
         <input type="checkbox" checked={edit @was_earlier}/>
         "I finished it earlier, and not just now"
@@ -60,6 +70,24 @@ pub view RecordDialog(
       <Buttons accept="I did this step" on.cancel={on.close()}/>
     </form>
   </FormDialog>
+}
+
+// These only warn, since the work may have been finished earlier, or a colleague's entered late.
+view SequenceWarnings(standing: Standing, standings: List<Standing>, now: Moment, loading: Moment) {
+  live spoiled = sequence.spoiled_by(standings, standing.step(), now)
+  live awaited = advice.awaited(standings, standing, now, loading)
+
+  for earlier in @awaited key earlier.step().id {
+    verb = if earlier.preparation.completion is none { "done" } else { "repeated" }
+    <p class="alert warning">
+      "{earlier.step().details.name} is still to be {verb}, and this step must follow it."
+    </p>
+  }
+  if not @spoiled.is_empty() {
+    <p class="alert warning">
+      "If it's finished now, this puts {names(@spoiled)} out of sequence."
+    </p>
+  }
 }
 
 pub view VerifyDialog(
