@@ -4,7 +4,7 @@
 // - Bo rejected Ann's Filter check, Sam removed that step, and Lyo 1 was loaded.
 // - Bo then rejected Ann's Cleaning, and Ann did Leak test.
 import test_tabs { css }
-import server/scenarios
+import server/scenarios { move_clock }
 import ./account { email_of, signed_in }
 import ./boards
 import ./crew { Crew }
@@ -15,10 +15,12 @@ with scenarios, test_tabs
 
 const saved_files = embed "earlier_data/"
 
-fn play_on_earlier_data(scene: fn(Crew)) {
-  paths = saved_files.map(file => Text("data/{file.0}"))
+fn play_on_earlier_data(scene: fn(Crew)) { play_on_folder(saved_files, scene) }
+
+fn play_on_folder(folder: [(Str, [u8])], scene: fn(Crew)) {
+  paths = folder.map(file => Text("data/{file.0}"))
   var files = List<(Str, [u8])>()
-  for i, file in saved_files { files.push((paths[i], file.1)) }
+  for i, file in folder { files.push((paths[i], file.1)) }
   play_on_files(files, () => {
     sam = signed_in("sam")
     dryer = sam.send(Server.boards.all())[0].id
@@ -62,5 +64,27 @@ test "saved work that's rejected now gives a warning, and joins a saved rejectio
     tab.click("I verify this step")
     tab.visit("/loadings/{site.dryer}/{site.sam.send(site.loading())}")
     expect tab.texts(css(".setbacks strong")) == ["Cleaning", "Leak test"]
+  })
+}
+
+// The release before links (saved/0004) wrote these in a scene. Lyo 1 needs Clean and Steam, and
+// was loaded with Steam finished first. It has been prepared in that order again.
+const files_before_links = embed "data_before_links/"
+
+test "data from before links opens with none, and a new link applies to its work but not its record" {
+  play_on_folder(files_before_links, site => {
+    move_clock(1m)  // This scene begins when that one did, which is before its work was finished.
+    expect site.steps().map(it => it.details.follows) == [[], []]
+    tab = site.open_board(site.ann)
+    expect tab.is_visible("Ready to load")
+
+    _ = site.sam.send(site.linking("Steam", ["Clean"]))
+    expect site.ann.send(site.loading()) fails e
+      and e.message == "Loading wasn't recorded. Steam is out of sequence."
+    tab.visit("/loadings/{site.dryer}/{site.board().last_loaded?.id else panic("it was loaded")}")
+    expect tab.texts(css("td:nth-child(1)")) == ["Clean", "Steam"]
+    expect tab.texts(css("td:nth-child(2) .muted"))
+      == ["Mar 1, 2027, 8:00 AM", "Mar 1, 2027, 2:00 AM"]
+    expect tab.is_visible("1 d 16 h") and tab.is_visible("None")
   })
 }
