@@ -63,7 +63,7 @@ pub fn standings(preparations: [Preparation]) -> List<Standing> {
   chains = links.minutes_after(preparations.map(it => it.step))
   preparations.map(it => Standing {
     preparation: it,
-    holds_until: joint_span(it, spans)?.until,
+    holds_until: spans.get(it.step.id)?.until,
     minutes_after: chains.get(it.step.id) else 0,
   })
 }
@@ -81,25 +81,53 @@ pub spec fn comes_after_sound_work(standing: Standing, all: [Standing]) -> Bool 
 
 // The store makes sure of this for every checklist.
 pub spec fn have_distinct_ids(preparations: [Preparation]) -> Bool {
-  every a in preparations {
-    every b in preparations { a.step.id != b.step.id or identical(a, b) }
+  every i in 0..preparations.size {
+    every j in 0..i { preparations[i].step.id != preparations[j].step.id }
   }
 }
 
 // Returns the joint span of each step that has one, by its id. Only earlier work has a say in that,
 // so one pass in the order of finishing is enough.
 fn joint_spans(preparations: [Preparation]) -> Map<Text, Span> {
+  claim every id: Text {
+    if result.has(id) {
+      any it in preparations { it.step.id == id }
+    }
+  }
+
+  claim if have_distinct_ids(preparations) {
+    every it in preparations { is_joint_span(result.get(it.step.id), it, result) }
+  }
+
+  by_finish = preparations.sorted_by(finish_of)
   var spans = Map<Text, Span>()
-  for preparation in preparations.sorted_by(it => it.span()?.from.micros() else 0) {
+  for at, preparation in by_finish {
+    invariant every id: Text {
+      if spans.has(id) {
+        any i in 0..at { by_finish[i].step.id == id }
+      }
+    }
+
+    invariant if have_distinct_ids(by_finish) {
+      every i in 0..at {
+        is_joint_span(spans.get(by_finish[i].step.id), by_finish[i], spans)
+      }
+    }
+
     if joint_span(preparation, spans) is some(span) { spans[preparation.step.id] = span }
   }
 
   spans
 }
 
+// It doesn't matter where a step with no work is sorted.
+fn finish_of(preparation: Preparation) -> Int { preparation.span()?.from.micros() else 0 }
+
 // Returns the time in which a step's work and all that it follows are alive, if it's in sequence.
 // That's empty if some of it expired before this was finished.
 fn joint_span(preparation: Preparation, spans: Map<Text, Span>) -> Span? {
+  claim is_joint_span(result, preparation, spans)
+
   var span = try preparation.span()
   for id in preparation.step.details.follows {
     earlier = try spans.get(id)
@@ -108,6 +136,22 @@ fn joint_span(preparation: Preparation, spans: Map<Text, Span>) -> Span? {
   }
 
   span
+}
+
+spec fn is_joint_span(found: Span?, preparation: Preparation, spans: Map<Text, Span>) -> Bool {
+  ids = preparation.step.details.follows
+  own = preparation.span() else return found is none
+  if not every id in ids { spans.get(id) is some(earlier) and earlier.from < own.from } {
+    return found is none
+  }
+
+  found is some(joint)
+    and joint.from == own.from
+    and joint.until <= own.until
+    and (every id in ids {
+      spans.get(id) is some(earlier) and joint.until <= earlier.until
+    })
+    and (joint.until == own.until or any id in ids { spans.get(id)?.until == joint.until })
 }
 
 // Returns all of a checklist's steps, with each after those that it must follow.
