@@ -82,6 +82,60 @@ pub proof fn advised_time_is_the_earliest_that_works(repeated: Preparation, load
   }
 }
 
+// Once the marked steps are done in sequence and as advised, and everything is verified, the dryer
+// is ready at the loading. So no repeat that's advised spoils a step that isn't marked.
+pub proof fn following_the_advice_is_enough(
+  planned: [Preparation],
+  done: [Preparation],
+  now: Moment,
+  loading: Moment,
+) {
+  require done.size == planned.size > 0
+    and sequence.have_distinct_ids(planned)
+    and is_this_era(loading)
+  require every i in 0..done.size { done[i].step == planned[i].step and done[i].is_verified() }
+
+  claim if sequence.standings(planned) returns all {
+    if every i in 0..done.size { follows_advice(all[i], done[i], done, now, loading) } {
+      readiness.is_ready_at(done, loading)
+    }
+  }
+}
+
+// A step that isn't marked keeps its work. A marked one is finished between its advised time and
+// the loading, and later than those that it follows.
+spec fn follows_advice(
+  planned: Standing,
+  done: Preparation,
+  all_done: [Preparation],
+  now: Moment,
+  loading: Moment,
+) -> Bool {
+  work = done.completion?.work else return false
+  if not needs_doing(planned, now, loading) { return planned.preparation.completion?.work == work }
+  work.life == done.step.details.life
+    and useful_after(done.step, loading) < work.finished_at <= loading
+    and every id in done.step.details.follows {
+      any earlier in all_done { earlier.step.id == id and earlier.was_finished_before(done) }
+    }
+}
+
+// With no links, a step's status and its mark go by its own work, and no chain comes after it.
+pub proof fn unlinked_steps_stand_alone(preparations: [Preparation], now: Moment, loading: Moment) {
+  require sequence.have_distinct_ids(preparations)
+  require every it in preparations { it.step.details.follows.is_empty() }
+
+  claim sequence.is_kept(preparations)
+  claim if sequence.standings(preparations) returns all {
+    every it in all {
+      it.status_at(now) == it.preparation.status_at(now)
+        and it.minutes_after == 0
+        and needs_doing(it, now, loading)
+          == not (it.preparation.could_count_at(now) and it.preparation.could_count_at(loading))
+    }
+  }
+}
+
 // A Moment's arithmetic stops at about 18,000 years from 1970. This is the years 1970 to 9999.
 spec fn is_this_era(at: Moment) -> Bool { 0 <= at.seconds() < 253_402_300_800 }
 
@@ -154,21 +208,16 @@ pub fn soonest_loading(standings: [Standing], now: Moment, loading: Moment) -> M
 
   claim terminates
 
-  spec longest = standings.map(minutes_from).max() else 0
+  spec longest = standings.map(it => it.minutes_from()).max() else 0
   var soonest = loading
   loop {
     decreases max((now + 1m * longest).micros() - soonest.micros(), 0)
 
     steps = outstanding(standings, now, soonest)
-    done = now + 1m * (steps.map(minutes_from).max() else 0)
+    done = now + 1m * (steps.map(it => it.minutes_from()).max() else 0)
     if done <= soonest { return soonest }
     soonest = done
   }
-}
-
-// Returns how long the longest chain that begins with a step takes. If it's marked, all of that is.
-fn minutes_from(standing: Standing) -> Int {
-  standing.step().details.minutes() + standing.minutes_after
 }
 
 // Whether every step that a loading at that time calls for would be finished by then, and the chain

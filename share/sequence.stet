@@ -22,6 +22,9 @@ pub fn Standing.follows(self, other: Standing) -> Bool {
 
 pub fn Standing.is_in_sequence(self) -> Bool { @holds_until is not none }
 
+// Returns how long the longest chain that begins with this step takes.
+pub fn Standing.minutes_from(self) -> Int { @step().details.minutes() + @minutes_after }
+
 // Whether its work is in sequence, and is alive then along with all that it follows.
 pub fn Standing.holds_at(self, at: Moment) -> Bool {
   @preparation.is_alive_at(at) and @holds_until is some(until) and at < until
@@ -56,6 +59,18 @@ pub fn standings(preparations: [Preparation]) -> List<Standing> {
               if it.follows(earlier) { earlier.holds_at(at) }
             })
       }
+    }
+  }
+
+  // No chain after a step is longer than `minutes_after`, and unless that's 0, one is that long.
+  claim if have_distinct_ids(preparations) {
+    every it in result {
+      (every later in result {
+        if later.follows(it) { later.minutes_from() <= it.minutes_after }
+      })
+        and (it.minutes_after == 0 or any later in result {
+          later.follows(it) and later.minutes_from() == it.minutes_after
+        })
     }
   }
 
@@ -196,4 +211,42 @@ pub fn is_kept(preparations: [Preparation]) -> Bool {
       preparations.any(earlier => earlier.step.id == id and earlier.was_finished_before(it))
     })
   })
+}
+
+// The check before a loading only compares each step with those that it directly follows. It fails
+// just when the board finds some step's work out of sequence.
+pub proof fn is_kept_just_if_all_are_in_sequence(preparations: [Preparation]) {
+  require have_distinct_ids(preparations) and every it in preparations { it.span() is not none }
+
+  claim if standings(preparations) returns all {
+    is_kept(preparations) == every it in all { it.is_in_sequence() }
+  }
+
+  if standings(preparations) returns all and is_kept(preparations) {
+    prove every it in all { it.is_in_sequence() } by { is_in_sequence_if_all_is_kept(it, all) }
+  }
+}
+
+// This is by induction on the time of finishing.
+proof fn is_in_sequence_if_all_is_kept(standing: Standing, all: [Standing]) {
+  require all.has(standing)
+  require every it in all { it.is_in_sequence() == comes_after_sound_work(it, all) }
+  require every it in all {
+    it.preparation.span() is not none and every id in it.step().details.follows {
+      any earlier in all {
+        earlier.step().id == id and earlier.preparation.was_finished_before(it.preparation)
+      }
+    }
+  }
+
+  claim standing.is_in_sequence()
+  decreases finish_of(standing.preparation) - Int.min_value()
+
+  prove every earlier in all {
+    if earlier.preparation.was_finished_before(standing.preparation) { earlier.is_in_sequence() }
+  } by {
+    if earlier.preparation.was_finished_before(standing.preparation) {
+      is_in_sequence_if_all_is_kept(earlier, all)
+    }
+  }
 }
