@@ -4,6 +4,7 @@ import calls { Edit, Seen }
 import server/scenarios { kill, move_clock, start }
 import ../share/dryer { Life, StepDetails }
 import ../share/preparation { Status }
+import ../share/sequence
 import ./checklists
 import ./crew { Crew, monday }
 import ./main { play }
@@ -24,6 +25,7 @@ type Action =
   | complete_both  // Without these two, few runs would get to a loading, or to what follows one.
   | run_batch(Hours)
   | set_life(Check, Hours)
+  | set_link(Check, Bool)  // Whether it must follow the other.
   | pass(Hours)
   | set_clock_back(Hours)
   | restart
@@ -34,6 +36,7 @@ type Actions = List<Action> where it.size <= 30
 data Entry {
   by: Person,
   finished: Int,
+  instant: Int = 0,  // which of two entries in one minute is later
   life: Int,
   is_verified: Bool = false,
   is_rejected: Bool = false,
@@ -44,6 +47,11 @@ data Model {
   lives: List<Int> = [480, 240],
   entries: List<Entry?> = [none, none],
   loadings: List<Int> = [],
+  follows_other: List<Bool> = [false, false],
+}
+
+fn other(check: Check) -> Check {
+  if check is :leak { :filter } else { :leak }
 }
 
 fn Model.status(self, check: Check) -> Status {
@@ -52,6 +60,10 @@ fn Model.status(self, check: Check) -> Status {
   if entry.is_rejected { return :rejected }
   if age >= entry.life or age >= @lives[Int(check)] { return :expired }
   if age < 0 { return :misdated }
+  is_later = @entries[Int(other(check))] is some(first)
+    and not first.is_rejected
+    and (first.finished, first.instant) < (entry.finished, entry.instant)
+  if @follows_other[Int(check)] and not is_later { return :out_of_sequence }
   if entry.is_verified { :valid } else { :unverified }
 }
 
@@ -81,8 +93,10 @@ fn Model.apply(edit self, action: Action) -> Bool {
       @entries[Int(check)] = Entry { ..entry, is_rejected: true }
     }
     :complete_both => {
-      @entries =
-        @lives.map(life => some(Entry { by: :ann, finished: @now, life, is_verified: true }))
+      for at in 0..2 {
+        (life, instant) = (@lives[at], Int(@follows_other[at]))
+        @entries[at] = Entry { by: :ann, finished: @now, instant, life, is_verified: true }
+      }
     }
     :load(_) => {
       if Check.all.any(check => @status(check) is not :valid) { return false }
@@ -92,6 +106,10 @@ fn Model.apply(edit self, action: Action) -> Bool {
     :run_batch(hours) =>
       return @apply(:complete_both) and @apply(:load(:ann)) and @apply(:pass(hours))
     :set_life(check, hours) => @lives[Int(check)] = 60 * hours
+    :set_link(check, is_linked) => {
+      if is_linked and @follows_other[Int(other(check))] { return false }
+      @follows_other[Int(check)] = is_linked
+    }
     :pass(hours) => @now += 60 * hours
     :set_clock_back(hours) => @now -= 60 * hours
     :restart => {}
@@ -120,7 +138,9 @@ fn perform(site: Crew, action: Action, now: Int) -> Bool {
         return false
       :verify(by, check) => people[Int(by)].send(site.verifying(title(check)))
       :reject(by, check) => people[Int(by)].send(site.rejecting(title(check)))
-      :complete_both => for check in Check.all { site.complete(title(check)) }
+      :complete_both => for step in site.steps().sorted_by(it => it.details.follows.size) {
+        site.complete(step.details.name)
+      }
       :load(by) => {
         if site.board().plan is none {
           site.sam.send(Server.plans.add(site.dryer, "B-1", moment(now + 30)))
@@ -136,6 +156,10 @@ fn perform(site: Crew, action: Action, now: Int) -> Bool {
         step = site.step(title(check))
         change = Edit.of(step.details, StepDetails { ..step.details, life: Life { amount } })
         _ = site.sam.send(Server.checklists.change_step(site.dryer, step.id, change))
+      }
+      :set_link(check, is_linked) => {
+        followed: List<Str> = if is_linked { [title(other(check))] } else { [] }
+        _ = site.sam.send(site.linking(title(check), followed))
       }
       :pass(hours) => move_clock(1h * hours)
       :set_clock_back(hours) => move_clock(-1h * hours)
@@ -164,7 +188,7 @@ fn compare(actions: [Action]) {
       expect was_taken == model.apply(action)
 
       board = site.board()
-      expect board.preparations.map(it => it.status_at(board.now))
+      expect sequence.standings(board.preparations).map(it => it.status_at(board.now))
         == Check.all.map(check => model.status(check))
       expect board.last_loaded?.at.round_down(1m) == model.loadings.last().map(at => moment(at))
     }

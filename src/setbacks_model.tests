@@ -21,6 +21,7 @@ type Action =
   | rename_and_reject(Lyo, Place, StepName)
   | repeat(Lyo, Place)
   | replace(Lyo, Place)  // Removes the step, and adds another of the same name.
+  | link_and_unlink(Lyo, Place)
   | plan_again(Lyo)
   | load(Lyo)
   | set_clock_back
@@ -65,6 +66,13 @@ fn Modeled.replace(edit self, place: Place) {
   @lines.push("{details.name} was removed by Sam")
   @warnings.remove(place)
   @warnings.push([])
+}
+
+fn Modeled.link_and_unlink(edit self, place: Place) {
+  (name, other) = (@name_at(place), @name_at(1 - place))
+  _ = @site.sam.send(@site.linking(name, [other]))
+  _ = @site.sam.send(@site.linking(name, []))
+  @lines.push("Sam stopped {name} having to follow {other}")
 }
 
 fn Modeled.plan_again(self) {
@@ -125,6 +133,7 @@ fn compare(actions: [Action]) {
           lyos[Int(lyo)].reject(place, "Reason {i}", new_name: title(name))
         :repeat(lyo, place) => lyos[Int(lyo)].site.complete(lyos[Int(lyo)].name_at(place))
         :replace(lyo, place) => lyos[Int(lyo)].replace(place)
+        :link_and_unlink(lyo, place) => lyos[Int(lyo)].link_and_unlink(place)
         :plan_again(lyo) => lyos[Int(lyo)].plan_again()
         :load(lyo) => lyos[Int(lyo)].load()
         :set_clock_back => move_clock(-1h)
@@ -160,6 +169,7 @@ test "the lists keep their order and their loadings while the clock goes back" {
     :load(:first),
     :set_clock_back,
     :rename_and_reject(:first, 1, :leak),
+    :link_and_unlink(:first, 1),
     :replace(:first, 0),
     :plan_again(:first),
     :load(:first),
