@@ -34,6 +34,16 @@ export mutation change_step(
   step = Step { id: step_id, details }
   check_name_is_free(dryer, step)
   unlinked = links.names_of(dryer.steps, was.follows.filter(id => not details.follows.has(id)))
+
+  // The rule that the history has each link that's taken away rests on these.
+  prove if dryer.has_distinct_ids() {
+    every it in dryer.steps { it.id != step_id or it.details == was }
+  }
+
+  prove every it in dryer.steps {
+    if was.follows.has(it.id) and not details.follows.has(it.id) { unlinked.has(it.details.name) }
+  }
+
   dryer.steps[at] = step
   check_links(dryer, step)
   db.dryers.put(dryer_id, dryer)
