@@ -17,6 +17,7 @@ fieldset[name=code] { display: contents }
 .form-dialog { width: 30rem }
 .form-dialog > h2 { margin-bottom: 1rem }
 .form-dialog form > p { margin-block: 0 }
+.form-dialog .alert, .must-follow { overflow-wrap: anywhere }
 .field-pair { display: grid; grid-template-columns: 1fr 1fr; gap: 0.75rem; align-items: start }
 nav.segmented [aria-current] { background: var(--selected); color: var(--primary-text) }
 
@@ -66,6 +67,7 @@ nav.segmented [aria-current] { background: var(--selected); color: var(--primary
 }
 .step-name, .step-next { display: grid; gap: 0.25rem; align-content: center; justify-items: start; padding-block: 0.625rem }
 .step-name h3 { font-size: 0.9375rem; overflow-wrap: anywhere }
+.step-name small, .advice strong { overflow-wrap: anywhere }
 .step-middle { position: relative; padding-top: 2.625rem }
 .step-middle > .track { position: absolute; inset: 0 }
 .step-buttons { --gap: 0.375rem }

@@ -64,6 +64,23 @@ test "no screen is wider than a phone" with scenarios, test_tabs {
   })
 }
 
+test "the longest name fits on a phone where a link shows it" with scenarios, test_tabs {
+  set_time_limit(2m)
+  play(() => {
+    site = crew.set_up_linked()
+    site.ann.send(site.recording("Steam"))
+    _ = site.sam.send(site.editing("Clean", details => { details.name = "W".repeat(80) }))
+    tab = site.open_board(site.sam)
+    tab.resize(390, 800)
+    expect not tab.overflows_horizontally(css(".steps"))
+    tab.click("Repeat Steam")
+    expect not tab.overflows_horizontally(css("dialog[open]"))
+    tab.visit("/dryers/{site.dryer}/checklist")
+    tab.click("Edit Steam")
+    expect not tab.overflows_horizontally(css("dialog[open]"))
+  })
+}
+
 test "random clicks and typing never break the page" with scenarios, test_tabs {
   set_time_limit(2m)
   play(() => {
