@@ -100,6 +100,21 @@ pub proof fn following_the_advice_is_enough(
       readiness.is_ready_at(done, loading)
     }
   }
+
+  if sequence.standings(planned) returns all
+      and every i in 0..done.size { follows_advice(all[i], done[i], done, now, loading) } {
+    // Each step lasts until the loading.
+    prove every i in 0..done.size { done[i].counts_at(loading) }
+
+    // An unmarked step only follows unmarked ones, whose work hasn't changed.
+    prove every i in 0..done.size {
+      needs_doing(all[i], now, loading) or every id in done[i].step.details.follows {
+        any j in 0..done.size {
+          done[j].step.id == id and done[j].was_finished_before(done[i])
+        }
+      }
+    }
+  }
 }
 
 // A step that isn't marked keeps its work. A marked one is finished between its advised time and

@@ -56,10 +56,6 @@ fn edges_of(steps: [Step]) -> List<(Int, Int)>? {
   }
 
   for at, step in steps {
-    invariant every i in 0..at {
-      every id in steps[i].details.follows { has_edge(steps, edges, i, id) }
-    }
-
     followed = step.details.follows
     if not followed.all(id => positions.has(id)) { return none }
     edges += followed.map(id => (Int(at), positions.get(id) else never))
