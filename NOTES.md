@@ -57,11 +57,11 @@ None.
 - Once the planned time has passed, the advice is for loading now.
 - Steps belong to the dryer. They can be done with nothing planned, and they outlast a plan that's changed or called off.
 - The slider only changes your own screen, until a supervisor makes its time the plan.
-- A supervisor ticks what a step "Must follow" when adding or editing it. A circle is refused with "That would make a step follow itself." Links survive renaming, moving and copying. The checklist, the history and a record show them in the checklist's order, under the names that it had then.
+- A supervisor ticks what a step "Must follow" when adding or editing it. A circle is refused with "That would make a step follow itself." Links survive renaming, moving and copying. They're shown in the checklist's order, and the history and a record keep the names that it had then.
 - Sequence is judged from the entries and links as they stand, so correcting either can make work count again, with its verification.
 - Work that isn't in sequence shows "Out of sequence", and names the steps at fault among those that it directly follows, unless it's rejected, expired or dated in the future. It counts as "to repeat", and is in no window of "valid together".
 - The dialog for recording names every other step whose unrejected work, even if it has expired, is in sequence and wouldn't be if this were finished now. It warns of each marked step that this one directly follows, going by the loading time on the screen, or the present if nothing is planned.
-- A step is marked to be done if its work isn't alive both now and at the loading, is out of sequence, or follows a marked step. Its advice names the marked steps that it directly follows, and the list of dryers puts it after them.
+- A step is marked to be done if its work isn't alive both now and at the loading, is out of sequence, or follows a marked step. Its advice names the marked steps that it directly follows, and the list of dryers puts it after them. On a checklist with links, the legend calls a marked step's bar "Has to be repeated", since it may well outlast the loading.
 - Hints on when to start assume that linked steps are done in turn and others side by side, and that none is under way. They leave no time for verifying. A step with no duration takes no time, and has no hint.
 - A step's earliest start waits for the earliest finish of each marked step that it follows. Its latest start, and the end of its "When to finish it" bar, leave time for the longest chain after it. If the earliest is after the latest, the hint says that loading would be delayed.
 - The warning that work can't be finished in time goes by the longest chain of marked steps, and counts steps that expire meanwhile. If that calls for a step whose life is no longer than the longest chain after it, the app says so of each such step, in place of that warning, every hint on starting and the forecast.

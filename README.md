@@ -1,6 +1,6 @@
 # All Ready at Once
 
-A preparation checklist for freeze dryers, in which completed steps expire. A supervisor lists each dryer's steps and how long they stay valid. Operators record them, and a colleague verifies each one. The board draws their remaining lives against the planned loading, and as that slips it says which steps to repeat and the earliest useful time. A loading can be recorded only while everything is verified and unexpired, and it leaves a record to print.
+A preparation checklist for freeze dryers, in which completed steps expire. A supervisor lists each dryer's steps, how long they stay valid, and which must follow which. Operators record them, and a colleague verifies each one. The board draws their remaining lives against the planned loading, and as that slips it says which steps to repeat and the earliest useful time. A loading can be recorded only while everything is verified, unexpired and in sequence, and it leaves a record to print.
 
     ADMIN_NAME=Ada ADMIN_EMAIL=ada@example.com ADMIN_PASSWORD=a-long-password stet run --watch
 
@@ -8,9 +8,12 @@ Open http://127.0.0.1:8081, sign in, add a dryer and write its checklist. Then i
 
 NOTES.md has the open questions, who may do what, and the rules. It's no validated electronic batch record: a signature is only the account that was signed in.
 
+**Sequence goes only by finishing times.** The app doesn't know when work began, so steaming that was started during the cleaning is in sequence, so long as it was finished later.
+
 ## What's proved
 `stet prove` shows these for every call that changes the data, including any that's added later. The proofs take the store's word for what it saves, and the server's clock for the time. They're about what's entered, and can't show who really did the work, or when. "Someone else" means another account. If the server's clock is set back, work can count after it has really expired.
 - A loading is saved only if the checklist, as it is then, has steps, and each is verified by someone else and unexpired when the press reaches the server. Its record is a true copy of them. It uses them up and ends its plan, so a plan is loaded once.
+- A loading is saved only if each step was finished later than every step that it must follow, by the links as they are then. Work is only verified while it's in sequence.
 - A signature has the account that made it, that account's name and the present time, and a repeat starts out unverified. Only a supervisor or an admin can set someone else's name.
 - No account is given a name that another has, except an admin who's added by the server's settings. Accounts that already share one keep it. Which spellings count as the same name is only tested.
 - An entry keeps the name and the procedure that its step had when it was recorded. That the screens and the printed record show those is only tested.
@@ -19,34 +22,41 @@ NOTES.md has the open questions, who may do what, and the rules. It's no validat
 - A rejected entry is never verified. It can only be replaced by a new entry, which is signed by whoever makes it and starts out unverified. That may give the same finishing time, so this doesn't show that the work was done again.
 - Work that's given an earlier finishing time is later than any unrejected work that it replaces, than its dryer's last loading, and than every loading of that dryer that isn't dated in the future.
 - Only a supervisor or an admin changes a checklist or a plan, except that a loading ends its plan. A time that's planned is in the next 366 days, and no dryer is removed.
-- Records and history are never changed, and each change to a dryer adds a line to its history. The line for an entry, a verification or a rejection has that very work, and a rejection's has its reason and its step's id. A step that's removed gets a line with its name. The step's name in a line about work, and what the other lines say, are only tested.
+- Records and history are never changed, and each change to a dryer adds a line to its history. The line for an entry, a verification or a rejection has that very work, and a rejection's has its reason and its step's id. A step that's removed gets a line with its name, and a link that's taken away gets one with both names. The step's name in a line about work, and what the other lines say, are only tested.
 
 These are proved of the functions that decide, in share/ and src/. That the calls and screens use them rightly is only tested.
-- Each rejection and removal in a dryer's history is in the list for the first loading after it, and for no other. The list has true copies, each once, in the history's order. Those since the last loading are in the list for the one that's to come.
-- The check before a loading passes whenever everything is verified and unexpired. The check before a verification passes for any colleague while the work is unverified and unexpired.
+- Each rejection, and each removal of a step or a link, in a dryer's history is in the list for the first loading after it, and for no other. The list has true copies, each once, in the history's order. Those since the last loading are in the list for the one that's to come.
+- Unrejected work is found to be in sequence exactly when each step that it must follow has unrejected work that was finished strictly earlier, and is itself in sequence.
+- The check before a loading passes whenever everything is verified, unexpired and in sequence. The check before a verification passes for any colleague while the work is unverified, unexpired and in sequence.
 - Once all the steps are verified, the window in which they're valid together is exactly when the check before a loading passes.
-- A step is marked to be done unless it has unrejected work that's alive both now and at the loading. One that isn't marked will count at the loading, once a colleague has verified it.
-- A verified repeat that's finished by the loading counts if it was finished after the advised time, and not otherwise.
+- A step is marked to be done unless it has unrejected work that's alive both now and at the loading, is in sequence, and follows no marked step. One that isn't marked will count at the loading, once a colleague has verified it.
+- The time that's left after a step is that of the longest chain that follows it. The hints and the bar that use it are only tested.
+- With no links, sequence stops no loading, a step's status and its mark go by its own work, and no time is left after it.
+- If each marked step is finished in sequence, between its advised time and the loading, the others keep their work, and everything is verified, the dryer is ready at the loading. That the hints on when to start lead to such times is only tested.
+- A verified repeat that's finished by the loading is unexpired then if it was finished after the advised time, and not otherwise.
 - The forecast window is the time from now on in which the unmarked steps are alive, and each marked one could be if it's finished between its advised time and the loading. It includes the loading.
-- The soonest loading is the first time, from the one that's asked about, by which every step that it calls for would be finished if started now.
+- The soonest loading is the first time, from the one that's asked about, by which every step that it calls for would be finished if started now, and the longest chain after that step too.
 
-The last three leave out dates before 1970 or after 9999, and the last two a loading time that has passed, which the page replaces with the present.
+The last four leave out dates before 1970 or after 9999, and the last two a loading time that has passed, which the page replaces with the present.
 
 ## What's checked as it runs
 - That nobody verifies their own entry, and that work isn't finished after it's signed, are part of the saved types, and are checked whenever one is made.
 - The steps of a checklist have different ids. Adding a step checks that its id is new, and it's proved that no other call can break this.
+- That links make no circle, and only lead to steps of their checklist, is checked on every call that changes one. It's proved that no circle or stray link passes that check.
 - A dryer's last loading is proved to be the one with the greatest id. That a new loading's id is the greatest is checked on every call.
 - "Before" and "after" a loading go by ids too. That a new line of history follows every loading of its dryer, and a new loading every line, is checked on every call.
 - The rule on names lets off an admin who's naming their own new account. That the settings' change is one of those is checked when it's made.
-- A new release won't start on saved data in which two steps of a checklist share an id, or a completion has no step. The other rules don't look at data that's already saved.
+- A new release won't start on saved data in which two steps of a checklist share an id, links make a circle or lead nowhere, or a completion has no step. The other rules don't look at data that's already saved.
 
 ## What's only tested
 `stet test --thorough --scripts` covers these.
 - Signing in, who may call what, and that an operator can't learn an email address.
 - That whole calls are taken when they should be. src/model.tests compares the server with a plain model on generated work.
 - That records and the loading's dialog show those lists of rejections and removals, and that a verifier is warned of just their step's. src/setbacks_model.tests compares them with a plain model on generated histories.
+- Which steps are named as at fault, as waited for, or as spoiled by a repeat, when to start each, when no time will do, and that links with no circle are taken. src/advice_model.tests compares those with a plain model on generated checklists, and follows the hints to a ready dryer.
+- That links survive renaming, moving and copying, and that the checklist, the history and records show them.
 - That an invitation under a free name is taken, and that one that's refused sends no mail.
-- That the last release's data opens, with its shared names, and that its records get their lists. src/earlier_data/ has a sample.
+- That earlier releases' data opens, with its shared names and no links, and that its records get their lists. src/earlier_data/ and src/data_before_links/ have samples.
 - That no two dryers, or steps of one dryer, have the same name.
 - The figures, lists and bars on the screens, and the hints on when to start.
 - Out-of-date screens, people acting at once, lost replies, crashes and restarts.
@@ -55,11 +65,11 @@ The last three leave out dates before 1970 or after 9999, and the last two a loa
 - That a screen goes by the present however it was reached, even by Back with no connection.
 
 ## Where things are
-- share/ has the arithmetic of lives, windows and advice, which the server and the page both use. Start at preparation.stet.
+- share/ has the arithmetic of lives, sequence, windows and advice, which the server and the page both use. Start at preparation.stet.
 - src/ is the server. state.stet has the data and names the rules, which rules.stet spells out. No table is private, since everyone at the site may read them all.
 - site/ is the page. src/screens.tests says how to take pictures of it.
 
-The page uses Stet's look, data_table, sortable, dialog, menus, toasts, avatar and icons. It leaves out tabs, since a dryer's sections are links with addresses, and relative_time, which goes by the device's clock. The timeline is drawn by hand, as there's no part for charts, and it picks its own scale in place of zoomable. Rejections and removals are a numbered list and not a data_table, since the two have different facts, and have to fit in a dialog.
+The page uses Stet's look, data_table, sortable, dialog, menus, toasts, avatar and icons. It leaves out tabs, since a dryer's sections are links with addresses, and relative_time, which goes by the device's clock. The timeline is drawn by hand, as there's no part for charts, and it picks its own scale in place of zoomable. Rejections and removals are a numbered list and not a data_table, since the two have different facts, and have to fit in a dialog. "Must follow" is plain checkboxes and not combobox's MultiSelect, since the owner asked for ticks, and a checklist is short enough to show whole.
 
 ## Putting it online
 Stet's pages are experimental. After changing a saved type, run `stet accept`.
