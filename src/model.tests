@@ -94,7 +94,7 @@ fn Model.apply(edit self, action: Action) -> Bool {
     }
     :complete_both => {
       for at in 0..2 {
-        (life, instant) = (@lives[at], Int(@follows_other[at]))
+        (life, instant) = (@lives[at], if @follows_other[0] { 1 - at } else { at })
         @entries[at] = Entry { by: :ann, finished: @now, instant, life, is_verified: true }
       }
     }
