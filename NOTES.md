@@ -1,12 +1,12 @@
 # Notes
 
 ## Open questions
-None.
+- **May a correction put the finishing time after the moment that the entry was made?** The ticket lets the time move either way, and keeps the entry's moment. But work can't be recorded before it's finished, so for now an entry made at 9:00 can't be corrected to 9:05. The operator is told to repeat the step, which lists no rejection.
 
 ## Rules that always hold
 ### Who may see and do what
 - Nobody sees or changes anything without an account, and accounts are by invitation.
-- An **operator** sees every dryer, its history and its loadings. They record their own work, verify a colleague's, reject a completion, and record a loading.
+- An **operator** sees every dryer, its history and its loadings. They record and correct their own work, verify a colleague's, reject a completion, and record a loading.
 - A **supervisor** also adds dryers, writes their checklists, and plans, moves and cancels loadings. They invite and disable operators.
 - An **admin** also gives out roles.
 - Only supervisors and admins see email addresses.
@@ -22,6 +22,11 @@ None.
 - A completion never lasts longer than the life that its step had when it was recorded.
 - Work keeps the name and the procedure that its step had when it was recorded.
 - A completion that has been rejected never counts again. The step has to be recorded and verified afresh, though the new entry may give the same finishing time.
+
+### Corrections
+- Only whoever made an entry can correct it, and never once it's verified or rejected.
+- A verification is for the very time and note that the verifier saw.
+- A correction changes only the finishing time and the note. It's the same entry, made by the same person at the same moment, and it keeps the time and note that it first had.
 
 ### Links
 - A step only follows steps of its own checklist, and never itself, even through others. So a step that another must follow can't be removed.
@@ -44,7 +49,13 @@ None.
 - The moment of a press is when it reaches the server. It's also refused if the plan or a step has changed since it was on the screen.
 - A changed life applies to work that's already done. A shorter one applies at once, and a longer one never gives work more than the life that it was recorded with. So undoing a mistaken shortening gives the work its first life back.
 - An operator may give an earlier finishing time, and the verifier and the loading's record then show when it was entered. It's refused if the work would already have expired, or if it's no later than the unrejected work that it replaces.
-- Anyone may reject work, with a reason, even their own, or after it's verified or has expired. That's also how a wrong entry is corrected.
+- Anyone may reject work, with a reason, even their own, or after it's verified or has expired. That's also how a wrong entry is put right once it's verified, or by someone else.
+- "Correct" is offered to whoever made an unverified, unrejected entry, even if it's expired, out of sequence or dated in the future. Life, sequence and advice then go by the new time.
+- A corrected time may be earlier or later, even before the work that the entry replaced. It's refused if it hasn't come yet, if the work would already have expired, if it's after the entry was made, or if the dryer has been loaded since. The entry keeps the life that it was recorded with.
+- A time that's left alone isn't judged again, and keeps its seconds. So the note of expired work can be corrected, and the work stays expired. Saving with nothing changed does nothing.
+- The board, the dialogs for verifying and rejecting, and the loading's record mark an entry "Corrected", even if it was changed back. All but the board give its first time and note. A repeat starts unmarked.
+- Each correction is a line in the history, with the old and new values. It isn't under "Rejections and removals".
+- A press to verify, reject, repeat or correct an entry is stopped if it has been corrected since it was shown.
 - Rejected work may be entered again, by anyone and with the same finishing time, and gets its step's present life. Any other account may verify the new entry, even whoever made the rejected one.
 - A verifier's dialog warns of every rejection of that step since the dryer's last loading, with the same facts as the record, even after repeats or a new name. It never has another step's, even one that had the same name. A rejection from a release that didn't save its step is only on the record and in the loading's dialog.
 - Expired work can't be verified.
@@ -65,6 +76,7 @@ None.
 - Hints on when to start assume that linked steps are done in turn and others side by side, and that none is under way. They leave no time for verifying. A step with no duration takes no time, and has no hint.
 - A step's earliest start waits for the earliest finish of each marked step that it follows. Its latest start, and the end of its "When to finish it" bar, leave time for the longest chain after it. If the earliest is after the latest, the hint says that loading would be delayed.
 - The warning that work can't be finished in time goes by the longest chain of marked steps, and counts steps that expire meanwhile. If that calls for a step whose life is no longer than the longest chain after it, the app says so of each such step, in place of that warning, every hint on starting and the forecast.
+- While the board gives that warning, it and the list of dryers have no forecast or bar for it. They say "Not before today 3:30 PM, unless the work is under way", with the warning's time.
 - Editing a step's name or procedure keeps its work. The board, the verifier and the loading's record then show what it was done as. Work from a release that didn't save this is shown under its step's wording.
 - A supervisor may remove a step alone, even one that was just rejected, and that discards its work. Dryers can be renamed, but not removed.
 - No two dryers, and no two steps of one dryer, have the same name. Capitals and extra spaces make no difference.
