@@ -235,6 +235,14 @@ pub fn soonest_loading(standings: [Standing], now: Moment, loading: Moment) -> M
   }
 }
 
+// Returns the soonest loading, if the work can't be finished in time for this one.
+pub fn delayed_until(standings: [Standing], now: Moment, loading: Moment) -> Moment? {
+  claim if now <= loading { (result is none) == is_reachable(standings, now, loading) }
+
+  soonest = soonest_loading(standings, now, loading)
+  if soonest == loading { none } else { soonest }
+}
+
 // Whether every step that a loading at that time calls for would be finished by then, and the chain
 // after it too.
 spec fn is_reachable(standings: [Standing], now: Moment, at: Moment) -> Bool {

@@ -1,7 +1,7 @@
 // What the board advises when Leak test must follow Steam, which must follow Clean.
 import calls { Edit }
 import test_tabs { BrowserTab, css }
-import server/scenarios
+import server/scenarios { move_clock }
 import ../share/dryer { Life }
 import ../share/plan { Plan }
 import ./crew { Crew, monday }
@@ -119,6 +119,60 @@ test "the warning goes by the longest chain, and steps that aren't linked are do
   })
 }
 
+fn captions(tab: BrowserTab) -> List<Text> {
+  tab.texts(css(":is(.together-row, .dryer) .signatures span"))
+}
+
+test "while the board warns that the work can't be finished in time, there's no forecast" {
+  play(() => {
+    site = crew.set_up_linked()
+    site.prepare()
+    site.complete("Clean")
+    (board, dryers) = (site.open_board(site.ann), site.bo.open_tab("/"))
+    for tab in [board, dryers] {
+      expect captions(tab) == ["Not before today 3:30 PM, unless the work is under way"]
+      expect tab.count(css(".track .possible")) == 0
+    }
+
+    expect warnings(board) == ["{not_before("3:30 PM")} That means repeating Filter check too."]
+    board.type(slider, "8")
+    expect captions(board)
+      == ["Possible between today 12:00 PM and today 8:00 PM, if steps are done as advised"]
+    expect warnings(board).is_empty() and board.count(css(".track .possible")) == 1
+  })
+}
+
+test "the caption has the warning's time, even if steps expire meanwhile or the plan is overdue" {
+  play(() => {
+    site = crew.set_up_linked()
+    site.prepare()
+    site.bo.send(site.rejecting("Leak test"))
+
+    // Leak test alone would be done at 20:30, but by then Clean has expired.
+    move_clock(10h)
+    board = site.open_board(site.ann)
+    expect warnings(board)[0].contains("before tomorrow 3:30 AM.")
+    for tab in [board, site.bo.open_tab("/")] {
+      expect captions(tab) == ["Not before tomorrow 3:30 AM, unless the work is under way"]
+      expect tab.count(css(".track .possible")) == 0
+    }
+  })
+}
+
+test "steps that are valid together now still say so beside a repeat that would be too late" {
+  play(() => {
+    site = crew.set_up_linked()
+    site.prepare()
+    set_life(site, "Clean", Life { amount: 63 })
+    tab = site.open_board(site.ann)
+    expect captions(tab) == [
+      "Valid together until today 11:00 AM",
+      "Not before today 5:30 PM, unless the work is under way",
+    ]
+    expect tab.count(css(".track .together")) == 1 and tab.count(css(".track .possible")) == 0
+  })
+}
+
 test "no time will do for a step that lasts no longer than the chain after it" {
   play(() => {
     site = crew.set_up_linked()
@@ -144,6 +198,6 @@ test "no time will do for a step that lasts no longer than the chain after it" {
     move_plan(site, monday("12:00"))
     set_life(site, "Clean", Life { amount: 390, unit: :minutes })
     tab.reload()
-    expect warnings(tab) == reason and hints(tab).is_empty()
+    expect warnings(tab) == reason and hints(tab).is_empty() and captions(tab) == reason
   })
 }

@@ -89,8 +89,7 @@ fn consequence(standings: [Standing], now: Moment, loading: Moment) -> Text {
 
 fn delay(standings: [Standing], now: Moment, loading: Moment) -> Text? {
   if advice_text.why_no_time_will_do(standings, now, loading) is some(reason) { return reason }
-  soonest = advice.soonest_loading(standings, now, loading)
-  if soonest == loading { return none }
+  soonest = try advice.delayed_until(standings, now, loading)
   casualties = advice.outstanding(standings, now, soonest)
     .filter(it => not advice.needs_doing(it, now, loading))
 

@@ -53,6 +53,9 @@ pub view TogetherCaption(preparations: List<Preparation>, frame: Frame) {
         and advice_text.why_no_time_will_do(sequence.standings(preparations), now, at)
           is some(reason) {
       <span class="warning">{reason}</span>
+    } else if frame.loading is some(at)
+        and advice.delayed_until(sequence.standings(preparations), now, at) is some(soonest) {
+      <span class="warning">"Not before {when(soonest, now)}, unless the work is under way"</span>
     } else if open_window(preparations, now) is none {
       <span>"The steps aren't valid together now"</span>
     }
@@ -64,12 +67,13 @@ fn open_window(preparations: [Preparation], now: Moment) -> Span? {
   if window.has(now) { window } else { none }
 }
 
-// There's only something to forecast if there's work to do for a planned loading.
+// There's only something to forecast if there's work to do for a planned loading, and time for it.
 fn forecast(preparations: [Preparation], frame: Frame) -> Span? {
   loading = try frame.loading
   standings = sequence.standings(preparations)
   if advice.outstanding(standings, frame.now, loading).is_empty() { return none }
   if not advice.too_short_lived(standings, frame.now, loading).is_empty() { return none }
+  if advice.delayed_until(standings, frame.now, loading) is not none { return none }
   advice.possible_window(standings, frame.now, loading)
 }
 
