@@ -1,7 +1,7 @@
 // One line of a dryer's history. It has its own copy of the names and times, as they were then.
 import ./dryer { Note, StepDetails }
 import ./plan { Plan }
-import ./preparation { Reason, Signature, Work }
+import ./preparation { Reason, Report, Signature, Work }
 
 pub type Happening =
   | dryer_added(name: Text, steps: List<StepDetails>)
@@ -18,6 +18,7 @@ pub type Happening =
   | called_off(plan: Plan, reason: Note)
   | loaded(batch: Text, loading_id: Text)
   | links_removed(step: Text, followed: List<Text>)
+  | corrected(step: Text, was: Report, work: Work)
 
 pub data NamedStep { id: Text, name: Text }
 

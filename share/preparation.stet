@@ -6,6 +6,9 @@ import ./dryer { Life, Note, Step, Wording }
 // Who did something, and when the server took it down.
 pub data Signature { user_id: Text, name: Text, at: Moment }
 
+// The part of an entry that its maker types, and so may correct.
+pub data Report { finished_at: Moment, note: Note }
+
 // `attempt` counts from 1, and tells a repeat from the work that it replaces. `life` and `wording`
 // are the ones that the step had when this was recorded. Work from an earlier release has no
 // wording.
@@ -16,7 +19,10 @@ pub data Work {
   note: Note,
   signed: Signature,
   wording: Wording? = none,
+  first_report: Report? = none,  // what it first said, if it has been corrected
 } where finished_at <= signed.at
+
+pub fn Work.report(self) -> Report { Report { finished_at: @finished_at, note: @note } }
 
 pub fn Work.was_entered_later(self) -> Bool { @finished_at != @signed.at }
 
@@ -97,6 +103,11 @@ pub fn Preparation.awaits_verification_by(self, user_id: Str, at: Moment) -> Boo
       and done.work.signed.user_id != user_id)
 
   @status_at(at) is :unverified and @completion?.work.signed.user_id != user_id
+}
+
+// Its status makes no difference, since a wrong time may be why it's expired or out of sequence.
+pub fn Preparation.may_be_corrected_by(self, user_id: Str) -> Bool {
+  @completion is some(done) and done.review is :pending and done.work.signed.user_id == user_id
 }
 
 // What the brief asks of a step at loading, written apart from the code that decides it.

@@ -62,3 +62,19 @@ pub fn check_may_verify(user_id: Str, current: Standing, now: Moment) {
     :not_done => fail calls.invalid("That hasn't been done yet.")
   }
 }
+
+pub fn check_may_correct(user_id: Str, current: Preparation) {
+  // The server lets someone correct an entry exactly when the page offers that.
+  claim succeeds == current.may_be_corrected_by(user_id)
+
+  done = current.completion else fail calls.invalid("That work no longer counts for this step.")
+  if done.work.signed.user_id != user_id {
+    fail calls.forbidden("Only whoever made an entry can correct it.")
+  }
+
+  match done.review {
+    :pending => {}
+    :verified(_) => fail calls.invalid("That has been verified, so it can't be corrected.")
+    :rejected(_) => fail calls.invalid("That has been rejected, so it can't be corrected.")
+  }
+}

@@ -98,4 +98,5 @@ fn set_up_dryer(supervisor: TestClient, operator: TestClient, name: Str) {
   _ = operator.send(site.loading())
   _ = site.plan("14:00")
   site.ann.send(site.recording("Washing"))
+  site.ann.send(site.correcting("Washing", note: "Rinsed twice"))
 }

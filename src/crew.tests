@@ -5,9 +5,9 @@ import time
 import server/scenarios { TestClient }
 import ../share/board { Board }
 import ../share/plan { Plan }
-import ../share/preparation { Preparation, Reason, Status }
+import ../share/preparation { Preparation, Reason, Report, Status, Work }
 import ../share/sequence
-import ../share/dryer { Life, Step, StepDetails }
+import ../share/dryer { Life, Note, Step, StepDetails }
 import ./loadings { Clearance }
 import ./people { invited }
 import ./dryers
@@ -71,6 +71,10 @@ pub fn Crew.preparation(self, name: Str) -> Preparation {
   @board().preparations.first_where(it => it.step.details.name == name) else panic("no such step")
 }
 
+pub fn Crew.work(self, name: Str) -> Work {
+  @preparation(name).completion?.work else panic("not done")
+}
+
 pub fn Crew.status(self, name: Str) -> Status {
   board = @board()
   standings = sequence.standings(board.preparations)
@@ -80,10 +84,27 @@ pub fn Crew.status(self, name: Str) -> Status {
 
 // These give the call that a page would make if it showed the step as it is now.
 
-pub fn Crew.recording(self, name: Str, finished_at: Moment? = none) -> ExportCall<()> {
+pub fn Crew.recording(
+  self,
+  name: Str,
+  finished_at: Moment? = none,
+  note: Note = "",
+) -> ExportCall<()> {
   shown = @preparation(name)
   seen = Assignment { wording: shown.step.details.wording(), replaces: shown.completion?.work }
-  Server.work.record(@dryer, shown.step.id, Seen.of(seen), finished_at)
+  Server.work.record(@dryer, shown.step.id, Seen.of(seen), finished_at, note)
+}
+
+// What isn't given stays as it is.
+pub fn Crew.correcting(
+  self,
+  name: Str,
+  finished_at: Moment? = none,
+  note: Note? = none,
+) -> ExportCall<()> {
+  work = @work(name)
+  report = Report { finished_at: finished_at else work.finished_at, note: note else work.note }
+  Server.work.correct(@dryer, @step(name).id, Seen.of(work), report)
 }
 
 pub fn Crew.verifying(self, name: Str) -> ExportCall<()> {
@@ -139,6 +160,16 @@ pub fn Crew.prepare(self) {
   @complete("Steam", finished_at: monday("02:00"))
   @complete("Leak test", finished_at: monday("07:00"))
   @complete("Filter check", finished_at: monday("08:30"))
+}
+
+// The same, but Ann has entered Filter check as finished at 7:30, and nobody has verified that.
+pub fn set_up_mistyped() -> Crew {
+  site = set_up_linked()
+  site.complete("Clean", finished_at: monday("20:00") - 72h)
+  site.complete("Steam", finished_at: monday("02:00"))
+  site.complete("Leak test", finished_at: monday("07:00"))
+  site.ann.send(site.recording("Filter check", finished_at: monday("07:30"), note: "2.1 bar"))
+  site
 }
 
 pub fn Crew.open_board(self, viewer: TestClient) -> BrowserTab {

@@ -2,7 +2,7 @@
 import server/saved_state { Tx }
 import ../share/dryer { Step }
 import ../share/event { Event }
-import ../share/preparation { Completion, Signature }
+import ../share/preparation { Completion, Signature, Work }
 import ../share/readiness
 import ../share/sequence
 import ./naming
@@ -28,11 +28,54 @@ fn is_by_caller(signature: Signature, db: State, tx: Tx) -> Bool {
     and signature.at == tx.now
 }
 
+// Whether the work is the entry that was already there, though it may have been corrected.
+fn is_same_entry(was: Completion?, work: Work) -> Bool {
+  earlier = was?.work else return false
+  Work { attempt, finished_at: _, life, note: _, signed, wording, first_report: _ } = work
+  attempt == earlier.attempt
+    and life == earlier.life
+    and signed == earlier.signed
+    and wording == earlier.wording
+}
+
+fn is_correction(was: Completion?, work: Work) -> Bool {
+  is_same_entry(was, work) and was?.work != work
+}
+
+// A corrected time is held to the rules for a new one, unless they say otherwise.
+fn keeps_its_time(was: Completion?, work: Work) -> Bool {
+  is_same_entry(was, work) and was?.work.finished_at == work.finished_at
+}
+
+pub fn only_makers_correct(before: State, after: State, tx: Tx) -> Bool {
+  after.completions.all_changes(before.completions, (_, was, changed) => {
+    (some(earlier), some(work)) = (was, changed?.work) else return true
+    not is_correction(was, work)
+      or (earlier.work.signed.user_id == tx.user_id and earlier.review is :pending)
+  })
+}
+
+// The first report is also what marks an entry as corrected.
+pub fn corrections_keep_first_report(before: State, after: State) -> Bool {
+  after.completions.all_changes(before.completions, (_, was, changed) => {
+    work = changed?.work else return true
+    if was is some(earlier) and is_same_entry(was, work) {
+      if work.report() == earlier.work.report() { return work == earlier.work }
+      return work.first_report == (earlier.work.first_report else earlier.work.report())
+    }
+
+    work.first_report is none
+  })
+}
+
 // With the `where` on Completion, this also means that nobody verifies their own step.
 pub fn completions_are_signed(before: State, after: State, tx: Tx) -> Bool {
   after.completions.all_changes(before.completions, (_, was, changed) => {
     completion = changed else return true
-    if was?.work != completion.work { return is_by_caller(completion.work.signed, before, tx) }
+    if not is_same_entry(was, completion.work) {
+      return is_by_caller(completion.work.signed, before, tx)
+    }
+
     match completion.review {
       :pending => true
       :verified(signed) => is_by_caller(signed, before, tx)
@@ -51,16 +94,16 @@ pub fn new_work_is_unverified(before: State, after: State) -> Bool {
 pub fn new_work_has_its_steps_life(before: State, after: State) -> Bool {
   after.completions.all_changes(before.completions, (key, was, changed) => {
     work = changed?.work else return true
-    dryer = before.dryers.get(key.0) else return was?.work == work
-    was?.work == work
-      or dryer.steps.any(step => step.id == key.1 and step.details.life == work.life)
+    if is_same_entry(was, work) { return true }
+    dryer = before.dryers.get(key.0) else return false
+    dryer.steps.any(step => step.id == key.1 and step.details.life == work.life)
   })
 }
 
 pub fn new_work_has_its_steps_wording(before: State, after: State) -> Bool {
   after.completions.all_changes(before.completions, (key, was, changed) => {
     work = changed?.work else return true
-    if was?.work == work { return true }
+    if is_same_entry(was, work) { return true }
     (some(dryer), some(wording)) = (before.dryers.get(key.0), work.wording) else return false
     dryer.steps.any(step => {
       step.id == key.1
@@ -75,7 +118,7 @@ pub fn new_work_has_its_steps_wording(before: State, after: State) -> Bool {
 pub fn reviews_only_go_forward(before: State, after: State) -> Bool {
   after.completions.all_changes(before.completions, (_, was, changed) => {
     (some(earlier), some(completion)) = (was, changed) else return true
-    if completion.work != earlier.work { return true }
+    if not is_same_entry(was, completion.work) { return true }
     match (earlier.review, completion.review) {
       (:pending, _) | (:verified(_), :rejected(_)) => true
       else => completion.review == earlier.review
@@ -85,11 +128,12 @@ pub fn reviews_only_go_forward(before: State, after: State) -> Bool {
 
 // This works out the lives for itself, so a slip in `Preparation.span` can't pass it too.
 pub fn only_live_work_is_signed(before: State, after: State, tx: Tx) -> Bool {
-  after.completions.all_changes(before.completions, (key, _, changed) => {
+  after.completions.all_changes(before.completions, (key, was, changed) => {
     completion = changed else return true
     if completion.review is :rejected(_) { return true }
-    dryer = before.dryers.get(key.0) else return false
     work = completion.work
+    if is_correction(was, work) and keeps_its_time(was, work) { return true }
+    dryer = before.dryers.get(key.0) else return false
     work.finished_at <= tx.now < work.finished_at + work.life.duration()
       and dryer.steps.any(step => {
         step.id == key.1 and tx.now < work.finished_at + step.details.life.duration()
@@ -122,7 +166,7 @@ pub fn rejections_stand(before: State, after: State, tx: Tx) -> Bool {
 pub fn repeats_are_later(before: State, after: State, tx: Tx) -> Bool {
   after.completions.all_changes(before.completions, (_, was, changed) => {
     (some(earlier), some(work)) = (was, changed?.work) else return true
-    if work == earlier.work { return true }
+    if is_same_entry(was, work) { return true }
     is_later = work.finished_at == tx.now or work.finished_at > earlier.work.finished_at
     work.attempt == earlier.work.attempt + 1 and (is_later or earlier.review is :rejected(_))
   })
@@ -205,7 +249,7 @@ pub fn new_work_follows_last_loading(before: State, after: State, tx: Tx) -> Boo
   after.completions.all_changes(before.completions, (key, was, changed) => {
     work = changed?.work else return true
     (_, loading) = before.last_loading(key.0) else return true
-    was?.work == work or work.finished_at == tx.now or work.finished_at > loading.signed.at
+    keeps_its_time(was, work) or work.finished_at == tx.now or work.finished_at > loading.signed.at
   })
 }
 
@@ -214,7 +258,7 @@ pub fn new_work_follows_last_loading(before: State, after: State, tx: Tx) -> Boo
 pub fn new_work_skips_no_loading(before: State, after: State, tx: Tx) -> Bool {
   after.completions.all_changes(before.completions, (key, was, changed) => {
     work = changed?.work else return true
-    was?.work == work
+    keeps_its_time(was, work)
       or work.finished_at == tx.now
       or not before.has_loading_dated(key.0, work.finished_at, tx.now)
   })
@@ -258,17 +302,24 @@ pub fn changes_are_in_history(before: State, after: State) -> Bool {
     )
 }
 
-// A repeat overwrites its completion, so the history is all that's left of the earlier work.
+// A repeat or a correction overwrites its completion, so the history is all that's left of the
+// earlier work.
 pub fn work_is_in_history(before: State, after: State) -> Bool {
-  after.completions.all_changes(before.completions, (key, _, changed) => {
+  after.completions.all_changes(before.completions, (key, was, changed) => {
     completion = changed else return true
     not after.history.all_changes(before.history, (line_key, _, line) => {
-      not (line_key.0 == key.0 and line is some(event) and tells_of(event, key.1, completion))
+      not (line_key.0 == key.0 and line is some(event) and tells_of(event, key.1, was, completion))
     })
   })
 }
 
-fn tells_of(event: Event, step_id: Str, completion: Completion) -> Bool {
+fn tells_of(event: Event, step_id: Str, was: Completion?, completion: Completion) -> Bool {
+  if is_correction(was, completion.work) {
+    return event.happening is :corrected(_, report, work)
+      and was?.work.report() == report
+      and work == completion.work
+  }
+
   match (event.happening, completion.review) {
     (:recorded(_, work), :pending) | (:verified(_, work), :verified(_)) => work == completion.work
     (:rejected(_, work, reason), :rejected(rejection)) =>

@@ -132,6 +132,18 @@ pub State is saved_state.Stored {
     )
     proved require kept_rejections
 
+    kept_corrections = tx.keeps_rule(
+      "only whoever made an entry corrects it, and never once it's verified or rejected",
+      rules.only_makers_correct(before, after, tx),
+    )
+    proved require kept_corrections
+
+    kept_first_reports = tx.keeps_rule(
+      "an entry is marked with its first time and note just if it has been corrected",
+      rules.corrections_keep_first_report(before, after),
+    )
+    proved require kept_first_reports
+
     kept_order = tx.keeps_rule(
       "a repeat is the next attempt, and is later than any unrejected work that it replaces",
       rules.repeats_are_later(before, after, tx),
@@ -145,7 +157,7 @@ pub State is saved_state.Stored {
     proved require kept_reviews
 
     kept_live_work = tx.keeps_rule(
-      "work is only recorded or verified while it's unexpired",
+      "work is only recorded, given another time or verified while it's unexpired",
       rules.only_live_work_is_signed(before, after, tx),
     )
     proved require kept_live_work
@@ -224,7 +236,7 @@ pub State is saved_state.Stored {
     proved require kept_trail
 
     kept_work_lines = tx.keeps_rule(
-      "the history has each entry, verification and rejection as it was saved",
+      "the history has each entry, correction, verification and rejection as it was saved",
       rules.work_is_in_history(before, after),
     )
     proved require kept_work_lines

@@ -37,7 +37,13 @@ fn sample_state() -> State {
   sample
 }
 
-fn line_for(completion: Completion) -> Happening {
+fn line_for(was: Work?, completion: Completion) -> Happening {
+  if was is some(earlier)
+      and earlier != completion.work
+      and earlier.signed == completion.work.signed {
+    return :corrected("A step", earlier.report(), completion.work)
+  }
+
   match completion.review {
     :pending => :recorded("A step", completion.work)
     :verified(_) => :verified("A step", completion.work)
@@ -80,7 +86,13 @@ fn broken_rule(
   make_edit(edit after)
   for (key, completion) in after.completions.all().to_list() {
     if adds_history and before.completions.get(key) != completion {
-      add_line(edit after, tx, key.0, line_for(completion), step_id: key.1)
+      add_line(
+        edit after,
+        tx,
+        key.0,
+        line_for(before.completions.get(key)?.work, completion),
+        step_id: key.1,
+      )
     }
   }
 
@@ -247,8 +259,8 @@ fn rule_against_verifying(at: Moment, hours_of_life: Int = 4) -> Text? {
   broken_rule("bo", before: before, at: at, db => db.completions.put(("lyo", "pending"), verified))
 }
 
-test "work is only recorded or verified while it's unexpired" {
-  rule = "work is only recorded or verified while it's unexpired"
+test "work is only recorded, given another time or verified while it's unexpired" {
+  rule = "work is only recorded, given another time or verified while it's unexpired"
   expect rule_against_verifying(each(now - 1h, now + 3h - 1ms)) is none
   expect rule_against_verifying(each(now - 1h - 1ms, now + 3h)) == rule
   expect rule_against_verifying(now + 1h, hours_of_life: 2) == rule
@@ -256,6 +268,105 @@ test "work is only recorded or verified while it's unexpired" {
 
   expired = Work { ..work_by("ann"), finished_at: now - 4h }
   expect rule_against("ann", "rejected", expired, :pending) == rule
+}
+
+// Ann's sample work, once she has corrected its note, and its time to this.
+fn corrected(finished_at: Moment = now - 2h) -> Work {
+  done = work_by("ann", at: now - 1h)
+  Work { ..done, finished_at, note: "3.1 bar", first_report: done.report() }
+}
+
+fn rule_against_correcting(before: State, work: Work, at: Moment = now) -> Text? {
+  completion = Completion { work }
+  broken_rule(
+    "ann",
+    before: before,
+    at: at,
+    db => db.completions.put(("lyo", "pending"), completion),
+  )
+}
+
+test "only whoever made an entry corrects it, and never once it's verified or rejected" {
+  rule = "only whoever made an entry corrects it, and never once it's verified or rejected"
+  work = corrected(finished_at: each(now - 1h, now - 2h))
+  expect rule_against("ann", "pending", work, :pending) is none
+  expect rule_against(each("bo", "sam", "ada"), "pending", work, :pending) == rule
+  expect rule_against("ann", "verified", work, :pending) == rule
+  expect rule_against("ann", "rejected", work, :pending)
+    == "a rejected entry gives way only to a new one"
+}
+
+test "a verification can't come with another time or note" {
+  work = corrected(finished_at: each(now - 1h, now - 2h))
+  expect rule_against("bo", "pending", work, :verified(signed("bo")))
+    == "repeating a step needs a new verification"
+}
+
+test "a correction changes nothing but the time and the note" {
+  work = each(
+    Work { ..corrected(), attempt: 2 },
+    Work { ..corrected(), life: Life { amount: 5 } },
+    Work { ..corrected(), wording: none },
+    Work { ..corrected(), signed: signed("ann", at: now - 2h) },
+    Work { ..corrected(), signed: signed("bo", at: now - 1h) },
+  )
+
+  expect rule_against("ann", "pending", work, :pending)
+    == "nobody signs for someone else, or for another time"
+}
+
+test "an entry is marked with its first time and note just if it has been corrected" {
+  rule = "an entry is marked with its first time and note just if it has been corrected"
+  (done, first_report) = (work_by("ann", at: now - 1h), corrected().first_report)
+  for work in [
+    Work { ..corrected(), first_report: none },
+    Work { ..corrected(), first_report: corrected().report() },
+    Work { ..done, first_report },
+    Work { ..work_by("ann"), first_report },
+  ] {
+    expect rule_against("ann", "pending", work, :pending) == rule
+  }
+
+  var once = sample_state()
+  once.completions.put(("lyo", "pending"), Completion { work: corrected() })
+  again = corrected(finished_at: now - 3h)
+  expect rule_against_correcting(once, again) is none
+  expect rule_against_correcting(once, Work { ..again, first_report: corrected().report() }) == rule
+  expect rule_against_correcting(once, done) == rule
+}
+
+test "a corrected time is held to the work's life and to loadings, unless it's left alone" {
+  expect rule_against_correcting(sample_state(), corrected(finished_at: now - 4h))
+    == "work is only recorded, given another time or verified while it's unexpired"
+  note_only = corrected(finished_at: now - 1h)
+  expect rule_against_correcting(sample_state(), note_only, at: now + 9h) is none
+
+  (dated, rule) = each(
+    ([("a", now - 10m), ("b", now - 10m)], "work isn't dated back to before the last loading"),
+    ([("a", now - 10m), ("b", now - 3h)], "work isn't dated back past any loading"),
+  )
+
+  var loaded = sample_state()
+  loaded.loadings = with_loadings(dated).loadings
+  expect rule_against_correcting(loaded, corrected()) == rule
+  expect rule_against_correcting(loaded, note_only) is none
+}
+
+// Returns the rule that stops Ann from correcting her work, with this line in the history.
+fn rule_against_correction_line(happening: Happening) -> Text? {
+  broken_rule("ann", adds_history: false, db => {
+    db.completions.put(("lyo", "pending"), Completion { work: corrected() })
+    db.history.put(("lyo", "1"), Event { happening, signed: signed("ann") })
+  })
+}
+
+test "a correction's line has the old and the new values" {
+  rule = "the history has each entry, correction, verification and rejection as it was saved"
+  (was, work) = (work_by("ann", at: now - 1h), corrected())
+  expect rule_against_correction_line(:corrected("A step", was.report(), work)) is none
+  expect rule_against_correction_line(:corrected("A step", work.report(), work)) == rule
+  expect rule_against_correction_line(:corrected("A step", was.report(), was)) == rule
+  expect rule_against_correction_line(:recorded("A step", work)) == rule
 }
 
 test "a completion is only removed with its step, or by a loading" {
@@ -466,8 +577,8 @@ fn rule_against_line(dryer_id: Str, happening: Happening, step_id: Text? = "pend
   })
 }
 
-test "the history has each entry, verification and rejection as it was saved" {
-  rule = "the history has each entry, verification and rejection as it was saved"
+test "the history has each entry, correction, verification and rejection as it was saved" {
+  rule = "the history has each entry, correction, verification and rejection as it was saved"
   done = work_by("ann", at: now - 1h)
   expect rule_against_line("lyo", :rejected("A step", done, "No.")) is none
   expect rule_against_line("new", :rejected("A step", done, "No.")) == rule

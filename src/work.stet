@@ -1,14 +1,17 @@
-// Recording that a step has been done, and a colleague's verdict on it. Each call says which work
-// was on the screen, so nobody verifies, rejects or replaces a repeat that they haven't seen.
+// Recording that a step has been done, correcting that entry, and a colleague's verdict on it. Each
+// call says which work was on the screen, so nobody acts on a repeat or a correction that they
+// haven't seen.
 import calls { Seen }
 import server/backend { Tx }
-import ../share/dryer { Note, Wording }
-import ../share/preparation { Completion, Preparation, Reason, Rejection, Work }
+import ../share/dryer { Note, Step, Wording }
+import ../share/preparation { Completion, Preparation, Reason, Rejection, Report, Work }
 import ./access
 import ./state { State }
 
 // What the person who records a step is signing for.
 pub data Assignment { wording: Wording, replaces: Work? }
+
+const corrected_since = "This entry has been corrected since you saw it. Check it again."
 
 // With no `finished_at`, the step was finished just now.
 export mutation record(
@@ -24,6 +27,8 @@ export mutation record(
   (wording, replaces) = (current.step.details.wording(), current.completion?.work)
   message = if seen.value.replaces == replaces {
     "This step has been edited since you saw it. Check it again."
+  } else if seen.value.replaces?.signed == replaces?.signed {
+    corrected_since
   } else {
     "Someone has just recorded this step."
   }
@@ -31,10 +36,7 @@ export mutation record(
   seen.check_unchanged(Assignment { wording, replaces }, message: message)
   if finished_at is some(at) {
     check_finish(current, at, tx.now)
-    is_before_last = db.last_loading(dryer_id) is some((_, loading)) and at <= loading.signed.at
-    if is_before_last or db.has_loading_dated(dryer_id, at, tx.now) {
-      fail calls.invalid("The dryer has been loaded since that time.", field: "finished_at")
-    }
+    check_not_loaded_since(db, dryer_id, at, tx.now)
   }
 
   work = Work {
@@ -44,6 +46,7 @@ export mutation record(
     note,
     signed: db.signature(tx),
     wording,
+    first_report: none,
   }
 
   db.completions.put((dryer_id, step_id), Completion { work })
@@ -58,18 +61,76 @@ fn check_finish(current: Preparation, at: Moment, now: Moment) {
         or done.review is :rejected(_)
         or at > done.work.finished_at))
 
-  if at > now {
-    fail calls.invalid("That time hasn't come yet.", field: "finished_at")
-  }
-
-  if at + current.step.details.life.duration() <= now {
-    fail calls.invalid("Work from that long ago has already expired.", field: "finished_at")
-  }
+  check_alive(at, current.step.details.life.duration(), now)
 
   // Otherwise a colleague could enter the same work again, for whoever did it to verify.
   if current.span() is some(earlier) and at <= earlier.from {
     fail calls.invalid(
       "This step is already recorded for that time or later.",
+      field: "finished_at",
+    )
+  }
+}
+
+fn check_alive(finished_at: Moment, life: Duration, now: Moment) {
+  if finished_at > now {
+    fail calls.invalid("That time hasn't come yet.", field: "finished_at")
+  }
+
+  if finished_at + life <= now {
+    fail calls.invalid("Work from that long ago has already expired.", field: "finished_at")
+  }
+}
+
+fn check_not_loaded_since(db: State, dryer_id: Str, at: Moment, now: Moment) {
+  is_before_last = db.last_loading(dryer_id) is some((_, loading)) and at <= loading.signed.at
+  if is_before_last or db.has_loading_dated(dryer_id, at, now) {
+    fail calls.invalid("The dryer has been loaded since that time.", field: "finished_at")
+  }
+}
+
+// A time that's left alone isn't judged again, so the note of expired work can be corrected too.
+export mutation correct(
+  edit db: State,
+  edit tx: Tx,
+  dryer_id: Text,
+  step_id: Text,
+  seen: Seen<Work>,
+  report: Report,
+) {
+  current = access.preparation(db, dryer_id, step_id)
+  access.check_may_correct(tx.user_id, current)
+  was = work_that_was_seen(current, seen)
+  if report == was.report() { return }
+  if report.finished_at != was.finished_at {
+    check_corrected_finish(current.step, was, report.finished_at, tx.now)
+    check_not_loaded_since(db, dryer_id, report.finished_at, tx.now)
+  }
+
+  work = Work {
+    ..was,
+    finished_at: report.finished_at,
+    note: report.note,
+    first_report: was.first_report else was.report(),
+  }
+
+  db.completions.put((dryer_id, step_id), Completion { work })
+  name = current.signed_wording().name
+  db.add_to_history(edit tx, dryer_id, :corrected(name, was.report(), work))
+}
+
+fn check_corrected_finish(step: Step, work: Work, at: Moment, now: Moment) {
+  claim succeeds
+    == (at <= now < at + work.life.duration()
+      and now < at + step.details.life.duration()
+      and at <= work.signed.at)
+
+  check_alive(at, min(work.life.duration(), step.details.life.duration()), now)
+
+  // The entry keeps its moment, and work can't be recorded before it's finished.
+  if at > work.signed.at {
+    fail calls.invalid(
+      "That's after you made this entry. Repeat the step instead.",
       field: "finished_at",
     )
   }
@@ -115,9 +176,12 @@ export mutation reject(
 fn work_that_was_seen(current: Preparation, seen: Seen<Work>) -> Work {
   work =
     current.completion?.work else fail calls.invalid("That work no longer counts for this step.")
-  seen.check_unchanged(
-    work,
-    message: "This step has been repeated since you saw it. Check it again.",
-  )
+  message = if seen.value.signed == work.signed {
+    corrected_since
+  } else {
+    "This step has been repeated since you saw it. Check it again."
+  }
+
+  seen.check_unchanged(work, message: message)
   work
 }

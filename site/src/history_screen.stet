@@ -4,7 +4,7 @@ import locale
 import ../../share/dryer { StepDetails }
 import ../../share/event { Happening, NamedStep }
 import ../../share/plan { Plan }
-import ../../share/preparation { Work }
+import ../../share/preparation { Report, Work }
 import ../../src/history { Entry }
 import ./dryer_frame { DryerFrame }
 
@@ -59,6 +59,7 @@ fn deed(happening: Happening) -> Text {
     :links_removed(step, followed) => "stopped {step} having to follow {locale.list(followed)}"
     :step_moved(step) => "moved {step} on the checklist"
     :recorded(step, work) => "{if work.attempt == 1 { "did" } else { "repeated" }} {step}"
+    :corrected(step, _, _) => "corrected {step}"
     :verified(step, _) => "verified {step}"
     :rejected(step, _, _) => "rejected {step}"
     :planned(plan) => "planned {about_plan(plan)}"
@@ -74,6 +75,7 @@ fn detail_of(happening: Happening, followed: [NamedStep]) -> Text {
     :step_added(details) => about_step(details, followed)
     :step_changed(was, details) => "{about_step(was, followed)} → {about_step(details, followed)}"
     :recorded(_, work) => "Finished {locale.date_time(work.finished_at)}. {work.note}"
+    :corrected(_, was, work) => "{about_report(was)} → {about_report(work.report())}"
     :verified(_, work) => about_work(work)
     :rejected(_, work, reason) => "{about_work(work)} {reason}"
     :plan_changed(was, _, reason) => "It was {about_plan(was)}. {reason}"
@@ -86,6 +88,14 @@ fn about_plan(plan: Plan) -> Text { "{plan.batch} for {locale.date_time(plan.at)
 
 fn about_work(work: Work) -> Text {
   "Done by {work.signed.name}, {locale.date_time(work.finished_at)}."
+}
+
+fn about_report(report: Report) -> Text {
+  "Finished {locale.date_time(report.finished_at)}, {quoted_note(report)}"
+}
+
+fn quoted_note(report: Report) -> Text {
+  if report.note.is_blank() { "with no note" } else { "with the note “{report.note}”" }
 }
 
 fn about_step(details: StepDetails, followed: [NamedStep]) -> Text {
