@@ -171,6 +171,21 @@ test "the board offers a verification or a rejection exactly when the server wou
   })
 }
 
+test "the board offers a correction to whoever made an entry that's still to be reviewed" {
+  play(() => {
+    site = crew.set_up()
+    status = each(Status.all)
+    bring_to(site, status)
+    expect not site.open_board(site.bo).is_visible("Correct Filter check")
+    is_offered = site.open_board(site.ann).is_visible("Correct Filter check")
+    expect is_offered == (status is :unverified | :expired | :misdated | :out_of_sequence)
+    if status is not :not_done {
+      press = site.correcting("Filter check", note: "3.1 bar")
+      expect is_offered == (site.ann.post_call(press).status() < 300)
+    }
+  })
+}
+
 test "each entry in the legend says what its bar means" {
   play(() => {
     site = crew.set_up()

@@ -67,6 +67,20 @@ test "saved work that's rejected now gives a warning, and joins a saved rejectio
   })
 }
 
+test "saved work isn't marked as corrected, and can be corrected while it's unverified" {
+  play_on_earlier_data(site => {
+    move_clock(1m)
+    tab = site.open_board(site.ann)
+    expect not tab.is_visible("Corrected") and not tab.is_visible("Correct Cleaning")
+    tab.click("Correct Leak test")
+    tab.type("Reading or note", "0.008 mbar·L/s")
+    tab.click("Save")
+    expect tab.is_visible("Corrected") and site.work("Leak test").note == "0.008 mbar·L/s"
+    tab.click("B-1041")
+    expect not tab.screen().contains("Corrected")
+  })
+}
+
 // The release before links (saved/0004) wrote these in a scene. Lyo 1 needs Clean and Steam, and
 // was loaded with Steam finished first. It has been prepared in that order again.
 const files_before_links = embed "data_before_links/"

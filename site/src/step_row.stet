@@ -7,7 +7,7 @@ import ../../share/setback { Setback }
 import ./advice_text { StepAdvice, names }
 import ./timeline { Frame, StepTrack }
 import ./times { length, when }
-import ./work_dialogs { RecordDialog, RejectDialog, VerifyDialog }
+import ./work_dialogs { CorrectDialog, RecordDialog, RejectDialog, VerifyDialog }
 
 pub view StepRow(
   dryer_id: Str,
@@ -94,6 +94,7 @@ view Signatures(preparation: Preparation, now: Moment) {
 
   <p class="signatures">
     <span>"Done by {work.signed.name}, {when(work.finished_at, now)}"</span>
+    if work.first_report is not none { <span class="warning">"Corrected"</span> }
     <Rewording preparation={preparation}/>
     match review {
       :pending => {}
@@ -109,7 +110,7 @@ view Signatures(preparation: Preparation, now: Moment) {
   </p>
 }
 
-type Asking = nothing | record | verify | reject
+type Asking = nothing | record | correct | verify | reject
 
 view StepButtons(
   dryer_id: Str,
@@ -127,7 +128,7 @@ view StepButtons(
 
   // A loading takes the work away, and its dialog mustn't come back with the next batch's.
   task forget_question {
-    run while @status is :not_done and @asking is :verify | :reject
+    run while @status is :not_done and @asking is :correct | :verify | :reject
 
     @asking = :nothing
   }
@@ -138,6 +139,9 @@ view StepButtons(
         <Icon name={icons.check}/>
         "Verify"
       </button>
+    }
+    if standing.preparation.may_be_corrected_by(my_id) {
+      <button class="small" aria-label="Correct {@name}" on.click={@asking = :correct}>"Correct"</button>
     }
     <button class="small" aria-label="{@verb} {@name}" on.click={@asking = :record}>{@verb}</button>
     // Even expired work can count again, if its life is put back or the clock is.
@@ -154,6 +158,12 @@ view StepButtons(
       standing={standing}
       standings={standings}
       now={now}
+      on.close={@asking = :nothing}
+    />
+    (:correct, some(work)) => <CorrectDialog
+      dryer_id={dryer_id}
+      step={standing.step()}
+      work={work}
       on.close={@asking = :nothing}
     />
     (:verify, some(work)) => <VerifyDialog

@@ -1,6 +1,7 @@
-// Recording, verifying and rejecting a step. Each dialog shows the work that it's about, and its
-// press is stopped if someone else changes that meanwhile.
+// Recording, correcting, verifying and rejecting a step. Each dialog shows the work that it's about,
+// and its press is stopped if someone else changes that meanwhile.
 import calls
+import editing { Draft }
 import ../../share/advice
 import ../../share/dryer { Step }
 import ../../share/preparation { Work }
@@ -88,6 +89,28 @@ view SequenceWarnings(standing: Standing, standings: List<Standing>, now: Moment
       "If it's finished now, this puts {names(@spoiled)} out of sequence."
     </p>
   }
+}
+
+pub view CorrectDialog(dryer_id: Str, step: Step, work: Work, on.close) {
+  live decision = calls.deciding_on(work)
+  var draft = Draft.of(work.report())
+
+  <FormDialog title="Correct {step.details.name}" on.close={on.close()}>
+    // What was typed for one entry mustn't carry over to its repeat.
+    <form
+      edits={edit @draft}
+      key="{step.id} {work.signed.at}"
+      on.submit={
+        await Server.work.correct(dryer_id, step.id, @decision.seen, form)
+        await on.close()
+      }
+    >
+      <Field label="Finished at" value={edit @draft.finished_at} type="datetime-local" required/>
+      <Field label="Reading or note" value={edit @draft.note} autocomplete="off"/>
+      <p class="muted">"Your verifier and the loading's record will also show what you first entered."</p>
+      <Buttons accept="Save" on.cancel={on.close()}/>
+    </form>
+  </FormDialog>
 }
 
 pub view VerifyDialog(
