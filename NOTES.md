@@ -52,7 +52,7 @@
 - Anyone may reject work, with a reason, even their own, or after it's verified or has expired. That's also how a wrong entry is put right once it's verified, or by someone else.
 - "Correct" is offered to whoever made an unverified, unrejected entry, even if it's expired, out of sequence or dated in the future. Life, sequence and advice then go by the new time.
 - A corrected time may be earlier or later, even before the work that the entry replaced. It's refused if it hasn't come yet, if the work would already have expired, if it's after the entry was made, or if the dryer has been loaded since. The entry keeps the life that it was recorded with.
-- A time that's left alone isn't judged again, and keeps its seconds. So the note of expired work can be corrected, and the work stays expired. Saving with nothing changed does nothing.
+- A time that's left alone, or changed and changed back before saving, isn't judged again, and keeps its seconds. So the note of expired work can be corrected, and the work stays expired. Saving with nothing changed does nothing.
 - The board, the dialogs for verifying and rejecting, and the loading's record mark an entry "Corrected", even if it was changed back. All but the board give its first time and note. A repeat starts unmarked.
 - Each correction is a line in the history, with the old and new values. It isn't under "Rejections and removals".
 - A press to verify, reject, repeat or correct an entry is stopped if it has been corrected since it was shown.

@@ -35,6 +35,9 @@ test "a correction changes the board and adds a line to the history, and outlast
     tab = site.open_board(site.ann)
     expect filter_row(tab).last() == "Repeat: any time from now" and not tab.is_visible("Corrected")
     tab.click("Correct Filter check")
+    tab.type("Reading or note", "Never mind")
+    tab.click("Cancel")
+    tab.click("Correct Filter check")
     expect tab.value("Finished at") == "2027-03-01T07:30"
       and tab.value("Reading or note") == "2.1 bar"
     tab.click("Cancel")
@@ -59,6 +62,42 @@ test "a correction changes the board and adds a line to the history, and outlast
       "Finished Mar 1, 2027, 7:30 AM, with the note “2.1 bar” → Finished Mar 1, 2027, 8:30 AM, with the note “3.1 bar”",
       "Mar 1, 2027, 9:10 AM",
     ]
+  })
+}
+
+test "the verifier and the record have the first time and note, and no rejection" {
+  play(() => {
+    site = crew.set_up_mistyped()
+    set_clock(site, "09:05")
+    site.ann.send(site.correcting(filter, finished_at: monday("08:15")))
+    set_clock(site, "09:10")
+    site.ann.send(site.correcting(filter, finished_at: monday("08:30"), note: "3.1 bar"))
+    tab = site.open_board(site.bo)
+    tab.click("Verify Filter check")
+    expect tab.texts(css(".facts > *")) == [
+      "Done by",
+      "Ann",
+      "Finished",
+      "today 8:30 AM",
+      "Entered later",
+      "today 9:00 AM",
+      "Note",
+      "3.1 bar",
+      "Corrected",
+      "It first said today 7:30 AM, with the note “2.1 bar”",
+    ]
+    expect tab.count(css("dialog .alert")) == 0
+    tab.click("I verify this step")
+    expect filter_row(tab)[2..4] == ["Corrected", "Verified by Bo"]
+
+    tab.click("Record loading")
+    tab.click("Load now")
+    expect tab.texts(css("td:nth-child(2) :is(span, small)"))[9..]
+      == ["Ann", "Mar 1, 2027, 8:30 AM", "Entered Mar 1, 2027, 9:00 AM"]
+    expect tab.texts(css("td:nth-child(5)"))[3].starts_with("3.1 bar")
+    expect tab.texts(css("td:nth-child(5) small"))
+      == ["Corrected", "It first said Mar 1, 2027, 7:30 AM, with the note “2.1 bar”"]
+    expect tab.texts(css(".record section > *")) == ["Rejections and removals", "None"]
   })
 }
 
@@ -156,7 +195,14 @@ test "a time that's left alone keeps its seconds, and a repeat starts unmarked" 
     expect tab.count(css("dialog")) == 0 and not tab.is_visible("Corrected")
     expect site.work(filter) == entered and history(site) == lines
 
-    correct(tab, note: "3.1 bar")
+    // A time that's changed and changed back counts as left alone.
+    tab.click("Correct Filter check")
+    if each(false, true) {
+      for clock in ["08:00", "09:00"] { tab.type("Finished at", "2027-03-01T{clock}") }
+    }
+
+    tab.type("Reading or note", "3.1 bar")
+    tab.click("Save")
     expect tab.is_visible("Corrected") and site.work(filter).finished_at == entered.finished_at
     expect history(site, part: "small")[0]
       == "Finished Mar 1, 2027, 9:00 AM, with no note → Finished Mar 1, 2027, 9:00 AM, with the note “3.1 bar”"

@@ -125,8 +125,9 @@ fn captions(tab: BrowserTab) -> List<Text> {
 
 test "while the board warns that the work can't be finished in time, there's no forecast" {
   play(() => {
-    site = crew.set_up_linked()
-    site.prepare()
+    site = crew.set_up_mistyped()
+    site.ann.send(site.correcting("Filter check", finished_at: monday("08:30")))
+    site.bo.send(site.verifying("Filter check"))
     site.complete("Clean")
     (board, dryers) = (site.open_board(site.ann), site.bo.open_tab("/"))
     for tab in [board, dryers] {

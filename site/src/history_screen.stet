@@ -4,9 +4,10 @@ import locale
 import ../../share/dryer { StepDetails }
 import ../../share/event { Happening, NamedStep }
 import ../../share/plan { Plan }
-import ../../share/preparation { Report, Work }
+import ../../share/preparation { Work }
 import ../../src/history { Entry }
 import ./dryer_frame { DryerFrame }
+import ./report_text { in_full }
 
 view HistoryScreen(id: Text, before: Text? = none) at "/dryers/{id}/history" in DryerFrame {
   live page = await Server.history.list(id, before)
@@ -75,7 +76,7 @@ fn detail_of(happening: Happening, followed: [NamedStep]) -> Text {
     :step_added(details) => about_step(details, followed)
     :step_changed(was, details) => "{about_step(was, followed)} → {about_step(details, followed)}"
     :recorded(_, work) => "Finished {locale.date_time(work.finished_at)}. {work.note}"
-    :corrected(_, was, work) => "{about_report(was)} → {about_report(work.report())}"
+    :corrected(_, was, work) => "Finished {in_full(was)} → Finished {in_full(work.report())}"
     :verified(_, work) => about_work(work)
     :rejected(_, work, reason) => "{about_work(work)} {reason}"
     :plan_changed(was, _, reason) => "It was {about_plan(was)}. {reason}"
@@ -88,14 +89,6 @@ fn about_plan(plan: Plan) -> Text { "{plan.batch} for {locale.date_time(plan.at)
 
 fn about_work(work: Work) -> Text {
   "Done by {work.signed.name}, {locale.date_time(work.finished_at)}."
-}
-
-fn about_report(report: Report) -> Text {
-  "Finished {locale.date_time(report.finished_at)}, {quoted_note(report)}"
-}
-
-fn quoted_note(report: Report) -> Text {
-  if report.note.is_blank() { "with no note" } else { "with the note “{report.note}”" }
 }
 
 fn about_step(details: StepDetails, followed: [NamedStep]) -> Text {

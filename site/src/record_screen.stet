@@ -9,6 +9,7 @@ import ../../share/links
 import ../../share/preparation { Preparation }
 import ../../src/records
 import ./layout { Shell }
+import ./report_text { in_full }
 import ./setback_list { SetbackList }
 import ./times { length }
 
@@ -57,6 +58,7 @@ data SignedStep {
   expires_at: Moment,
   life: Text,
   note: Text,
+  first_said: Text?,  // if it was corrected
 }
 
 SignedStep is fields.Fields
@@ -85,6 +87,7 @@ fn signed_step(preparation: Preparation, steps: [Step]) -> SignedStep {
     expires_at: span.until,
     life: life.text(),
     note: done.work.note,
+    first_said: done.work.first_report.map(it => in_full(it)),
   }
 }
 
@@ -122,7 +125,15 @@ view StepTable(preparations: List<Preparation>) {
           first={locale.date_time(row.expires_at)}
           second="A life of {row.life}"
         />
-        else => "{row.note}"
+        else => {
+          "{row.note}"
+          if row.first_said is some(first) {
+            <div class="two-lines">
+              <small><strong class="warning">"Corrected"</strong></small>
+              <small>"It first said {first}"</small>
+            </div>
+          }
+        }
       }
     }
   </data_table.Table>

@@ -10,6 +10,7 @@ import ../../share/setback { Setback }
 import ../../src/work { Assignment }
 import ./advice_text { names }
 import ./forms { Buttons, Field, FormDialog }
+import ./report_text { with_note }
 import ./setback_list { SetbackList }
 import ./times { when }
 
@@ -95,6 +96,13 @@ pub view CorrectDialog(dryer_id: Str, step: Step, work: Work, on.close) {
   live decision = calls.deciding_on(work)
   var draft = Draft.of(work.report())
 
+  // The field has no seconds, so a time that's changed and changed back would lose them.
+  fn keep_seconds() {
+    if @draft.finished_at.value() == work.finished_at.round_down(1m) {
+      @draft.finished_at.set(work.finished_at)
+    }
+  }
+
   <FormDialog title="Correct {step.details.name}" on.close={on.close()}>
     // What was typed for one entry mustn't carry over to its repeat.
     <form
@@ -105,7 +113,7 @@ pub view CorrectDialog(dryer_id: Str, step: Step, work: Work, on.close) {
         await on.close()
       }
     >
-      <Field label="Finished at" value={edit @draft.finished_at} type="datetime-local" required/>
+      <Field label="Finished at" value={edit @draft.finished_at} type="datetime-local" required on.change={keep_seconds()}/>
       <Field label="Reading or note" value={edit @draft.note} autocomplete="off"/>
       <p class="muted">"Your verifier and the loading's record will also show what you first entered."</p>
       <Buttons accept="Save" on.cancel={on.close()}/>
@@ -196,6 +204,10 @@ view WorkFacts(step: Step, work: Work, now: Moment) {
     if not work.note.is_blank() {
       <dt>"Note"</dt>
       <dd>{work.note}</dd>
+    }
+    if work.first_report is some(first) {
+      <dt><strong class="warning">"Corrected"</strong></dt>
+      <dd>"It first said {with_note(first, when(first.finished_at, now))}"</dd>
     }
   </dl>
 }
