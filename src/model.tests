@@ -15,10 +15,13 @@ with scenarios
 type Person = ann | bo | sam
 type Check = leak | filter
 type Hours = Int where 1 <= it <= 6
-type HoursAgo = Int where -1 <= it <= 5  // 0 is just now.
+type HoursAgo = Int where -1 <= it <= 5    // 0 is just now.
+type HoursLater = Int where -4 <= it <= 4  // 0 corrects just the note.
 
 type Action =
   | record(Person, Check, HoursAgo)
+  | correct(Person, Check, HoursLater)
+  | mistype(Check, HoursAgo, Hours, HoursLater)  // Ann records it, and hours later corrects it.
   | verify(Person, Check)
   | reject(Person, Check)
   | load(Person)
@@ -35,8 +38,10 @@ type Actions = List<Action> where it.size <= 30
 // The model counts in minutes, and each action takes one.
 data Entry {
   by: Person,
+  made: Int,
   finished: Int,
-  instant: Int = 0,  // which of two entries in one minute is later
+  first_finished: Int? = none,  // if it has been corrected
+  instant: Int = 0,             // which of two entries in one minute is later
   life: Int,
   is_verified: Bool = false,
   is_rejected: Bool = false,
@@ -70,8 +75,18 @@ fn Model.status(self, check: Check) -> Status {
 fn Model.may_date_back(self, check: Check, finished: Int) -> Bool {
   0 < @now - finished < @lives[Int(check)]
     and (@entries[Int(check)] is not some(entry) or entry.is_rejected or entry.finished < finished)
-    and (@loadings.last() is not some(last) or last < finished)
+    and @is_after_loadings(finished)
+}
+
+fn Model.is_after_loadings(self, finished: Int) -> Bool {
+  (@loadings.last() is not some(last) or last < finished)
     and not @loadings.any(at => finished <= at <= @now)
+}
+
+fn Model.may_move(self, check: Check, entry: Entry, finished: Int) -> Bool {
+  0 <= @now - finished < min(entry.life, @lives[Int(check)])
+    and finished <= entry.made
+    and @is_after_loadings(finished)
 }
 
 // Returns whether the action is allowed.
@@ -80,8 +95,19 @@ fn Model.apply(edit self, action: Action) -> Bool {
     :record(by, check, ago) => {
       finished = @now - 60 * ago
       if ago != 0 and not @may_date_back(check, finished) { return false }
-      @entries[Int(check)] = Entry { by, finished, life: @lives[Int(check)] }
+      @entries[Int(check)] = Entry { by, made: @now, finished, life: @lives[Int(check)] }
     }
+    :correct(by, check, later) => {
+      entry = @entries[Int(check)] else return false
+      if entry.by != by or entry.is_verified or entry.is_rejected { return false }
+      finished = entry.finished + 60 * later
+      if later != 0 and not @may_move(check, entry, finished) { return false }
+      first_finished = entry.first_finished else entry.finished
+      @entries[Int(check)] = Entry { ..entry, finished, first_finished }
+    }
+    :mistype(check, ago, hours, later) => return @apply(:record(:ann, check, ago))
+      and @apply(:pass(hours))
+      and @apply(:correct(:ann, check, later))
     :verify(by, check) => {
       entry = @entries[Int(check)] else return false
       if entry.by == by or @status(check) is not :unverified { return false }
@@ -95,7 +121,14 @@ fn Model.apply(edit self, action: Action) -> Bool {
     :complete_both => {
       for at in 0..2 {
         (life, instant) = (@lives[at], if @follows_other[0] { 1 - at } else { at })
-        @entries[at] = Entry { by: :ann, finished: @now, instant, life, is_verified: true }
+        @entries[at] = Entry {
+          by: :ann,
+          made: @now,
+          finished: @now,
+          instant,
+          life,
+          is_verified: true,
+        }
       }
     }
     :load(_) => {
@@ -134,8 +167,17 @@ fn perform(site: Crew, action: Action, now: Int) -> Bool {
         finished_at = if ago == 0 { none } else { some(moment(now - 60 * ago)) }
         people[Int(by)].send(site.recording(title(check), finished_at: finished_at))
       }
-      :verify(_, check) | :reject(_, check) if site.status(title(check)) is :not_done =>
-        return false
+      :correct(_, check, _) | :verify(_, check) | :reject(_, check)
+        if site.status(title(check)) is :not_done => return false
+      :correct(by, check, later) => {
+        work = site.work(title(check))
+        (finished_at, note) = (work.finished_at + 1h * later, "{work.note}+")
+        people[Int(by)].send(site.correcting(title(check), finished_at: finished_at, note: note))
+      }
+      :mistype(check, ago, hours, later) => {
+        parts: [Action] = [:record(:ann, check, ago), :pass(hours), :correct(:ann, check, later)]
+        return parts.all(part => perform(site, part, now))
+      }
       :verify(by, check) => people[Int(by)].send(site.verifying(title(check)))
       :reject(by, check) => people[Int(by)].send(site.rejecting(title(check)))
       :complete_both => for step in site.steps().sorted_by(it => it.details.follows.size) {
@@ -190,6 +232,13 @@ fn compare(actions: [Action]) {
       board = site.board()
       expect sequence.standings(board.preparations).map(it => it.status_at(board.now))
         == Check.all.map(check => model.status(check))
+      for i, entry in model.entries {
+        work = board.preparations[i].completion?.work
+        expect work?.finished_at.round_down(1m) == entry.map(it => moment(it.finished))
+        expect work?.first_report?.finished_at.round_down(1m)
+          == entry?.first_finished.map(at => moment(at))
+      }
+
       expect board.last_loaded?.at.round_down(1m) == model.loadings.last().map(at => moment(at))
     }
   })
