@@ -168,6 +168,22 @@ test "a correction is refused if the entry is verified while its dialog is open"
   })
 }
 
+test "a correction doesn't undo one that was made from another screen" {
+  play(() => {
+    site = crew.set_up_mistyped()
+    ann = site.open_board(site.ann)
+    ann.click("Correct Filter check")
+    ann.type("Finished at", "2027-03-01T08:30")
+    site.ann.send(site.correcting(filter, note: "3.1 bar"))
+    wait(3s)
+    ann.click("Save")
+    expect site.work(filter).finished_at == monday("07:30")
+    expect ann.value("Reading or note") == "3.1 bar"
+    ann.click("Save")
+    expect site.work(filter).finished_at == monday("08:30") and site.work(filter).note == "3.1 bar"
+  })
+}
+
 test "what's typed for one entry isn't saved to its repeat" {
   play(() => {
     site = crew.set_up_mistyped()

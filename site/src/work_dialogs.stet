@@ -94,6 +94,8 @@ view SequenceWarnings(standing: Standing, standings: List<Standing>, now: Moment
 
 pub view CorrectDialog(dryer_id: Str, step: Step, work: Work, on.close) {
   live decision = calls.deciding_on(work)
+
+  // allow(unchecked-edit): The Seen has the whole entry, so a save can't undo a change to it.
   var draft = Draft.of(work.report())
 
   // The field has no seconds, so a time that's changed and changed back would lose them.
