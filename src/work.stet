@@ -98,6 +98,9 @@ export mutation correct(
   seen: Seen<Work>,
   report: Report,
 ) {
+  claim if succeeds { db.completions.row((dryer_id, step_id))?.work.report() == report }
+  claim if report == seen.value.report() { identical(db, old db) }
+
   current = access.preparation(db, dryer_id, step_id)
   access.check_may_correct(tx.user_id, current)
   was = work_that_was_seen(current, seen)
@@ -143,6 +146,12 @@ export mutation verify(
   step_id: Text,
   seen: Seen<Work>,
 ) {
+  // A verification is for the very entry, time and note that the verifier's page sent.
+  claim if succeeds {
+    (old db).completions.row((dryer_id, step_id))?.work == seen.value
+      and db.completions.row((dryer_id, step_id))?.work == seen.value
+  }
+
   standing = access.standing(db, dryer_id, step_id)
   current = standing.preparation
   work = work_that_was_seen(current, seen)
