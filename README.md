@@ -1,6 +1,6 @@
 # All Ready at Once
 
-A preparation checklist for freeze dryers, in which completed steps expire. A supervisor lists each dryer's steps, how long they stay valid, and which must follow which. Operators record them, and a colleague verifies each one. The board draws their remaining lives against the planned loading, and as that slips it says which steps to repeat and the earliest useful time. A loading can be recorded only while everything is verified, unexpired and in sequence, and it leaves a record to print.
+A preparation checklist for freeze dryers, in which completed steps expire. A supervisor lists each dryer's steps, how long they stay valid, and which must follow which. Operators record them, and may correct their own entry until a colleague verifies or rejects it. The board draws their remaining lives against the planned loading, and as that slips it says which steps to repeat and the earliest useful time. A loading can be recorded only while everything is verified, unexpired and in sequence, and it leaves a record to print.
 
     ADMIN_NAME=Ada ADMIN_EMAIL=ada@example.com ADMIN_PASSWORD=a-long-password stet run --watch
 
@@ -15,17 +15,21 @@ NOTES.md has the open questions, who may do what, and the rules. It's no validat
 - A loading is saved only if the checklist, as it is then, has steps, and each is verified by someone else and unexpired when the press reaches the server. Its record is a true copy of them. It uses them up and ends its plan, so a plan is loaded once.
 - A loading is saved only if each step was finished later than every step that it must follow, by the links as they are then. Work is only verified while it's in sequence.
 - A signature has the account that made it, that account's name and the present time, and a repeat starts out unverified. Only a supervisor or an admin can set someone else's name.
+- Only whoever made an entry changes its time or its note, and never once it's verified or rejected. A correction leaves it unverified, with the same signature, life and wording. An entry has its first time and note beside the present ones just if it has been corrected.
+- Saving a verification changes nothing in its entry.
 - No account is given a name that another has, except an admin who's added by the server's settings. Accounts that already share one keep it. Which spellings count as the same name is only tested.
 - An entry keeps the name and the procedure that its step had when it was recorded. That the screens and the printed record show those is only tested.
-- No step counts for longer than the life it had when it was recorded. Work that has expired, or lies in the future, can't be recorded or verified.
+- No step counts for longer than the life it had when it was recorded. Work that has expired, or lies in the future, can't be recorded or verified, and no correction moves work to such a time. Its note alone can still be corrected.
 - An entry keeps its first verifier until it's rejected or repeated. It's only removed with its step or by a loading, and never outlives its step.
 - A rejected entry is never verified. It can only be replaced by a new entry, which is signed by whoever makes it and starts out unverified. That may give the same finishing time, so this doesn't show that the work was done again.
-- Work that's given an earlier finishing time is later than any unrejected work that it replaces, than its dryer's last loading, and than every loading of that dryer that isn't dated in the future.
+- Work that's recorded with an earlier finishing time, or corrected to one, is later than its dryer's last loading, and than every loading of that dryer that isn't dated in the future. When it's recorded, it's also later than any unrejected work that it replaces, but a correction may move it back past that.
 - Only a supervisor or an admin changes a checklist or a plan, except that a loading ends its plan. A time that's planned is in the next 366 days, and no dryer is removed.
-- Records and history are never changed, and each change to a dryer adds a line to its history. The line for an entry, a verification or a rejection has that very work, and a rejection's has its reason and its step's id. A step that's removed gets a line with its name, and a link that's taken away gets one with both names. The step's name in a line about work, and what the other lines say, are only tested.
+- Records and history are never changed, and each change to a dryer adds a line to its history. The line for an entry, a correction, a verification or a rejection has that very work. A correction's has the old time and note too, and a rejection's has its reason and its step's id. A step that's removed gets a line with its name, and a link that's taken away gets one with both names. The step's name in a line about work, and what the other lines say, are only tested.
 
 These are proved of the functions that decide, in share/ and src/. That the calls and screens use them rightly is only tested.
 - Each rejection, and each removal of a step or a link, in a dryer's history is in the list for the first loading after it, and for no other. The list has true copies, each once, in the history's order. Those since the last loading are in the list for the one that's to come.
+- The call that verifies only succeeds for the very entry, time and note that the verifier's page sent. That the page sends what they saw, and stops their press if that has changed, is only tested.
+- A correction that's taken saves the time and note that were sent, and one that changes neither saves nothing. The check on who may correct passes exactly for the maker of an entry that's neither verified nor rejected. The check on a new time passes exactly if it has come, leaves the work alive and is no later than the entry. The check against loadings comes on top of that.
 - Unrejected work is found to be in sequence exactly when each step that it must follow has unrejected work that was finished strictly earlier, and is itself in sequence.
 - The check before a loading passes whenever everything is verified, unexpired and in sequence. The check before a verification passes for any colleague while the work is unverified, unexpired and in sequence.
 - Once all the steps are verified, the window in which they're valid together is exactly when the check before a loading passes.
@@ -35,12 +39,12 @@ These are proved of the functions that decide, in share/ and src/. That the call
 - If each marked step is finished in sequence, between its advised time and the loading, the others keep their work, and everything is verified, the dryer is ready at the loading. That the hints on when to start lead to such times is only tested.
 - A verified repeat that's finished by the loading is unexpired then if it was finished after the advised time, and not otherwise.
 - The forecast window is the time from now on in which the unmarked steps are alive, and each marked one could be if it's finished between its advised time and the loading. It includes the loading.
-- The soonest loading is the first time, from the one that's asked about, by which every step that it calls for would be finished if started now, and the longest chain after that step too.
+- The soonest loading is the first time, from the one that's asked about, by which every step that it calls for would be finished if started now, and the longest chain after that step too. The work is found to be too late exactly when the time that's asked about isn't such a time.
 
 The last four leave out dates before 1970 or after 9999, and the last two a loading time that has passed, which the page replaces with the present.
 
 ## What's checked as it runs
-- That nobody verifies their own entry, and that work isn't finished after it's signed, are part of the saved types, and are checked whenever one is made.
+- That nobody verifies their own entry, and that work isn't finished after it's signed, even once it's corrected, are part of the saved types, and are checked whenever one is made.
 - The steps of a checklist have different ids. Adding a step checks that its id is new, and it's proved that no other call can break this.
 - That links make no circle, and only lead to steps of their checklist, is checked on every call that changes one. It's proved that no circle or stray link passes that check.
 - A dryer's last loading is proved to be the one with the greatest id. That a new loading's id is the greatest is checked on every call.
@@ -54,13 +58,15 @@ The last four leave out dates before 1970 or after 9999, and the last two a load
 - That whole calls are taken when they should be. src/model.tests compares the server with a plain model on generated work.
 - That records and the loading's dialog show those lists of rejections and removals, and that a verifier is warned of just their step's. src/setbacks_model.tests compares them with a plain model on generated histories.
 - Which steps are named as at fault, as waited for, or as spoiled by a repeat, when to start each, when no time will do, and that links with no circle are taken. src/advice_model.tests compares those with a plain model on generated checklists, and follows the hints to a ready dryer.
+- That a corrected entry is marked on the board, for its verifier and on the record, and that a time that's left alone keeps its seconds.
+- That "Not before" takes the forecast's place while the work can't be finished in time.
 - That links survive renaming, moving and copying, and that the checklist, the history and records show them.
 - That an invitation under a free name is taken, and that one that's refused sends no mail.
-- That earlier releases' data opens, with its shared names and no links, and that its records get their lists. src/earlier_data/ and src/data_before_links/ have samples.
+- That earlier releases' data opens, with its shared names, no links and no corrections, and that its records get their lists. src/earlier_data/ and src/data_before_links/ have samples.
 - That no two dryers, or steps of one dryer, have the same name.
 - The figures, lists and bars on the screens, and the hints on when to start.
 - Out-of-date screens, people acting at once, lost replies, crashes and restarts.
-- That the board offers a verification or a rejection just when the server would take it, and that nobody records a step under a wording that their screen hasn't shown.
+- That the board offers a correction, a verification or a rejection just when the server would take it, and that nobody records a step under a wording that their screen hasn't shown.
 - A server whose clock is set back, and a device whose clock is wrong or is changed while the board is open.
 - That a screen goes by the present however it was reached, even by Back with no connection.
 
