@@ -98,7 +98,10 @@ export mutation correct(
   seen: Seen<Work>,
   report: Report,
 ) {
-  claim if succeeds { db.completions.row((dryer_id, step_id))?.work.report() == report }
+  claim if succeeds {
+    db.completions.row((dryer_id, step_id))?.work.report() == report
+  }
+
   claim if report == seen.value.report() { identical(db, old db) }
 
   current = access.preparation(db, dryer_id, step_id)

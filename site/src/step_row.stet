@@ -141,7 +141,9 @@ view StepButtons(
       </button>
     }
     if standing.preparation.may_be_corrected_by(my_id) {
-      <button class="small" aria-label="Correct {@name}" on.click={@asking = :correct}>"Correct"</button>
+      <button class="small" aria-label="Correct {@name}" on.click={@asking = :correct}>
+        "Correct"
+      </button>
     }
     <button class="small" aria-label="{@verb} {@name}" on.click={@asking = :record}>{@verb}</button>
     // Even expired work can count again, if its life is put back or the clock is.

@@ -1,5 +1,5 @@
-// Recording, correcting, verifying and rejecting a step. Each dialog shows the work that it's about,
-// and its press is stopped if someone else changes that meanwhile.
+// Recording, correcting, verifying and rejecting a step. Each dialog shows the work that it's
+// about, and its press is stopped if someone else changes that meanwhile.
 import calls
 import editing { Draft }
 import ../../share/advice
@@ -115,9 +115,17 @@ pub view CorrectDialog(dryer_id: Str, step: Step, work: Work, on.close) {
         await on.close()
       }
     >
-      <Field label="Finished at" value={edit @draft.finished_at} type="datetime-local" required on.change={keep_seconds()}/>
+      <Field
+        label="Finished at"
+        value={edit @draft.finished_at}
+        type="datetime-local"
+        required
+        on.change={keep_seconds()}
+      />
       <Field label="Reading or note" value={edit @draft.note} autocomplete="off"/>
-      <p class="muted">"Your verifier and the loading's record will also show what you first entered."</p>
+      <p class="muted">
+        "Your verifier and the loading's record will also show what you first entered."
+      </p>
       <Buttons accept="Save" on.cancel={on.close()}/>
     </form>
   </FormDialog>
