@@ -11,37 +11,68 @@ NOTES.md has the open questions, who may do what, and the rules. It's no validat
 **Sequence goes only by finishing times.** The app doesn't know when work began, so steaming that was started during the cleaning is in sequence, so long as it was finished later.
 
 ## What's proved
-`stet prove` shows these for every call that changes the data, including any that's added later. The proofs take the store's word for what it saves, and the server's clock for the time. They're about what's entered, and can't show who really did the work, or when. "Someone else" means another account. If the server's clock is set back, work can count after it has really expired.
-- A loading is saved only if the checklist, as it is then, has steps, and each is verified by someone else and unexpired when the press reaches the server. Its record is a true copy of them. It uses them up and ends its plan, so a plan is loaded once.
-- A loading is saved only if each step was finished later than every step that it must follow, by the links as they are then. Work is only verified while it's in sequence.
-- A signature has the account that made it, that account's name and the present time, and a repeat starts out unverified. Only a supervisor or an admin can set someone else's name.
-- Only whoever made an entry changes its time or its note, and never once it's verified or rejected. A correction leaves it unverified, with the same signature, life and wording. An entry has its first time and note beside the present ones just if it has been corrected.
-- Saving a verification changes nothing in its entry.
-- No account is given a name that another has, except an admin who's added by the server's settings. Accounts that already share one keep it. Which spellings count as the same name is only tested.
-- An entry keeps the name and the procedure that its step had when it was recorded. That the screens and the printed record show those is only tested.
-- No step counts for longer than the life it had when it was recorded. Work that has expired, or lies in the future, can't be recorded or verified, and no correction moves work to such a time. Its note alone can still be corrected.
-- An entry keeps its first verifier until it's rejected or repeated. It's only removed with its step or by a loading, and never outlives its step.
-- A rejected entry is never verified. It can only be replaced by a new entry, which is signed by whoever makes it and starts out unverified. That may give the same finishing time, so this doesn't show that the work was done again.
-- Work that's recorded with an earlier finishing time, or corrected to one, is later than its dryer's last loading, and than every loading of that dryer that isn't dated in the future. When it's recorded, it's also later than any unrejected work that it replaces, but a correction may move it back past that.
+`stet prove` shows the rules below. They share these limits.
+- They're about what's saved and worked out. **What a screen or a printed record shows isn't proved.**
+- They're about what's entered, and can't show who really did the work, or when. "Someone else" means another account.
+- They trust the store to save the data, the sign-in to say who is calling and in what role, and the server's clock. If that's set back, work can count after it has really expired.
+
+### Of every call that changes the data
+These also hold for any call that's added later.
+
+**Loading**
+- A loading is saved only if the checklist has steps, and each is verified by someone else and unexpired when the press reaches the server. Each must also have been finished later than every step that it must follow. The checklist is taken as it is at that moment.
+- The saved record is a true copy of those steps and their work. A loading uses up the work and ends its plan, so a plan is loaded once.
+
+**Recording and verifying**
+- A signature has the caller's account, that account's name and the present time.
+- An entry keeps the name and the procedure that its step had when it was recorded, and never counts for longer than the life that the step had then.
+- Work that has expired, or lies in the future, can't be recorded or verified.
+- Work is only verified while it's in sequence, and verifying it changes nothing in its entry.
+- An entry keeps its first verifier until it's rejected. A rejected entry is never verified.
+- A repeat is a new entry, which is signed by whoever makes it and starts out unverified. Otherwise an entry is only removed by a loading or with its step, which it never outlives.
+- Work that's entered with an earlier finishing time is later than its dryer's last loading, and than any other loading that isn't dated in the future. It's also later than the work that it replaces, unless that was rejected.
+
+**Correcting**
+- Only whoever made an entry changes its time or its note, and never once it's verified or rejected. It stays unverified, with the same signature, life, step name and procedure.
+- A corrected entry keeps its first time and note beside the present ones. No other entry is marked that way.
+- No correction moves work into the future, to a time from which it would have expired, or back past a loading. The note of expired work can still be corrected.
+
+Anyone may replace an entry by repeating its step. After a rejection or a correction, the new entry can have the same finishing time as the old, so it doesn't show that the work was done again.
+
+**Checklists, plans and names**
 - Only a supervisor or an admin changes a checklist or a plan, except that a loading ends its plan. A time that's planned is in the next 366 days, and no dryer is removed.
-- Records and history are never changed, and each change to a dryer adds a line to its history. The line for an entry, a correction, a verification or a rejection has that very work. A correction's has the old time and note too, and a rejection's has its reason and its step's id. A step that's removed gets a line with its name, and a link that's taken away gets one with both names. The step's name in a line about work, and what the other lines say, are only tested.
+- Only a supervisor or an admin sets someone else's name.
+- No account is given a name that another has, except an admin who's added by the server's settings. Accounts that already share one keep it. Which spellings count as the same is only tested, and two names can look the same and still count as different.
 
-These are proved of the functions that decide, in share/ and src/. That the calls and screens use them rightly is only tested.
-- Each rejection, and each removal of a step or a link, in a dryer's history is in the list for the first loading after it, and for no other. The list has true copies, each once, in the history's order. Those since the last loading are in the list for the one that's to come.
-- The call that verifies only succeeds for the very entry, time and note that the verifier's page sent. That the page sends what they saw, and stops their press if that has changed, is only tested.
-- A correction that's taken saves the time and note that were sent, and one that changes neither saves nothing. The check on who may correct passes exactly for the maker of an entry that's neither verified nor rejected. The check on a new time passes exactly if it has come, leaves the work alive and is no later than the entry. The check against loadings comes on top of that.
-- Unrejected work is found to be in sequence exactly when each step that it must follow has unrejected work that was finished strictly earlier, and is itself in sequence.
-- The check before a loading passes whenever everything is verified, unexpired and in sequence. The check before a verification passes for any colleague while the work is unverified, unexpired and in sequence.
+**History**
+- Records and history are never changed, and each change to a dryer adds a line to its history.
+- The line for an entry, a correction, a verification or a rejection has a true copy of the work. A correction's also has the old time and note, and a rejection's has the reason and which step it was for.
+- A step that's removed gets a line with its name, and a link that's taken away gets one with both names. The step's name in a line about work, and what the other lines say, are only tested.
+
+### Of single calls and functions
+These are in share/ and src/. That the rest of the app uses them rightly is only tested.
+
+**What's taken and refused**
+- The check before a loading passes whenever there are steps, and all are verified, unexpired and in sequence. The check before a verification passes for any colleague while the work is unverified, unexpired and in sequence.
+- A verification is only taken for the very entry, time and note that the verifier's page sent. That the page sends what they saw, and stops their press if that has changed, is only tested.
+- A correction that's taken saves the time and note that were sent. One that changes neither saves nothing.
+- The check on who may correct passes exactly for the maker of an entry that's neither verified nor rejected. The check on a corrected time passes exactly if that time has come, leaves the work unexpired and is no later than the entry was made. A time from before a loading is refused separately.
+- Unrejected work is in sequence exactly when each step that it must follow has unrejected work that was finished strictly earlier, and is itself in sequence.
+
+**Rejections and removals**
+- Each rejection, and each removal of a step or a link, is listed for the dryer's first loading after it, even one that's still to come, and for no other. The list has true copies, each once, in the history's order. Work that was repeated without being rejected isn't listed.
+
+**Windows and advice**
 - Once all the steps are verified, the window in which they're valid together is exactly when the check before a loading passes.
-- A step is marked to be done unless it has unrejected work that's alive both now and at the loading, is in sequence, and follows no marked step. One that isn't marked will count at the loading, once a colleague has verified it.
-- The time that's left after a step is that of the longest chain that follows it. The hints and the bar that use it are only tested.
-- With no links, sequence stops no loading, a step's status and its mark go by its own work, and no time is left after it.
-- If each marked step is finished in sequence, between its advised time and the loading, the others keep their work, and everything is verified, the dryer is ready at the loading. That the hints on when to start lead to such times is only tested.
-- A verified repeat that's finished by the loading is unexpired then if it was finished after the advised time, and not otherwise.
-- The forecast window is the time from now on in which the unmarked steps are alive, and each marked one could be if it's finished between its advised time and the loading. It includes the loading.
-- The soonest loading is the first time, from the one that's asked about, by which every step that it calls for would be finished if started now, and the longest chain after that step too. The work is found to be too late exactly when the time that's asked about isn't such a time.
+- A step is marked to be done unless it has unrejected work that's unexpired both now and at the loading, is in sequence, and follows no marked step. One that isn't marked will count at the loading, once a colleague has verified it.
+- A verified repeat that's finished by the loading is unexpired then exactly if it was finished after its advised time. At that very time is too early.
+- If each marked step is finished in sequence, after its advised time and by the loading, the others keep their work, and everything is verified, the dryer is ready at the loading.
+- The forecast ("Possible between…") is the time from now on in which every unmarked step is unexpired, and every marked one could be if it's finished as advised. It includes the loading. **It ignores how long steps take, so it can begin before the work could be finished.**
+- The time to allow after a step is what the longest chain of steps that follow it takes.
+- The "Not before" time is the first, from the loading on, by which each step that would be marked for that time could be finished if it were started now, and the chain after it too. The work is found to be too late exactly when that's after the loading. It allows no time for verifying.
+- With no links, sequence stops no loading, each step's status and mark go by its own work, and no time is allowed after it.
 
-The last four leave out dates before 1970 or after 9999, and the last two a loading time that has passed, which the page replaces with the present.
+The hints on when to start, the bars, and the warning that a step doesn't last long enough for those that follow it are only tested. The advice and the forecast are proved for the years 1970 to 9999, and for a loading time that hasn't passed. The page takes an overdue loading to be due now.
 
 ## What's checked as it runs
 - That nobody verifies their own entry, and that work isn't finished after it's signed, even once it's corrected, are part of the saved types, and are checked whenever one is made.
