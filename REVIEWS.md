@@ -41,3 +41,38 @@ Each of these was seen, and the notes or the claims allow it. They use the ticke
 10. **Should the server notice that its clock was set back?** After it went back an hour, a Filter check that had expired counted again, and the dryer loaded.
 11. **May a correction be later than its entry?** At 9:10, an entry made at 9:00 can't be corrected to 9:05. This is NOTES.md's open question.
 12. **Should a checklist's size have a limit?** One of 500 steps, each with a procedure and a note of 500 Chinese characters, can be written and verified, but its loading is refused with "the request is too large". One of 300 steps with short text loads.
+
+## 2027-01-09, of 9c92013
+This looked where the review above didn't. The code is the same, so that review's three bugs are still open. Two more were found, both small and both on the page. No saved data was lost, and no proved rule was seen to break.
+
+### What was tried
+- **Stored data:** a log that's cut short, emptied, removed, changed by one bit, reached through a link or replaced while in use, and two servers on one folder. The link worked, and the rest were refused with a clear message. With 2,000 loadings, a restart took a tenth of a second, and paging through a history gave each of its 4,004 lines once.
+- **Accounts:** an address in other capitals, inviting again above one's rank, a disabled invitation's link, two admins disabling each other at once, and ADMIN_EMAIL set to an operator's address.
+- **A shared terminal, in Chromium:** signing out in another tab, being disabled or demoted under an open dialog, the next person signing in, and typing that's left on a dryer whose checklist was copied.
+- **Input, in Chromium:** real keys in the time fields, lives such as "1,5" and "1.500" in three languages, markup in a note, double taps on Verify and Repeat, and steps that are moved or renamed under an open dialog.
+- **Screens:** phones and tablets, five time zones, plain HTTP on a local network, eight windows at once, 42 dryers of up to 30 steps, searching and sorting the loadings, and printing in dark mode and with long names of people.
+- **Not tried:** backing up and restoring, since the toolchain here couldn't make out/backup.
+
+### Bugs
+**1. "Make this the plan" loses its new time if a colleague corrects the batch, and then closes as if it had saved.**
+- **Input.** B-1041 is planned for 12:00 PM. Sam sets the slider to 4 hours later and presses "Make this the plan", so his dialog has 4:00 PM. Another supervisor changes only the batch, to B-1042. Sam presses Save.
+- **Right answer.** The loading moves to 4:00 PM, or Sam is told that his time was dropped. Nobody else touched the time, and NOTES.md says that this is how a supervisor makes the slider's time the plan.
+- **What it did.** The field went back to 12:00 PM with no mark, and Save closed the dialog with no message. The plan stayed at 12:00 PM, so everyone's advice was still for that time.
+- If Sam has typed a reason, his first press is stopped, but only Batch is marked as changed. His second closes the dialog, and saves neither 4:00 PM nor the reason.
+- The field also moves with nobody else there. Opened at 11:59 AM with a slip of 1 hour, it says 1:00 PM. Left alone for 70 seconds, it says 1:15 PM, and that's what Save stores.
+
+**2. On a phone, a long word in a dryer's name pushes the verifier's dialog off the screen.**
+- **Input.** Name a dryer `Gefriertrocknungsanlage_Reinraum_Nord_Linie_2`, which is 45 of the 80 characters allowed. Ann records a step with the note `3.12/3.10/3.11/3.09/3.13/3.08/3.10/2.41`. A colleague opens Verify in Chromium, as a phone that's 390 pixels wide.
+- **Right answer.** The dialog fits and shows the whole note, as it does on a dryer named Lyo 1. A verification is for the note that the verifier saw.
+- **What it did.** The board became 576 pixels wide. The dialog opened with the low last reading beyond the screen's edge, while "I verify" was in view. The bar with Dryers and Loadings was off the screen too.
+- Even on Lyo 1, the step `Sterilfilterintegritätsprüfung_Belüftungsfilter_LY112` runs out of that dialog's title, so its number only shows if the dialog is scrolled sideways.
+
+### For the owner to decide
+Each of these was seen, and the notes or the claims allow it. They're numbered on from the questions above.
+
+13. **Should the forecast end no later than the advice allows?** README.md says that it can begin too early, but it can also end too late. Give Lyo 1's Clean a life of 8 hours and Filter check one of 24, with nothing done and a loading at 8:00 PM. The board says "Possible between today 12:00 PM and tomorrow 4:00 AM, if steps are done as advised". But as advised, Clean is finished by 1:30 PM, and expires by 9:30 PM. So it promises room for a slip of 8 hours, where there's an hour and a half.
+14. **Should a problem that's reported just after a loading reach its record?** Ann was typing "Filter is wet" in Reject when Bo loaded. Her dialog closed, and a notice quoted her words to her alone. There's then no work to reject, and no way to add a remark to the record or the history.
+15. **Should planning a batch that's already been loaded give a warning?** B-1041 was planned and loaded twice on Lyo 1, nine minutes apart. It has two permanent records.
+16. **Should a search for a dryer find only that dryer's loadings?** Lyo 2 had 500 of the 2,000, and "Lyo 2" found 885, since any batch with a 2 in it matches too.
+17. **Should a reason be kept when the plan doesn't change?** Sam opened Change, typed only the reason "QA hold", and saved. The field says "It goes in the history", and the dialog closed as usual, but no line was added.
+18. **Should a supervisor be able to enable an operator whom an admin disabled?** Sam did that for Bo, and no history has either change.
