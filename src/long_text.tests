@@ -2,9 +2,14 @@
 import calls { Edit }
 import test_tabs { BrowserTab, css }
 import server/scenarios
-import ./crew
+import ../share/dryer { Life, StepDetails }
+import ../share/plan { Plan }
+import ./checklists
+import ./crew { Crew, monday }
 import ./dryers
 import ./main { play }
+import ./people { invited }
+import ./plans
 
 with scenarios, test_tabs
 
@@ -77,4 +82,113 @@ test "long names leave the board and the verifier's dialog no wider than a phone
     expect tab.is_visible(css("dialog h2", text: "Verify {step}"))
     expect tab.is_visible(css("dialog dd", text: readings))
   })
+}
+
+// These are one word of the greatest length, in the widest letter, and end in their own mark.
+fn word(size: Int, mark: Str) -> Text { "{"W".repeat(size - mark.size)}{mark}" }
+fn person(mark: Str) -> Text { word(100, mark) }
+fn name(mark: Str) -> Text { word(80, mark) }
+fn note(mark: Str) -> Text { word(500, mark) }
+
+// Everything that a person can type is such a word, and the dryer has been through all that a
+// record can tell of. It's ready, once Bo has verified the second step.
+pub fn wordy_site() -> Crew {
+  sam = invited("Sam", :supervisor, signs_as: person("Sam")).0
+  (ann, bo) = (invited("Ann", signs_as: person("Ann")).0, invited("Bo", signs_as: person("Bo")).0)
+  site = Crew { sam, ann, bo, dryer: sam.send(Server.dryers.add(name("dryer"))) }
+  for mark in ["first", "second", "removed"] {
+    details = StepDetails { name: name(mark), life: Life { amount: 4 }, procedure: note(mark) }
+    sam.send(Server.checklists.add_step(site.dryer, details))
+  }
+
+  (first, second, removed) = (name("first"), name("second"), name("removed"))
+  for followed in [removed, first] { _ = sam.send(site.linking(second, [followed])) }
+  sam.send(site.removing(removed))
+
+  plan = Plan { batch: name("batch"), at: monday("14:00") }
+  sam.send(Server.plans.add(site.dryer, name("mistyped"), plan.at))
+  mistyped = Plan { ..plan, batch: name("mistyped") }
+  _ = sam.send(Server.plans.change(site.dryer, Edit.of(mistyped, plan), note("why")))
+
+  site.complete(first, finished_at: monday("08:00"))
+  ann.send(site.recording(second))
+  bo.send(site.rejecting(second, reason: note("reason")))
+  ann.send(site.recording(second, finished_at: monday("08:30"), note: note("mistyped")))
+  ann.send(site.correcting(second, note: note("reading")))
+  _ = sam.send(site.editing(second, details => { details.procedure = note("revised") }))
+  site
+}
+
+fn shows_all(tab: BrowserTab, part: Str, texts: [Text]) -> Bool {
+  not hides_text(tab, part) and texts.all(text => tab.has_text(css(part), text))
+}
+
+test "the longest texts are whole when they're verified, when they're loaded and on the record" {
+  set_time_limit(2m)
+  play(() => {
+    site = wordy_site()
+    work: List<Text> = [name("second"), note("second"), note("revised"), person("Ann")]
+    report: List<Text> = [note("reading"), note("mistyped")]
+    rejection: List<Text> = [person("Bo"), note("reason")]
+    rest: List<Text> = [name("dryer"), name("batch"), name("first"), name("removed"), person("Sam")]
+
+    tab = site.open_board(site.bo)
+    for (opening, texts, press) in [
+      ("Verify {name("second")}", work + report + rejection, "I verify this step"),
+      ("Record loading", work[..2] + rejection + rest, "Load now"),
+    ] {
+      tab.click(opening)
+      for medium in [Medium.desktop, Medium.phone] {
+        show_on(tab, medium)
+        expect shows_all(tab, "dialog[open]", texts)
+      }
+
+      tab.click(press)
+    }
+
+    for medium in Medium.all {
+      show_on(tab, medium)
+      expect shows_all(tab, "main", work + report + rejection + rest + [note("first")])
+    }
+  })
+}
+
+test "the longest texts make no screen or dialog wider than a phone" {
+  set_time_limit(2m)
+  play(() => {
+    site = wordy_site()
+    (board, first, second) = ("/dryers/{site.dryer}", name("first"), name("second"))
+    (sam, ann) = (site.open_board(site.sam), site.open_board(site.ann))
+    expect fits_a_phone(sam, "/", ["Add a dryer"])
+    expect fits_a_phone(sam, board, ["Change", "Call off", "Repeat {first}", "Reject {second}"])
+    expect fits_a_phone(ann, board, ["Correct {second}", "Repeat {second}"])
+    expect fits_a_phone(sam, "{board}/checklist", [
+      "Rename dryer",
+      "Add a step",
+      "Edit {second}",
+      "Remove {first}",
+    ])
+    expect fits_a_phone(sam, "/people", ["Invite someone"])
+
+    site.bo.send(site.verifying(second))
+    expect fits_a_phone(sam, board, [])
+    _ = site.bo.send(site.loading())
+    for path in ["/", board, "{board}/history", "/loadings", "/account"] {
+      expect fits_a_phone(sam, path, [])
+    }
+  })
+}
+
+// Whether the screen fits, and the dialog that each of these buttons opens too.
+fn fits_a_phone(tab: BrowserTab, path: Str, buttons: [Text]) -> Bool {
+  show_on(tab, :phone)
+  tab.visit(path)
+  if tab.overflows_horizontally(css("html, main, .card, .step")) { return false }
+  for button in buttons {
+    tab.click(button)
+    if tab.overflows_horizontally(css("html, dialog[open]")) { return false }
+    tab.click("Cancel")
+  }
+
+  true
 }
