@@ -2,6 +2,15 @@
 
 @palette { color: #1d64b8; gray: cool }
 
+/* Any text that people type may be one long word, such as a link. */
+body { overflow-wrap: anywhere }
+.list small { white-space: normal } /* The look would cut it off after one line. */
+
+/* The bar grows for a long name, which would otherwise widen every screen and the printed record. */
+.shell > header { height: auto; min-height: 3.25rem }
+.shell > header > :is(.brand, nav) { flex-shrink: 0 }
+.shell > header > button { flex-shrink: 1; height: auto; white-space: normal }
+
 .porch { padding-top: 12vh }
 .sign-in hgroup svg { width: 2rem; height: 2rem; color: var(--primary-text) }
 .sign-in { width: 100%; max-width: 24rem; margin-inline: auto }
@@ -17,7 +26,6 @@ fieldset[name=code] { display: contents }
 .form-dialog { width: 30rem }
 .form-dialog > h2 { margin-bottom: 1rem }
 .form-dialog form > p { margin-block: 0 }
-.form-dialog .alert, .must-follow { overflow-wrap: anywhere }
 .field-pair { display: grid; grid-template-columns: 1fr 1fr; gap: 0.75rem; align-items: start }
 nav.segmented [aria-current] { background: var(--selected); color: var(--primary-text) }
 
@@ -27,12 +35,12 @@ nav.segmented [aria-current] { background: var(--selected); color: var(--primary
   border: 1px solid var(--border); border-radius: var(--radius); background: var(--card);
 }
 .step-summary { display: flex; flex: 1; align-items: center; gap: 0.25rem 1rem; min-width: 0 }
-.step-text { display: grid; flex: 1; overflow-wrap: anywhere }
+.step-text { display: grid; flex: 1 }
 .step-life { display: grid; text-align: end }
 
 .facts { display: grid; grid-template-columns: auto 1fr; gap: 0.5rem 1.5rem }
 .facts dt { color: var(--muted-foreground); font-weight: normal }
-.facts dd { margin: 0; overflow-wrap: anywhere }
+.facts dd { margin: 0 }
 
 @media (max-width: 40rem) {
   .checklist > li { gap: 0.25rem; padding-inline: 0.5rem }
@@ -44,7 +52,7 @@ nav.segmented [aria-current] { background: var(--selected); color: var(--primary
 
 .dryer { position: relative; display: grid; grid-template-columns: minmax(0, 2fr) minmax(0, 3fr); gap: 0.5rem 2.5rem; margin-top: 1rem }
 .dryer > *, .dryer-summary > *, .dryer-outlook > * { margin-block: 0 }
-.dryer h2 { font-size: 1.25rem; overflow-wrap: anywhere }
+.dryer h2 { font-size: 1.25rem }
 .dryer:hover { border-color: var(--ring) }
 .dryer h2 a { color: inherit; text-decoration: none }
 .dryer h2 a::after { content: ""; position: absolute; inset: 0; z-index: 1 } /* The whole card is the link. */
@@ -66,8 +74,7 @@ nav.segmented [aria-current] { background: var(--selected); color: var(--primary
   padding-inline: 1.25rem; border-top: 1px solid var(--border);
 }
 .step-name, .step-next { display: grid; gap: 0.25rem; align-content: center; justify-items: start; padding-block: 0.625rem }
-.step-name h3 { font-size: 0.9375rem; overflow-wrap: anywhere }
-.step-name small, .advice strong { overflow-wrap: anywhere }
+.step-name h3 { font-size: 0.9375rem }
 .step-middle { position: relative; padding-top: 2.625rem }
 .step-middle > .track { position: absolute; inset: 0 }
 .step-buttons { --gap: 0.375rem }
@@ -76,7 +83,7 @@ nav.segmented [aria-current] { background: var(--selected); color: var(--primary
 .signatures {
   position: relative; display: flex; flex-wrap: wrap; width: fit-content; gap: 0 0.875rem; margin-bottom: 0.5rem;
   background: color-mix(in srgb, var(--row, var(--card)) 88%, transparent);
-  color: var(--muted-foreground); font-size: 0.8125rem; overflow-wrap: anywhere;
+  color: var(--muted-foreground); font-size: 0.8125rem;
 }
 .signatures .expiry { color: var(--foreground) }
 .advice { display: grid; font-size: 0.875rem }
@@ -84,7 +91,7 @@ nav.segmented [aria-current] { background: var(--selected); color: var(--primary
 .advice small { color: var(--muted-foreground) }
 
 .board-top { display: grid; grid-template-columns: 3fr 2fr; gap: 1rem }
-:is(.plan, .verdict > div) > h2 { font-size: 1.25rem; overflow-wrap: anywhere }
+:is(.plan, .verdict > div) > h2 { font-size: 1.25rem }
 .plan { display: grid; gap: 0.25rem; align-content: center; justify-items: start }
 .plan > .row { width: 100%; --gap: 0.375rem }
 .verdict { display: flex; flex-wrap: wrap; align-items: center; gap: 1rem }
@@ -148,15 +155,16 @@ nav.segmented [aria-current] { background: var(--selected); color: var(--primary
 
 .history, .people { padding-block: 0.25rem }
 .people > li { align-items: center; gap: 0.5rem }
-.history > li { overflow-wrap: anywhere }
 .history > li > svg { flex: none; margin-top: 0.2rem }
 .history time { font-size: 0.8125rem }
 .record-facts { display: flex; flex-wrap: wrap; justify-content: space-between; gap: 1rem 2rem }
 .record-facts > div { margin: 0 }
 .record-facts dt { color: var(--muted-foreground); font-size: 0.8125rem; font-weight: normal }
 .record-facts dd { margin: 0; font-weight: 600 }
+.record table { table-layout: fixed; width: 100% } /* so that a long note can't squeeze the signatures */
+.record td { vertical-align: top }
 .two-lines { display: grid; padding-block: 0.25rem }
-.setbacks > li { margin-top: 0.5rem; break-inside: avoid; overflow-wrap: anywhere }
+.setbacks > li { margin-top: 0.5rem; break-inside: avoid }
 .setbacks p { max-width: none; margin: 0 }
 
 @media print {

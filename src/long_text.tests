@@ -150,6 +150,11 @@ test "the longest texts are whole when they're verified, when they're loaded and
       show_on(tab, medium)
       expect shows_all(tab, "main", work + report + rejection + rest + [note("first")])
     }
+
+    // Only the history has the reason for a change of plan.
+    show_on(tab, :phone)
+    tab.visit("/dryers/{site.dryer}/history")
+    expect shows_all(tab, ".history", report + rejection + [note("why")])
   })
 }
 

@@ -94,9 +94,9 @@ fn signed_step(preparation: Preparation, steps: [Step]) -> SignedStep {
 view StepTable(preparations: List<Preparation>) {
   live columns = [
     data_table.column("name", "Step", sortable: false, cell_class: "wrap"),
-    data_table.column("done_by", "Done", sortable: false),
-    data_table.column("verified_by", "Verified", sortable: false),
-    data_table.column("expires_at", "Valid until", sortable: false),
+    data_table.column("done_by", "Done", sortable: false, cell_class: "wrap"),
+    data_table.column("verified_by", "Verified", sortable: false, cell_class: "wrap"),
+    data_table.column("expires_at", "Valid until", sortable: false, cell_class: "wrap"),
     data_table.column("note", "Note", sortable: false, cell_class: "wrap"),
   ]
   live steps = preparations.map(it => it.step)
