@@ -1,6 +1,6 @@
 // Which corrections the server takes. Scenes begin on a Monday, just after 9:00.
 import tasks
-import server/scenarios { move_clock }
+import server/scenarios { kill, move_clock, start }
 import ../share/dryer { Life }
 import ../share/preparation { Report, Work }
 import ./account { signed_in }
@@ -18,10 +18,11 @@ fn history_size(site: Crew) -> Int {
   site.sam.send(Server.history.list(site.dryer, none)).entries.size
 }
 
-// Returns why Ann can't give her Filter check that time, having checked that nothing was changed.
+// Returns why its maker can't give Filter check that time, having checked that nothing was changed.
 fn refusal_of(site: Crew, at: Moment) -> Text? {
   before = (site.work(filter), history_size(site))
-  site.ann.send(site.correcting(filter, finished_at: at, note: "3.1 bar")) catch e {
+  maker = if before.0.signed.name == "Bo" { site.bo } else { site.ann }
+  maker.send(site.correcting(filter, finished_at: at, note: "3.1 bar")) catch e {
     expect (site.work(filter), history_size(site)) == before
     return e.message
   }
@@ -77,7 +78,7 @@ test "a correction can't have the work finished after its entry was made" {
   })
 }
 
-test "a time may go back past the work that the entry replaced, but not past a loading" {
+test "a time may go back past its maker's own replaced work, but not past a loading" {
   play(() => {
     site = crew.set_up_linked()
     site.prepare()
@@ -89,6 +90,36 @@ test "a time may go back past the work that the entry replaced, but not past a l
     expect refusal_of(site, monday("09:45")) is none
     expect site.status(filter) is :unverified
     expect refusal_of(site, monday("09:30")) == "The dryer has been loaded since that time."
+  })
+}
+
+const already_recorded = "This step is already recorded for that time or later."
+
+test "a time can't go back to a colleague's work that the entry replaced" {
+  play(() => {
+    site = crew.set_up_mistyped()
+    site.bo.send(site.recording(filter))
+    if each(false, true) { site.bo.send(site.recording(filter)) }
+    if each(false, true) {
+      kill()
+      start([])
+    }
+
+    for clock in ["07:30", "07:00"] { expect refusal_of(site, monday(clock)) == already_recorded }
+    site.bo.send(site.correcting(filter, note: "3.0 bar"))
+    expect refusal_of(site, monday("07:31")) is none
+    expect refusal_of(site, monday("07:30")) == already_recorded
+  })
+}
+
+test "a time may go back past a colleague's work once that's rejected" {
+  play(() => {
+    site = crew.set_up_mistyped()
+    site.ann.send(site.recording(filter))
+    expect refusal_of(site, monday("07:00")) is none
+    site.bo.send(site.rejecting(filter))
+    site.bo.send(site.recording(filter))
+    expect refusal_of(site, monday("06:30")) is none
   })
 }
 
