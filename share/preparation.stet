@@ -20,6 +20,10 @@ pub data Work {
   signed: Signature,
   wording: Wording? = none,
   first_report: Report? = none,  // what it first said, if it has been corrected
+
+  // When the last work by someone else that this replaced was finished, even through its maker's
+  // own repeats. It's none after a rejection or a loading, and in work from an earlier release.
+  colleague_finished_at: Moment? = none,
 } where finished_at <= signed.at
 
 pub fn Work.report(self) -> Report { Report { finished_at: @finished_at, note: @note } }

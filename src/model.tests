@@ -22,6 +22,7 @@ type Action =
   | record(Person, Check, HoursAgo)
   | correct(Person, Check, HoursLater)
   | mistype(Check, HoursAgo, Hours, HoursLater)  // Ann records it, and hours later corrects it.
+  | relay(Check, [Person; 3], HoursLater)  // They record it in turn, and the last corrects it.
   | verify(Person, Check)
   | reject(Person, Check)
   | load(Person)
@@ -45,6 +46,7 @@ data Entry {
   life: Int,
   is_verified: Bool = false,
   is_rejected: Bool = false,
+  replaced: List<(Person, Int)> = [],  // each maker and finish since a rejection or a loading
 }
 
 data Model {
@@ -87,6 +89,22 @@ fn Model.may_move(self, check: Check, entry: Entry, finished: Int) -> Bool {
   0 <= @now - finished < min(entry.life, @lives[Int(check)])
     and finished <= entry.made
     and @is_after_loadings(finished)
+    and (entry.replaced.last_where(it => it.0 != entry.by) is not some((_, at)) or at < finished)
+}
+
+fn Model.replaced_by_repeat(self, at: Int) -> List<(Person, Int)> {
+  entry = @entries[at] else return []
+  if entry.is_rejected { [] } else { entry.replaced + [(entry.by, entry.finished)] }
+}
+
+// Their times are an hour apart, so that a correction often lands just on one.
+fn relay_parts(check: Check, makers: [Person; 3], later: HoursLater) -> List<Action> {
+  [
+    :record(makers[0], check, 3),
+    :record(makers[1], check, 2),
+    :record(makers[2], check, 1),
+    :correct(makers[2], check, later),
+  ]
 }
 
 // Returns whether the action is allowed.
@@ -95,7 +113,8 @@ fn Model.apply(edit self, action: Action) -> Bool {
     :record(by, check, ago) => {
       finished = @now - 60 * ago
       if ago != 0 and not @may_date_back(check, finished) { return false }
-      @entries[Int(check)] = Entry { by, made: @now, finished, life: @lives[Int(check)] }
+      (life, replaced) = (@lives[Int(check)], @replaced_by_repeat(Int(check)))
+      @entries[Int(check)] = Entry { by, made: @now, finished, life, replaced }
     }
     :correct(by, check, later) => {
       entry = @entries[Int(check)] else return false
@@ -108,6 +127,9 @@ fn Model.apply(edit self, action: Action) -> Bool {
     :mistype(check, ago, hours, later) => return @apply(:record(:ann, check, ago))
       and @apply(:pass(hours))
       and @apply(:correct(:ann, check, later))
+    :relay(check, makers, later) => for part in relay_parts(check, makers, later) {
+      if not @apply(part) { return false }
+    }
     :verify(by, check) => {
       entry = @entries[Int(check)] else return false
       if entry.by == by or @status(check) is not :unverified { return false }
@@ -128,6 +150,7 @@ fn Model.apply(edit self, action: Action) -> Bool {
           instant,
           life,
           is_verified: true,
+          replaced: @replaced_by_repeat(at),
         }
       }
     }
@@ -178,6 +201,8 @@ fn perform(site: Crew, action: Action, now: Int) -> Bool {
         parts: [Action] = [:record(:ann, check, ago), :pass(hours), :correct(:ann, check, later)]
         return parts.all(part => perform(site, part, now))
       }
+      :relay(check, makers, later) =>
+        return relay_parts(check, makers, later).all(part => perform(site, part, now))
       :verify(by, check) => people[Int(by)].send(site.verifying(title(check)))
       :reject(by, check) => people[Int(by)].send(site.rejecting(title(check)))
       :complete_both => for step in site.steps().sorted_by(it => it.details.follows.size) {

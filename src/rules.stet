@@ -31,11 +31,22 @@ fn is_by_caller(signature: Signature, db: State, tx: Tx) -> Bool {
 // Whether the work is the entry that was already there, though it may have been corrected.
 fn is_same_entry(was: Completion?, work: Work) -> Bool {
   earlier = was?.work else return false
-  Work { attempt, finished_at: _, life, note: _, signed, wording, first_report: _ } = work
+  Work {
+    attempt,
+    finished_at: _,
+    life,
+    note: _,
+    signed,
+    wording,
+    first_report: _,
+    colleague_finished_at,
+  } = work
+
   attempt == earlier.attempt
     and life == earlier.life
     and signed == earlier.signed
     and wording == earlier.wording
+    and colleague_finished_at == earlier.colleague_finished_at
 }
 
 fn is_correction(was: Completion?, work: Work) -> Bool {
@@ -169,6 +180,29 @@ pub fn repeats_are_later(before: State, after: State, tx: Tx) -> Bool {
     if is_same_entry(was, work) { return true }
     is_later = work.finished_at == tx.now or work.finished_at > earlier.work.finished_at
     work.attempt == earlier.work.attempt + 1 and (is_later or earlier.review is :rejected(_))
+  })
+}
+
+// A repeat overwrites its completion, so the new entry has to carry what the next rule needs.
+pub fn repeats_keep_colleagues_finish(before: State, after: State) -> Bool {
+  after.completions.all_changes(before.completions, (_, was, changed) => {
+    work = changed?.work else return true
+    if is_same_entry(was, work) { return true }
+    work.colleague_finished_at == match was {
+      some(earlier) if earlier.review is :rejected(_) => none
+      some(earlier) if earlier.work.signed.user_id != work.signed.user_id =>
+        some(earlier.work.finished_at)
+      else => was?.work.colleague_finished_at
+    }
+  })
+}
+
+// Otherwise a colleague's work could be passed off as one's own, for them to verify.
+pub fn corrections_stay_after_colleagues(before: State, after: State) -> Bool {
+  after.completions.all_changes(before.completions, (_, was, changed) => {
+    work = changed?.work else return true
+    if not is_correction(was, work) or keeps_its_time(was, work) { return true }
+    work.colleague_finished_at is not some(replaced) or work.finished_at > replaced
   })
 }
 

@@ -150,6 +150,18 @@ pub State is saved_state.Stored {
     )
     proved require kept_order
 
+    kept_colleagues_finish = tx.keeps_rule(
+      "an entry keeps the time of the colleague's unrejected work that it replaced",
+      rules.repeats_keep_colleagues_finish(before, after),
+    )
+    proved require kept_colleagues_finish
+
+    kept_after_colleagues = tx.keeps_rule(
+      "no correction moves an entry back to a colleague's unrejected work that it replaced",
+      rules.corrections_stay_after_colleagues(before, after),
+    )
+    proved require kept_after_colleagues
+
     kept_reviews = tx.keeps_rule(
       "a verification is never replaced, except by a rejection or a repeat",
       rules.reviews_only_go_forward(before, after),

@@ -13,7 +13,16 @@ fn signed(name: Str, at: Moment = now) -> Signature { Signature { user_id: name,
 // Work that's done now is a repeat of the sample's.
 fn work_by(name: Str, at: Moment = now) -> Work {
   attempt = if at < now { 1 } else { 2 }
-  Work { attempt, finished_at: at, life, note: "", signed: signed(name, at: at), wording }
+  colleague_finished_at = if name == "ann" { none } else { some(now - 1h) }
+  Work {
+    attempt,
+    finished_at: at,
+    life,
+    note: "",
+    signed: signed(name, at: at),
+    wording,
+    colleague_finished_at,
+  }
 }
 
 // Ann did all three steps an hour ago. One is verified, one is pending and one was rejected.
@@ -235,7 +244,8 @@ test "a repeat is the next attempt, and is later than any unrejected work that i
 
   expect rule_against("bo", step, later, :pending) is none
   expect rule_against("bo", step, same, :pending) == rule
-  expect rule_against("bo", "rejected", same, :pending) is none
+  expect rule_against("bo", "rejected", Work { ..same, colleague_finished_at: none }, :pending)
+    is none
   expect rule_against("bo", step, Work { ..later, attempt: each(1, 3) }, :pending) == rule
 }
 
@@ -307,6 +317,7 @@ test "a correction changes nothing but the time and the note" {
     Work { ..corrected(), attempt: 2 },
     Work { ..corrected(), life: Life { amount: 5 } },
     Work { ..corrected(), wording: none },
+    Work { ..corrected(), colleague_finished_at: now - 3h },
     Work { ..corrected(), signed: signed("ann", at: now - 2h) },
     Work { ..corrected(), signed: signed("bo", at: now - 1h) },
   )
@@ -350,6 +361,44 @@ test "a corrected time is held to the work's life and to loadings, unless it's l
   loaded.loadings = with_loadings(dated).loadings
   expect rule_against_correcting(loaded, corrected()) == rule
   expect rule_against_correcting(loaded, note_only) is none
+}
+
+// Ann's pending work has replaced a colleague's, which was finished then.
+fn after_colleague(colleague_finished_at: Moment) -> State {
+  var sample = sample_state()
+  work = Work { ..work_by("ann", at: now - 1h), colleague_finished_at }
+  sample.completions.put(("lyo", "pending"), Completion { work })
+  sample
+}
+
+test "an entry keeps the time of the colleague's unrejected work that it replaced" {
+  rule = "an entry keeps the time of the colleague's unrejected work that it replaced"
+  (name, step, right) = each(
+    ("bo", "pending", some(now - 1h)),
+    ("bo", "verified", some(now - 1h)),
+    ("bo", "rejected", none),
+    ("ann", "pending", some(now - 2h)),
+    ("ann", "verified", none),
+  )
+
+  for colleague_finished_at in [none, some(now - 1h), some(now - 2h)] {
+    completion = Completion { work: Work { ..work_by(name), colleague_finished_at } }
+    before = after_colleague(now - 2h)
+    expect broken_rule(name, before: before, db => db.completions.put(("lyo", step), completion))
+      == if colleague_finished_at == right { none } else { some(rule) }
+  }
+}
+
+test "no correction moves an entry back to a colleague's unrejected work that it replaced" {
+  rule = "no correction moves an entry back to a colleague's unrejected work that it replaced"
+  lead = each(1ms, 0ms, -1ms)
+  work = Work { ..corrected(finished_at: now - 2h + lead), colleague_finished_at: now - 2h }
+  expect rule_against_correcting(after_colleague(now - 2h), work)
+    == if lead > 0ms { none } else { some(rule) }
+
+  // Once the clock has been set back, an entry can be the earlier of the two from the start.
+  note_only = Work { ..corrected(finished_at: now - 1h), colleague_finished_at: now }
+  expect rule_against_correcting(after_colleague(now), note_only) is none
 }
 
 // Returns the rule that stops Ann from correcting her work, with this line in the history.

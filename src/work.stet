@@ -47,10 +47,18 @@ export mutation record(
     signed: db.signature(tx),
     wording,
     first_report: none,
+    colleague_finished_at: colleagues_finish(current, tx.user_id),
   }
 
   db.completions.put((dryer_id, step_id), Completion { work })
   db.add_to_history(edit tx, dryer_id, :recorded(current.step.details.name, work))
+}
+
+// Returns when the colleague's work that this person's new entry would replace was finished.
+fn colleagues_finish(current: Preparation, user_id: Str) -> Moment? {
+  Completion { work, review } = try current.completion
+  if review is :rejected(_) { return none }
+  if work.signed.user_id == user_id { work.colleague_finished_at } else { work.finished_at }
 }
 
 fn check_finish(current: Preparation, at: Moment, now: Moment) {
