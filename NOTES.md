@@ -1,7 +1,7 @@
 # Notes
 
 ## Open questions
-- **May a correction put the finishing time after the moment that the entry was made?** The ticket lets the time move either way, and keeps the entry's moment. But work can't be recorded before it's finished, so for now an entry made at 9:00 can't be corrected to 9:05. The operator is told to repeat the step, which lists no rejection.
+- **If someone repeats their own entry from an earlier release, should the repeat be held to a colleague's work that the old entry replaced?** The old entry didn't save that work's time, and may itself be corrected past it. So for now its maker's repeats may be too, until someone else records the step.
 
 ## Rules that always hold
 ### Who may see and do what
@@ -27,6 +27,7 @@
 - Only whoever made an entry can correct it, and never once it's verified or rejected.
 - A verification is for the very time and note that the verifier saw.
 - A correction changes only the finishing time and the note. It's the same entry, made by the same person at the same moment, and it keeps the time and note that it first had.
+- No correction moves an entry back to or before a colleague's unrejected work that it replaced.
 
 ### Links
 - A step only follows steps of its own checklist, and never itself, even through others. So a step that another must follow can't be removed.
@@ -40,6 +41,7 @@
 - A loading is recorded only if every step was finished later than each step that it must follow, judged at the same moment.
 - A dryer with an empty checklist can't be loaded.
 - A loading ends its plan and uses up its preparations, and work from before it can't count toward the next one.
+- A loading's record shows all that was signed for, on paper and on screen.
 - A loading's record and a dryer's history are never changed or removed.
 - Every change to a dryer is in its history.
 - Every rejection, and every removal of a step or a link, before a dryer's latest loading is on exactly one record: that of the first loading after it.
@@ -51,7 +53,8 @@
 - An operator may give an earlier finishing time, and the verifier and the loading's record then show when it was entered. It's refused if the work would already have expired, or if it's no later than the unrejected work that it replaces.
 - Anyone may reject work, with a reason, even their own, or after it's verified or has expired. That's also how a wrong entry is put right once it's verified, or by someone else.
 - "Correct" is offered to whoever made an unverified, unrejected entry, even if it's expired, out of sequence or dated in the future. Life, sequence and advice then go by the new time.
-- A corrected time may be earlier or later, even before the work that the entry replaced. It's refused if it hasn't come yet, if the work would already have expired, if it's after the entry was made, or if the dryer has been loaded since. The entry keeps the life that it was recorded with.
+- A corrected time may be earlier or later, even before its maker's own replaced work. It's refused if it hasn't come yet, if the work would already have expired, if it's after the entry was made, or if the dryer has been loaded since. The entry keeps the life that it was recorded with.
+- A corrected time has to be later than the last entry by someone else that this one replaced, directly or through its maker's own repeats, even if that had expired. Otherwise it's refused with "This step is already recorded for that time or later." A rejection or a loading since then lifts that, and an entry from a release that didn't save that time isn't held to it.
 - A time that's left alone, or changed and changed back before saving, isn't judged again, and keeps its seconds. So the note of expired work can be corrected, and the work stays expired. Saving with nothing changed does nothing.
 - The board, the dialogs for verifying and rejecting, and the loading's record mark an entry "Corrected", even if it was changed back. All but the board give its first time and note. A repeat starts unmarked.
 - Each correction is a line in the history, with the old and new values. It isn't under "Rejections and removals".
@@ -84,5 +87,6 @@
 - Accounts that already share a name keep working, and an admin who's added by the server's settings may have any name.
 - The app tells people apart by their accounts, so it can't stop a supervisor who invites a second address of their own, under another name, from verifying their own work. Invitations and roles aren't in any history.
 - A signature doesn't ask for the password, so on a shared terminal people have to sign out.
+- Long text wraps, even inside a word. Every name, batch, procedure, note and reason can be read in full on the record, in the history, and in the dialogs for verifying and loading. None makes a screen or a dialog wider than a phone.
 - The board goes by the server's clock. Offline, it counts on from the last time that it was told. Setting the device's clock back doesn't stop that, but setting it forward looks like sleep, so steps are shown to expire early until it reconnects.
 - Times are shown and entered in the device's time zone. When summer time ends, a time in the hour that comes twice is taken as the first.

@@ -36,6 +36,7 @@ These also hold for any call that's added later.
 - Only whoever made an entry changes its time or its note, and never once it's verified or rejected. It stays unverified, with the same signature, life, step name and procedure.
 - A corrected entry keeps its first time and note beside the present ones. No other entry is marked that way.
 - No correction moves work into the future, to a time from which it would have expired, or back past a loading. The note of expired work can still be corrected.
+- No correction moves an entry back to or before the last unrejected work by someone else that it replaced, directly or through its maker's own repeats. This doesn't cover work that was replaced under an earlier release.
 
 Anyone may replace an entry by repeating its step. After a rejection or a correction, the new entry can have the same finishing time as the old, so it doesn't show that the work was done again.
 
@@ -56,7 +57,7 @@ These are in share/ and src/. That the rest of the app uses them rightly is only
 - The check before a loading passes whenever there are steps, and all are verified, unexpired and in sequence. The check before a verification passes for any colleague while the work is unverified, unexpired and in sequence.
 - A verification is only taken for the very entry, time and note that the verifier's page sent. That the page sends what they saw, and stops their press if that has changed, is only tested.
 - A correction that's taken saves the time and note that were sent. One that changes neither saves nothing.
-- The check on who may correct passes exactly for the maker of an entry that's neither verified nor rejected. The check on a corrected time passes exactly if that time has come, leaves the work unexpired and is no later than the entry was made. A time from before a loading is refused separately.
+- The check on who may correct passes exactly for the maker of an entry that's neither verified nor rejected. The check on a corrected time passes exactly if that time has come, leaves the work unexpired, is no later than the entry was made, and is later than the colleague's work that it replaced. A time from before a loading is refused separately.
 - Unrejected work is in sequence exactly when each step that it must follow has unrejected work that was finished strictly earlier, and is itself in sequence.
 
 **Rejections and removals**
@@ -95,6 +96,7 @@ The hints on when to start, the bars, and the warning that a step doesn't last l
 - That an invitation under a free name is taken, and that one that's refused sends no mail.
 - That earlier releases' data opens, with its shared names, no links and no corrections, and that its records get their lists. src/earlier_data/ and src/data_before_links/ have samples.
 - That no two dryers, or steps of one dryer, have the same name.
+- That the longest texts are whole on a record and in the dialogs for verifying and loading, and fit a phone. Paper is tested by its styles and its width, and not split into sheets.
 - The figures, lists and bars on the screens, and the hints on when to start.
 - Out-of-date screens, people acting at once, lost replies, crashes and restarts.
 - That the board offers a correction, a verification or a rejection just when the server would take it, and that nobody records a step under a wording that their screen hasn't shown.

@@ -70,9 +70,12 @@ fn check_finish(current: Preparation, at: Moment, now: Moment) {
         or at > done.work.finished_at))
 
   check_alive(at, current.step.details.life.duration(), now)
+  check_later(at, current.span()?.from)
+}
 
-  // Otherwise a colleague could enter the same work again, for whoever did it to verify.
-  if current.span() is some(earlier) and at <= earlier.from {
+// Otherwise a colleague could enter the same work again, for whoever did it to verify.
+fn check_later(at: Moment, replaced: Moment?) {
+  if replaced is some(earlier) and at <= earlier {
     fail calls.invalid(
       "This step is already recorded for that time or later.",
       field: "finished_at",
@@ -137,9 +140,11 @@ fn check_corrected_finish(step: Step, work: Work, at: Moment, now: Moment) {
   claim succeeds
     == (at <= now < at + work.life.duration()
       and now < at + step.details.life.duration()
-      and at <= work.signed.at)
+      and at <= work.signed.at
+      and (work.colleague_finished_at is not some(replaced) or at > replaced))
 
   check_alive(at, min(work.life.duration(), step.details.life.duration()), now)
+  check_later(at, work.colleague_finished_at)
 
   // The entry keeps its moment, and work can't be recorded before it's finished.
   if at > work.signed.at {
