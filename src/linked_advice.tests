@@ -60,7 +60,7 @@ test "a slip that costs a step its life marks the steps that follow it too" {
     expect tab.count(css(".track .short")) == 4
       and tab.texts(css(".legend li"))[1] == "Has to be repeated"
     expect tab.is_visible(
-      "Possible between today 4:00 PM and tomorrow 12:00 AM, if steps are done as advised"
+      "Possible between today 5:30 PM and tomorrow 12:00 AM, if steps are done as advised"
     )
   })
 }
@@ -138,8 +138,61 @@ test "while the board warns that the work can't be finished in time, there's no 
     expect warnings(board) == ["{not_before("3:30 PM")} That means repeating Filter check too."]
     board.type(slider, "8")
     expect captions(board)
-      == ["Possible between today 12:00 PM and today 8:00 PM, if steps are done as advised"]
+      == ["Possible between today 3:30 PM and today 8:00 PM, if steps are done as advised"]
     expect warnings(board).is_empty() and board.count(css(".track .possible")) == 1
+  })
+}
+
+fn possible(from: Str, until: Str) -> Text {
+  "Possible between {from} and {until}, if steps are done as advised"
+}
+
+test "the forecast begins when the chain could be finished, and ends when its first step expires" {
+  play(() => {
+    site = crew.set_up_linked()
+    set_life(site, "Clean", Life { amount: 8 })
+    set_life(site, "Filter check", Life { amount: 24 })
+    board = site.open_board(site.ann)
+    board.type(slider, "11")
+    expect captions(board) == [possible("today 6:30 PM", "today 9:30 PM")]
+
+    move_plan(site, monday("20:00"))
+    for tab in [site.open_board(site.ann), site.bo.open_tab("/")] {
+      expect captions(tab) == [possible("today 6:30 PM", "today 9:30 PM")]
+
+      // The axis runs for 24 hours from 5:00.
+      expect tab.attribute(css(".track .possible"), "style") == "left: 56.25%; width: 12.5%;"
+    }
+
+    set_life(site, "Clean", Life { amount: 72 })
+    set_life(site, "Filter check", Life { amount: 4 })
+    expect captions(site.bo.open_tab("/")) == [possible("today 5:30 PM", "tomorrow 12:00 AM")]
+  })
+}
+
+test "the forecast doesn't wait for a chain that keeps its work" {
+  play(() => {
+    site = crew.set_up_linked()
+    site.prepare()
+    board = site.open_board(site.ann)
+    board.type(slider, "8")
+    expect captions(board).last() == possible("today 12:00 PM", "today 8:00 PM")
+  })
+}
+
+test "with no links, the forecast still waits for the time that a step takes" {
+  play(() => {
+    site = crew.set_up()
+    _ = site.plan("12:00")
+    (other, forecast) = each(
+      ("Filter check", possible("today 10:30 AM", "today 8:00 PM")),
+      ("Leak test", possible("now", "today 4:00 PM")),
+    )
+
+    for name in ["Cleaning", other] { site.sam.send(site.removing(name)) }
+    for tab in [site.open_board(site.ann), site.bo.open_tab("/")] {
+      expect captions(tab) == [forecast]
+    }
   })
 }
 
