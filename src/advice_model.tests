@@ -163,7 +163,24 @@ test "sequence and advice are as a plain model has them" (
   }
 }
 
-// This doesn't use the model's advice, so it would notice if that were wrong too.
+// Returns the work once each marked step has been started at one end of its hint. Even a step that
+// takes no time has to be finished an instant after the one before it, so each hint needs 5 ms.
+fn Model.following(self, starts: Map<Text, Start>, is_early: Bool) -> List<Preparation> {
+  var work = places.map(it => @preparation(it))
+  for at in places {
+    start = starts.get("{at}") else continue
+    expect hour(0) <= start.earliest <= start.latest
+
+    instants = 1ms * (@depth(at) + 1)
+    begun = min(if is_early { start.earliest } else { start.latest }, start.latest - 5ms) + instants
+    expect start.earliest <= begun <= start.latest
+    work[at] = @done(at, begun + 1h * @steps[at].takes)
+  }
+
+  work
+}
+
+// These don't use the model's advice, so they would notice if that were wrong too.
 test "whoever starts each step at either end of its hint has the dryer ready in time" (
   steps: [Drawn; 5],
   wanted: Links,
@@ -171,23 +188,31 @@ test "whoever starts each step at either end of its hint has the dryer ready in 
   is_early: Bool,
 ) {
   model = linked(steps, wanted)
-  var work = places.map(it => model.preparation(it))
-  all = sequence.standings(work)
+  all = sequence.standings(places.map(it => model.preparation(it)))
+  loading = advice.soonest_loading(all, hour(0), hour(ahead)) + 5ms
+  if not advice.too_short_lived(all, hour(0), loading).is_empty() { return }
 
-  // Even a step that takes no time has to be finished an instant after the one before it.
+  work = model.following(advice.starts(all, hour(0), loading), is_early)
+  expect readiness.is_ready_at(work, loading)
+}
+
+test "the forecast is just the time in which following the hints can have the dryer ready" (
+  steps: [Drawn; 5],
+  wanted: Links,
+  ahead: Hours,
+) {
+  model = linked(steps, wanted)
+  all = sequence.standings(places.map(it => model.preparation(it)))
   loading = advice.soonest_loading(all, hour(0), hour(ahead)) + 5ms
   if not advice.too_short_lived(all, hour(0), loading).is_empty() { return }
 
   starts = advice.starts(all, hour(0), loading)
-  for at in places {
-    start = starts.get("{at}") else continue
-    expect hour(0) <= start.earliest <= start.latest
+  outcomes = [model.following(starts, true), model.following(starts, false)]
+  forecast = advice.possible_window(all, hour(0), loading)
+  expect forecast.has(loading)
 
-    instants = 1ms * (model.depth(at) + 1)
-    begun = min(if is_early { start.earliest } else { start.latest }, start.latest - 5ms) + instants
-    expect start.earliest <= begun <= start.latest
-    work[at] = model.done(at, begun + 1h * steps[at].takes)
+  // Everything happens within instants of the hour, so the half hours tell the whole story.
+  for at in List.filled_by(48, hours => hour(hours) + 30m) {
+    expect forecast.has(at) == outcomes.any(work => readiness.is_ready_at(work, at))
   }
-
-  expect readiness.is_ready_at(work, loading)
 }
