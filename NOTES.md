@@ -36,6 +36,9 @@
 - Once the marked steps are done in sequence and as advised, and everything is verified, the dryer is ready at the loading.
 - None of this affects a checklist that has no links.
 
+### The forecast
+- It promises only time that following the advice can give, with links or without, and it includes the loading.
+
 ### Loading
 - Loading is recorded only while every step on the checklist is verified and unexpired, judged at the moment the button is pressed.
 - A loading is recorded only if every step was finished later than each step that it must follow, judged at the same moment.
@@ -78,6 +81,7 @@
 - A step is marked to be done if its work isn't alive both now and at the loading, is out of sequence, or follows a marked step. Its advice names the marked steps that it directly follows, and the list of dryers puts it after them. On a checklist with links, the legend calls a marked step's bar "Has to be repeated", since it may well outlast the loading.
 - Hints on when to start assume that linked steps are done in turn and others side by side, and that none is under way. They leave no time for verifying. A step with no duration takes no time, and has no hint.
 - A step's earliest start waits for the earliest finish of each marked step that it follows. Its latest start, and the end of its "When to finish it" bar, leave time for the longest chain after it. If the earliest is after the latest, the hint says that loading would be delayed.
+- The forecast and its bar begin when the last marked step would be finished, if each were started at its earliest start. They end at the first expiry, if each marked step were finished as late as the chain after it allows, and the others kept their work.
 - The warning that work can't be finished in time goes by the longest chain of marked steps, and counts steps that expire meanwhile. If that calls for a step whose life is no longer than the longest chain after it, the app says so of each such step, in place of that warning, every hint on starting and the forecast.
 - While the board gives that warning, it and the list of dryers have no forecast or bar for it. They say "Not before today 3:30 PM, unless the work is under way", with the warning's time.
 - Editing a step's name or procedure keeps its work. The board, the verifier and the loading's record then show what it was done as. Work from a release that didn't save this is shown under its step's wording.

@@ -68,7 +68,8 @@ These are in share/ and src/. That the rest of the app uses them rightly is only
 - A step is marked to be done unless it has unrejected work that's unexpired both now and at the loading, is in sequence, and follows no marked step. One that isn't marked will count at the loading, once a colleague has verified it.
 - A verified repeat that's finished by the loading is unexpired then exactly if it was finished after its advised time. At that very time is too early.
 - If each marked step is finished in sequence, after its advised time and by the loading, the others keep their work, and everything is verified, the dryer is ready at the loading.
-- The forecast ("Possible between…") is the time from now on in which every unmarked step is unexpired, and every marked one could be if it's finished as advised. It includes the loading. **It ignores how long steps take, so it can begin before the work could be finished.**
+- The forecast ("Possible between…") begins when the last marked step would be finished, if each were started as early as is useful, from now on and after those that it follows. It ends at the first expiry, if each were finished as late as the chain after it allows, and the others kept their work.
+- Unless the work is too late or no time will do, the forecast includes the loading. For any time in it, the marked steps can be done in turn from now on, so that every step is finished and unexpired then. As in the hints, that leaves no time for verifying, or for the instant by which work has to be after its advised time and after the work that it follows.
 - The time to allow after a step is what the longest chain of steps that follow it takes.
 - The "Not before" time is the first, from the loading on, by which each step that would be marked for that time could be finished if it were started now, and the chain after it too. The work is found to be too late exactly when that's after the loading. It allows no time for verifying.
 - With no links, sequence stops no loading, each step's status and mark go by its own work, and no time is allowed after it.
@@ -89,7 +90,7 @@ The hints on when to start, the bars, and the warning that a step doesn't last l
 - Signing in, who may call what, and that an operator can't learn an email address.
 - That whole calls are taken when they should be. src/model.tests compares the server with a plain model on generated work.
 - That records and the loading's dialog show those lists of rejections and removals, and that a verifier is warned of just their step's. src/setbacks_model.tests compares them with a plain model on generated histories.
-- Which steps are named as at fault, as waited for, or as spoiled by a repeat, when to start each, when no time will do, and that links with no circle are taken. src/advice_model.tests compares those with a plain model on generated checklists, and follows the hints to a ready dryer.
+- Which steps are named as at fault, as waited for, or as spoiled by a repeat, when to start each, when no time will do, and that links with no circle are taken. src/advice_model.tests compares those with a plain model on generated checklists, follows the hints to a ready dryer, and compares when it's ready with the forecast.
 - That a corrected entry is marked on the board, for its verifier and on the record, and that a time that's left alone keeps its seconds.
 - That "Not before" takes the forecast's place while the work can't be finished in time.
 - That links survive renaming, moving and copying, and that the checklist, the history and records show them.

@@ -171,6 +171,14 @@ spec fn is_joint_span(found: Span?, preparation: Preparation, spans: Map<Text, S
 
 // Returns all of a checklist's steps, with each after those that it must follow.
 pub fn in_turn(all: [Standing]) -> List<Standing> {
+  claim every it in all { result.has(it) }
+  claim every it in result { all.has(it) }
+  claim every i in 0..result.size {
+    every id in result[i].step().details.follows {
+      any j in 0..i { result[j].step().id == id }
+    }
+  }
+
   order = links.in_turn(all.map(it => it.step())) else panic("the store only saves sound links")
   order.map(at => all[at])
 }
