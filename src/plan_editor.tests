@@ -1,0 +1,79 @@
+// The dialog in which a supervisor changes the plan. Scenes begin on a Monday, just after 9:00.
+import calls { Edit }
+import test_tabs { BrowserTab, css }
+import server/scenarios { TestClient, move_clock, wait }
+import ../share/plan { Plan }
+import ./crew { Crew, monday }
+import ./history
+import ./main { play }
+import ./people { invited }
+import ./plans
+
+with scenarios, test_tabs
+
+// Opens Sam's dialog, with the slider at that stop. 4 is an hour later, and 8 is four hours.
+fn make_it_the_plan(site: Crew, stop: Int) -> BrowserTab {
+  tab = site.open_board(site.sam)
+  tab.type("What if loading slips?", "{stop}")
+  tab.click("Make this the plan")
+  tab
+}
+
+fn change_plan(site: Crew, supervisor: TestClient, change: fn(edit Plan)) {
+  was = site.board().plan else panic("nothing is planned")
+  var plan = copy was
+  change(edit plan)
+  _ = supervisor.send(Server.plans.change(site.dryer, Edit.of(was, plan)))
+}
+
+fn latest_reason(site: Crew) -> Text? {
+  lines = site.sam.send(Server.history.list(site.dryer, none)).entries
+  if lines[0].happening is :plan_changed(_, _, reason) { reason } else { none }
+}
+
+test "a slip and its reason are saved beside a colleague's change of the batch" {
+  play(() => {
+    site = crew.set_up_linked()
+    sue = invited("Sue", :supervisor).0
+    sam = make_it_the_plan(site, 8)
+    sam.type("Reason", "QA hold")
+    change_plan(site, sue, plan => { plan.batch = "B-1042" })
+    wait(3s)
+    expect sam.value("Loading time") == "2027-03-01T16:00"
+    sam.click("Save")
+    expect sam.value("Batch") == "B-1042" and sam.value("Loading time") == "2027-03-01T16:00"
+    sam.click("Save")
+    expect site.board().plan == Plan { batch: "B-1042", at: monday("16:00") }
+    expect latest_reason(site) == "QA hold"
+  })
+}
+
+test "a slip is stopped if a colleague has moved the loading, and can still be kept" {
+  play(() => {
+    site = crew.set_up_linked()
+    sue = invited("Sue", :supervisor).0
+    sam = make_it_the_plan(site, 8)
+    sam.type("Reason", "QA hold")
+    change_plan(site, sue, plan => { plan.at = monday("13:00") })
+    wait(3s)
+    expect sam.value("Loading time") == "2027-03-01T16:00"
+    sam.click("Save")
+    expect site.board().plan?.at == monday("13:00")
+    expect sam.has_text(css("dialog"), "This changed while you were editing.")
+    sam.click("Keep mine")
+    sam.click("Save")
+    expect site.board().plan?.at == monday("16:00") and latest_reason(site) == "QA hold"
+  })
+}
+
+test "a slip stays as it is when the planned time passes" {
+  play(() => {
+    site = crew.set_up_linked()
+    move_clock(monday("11:59") - site.board().now)
+    sam = make_it_the_plan(site, 4)
+    wait(2m)
+    expect sam.value("Loading time") == "2027-03-01T13:00"
+    sam.click("Save")
+    expect site.board().plan?.at == monday("13:00")
+  })
+}
