@@ -77,3 +77,49 @@ test "a slip stays as it is when the planned time passes" {
     expect site.board().plan?.at == monday("13:00")
   })
 }
+
+// None of these moves is to the time in Sam's dialog, or back to where the plan began.
+type Meanwhile = new_batch | move_on | half_hour | lose_touch
+type Meanwhiles = List<Meanwhile> where it.size <= 4
+
+test "whatever happens meanwhile, the dialog closes only by saving the time that it opened with" (
+  events: Meanwhiles,
+  is_overdue: Bool,
+  has_reason: Bool,
+) {
+  set_time_limit(2m)
+  play(() => {
+    site = crew.set_up_linked()
+    sue = invited("Sue", :supervisor).0
+    move_clock(monday(if is_overdue { "12:05" } else { "11:50" }) - site.board().now)
+    (clock, reason) =
+      (if is_overdue { "16:15" } else { "16:00" }, if has_reason { "QA hold" } else { "" })
+    sam = make_it_the_plan(site, 8)
+    if has_reason { sam.type("Reason", reason) }
+    for i, event in events {
+      match event {
+        :new_batch => change_plan(site, sue, plan => { plan.batch = "B-{i}" })
+        :move_on => change_plan(site, sue, plan => { plan.at = monday("17:00") + 1h * i })
+        :half_hour => move_clock(30m)
+        :lose_touch => sam.set_network(:offline, optional: true)
+      }
+
+      wait(6s)
+      expect sam.value("Loading time") == "2027-03-01T{clock}"
+    }
+
+    theirs = site.board().plan else panic("nothing is planned")
+    sam.set_network(:ok)
+    sam.click("Save")
+    wait(3s)
+    if events.has(:move_on) {
+      expect site.board().plan == theirs
+      sam.click("Keep mine")
+    }
+
+    if sam.count(css("dialog")) > 0 { sam.click("Save") }
+    expect sam.count(css("dialog")) == 0
+    expect site.board().plan == Plan { batch: theirs.batch, at: monday(clock) }
+    expect latest_reason(site) == reason
+  })
+}
