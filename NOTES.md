@@ -74,6 +74,7 @@
 - Once the planned time has passed, the advice is for loading now.
 - Steps belong to the dryer. They can be done with nothing planned, and they outlast a plan that's changed or called off.
 - The slider only changes your own screen, until a supervisor makes its time the plan.
+- "Make this the plan" opens with the slider's time, which then counts as typed, whatever the clock or the slider does. A colleague's change stops the next press, to show it, and the time and the reason are kept. If they moved the loading, the supervisor chooses which time to keep. Like any typed time, it's no longer a change once a colleague saves that very time, so it follows if they then move the loading again.
 - A supervisor ticks what a step "Must follow" when adding or editing it. A circle is refused with "That would make a step follow itself." Links survive renaming, moving and copying. They're shown in the checklist's order, and the history and a record keep the names that it had then.
 - Sequence is judged from the entries and links as they stand, so correcting either can make work count again, with its verification.
 - Work that isn't in sequence shows "Out of sequence", and names the steps at fault among those that it directly follows, unless it's rejected, expired or dated in the future. It counts as "to repeat", and is in no window of "valid together".

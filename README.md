@@ -99,6 +99,7 @@ The hints on when to start, the bars, and the warning that a step doesn't last l
 - That no two dryers, or steps of one dryer, have the same name.
 - That the longest texts are whole on a record and in the dialogs for verifying and loading, and fit a phone. Paper is tested by its styles and its width, and not split into sheets.
 - The figures, lists and bars on the screens, and the hints on when to start.
+- That "Make this the plan" keeps its time and reason. src/plan_editor.tests draws what happens while it's open.
 - Out-of-date screens, people acting at once, lost replies, crashes and restarts.
 - That the board offers a correction, a verification or a rejection just when the server would take it, and that nobody records a step under a wording that their screen hasn't shown.
 - A server whose clock is set back, and a device whose clock is wrong or is changed while the board is open.

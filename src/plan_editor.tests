@@ -123,3 +123,28 @@ test "whatever happens meanwhile, the dialog closes only by saving the time that
     expect latest_reason(site) == reason
   })
 }
+
+test "a slip that's given up doesn't come back in a later dialog" {
+  play(() => {
+    site = crew.set_up_linked()
+    sam = make_it_the_plan(site, 8)
+    if each(false, true) { sam.reload() } else { sam.click("Cancel") }
+    sam.click("Change")
+    expect sam.value("Loading time") == "2027-03-01T12:00"
+    sam.click("Cancel")
+    sam.type("What if loading slips?", "4")
+    sam.click("Make this the plan")
+    expect sam.value("Loading time") == "2027-03-01T13:00"
+  })
+}
+
+test "a time that a supervisor hasn't touched follows a colleague's move" {
+  play(() => {
+    site = crew.set_up_linked()
+    sam = site.open_board(site.sam)
+    sam.click("Change")
+    change_plan(site, invited("Sue", :supervisor).0, plan => { plan.at = monday("13:00") })
+    wait(3s)
+    expect sam.value("Loading time") == "2027-03-01T13:00"
+  })
+}

@@ -58,12 +58,7 @@ view PlanButtons(dryer_id: Str, plan: Plan) {
   <button class="small end" on.click={@is_changing = true}>"Change"</button>
   <button class="small ghost" on.click={@is_canceling = true}>"Call off"</button>
   if @is_changing {
-    <PlanEditor
-      dryer_id={dryer_id}
-      plan={plan}
-      suggested={plan.at}
-      on.close={@is_changing = false}
-    />
+    <PlanEditor dryer_id={dryer_id} plan={plan} on.close={@is_changing = false}/>
   }
   if @is_canceling {
     <CancelDialog dryer_id={dryer_id} plan={plan} on.close={@is_canceling = false}/>
@@ -86,8 +81,15 @@ view NewPlanDialog(dryer_id: Str, on.close) {
   </FormDialog>
 }
 
-pub view PlanEditor(dryer_id: Str, plan: Plan, suggested: Moment, on.close) {
-  var draft = Draft.of(plan).preset((edit new) => new.at.set(suggested))
+pub view PlanEditor(dryer_id: Str, plan: Plan, suggested: Moment? = none, on.close) {
+  var draft = Draft.of(plan)
+
+  // This counts as typing. A preset would go on following the slider, which the clock moves and a colleague's change resets.
+  task enter_suggestion {
+    at = suggested else return
+    await next_draw()  // The form starts its draft afresh as it appears.
+    @draft.at.set(at)
+  }
 
   <FormDialog title="Change the plan" on.close={on.close()}>
     <form
