@@ -94,4 +94,4 @@
 - A signature doesn't ask for the password, so on a shared terminal people have to sign out.
 - Long text wraps, even inside a word. Every name, batch, procedure, note and reason can be read in full on the record, in the history, and in the dialogs for verifying and loading. None makes a screen or a dialog wider than a phone.
 - The board goes by the server's clock. Offline, it counts on from the last time that it was told. Setting the device's clock back doesn't stop that, but setting it forward looks like sleep, so steps are shown to expire early until it reconnects.
-- Times are shown and entered in the device's time zone. When summer time ends, a time in the hour that comes twice is taken as the first.
+- Times are shown and entered in the device's time zone. When summer time ends, a time in the hour that comes twice is taken as the first. But a finishing time or a loading time that's changed and changed back stays exactly as it was. In "Make this the plan", that's so of the slider's time, and otherwise of the planned one.

@@ -91,7 +91,7 @@ The hints on when to start, the bars, and the warning that a step doesn't last l
 - That whole calls are taken when they should be. src/model.tests compares the server with a plain model on generated work.
 - That records and the loading's dialog show those lists of rejections and removals, and that a verifier is warned of just their step's. src/setbacks_model.tests compares them with a plain model on generated histories.
 - Which steps are named as at fault, as waited for, or as spoiled by a repeat, when to start each, when no time will do, and that links with no circle are taken. src/advice_model.tests compares those with a plain model on generated checklists, follows the hints to a ready dryer, and compares when it's ready with the forecast.
-- That a corrected entry is marked on the board, for its verifier and on the record, and that a time that's left alone keeps its seconds.
+- That a corrected entry is marked on the board, for its verifier and on the record, and that a time that's left alone, or changed and changed back, stays exactly as it was, even when summer time ends.
 - That "Not before" takes the forecast's place while the work can't be finished in time.
 - That links survive renaming, moving and copying, and that the checklist, the history and records show them.
 - That an invitation under a free name is taken, and that one that's refused sends no mail.

@@ -5,7 +5,7 @@ import icons { Icon }
 import ../../share/board { Board }
 import ../../share/plan { Plan }
 import ../../src/plans
-import ./forms { Buttons, Field, FormDialog }
+import ./forms { Buttons, Field, FormDialog, TimeField }
 import ./times { length, when }
 
 pub view PlanCard(board: Board, may_change: Bool, now: Moment) {
@@ -83,8 +83,10 @@ view NewPlanDialog(dryer_id: Str, on.close) {
 
 pub view PlanEditor(dryer_id: Str, plan: Plan, suggested: Moment? = none, on.close) {
   var draft = Draft.of(plan)
+  var opened_with = suggested else plan.at
 
-  // This counts as typing. A preset would go on following the slider, which the clock moves and a colleague's change resets.
+  // This counts as typing. A preset would go on following the slider, which the clock moves and a
+  // colleague's change resets.
   task enter_suggestion {
     at = suggested else return
     await next_draw()  // The form starts its draft afresh as it appears.
@@ -101,7 +103,7 @@ pub view PlanEditor(dryer_id: Str, plan: Plan, suggested: Moment? = none, on.clo
       }
     >
       <Field label="Batch" value={edit @draft.batch} required autocomplete="off"/>
-      <Field label="Loading time" value={edit @draft.at} type="datetime-local" required/>
+      <TimeField label="Loading time" at={edit @draft.at} originals={[@opened_with, plan.at]}/>
       <Field
         label="Reason"
         hint="Optional. It goes in the history."

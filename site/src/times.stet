@@ -61,6 +61,9 @@ pub fn when(at: Moment, now: Moment, zone: Str = "") -> Text {
   }
 }
 
+// Returns the day and the minute that the device's clock shows then, as if they were in UTC.
+pub fn clock_reading(at: Moment) -> Moment { (at + (locale.utc_offset(at) else 0s)).round_down(1m) }
+
 pub fn length(duration: Duration) -> Text {
   total = duration / 1m
   match (total / 1_440, total / 60 % 24, total % 60) {

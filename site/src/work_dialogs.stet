@@ -9,7 +9,7 @@ import ../../share/sequence { Standing }
 import ../../share/setback { Setback }
 import ../../src/work { Assignment }
 import ./advice_text { names }
-import ./forms { Buttons, Field, FormDialog }
+import ./forms { Buttons, Field, FormDialog, TimeField }
 import ./report_text { with_note }
 import ./setback_list { SetbackList }
 import ./times { when }
@@ -98,13 +98,6 @@ pub view CorrectDialog(dryer_id: Str, step: Step, work: Work, on.close) {
   // allow(unchecked-edit): The Seen has the whole entry, so a save can't undo a change to it.
   var draft = Draft.of(work.report())
 
-  // The field has no seconds, so a time that's changed and changed back would lose them.
-  fn keep_seconds() {
-    if @draft.finished_at.value() == work.finished_at.round_down(1m) {
-      @draft.finished_at.set(work.finished_at)
-    }
-  }
-
   <FormDialog title="Correct {step.details.name}" on.close={on.close()}>
     // What was typed for one entry mustn't carry over to its repeat.
     <form
@@ -115,13 +108,7 @@ pub view CorrectDialog(dryer_id: Str, step: Step, work: Work, on.close) {
         await on.close()
       }
     >
-      <Field
-        label="Finished at"
-        value={edit @draft.finished_at}
-        type="datetime-local"
-        required
-        on.change={keep_seconds()}
-      />
+      <TimeField label="Finished at" at={edit @draft.finished_at} originals={[work.finished_at]}/>
       <Field label="Reading or note" value={edit @draft.note} autocomplete="off"/>
       <p class="muted">
         "Your verifier and the loading's record will also show what you first entered."
