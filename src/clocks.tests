@@ -3,20 +3,10 @@ import test_tabs { BrowserTab, css, role }
 import server/scenarios { kill, move_clock, start, wait }
 import ./crew { Crew, monday }
 import ./main { play, play_with_device_clock }
-import ./plans
 
 with scenarios
 
 // ## The server's clock
-
-fn set_server_clock(site: Crew, clock: Str) { move_clock(monday(clock) - site.board().now) }
-
-// Does every step just now, and loads the dryer.
-fn load(site: Crew, batch: Text) {
-  for step in site.steps() { site.complete(step.details.name) }
-  site.sam.send(Server.plans.add(site.dryer, batch, monday("23:00")))
-  _ = site.ann.send(site.loading())
-}
 
 fn answer_to_dating_back(site: Crew, clock: Str) -> Text {
   site.ann.send(site.recording("Cleaning", finished_at: monday(clock))) catch e { return e.message }
@@ -28,9 +18,9 @@ const loaded_since = "The dryer has been loaded since that time."
 test "after a fast clock is put right, the last loading is the one that was recorded last" {
   play(() => {
     site = crew.set_up()
-    set_server_clock(site, "15:00")
-    load(site, "B-1")
-    set_server_clock(site, "10:00")
+    site.set_clock(monday("15:00"))
+    site.run_batch("B-1")
+    site.set_clock(monday("10:00"))
     if each(false, true) {
       kill()
       start([])
@@ -38,10 +28,10 @@ test "after a fast clock is put right, the last loading is the one that was reco
 
     // Nothing says when B-1 was really loaded, so only work that's done just now is taken.
     expect answer_to_dating_back(site, "09:55") == loaded_since
-    load(site, "B-2")
+    site.run_batch("B-2")
     expect site.board().last_loaded?.batch == "B-2"
 
-    set_server_clock(site, "11:00")
+    site.set_clock(monday("11:00"))
     expect answer_to_dating_back(site, "09:55") == loaded_since
     expect answer_to_dating_back(site, "10:30") == "It was recorded."
   })
@@ -50,11 +40,11 @@ test "after a fast clock is put right, the last loading is the one that was reco
 test "a loading that was recorded while the clock was slow doesn't hide the one before it" {
   play(() => {
     site = crew.set_up()
-    set_server_clock(site, "12:00")
-    load(site, "B-1")
-    set_server_clock(site, "10:00")
-    load(site, "B-2")
-    set_server_clock(site, "13:00")
+    site.set_clock(monday("12:00"))
+    site.run_batch("B-1")
+    site.set_clock(monday("10:00"))
+    site.run_batch("B-2")
+    site.set_clock(monday("13:00"))
     expect answer_to_dating_back(site, "11:00") == loaded_since
     expect answer_to_dating_back(site, "12:30") == "It was recorded."
   })
@@ -66,7 +56,7 @@ test "work that the clock has put in the future can't be verified or loaded, but
     for name in ["Cleaning", "Leak test"] { site.complete(name) }
     site.ann.send(site.recording("Filter check"))
     _ = site.plan("12:00")
-    set_server_clock(site, "08:00")
+    site.set_clock(monday("08:00"))
     expect site.bo.send(site.verifying("Filter check")) fails e
       and e.message == "That is dated in the future, so it has to be repeated."
 
@@ -83,9 +73,9 @@ test "work that the clock has put in the future can't be verified or loaded, but
 test "work that a fast clock dated in the future counts once that time comes, unless it's rejected" {
   play(() => {
     site = crew.set_up()
-    set_server_clock(site, "15:00")
+    site.set_clock(monday("15:00"))
     for name in ["Leak test", "Filter check"] { site.complete(name) }
-    set_server_clock(site, "09:00")
+    site.set_clock(monday("09:00"))
     expect site.status("Filter check") is :misdated
     site.bo.send(site.rejecting("Leak test"))
 
@@ -245,7 +235,7 @@ test "a screen that's opened after the server's clock is set back soon goes by i
     _ = site.plan("12:00")
     tab = site.open_board(site.ann)
     tab.click("Checklist")
-    set_server_clock(site, "07:00")
+    site.set_clock(monday("07:00"))
     tab.click("Readiness")
     wait(5s)
     expect tab.is_visible("In 4 h 59 min")

@@ -9,8 +9,6 @@ with scenarios, test_tabs
 
 const filter = "Filter check"
 
-fn set_clock(site: Crew, clock: Str) { move_clock(monday(clock) - site.board().now) }
-
 fn correct(tab: BrowserTab, clock: Str? = none, note: Str? = none) {
   tab.click("Correct Filter check")
   if clock is some(time) { tab.type("Finished at", "2027-03-01T{time}") }
@@ -31,7 +29,7 @@ test "a correction changes the board and adds a line to the history, and outlast
   play(() => {
     site = crew.set_up_mistyped()
     earlier_lines = history(site)
-    set_clock(site, "09:10")
+    site.set_clock(monday("09:10"))
     tab = site.open_board(site.ann)
     expect filter_row(tab).last() == "Repeat: any time from now" and not tab.is_visible("Corrected")
     tab.click("Correct Filter check")
@@ -68,9 +66,9 @@ test "a correction changes the board and adds a line to the history, and outlast
 test "the verifier and the record have the first time and note, and no rejection" {
   play(() => {
     site = crew.set_up_mistyped()
-    set_clock(site, "09:05")
+    site.set_clock(monday("09:05"))
     site.ann.send(site.correcting(filter, finished_at: monday("08:15")))
-    set_clock(site, "09:10")
+    site.set_clock(monday("09:10"))
     site.ann.send(site.correcting(filter, finished_at: monday("08:30"), note: "3.1 bar"))
     tab = site.open_board(site.bo)
     tab.click("Verify Filter check")
@@ -114,7 +112,7 @@ test "no role is offered a correction of someone else's entry" {
 test "a time that's refused is explained at its field, and can be put right" {
   play(() => {
     site = crew.set_up_mistyped()
-    set_clock(site, "09:10")
+    site.set_clock(monday("09:10"))
     tab = site.open_board(site.ann)
     correct(tab, clock: "09:30")
     expect tab.texts(css(".field-error")) == ["That time hasn't come yet."]
@@ -203,7 +201,7 @@ test "what's typed for one entry isn't saved to its repeat" {
 test "a time that's left alone keeps its seconds, and a repeat starts unmarked" {
   play(() => {
     site = crew.set_up_linked()
-    move_clock(monday("09:00") + 40s - site.board().now)
+    site.set_clock(monday("09:00") + 40s)
     site.ann.send(site.recording(filter))
     (entered, lines) = (site.work(filter), history(site))
     tab = site.open_board(site.ann)

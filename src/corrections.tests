@@ -5,25 +5,18 @@ import ../share/dryer { Life }
 import ../share/preparation { Report, Work }
 import ./account { signed_in }
 import ./crew { Crew, monday }
-import ./history
 import ./main { play }
 
 with scenarios
 
 const filter = "Filter check"
 
-fn set_clock(site: Crew, clock: Str) { move_clock(monday(clock) - site.board().now) }
-
-fn history_size(site: Crew) -> Int {
-  site.sam.send(Server.history.list(site.dryer, none)).entries.size
-}
-
 // Returns why its maker can't give Filter check that time, having checked that nothing was changed.
 fn refusal_of(site: Crew, at: Moment) -> Text? {
-  before = (site.work(filter), history_size(site))
+  before = (site.work(filter), site.history().size)
   maker = if before.0.signed.name == "Bo" { site.bo } else { site.ann }
   maker.send(site.correcting(filter, finished_at: at, note: "3.1 bar")) catch e {
-    expect (site.work(filter), history_size(site)) == before
+    expect (site.work(filter), site.history().size) == before
     return e.message
   }
 
@@ -51,12 +44,12 @@ test "a corrected time has to have come and to leave the work alive, even if it 
   play(() => {
     site = crew.set_up_mistyped()
     entered = site.work(filter)
-    set_clock(site, "09:10")
+    site.set_clock(monday("09:10"))
     expect refusal_of(site, monday("09:30")) == "That time hasn't come yet."
     expect refusal_of(site, monday("05:10")) == too_old
     expect refusal_of(site, monday("05:15")) is none
 
-    set_clock(site, "09:20")
+    site.set_clock(monday("09:20"))
     expect site.status(filter) is :expired
     expect refusal_of(site, monday("08:15")) is none
     expect site.status(filter) is :unverified
@@ -71,7 +64,7 @@ test "a correction can't have the work finished after its entry was made" {
   play(() => {
     site = crew.set_up_mistyped()
     made = site.work(filter).signed.at
-    set_clock(site, "09:10")
+    site.set_clock(monday("09:10"))
     expect refusal_of(site, made + 1ms)
       == "That's after you made this entry. Repeat the step instead."
     expect refusal_of(site, made) is none
@@ -82,9 +75,9 @@ test "a time may go back past its maker's own replaced work, but not past a load
   play(() => {
     site = crew.set_up_linked()
     site.prepare()
-    set_clock(site, "09:30")
+    site.set_clock(monday("09:30"))
     _ = site.ann.send(site.loading())
-    set_clock(site, "11:00")
+    site.set_clock(monday("11:00"))
     site.complete(filter, finished_at: monday("10:00"))
     site.ann.send(site.recording(filter))
     expect refusal_of(site, monday("09:45")) is none
@@ -142,12 +135,12 @@ test "a correction goes by the shorter of two lives, and keeps the entry's life 
 test "the note of work that's expired or dated in the future can be corrected by itself" {
   play(() => {
     site = crew.set_up_mistyped()
-    set_clock(site, each("12:00", "07:00"))
-    (status, lines) = (site.status(filter), history_size(site))
+    site.set_clock(monday(each("12:00", "07:00")))
+    (status, lines) = (site.status(filter), site.history().size)
     site.ann.send(site.correcting(filter))
-    expect history_size(site) == lines and site.work(filter).first_report is none
+    expect site.history().size == lines and site.work(filter).first_report is none
     site.ann.send(site.correcting(filter, note: "3.1 bar"))
-    expect site.work(filter).note == "3.1 bar" and history_size(site) == lines + 1
+    expect site.work(filter).note == "3.1 bar" and site.history().size == lines + 1
     expect site.status(filter) == status and status is :expired | :misdated
   })
 }

@@ -2,12 +2,13 @@
 import calls { Edit, ExportCall, Seen }
 import test_tabs { BrowserTab }
 import time
-import server/scenarios { TestClient }
+import server/scenarios { TestClient, move_clock }
 import ../share/board { Board }
 import ../share/plan { Plan }
 import ../share/preparation { Preparation, Reason, Report, Status, Work }
 import ../share/sequence
 import ../share/dryer { Life, Note, Step, StepDetails }
+import ./history { Entry }
 import ./loadings { Clearance }
 import ./people { invited }
 import ./dryers
@@ -82,7 +83,10 @@ pub fn Crew.status(self, name: Str) -> Status {
   standing.status_at(board.now)
 }
 
-// These give the call that a page would make if it showed the step as it is now.
+// Returns the first page of the dryer's history, newest first.
+pub fn Crew.history(self) -> List<Entry> { @sam.send(Server.history.list(@dryer, none)).entries }
+
+// These give the call that a page would make if it showed the dryer as it is now.
 
 pub fn Crew.recording(
   self,
@@ -134,6 +138,13 @@ pub fn Crew.removing(self, name: Str) -> ExportCall<()> {
   Server.checklists.remove_step(@dryer, Seen.of(@step(name)))
 }
 
+pub fn Crew.replanning(self, change: fn(edit Plan)) -> ExportCall<Plan> {
+  was = @board().plan else panic("nothing is planned")
+  var plan = copy was
+  change(edit plan)
+  Server.plans.change(@dryer, Edit.of(was, plan))
+}
+
 pub fn Crew.loading(self) -> ExportCall<Text> {
   board = @board()
   plan = board.plan else panic("nothing is planned")
@@ -144,6 +155,18 @@ pub fn Crew.loading(self) -> ExportCall<Text> {
 pub fn Crew.complete(self, name: Str, finished_at: Moment? = none) {
   @ann.send(@recording(name, finished_at: finished_at))
   @bo.send(@verifying(name))
+}
+
+pub fn Crew.complete_all_now(self) {
+  for step in @steps() { @complete(step.details.name) }
+}
+
+// Plans a batch and does every step just now. After the wait, Bo loads the dryer.
+pub fn Crew.run_batch(self, batch: Str, waiting: Duration = 0s) {
+  @sam.send(Server.plans.add(@dryer, batch, monday("23:00")))
+  @complete_all_now()
+  move_clock(waiting)
+  _ = @bo.send(@loading())
 }
 
 // Cleaning then expires on Thursday at 6:00, Leak test today at 15:00, and Filter check at 12:30.
@@ -180,6 +203,9 @@ pub fn Crew.open_board(self, viewer: TestClient) -> BrowserTab {
 pub fn monday(clock: Str) -> Moment {
   time.parse("2027-03-01T{clock}:00Z") else panic("not a time")
 }
+
+// Sets the server's clock, and moves the devices' along with it.
+pub fn Crew.set_clock(self, at: Moment) { move_clock(at - @board().now) }
 
 pub fn Crew.plan(self, clock: Str) -> Plan {
   plan = Plan { batch: "B-1041", at: monday(clock) }

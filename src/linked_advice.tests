@@ -1,12 +1,9 @@
 // What the board advises when Leak test must follow Steam, which must follow Clean.
-import calls { Edit }
 import test_tabs { BrowserTab, css }
 import server/scenarios { move_clock }
 import ../share/dryer { Life }
-import ../share/plan { Plan }
 import ./crew { Crew, monday }
 import ./main { play }
-import ./plans
 
 with scenarios, test_tabs
 
@@ -18,11 +15,6 @@ fn warnings(tab: BrowserTab) -> List<Text> { tab.texts(css(".slip .warning")) }
 
 fn not_before(time: Str) -> Text {
   "Unless the work is already under way, it can't be finished before today {time}."
-}
-
-fn move_plan(site: Crew, at: Moment) {
-  plan = site.board().plan else panic("nothing is planned")
-  _ = site.sam.send(Server.plans.change(site.dryer, Edit.of(plan, Plan { ..plan, at })))
 }
 
 fn set_life(site: Crew, name: Str, life: Life) {
@@ -100,7 +92,7 @@ test "work stays verified when what it follows expires, but the whole chain has 
 test "the warning goes by the longest chain, and steps that aren't linked are done side by side" {
   play(() => {
     site = crew.set_up_linked()
-    move_plan(site, monday("14:30"))
+    _ = site.sam.send(site.replanning(plan => { plan.at = monday("14:30") }))
     tab = site.open_board(site.ann)
     expect warnings(tab) == [not_before("5:30 PM")]
     expect hints(tab) == ["2 h", "5 h", "1 h 30 min"].map(takes => {
@@ -156,7 +148,7 @@ test "the forecast begins when the chain could be finished, and ends when its fi
     board.type(slider, "11")
     expect captions(board) == [possible("today 6:30 PM", "today 9:30 PM")]
 
-    move_plan(site, monday("20:00"))
+    _ = site.sam.send(site.replanning(plan => { plan.at = monday("20:00") }))
     for tab in [site.open_board(site.ann), site.bo.open_tab("/")] {
       expect captions(tab) == [possible("today 6:30 PM", "today 9:30 PM")]
 
@@ -230,7 +222,7 @@ test "steps that are valid together now still say so beside a repeat that would 
 test "no time will do for a step that lasts no longer than the chain after it" {
   play(() => {
     site = crew.set_up_linked()
-    move_plan(site, monday("12:00") + 24h)
+    _ = site.sam.send(site.replanning(plan => { plan.at = monday("12:00") + 24h }))
     set_life(site, "Clean", Life { amount: 390, unit: :minutes })
     reason: List<Text> = ["Clean doesn't last long enough for the steps that follow it."]
     expect site.bo.open_tab("/").texts(css(".dryer .signatures")) == reason
@@ -249,7 +241,7 @@ test "no time will do for a step that lasts no longer than the chain after it" {
     ]
 
     // This loading is too soon as well, but no later one would help.
-    move_plan(site, monday("12:00"))
+    _ = site.sam.send(site.replanning(plan => { plan.at = monday("12:00") }))
     set_life(site, "Clean", Life { amount: 390, unit: :minutes })
     tab.reload()
     expect warnings(tab) == reason and hints(tab).is_empty() and captions(tab) == reason

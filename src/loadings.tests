@@ -47,7 +47,7 @@ test "loading is judged by the time of the press, and not by the planned time" {
   play(() => {
     site = ready_site()
     margin = each(-2s, 0s)
-    move_clock(monday("12:30") - site.board().now + margin)
+    site.set_clock(monday("12:30") + margin)
     expect refusal(site)
       == if margin < 0s {
         "It was recorded."
@@ -172,7 +172,7 @@ test "the button unlocks with the last verification, and a loading starts the ch
 test "a step that expires while the dialog is open stops the loading" with test_tabs {
   play(() => {
     site = ready_site()
-    move_clock(monday("12:30") - site.board().now - 20s)
+    site.set_clock(monday("12:30") - 20s)
     tab = site.open_board(site.ann)
     tab.click("Record loading")
     wait(30s)

@@ -250,7 +250,7 @@ fn compare(actions: [Action]) {
     var model = Model {}
     for action in actions {
       model.now += 1
-      move_clock(moment(model.now) - site.board().now)
+      site.set_clock(moment(model.now))
       was_taken = perform(site, action, model.now)
       expect was_taken == model.apply(action)
 

@@ -1,13 +1,10 @@
 // The dialog in which a supervisor changes the plan. Scenes begin on a Monday, just after 9:00.
-import calls { Edit }
 import test_tabs { BrowserTab, css }
 import server/scenarios { TestClient, move_clock, wait }
 import ../share/plan { Plan }
 import ./crew { Crew, monday }
-import ./history
 import ./main { play }
 import ./people { invited }
-import ./plans
 
 with scenarios, test_tabs
 
@@ -19,16 +16,8 @@ fn make_it_the_plan(site: Crew, stop: Int) -> BrowserTab {
   tab
 }
 
-fn change_plan(site: Crew, supervisor: TestClient, change: fn(edit Plan)) {
-  was = site.board().plan else panic("nothing is planned")
-  var plan = copy was
-  change(edit plan)
-  _ = supervisor.send(Server.plans.change(site.dryer, Edit.of(was, plan)))
-}
-
 fn latest_reason(site: Crew) -> Text? {
-  lines = site.sam.send(Server.history.list(site.dryer, none)).entries
-  if lines[0].happening is :plan_changed(_, _, reason) { reason } else { none }
+  if site.history()[0].happening is :plan_changed(_, _, reason) { reason } else { none }
 }
 
 test "a slip and its reason are saved beside a colleague's change of the batch" {
@@ -37,7 +26,7 @@ test "a slip and its reason are saved beside a colleague's change of the batch" 
     sue = invited("Sue", :supervisor).0
     sam = make_it_the_plan(site, 8)
     sam.type("Reason", "QA hold")
-    change_plan(site, sue, plan => { plan.batch = "B-1042" })
+    _ = sue.send(site.replanning(plan => { plan.batch = "B-1042" }))
     wait(3s)
     expect sam.value("Loading time") == "2027-03-01T16:00"
     sam.click("Save")
@@ -54,7 +43,7 @@ test "a slip is stopped if a colleague has moved the loading, and can still be k
     sue = invited("Sue", :supervisor).0
     sam = make_it_the_plan(site, 8)
     sam.type("Reason", "QA hold")
-    change_plan(site, sue, plan => { plan.at = monday("13:00") })
+    _ = sue.send(site.replanning(plan => { plan.at = monday("13:00") }))
     wait(3s)
     expect sam.value("Loading time") == "2027-03-01T16:00"
     sam.click("Save")
@@ -69,7 +58,7 @@ test "a slip is stopped if a colleague has moved the loading, and can still be k
 test "a slip stays as it is when the planned time passes" {
   play(() => {
     site = crew.set_up_linked()
-    move_clock(monday("11:59") - site.board().now)
+    site.set_clock(monday("11:59"))
     sam = make_it_the_plan(site, 4)
     wait(2m)
     expect sam.value("Loading time") == "2027-03-01T13:00"
@@ -91,15 +80,15 @@ test "whatever happens meanwhile, the dialog closes only by saving the time that
   play(() => {
     site = crew.set_up_linked()
     sue = invited("Sue", :supervisor).0
-    move_clock(monday(if is_overdue { "12:05" } else { "11:50" }) - site.board().now)
+    site.set_clock(monday(if is_overdue { "12:05" } else { "11:50" }))
     (clock, reason) =
       (if is_overdue { "16:15" } else { "16:00" }, if has_reason { "QA hold" } else { "" })
     sam = make_it_the_plan(site, 8)
     if has_reason { sam.type("Reason", reason) }
     for i, event in events {
       match event {
-        :new_batch => change_plan(site, sue, plan => { plan.batch = "B-{i}" })
-        :move_on => change_plan(site, sue, plan => { plan.at = monday("17:00") + 1h * i })
+        :new_batch => _ = sue.send(site.replanning(plan => { plan.batch = "B-{i}" }))
+        :move_on => _ = sue.send(site.replanning(plan => { plan.at = monday("17:00") + 1h * i }))
         :half_hour => move_clock(30m)
         :lose_touch => sam.set_network(:offline, optional: true)
       }
@@ -143,7 +132,8 @@ test "a time that a supervisor hasn't touched follows a colleague's move" {
     site = crew.set_up_linked()
     sam = site.open_board(site.sam)
     sam.click("Change")
-    change_plan(site, invited("Sue", :supervisor).0, plan => { plan.at = monday("13:00") })
+    sue = invited("Sue", :supervisor).0
+    _ = sue.send(site.replanning(plan => { plan.at = monday("13:00") }))
     wait(3s)
     expect sam.value("Loading time") == "2027-03-01T13:00"
   })

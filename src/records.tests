@@ -6,7 +6,6 @@ import ./crew { Crew, monday }
 import ./main { play }
 import ./checklists
 import ./dryers
-import ./plans
 
 with scenarios, test_tabs
 
@@ -58,23 +57,15 @@ test "a record says when work was entered, if that was after it was finished" {
   })
 }
 
-// Prepares the dryer, and loads it some time later.
-fn load(site: Crew, batch: Str, after: Duration) {
-  site.sam.send(Server.plans.add(site.dryer, batch, monday("23:00")))
-  for step in site.steps() { site.complete(step.details.name) }
-  move_clock(after + 10s)
-  _ = site.bo.send(site.loading())
-}
-
 test "loadings are listed newest first, and can be sorted and searched" {
   play(() => {
     site = crew.set_up()
     tab = site.ann.open_tab("/loadings")
     expect tab.is_visible("No loading has been recorded yet.")
     other = Crew { ..site, dryer: site.sam.send(Server.dryers.add("Pilot", site.dryer)) }
-    load(site, "B-7", 1h)
-    load(other, "B-9", 3h)
-    load(site, "B-2", 30m)
+    site.run_batch("B-7", waiting: 1h + 10s)
+    other.run_batch("B-9", waiting: 3h + 10s)
+    site.run_batch("B-2", waiting: 30m + 10s)
 
     tab.reload()
     expect tab.texts(css("td:nth-child(1)")) == ["B-2", "B-9", "B-7"]

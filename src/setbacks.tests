@@ -177,7 +177,7 @@ fn warnings_for(site: Crew, name: Str) -> List<Text> {
 
 // Does every step, loads the dryer, and returns the lines on its record.
 fn load_and_read(site: Crew) -> List<Text> {
-  for step in site.steps() { site.complete(step.details.name) }
+  site.complete_all_now()
   site.ann.open_tab("/loadings/{site.dryer}/{site.sam.send(site.loading())}")
     .texts(css(".setbacks p"))
 }

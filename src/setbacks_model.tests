@@ -81,12 +81,8 @@ fn Modeled.plan_again(self) {
   _ = @site.plan("12:00")
 }
 
-fn Modeled.prepare(self) {
-  for step in @site.steps() { @site.complete(step.details.name) }
-}
-
 fn Modeled.load(edit self) {
-  @prepare()
+  @site.complete_all_now()
   @records.push((@site.ann.send(@site.loading()), replace(edit @lines, [])))
   @warnings = [[], []]
   _ = @site.plan("12:00")

@@ -5,7 +5,6 @@ import time
 import server/scenarios { move_clock }
 import ./account { sign_in_by_form, signed_in }
 import ./crew { Crew }
-import ./history
 import ./main { play }
 import ./plans
 
@@ -18,7 +17,7 @@ fn utc(at: Str) -> Moment { time.parse("{at}Z") else panic("not a time") }
 // By then, everyone has to sign in again.
 fn site_at(now: Moment) -> Crew {
   site = crew.set_up()
-  move_clock(now - site.board().now)
+  site.set_clock(now)
   Crew { ..site, sam: signed_in("Sam"), ann: signed_in("Ann") }
 }
 
@@ -30,15 +29,11 @@ fn open_board_in(zone: Str, site: Crew, name: Str) -> BrowserTab {
   tab
 }
 
-fn history_size(site: Crew) -> Int {
-  site.sam.send(Server.history.list(site.dryer, none)).entries.size
-}
-
 test "a finishing time that's changed and changed back stays in the second of the two hours" {
   play(() => {
     site = site_at(utc("2027-11-07T06:20:02"))
     site.ann.send(site.recording(filter))
-    (entered, lines) = (site.work(filter), history_size(site))
+    (entered, lines) = (site.work(filter), site.history().size)
     expect entered.finished_at.round_down(1s) == utc("2027-11-07T06:20:02")
 
     tab = open_board_in("America/New_York", site, "Ann")
@@ -50,7 +45,7 @@ test "a finishing time that's changed and changed back stays in the second of th
     expect tab.count(css("dialog")) == 0 and tab.is_visible("Corrected") == has_note
     expect site.work(filter).finished_at == entered.finished_at
     expect site.work(filter).note == if has_note { "3.1 bar" } else { "" }
-    expect history_size(site) == if has_note { lines + 1 } else { lines }
+    expect site.history().size == if has_note { lines + 1 } else { lines }
   })
 }
 
