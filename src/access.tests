@@ -82,14 +82,12 @@ fn set_up_dryer(supervisor: TestClient, operator: TestClient, name: Str) {
     supervisor.send(Server.checklists.add_step(dryer, details))
   }
 
-  steps = supervisor.send(Server.dryers.one(dryer)).steps
-  renamed = Edit.of(steps[0].details, StepDetails { ..steps[0].details, name: "Washing" })
-  _ = supervisor.send(Server.checklists.change_step(dryer, steps[0].id, renamed))
+  site = crew.Crew { sam: supervisor, ann: operator, bo: supervisor, dryer }
+  steps = site.steps()
+  site.rename_step("Cleaning", "Washing")
   supervisor.send(Server.checklists.move_step(dryer, steps[1].id, steps[0].id))
-
   _ = supervisor.send(Server.dryers.add("Copy for {name}", dryer))
 
-  site = crew.Crew { sam: supervisor, ann: operator, bo: supervisor, dryer }
   _ = site.plan("12:00")
   for step in site.steps() {
     site.complete(step.details.name, finished_at: crew.monday("08:00"))

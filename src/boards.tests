@@ -1,11 +1,9 @@
 // Scenes begin on a Monday, just after 9:00.
-import calls { Edit }
 import test_tabs { css, open_blank_tab }
 import server/scenarios { becomes_true, move_clock, wait }
 import ../share/dryer { Life, StepDetails }
 import ../share/preparation { Status }
 import ./account { sign_in_by_form }
-import ./checklists
 import ./crew { Crew }
 import ./main { play }
 
@@ -122,19 +120,12 @@ test "work that has expired can be rejected, so that it doesn't come back with i
   play(() => {
     site = crew.set_up()
     site.complete("Leak test", finished_at: crew.monday("07:00"))
-    step = site.step("Leak test")
-    mistaken = StepDetails { ..step.details, life: Life { amount: 8, unit: :minutes } }
-    _ = site.sam.send(
-      Server.checklists.change_step(site.dryer, step.id, Edit.of(step.details, mistaken))
-    )
-
+    site.set_life("Leak test", Life { amount: 8, unit: :minutes })
     tab = site.open_board(site.bo)
     tab.click("Reject Leak test")
     tab.type("Reason", "The door was opened.")
     tab.click("Reject it")
-    _ = site.sam.send(
-      Server.checklists.change_step(site.dryer, step.id, Edit.of(mistaken, step.details))
-    )
+    site.set_life("Leak test", Life { amount: 8 })
     expect site.status("Leak test") is :rejected
   })
 }

@@ -66,11 +66,10 @@ test "an operator reads the checklist, and can't change it" with test_tabs {
     expect tab.count(css("main button")) == 0
 
     step = site.step("Cleaning")
-    longer = Edit.of(step.details, StepDetails { ..step.details, life: Life { amount: 999 } })
     for reply in [
       site.ann.post_call(Server.checklists.add_step(site.dryer, step.details)),
-      site.ann.post_call(Server.checklists.change_step(site.dryer, step.id, longer)),
-      site.ann.post_call(Server.checklists.remove_step(site.dryer, Seen.of(step))),
+      site.ann.post_call(site.editing("Cleaning", it => { it.life = Life { amount: 999 } })),
+      site.ann.post_call(site.removing("Cleaning")),
       site.ann.post_call(Server.checklists.move_step(site.dryer, step.id, none)),
       site.ann.post_call(Server.dryers.rename(site.dryer, Edit.of("Lyo 1", "Mine"))),
     ] {
@@ -82,15 +81,11 @@ test "an operator reads the checklist, and can't change it" with test_tabs {
 test "a screen that's behind can't undo another supervisor's edit" {
   play(() => {
     site = crew.set_up()
-    step = site.step("Cleaning")
-    shorter = Edit.of(step.details, StepDetails { ..step.details, life: Life { amount: 1 } })
-    _ = site.sam.send(Server.checklists.change_step(site.dryer, step.id, shorter))
-
-    renamed = Edit.of(step.details, StepDetails { ..step.details, name: "Washing" })
-    expect site.sam.send(Server.checklists.change_step(site.dryer, step.id, renamed)) fails e
-      and e.code == "changed_elsewhere"
-    expect site.sam.send(Server.checklists.remove_step(site.dryer, Seen.of(step))) fails e
-      and e.code == "changed_elsewhere"
+    late_renaming = site.editing("Cleaning", details => { details.name = "Washing" })
+    late_removal = site.removing("Cleaning")
+    site.set_life("Cleaning", Life { amount: 1 })
+    expect site.sam.send(late_renaming) fails e and e.code == "changed_elsewhere"
+    expect site.sam.send(late_removal) fails e and e.code == "changed_elsewhere"
   })
 }
 

@@ -151,6 +151,14 @@ pub fn Crew.loading(self) -> ExportCall<Text> {
   Server.loadings.record(@dryer, Seen.of(Clearance { plan, preparations: board.preparations }))
 }
 
+pub fn Crew.set_life(self, name: Str, life: Life) {
+  _ = @sam.send(@editing(name, details => { details.life = life }))
+}
+
+pub fn Crew.rename_step(self, name: Str, new_name: Str) {
+  _ = @sam.send(@editing(name, details => { details.name = new_name }))
+}
+
 // Ann does the step, and Bo verifies it.
 pub fn Crew.complete(self, name: Str, finished_at: Moment? = none) {
   @ann.send(@recording(name, finished_at: finished_at))
@@ -198,6 +206,8 @@ pub fn set_up_mistyped() -> Crew {
 pub fn Crew.open_board(self, viewer: TestClient) -> BrowserTab {
   viewer.open_tab("/dryers/{@dryer}")
 }
+
+pub fn Crew.record_address(self, loading_id: Str) -> Text { "/loadings/{@dryer}/{loading_id}" }
 
 // A time such as "14:00" on the Monday that every scene begins on, just after 9:00.
 pub fn monday(clock: Str) -> Moment {

@@ -62,7 +62,7 @@ test "saved work that's rejected now gives a warning, and joins a saved rejectio
     tab.click("Verify Leak test")
     expect tab.texts(css(".setbacks q")) == ["Gauge not zeroed"]
     tab.click("I verify this step")
-    tab.visit("/loadings/{site.dryer}/{site.sam.send(site.loading())}")
+    tab.visit(site.record_address(site.sam.send(site.loading())))
     expect tab.texts(css(".setbacks strong")) == ["Cleaning", "Leak test"]
   })
 }
@@ -95,7 +95,7 @@ test "data from before links opens with none, and a new link applies to its work
     _ = site.sam.send(site.linking("Steam", ["Clean"]))
     expect site.ann.send(site.loading()) fails e
       and e.message == "Loading wasn't recorded. Steam is out of sequence."
-    tab.visit("/loadings/{site.dryer}/{site.board().last_loaded?.id else panic("it was loaded")}")
+    tab.visit(site.record_address(site.board().last_loaded?.id else panic("it was loaded")))
     expect tab.texts(css("td:nth-child(1)")) == ["Clean", "Steam"]
     expect tab.texts(css("td:nth-child(2) .muted"))
       == ["Mar 1, 2027, 8:00 AM", "Mar 1, 2027, 2:00 AM"]

@@ -44,10 +44,8 @@ test "the history keeps work that was rejected or repeated, and each change of p
 test "the history shows how the checklist was changed, and only for its own dryer" {
   play(() => {
     site = crew.set_up()
-    step = site.step("Filter check")
-    longer = Edit.of(step.details, StepDetails { ..step.details, life: Life { amount: 6 } })
-    _ = site.sam.send(Server.checklists.change_step(site.dryer, step.id, longer))
-    site.sam.send(Server.checklists.remove_step(site.dryer, Seen.of(site.step("Cleaning"))))
+    site.set_life("Filter check", Life { amount: 6 })
+    site.sam.send(site.removing("Cleaning"))
     _ = site.sam.send(Server.dryers.add("Lyo 2"))
 
     tab = site.ann.open_tab("/dryers/{site.dryer}/history")

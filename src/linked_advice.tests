@@ -17,10 +17,6 @@ fn not_before(time: Str) -> Text {
   "Unless the work is already under way, it can't be finished before today {time}."
 }
 
-fn set_life(site: Crew, name: Str, life: Life) {
-  _ = site.sam.send(site.editing(name, details => { details.life = life }))
-}
-
 test "a slip that costs a step its life marks the steps that follow it too" {
   play(() => {
     site = crew.set_up_linked()
@@ -79,7 +75,7 @@ test "work stays verified when what it follows expires, but the whole chain has 
   play(() => {
     site = crew.set_up_linked()
     site.prepare()
-    set_life(site, "Clean", Life { amount: 48 })
+    site.set_life("Clean", Life { amount: 48 })
     tab = site.open_board(site.ann)
     expect tab.texts(css(".step .badge")).map(it => Text(it.cut(',').0))
       == ["Expired 13 h ago", "Verified", "Verified", "Verified"]
@@ -142,8 +138,8 @@ fn possible(from: Str, until: Str) -> Text {
 test "the forecast begins when the chain could be finished, and ends when its first step expires" {
   play(() => {
     site = crew.set_up_linked()
-    set_life(site, "Clean", Life { amount: 8 })
-    set_life(site, "Filter check", Life { amount: 24 })
+    site.set_life("Clean", Life { amount: 8 })
+    site.set_life("Filter check", Life { amount: 24 })
     board = site.open_board(site.ann)
     board.type(slider, "11")
     expect captions(board) == [possible("today 6:30 PM", "today 9:30 PM")]
@@ -156,8 +152,8 @@ test "the forecast begins when the chain could be finished, and ends when its fi
       expect tab.attribute(css(".track .possible"), "style") == "left: 56.25%; width: 12.5%;"
     }
 
-    set_life(site, "Clean", Life { amount: 72 })
-    set_life(site, "Filter check", Life { amount: 4 })
+    site.set_life("Clean", Life { amount: 72 })
+    site.set_life("Filter check", Life { amount: 4 })
     expect captions(site.bo.open_tab("/")) == [possible("today 5:30 PM", "tomorrow 12:00 AM")]
   })
 }
@@ -209,7 +205,7 @@ test "steps that are valid together now still say so beside a repeat that would 
   play(() => {
     site = crew.set_up_linked()
     site.prepare()
-    set_life(site, "Clean", Life { amount: 63 })
+    site.set_life("Clean", Life { amount: 63 })
     tab = site.open_board(site.ann)
     expect captions(tab) == [
       "Valid together until today 11:00 AM",
@@ -223,14 +219,14 @@ test "no time will do for a step that lasts no longer than the chain after it" {
   play(() => {
     site = crew.set_up_linked()
     _ = site.sam.send(site.replanning(plan => { plan.at = monday("12:00") + 24h }))
-    set_life(site, "Clean", Life { amount: 390, unit: :minutes })
+    site.set_life("Clean", Life { amount: 390, unit: :minutes })
     reason: List<Text> = ["Clean doesn't last long enough for the steps that follow it."]
     expect site.bo.open_tab("/").texts(css(".dryer .signatures")) == reason
     tab = site.open_board(site.ann)
     expect warnings(tab) == reason and tab.texts(css(".together-row .signatures")) == reason
     expect hints(tab).is_empty() and tab.count(css(".track .possible")) == 0
 
-    set_life(site, "Clean", Life { amount: 391, unit: :minutes })
+    site.set_life("Clean", Life { amount: 391, unit: :minutes })
     tab.reload()
     expect warnings(tab).is_empty() and tab.count(css(".track .possible")) == 1
     expect instructions(tab)[0] == "To do: finish after tomorrow 5:29 AM"
@@ -242,7 +238,7 @@ test "no time will do for a step that lasts no longer than the chain after it" {
 
     // This loading is too soon as well, but no later one would help.
     _ = site.sam.send(site.replanning(plan => { plan.at = monday("12:00") }))
-    set_life(site, "Clean", Life { amount: 390, unit: :minutes })
+    site.set_life("Clean", Life { amount: 390, unit: :minutes })
     tab.reload()
     expect warnings(tab) == reason and hints(tab).is_empty() and captions(tab) == reason
   })

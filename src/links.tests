@@ -86,7 +86,7 @@ test "links that are given twice, or in another order, are the same links" {
 test "links survive renaming, moving and copying" {
   play(() => {
     site = crew.set_up_linked()
-    _ = site.sam.send(site.editing("Clean", details => { details.name = "Wash" }))
+    site.rename_step("Clean", "Wash")
     site.sam.send(Server.checklists.move_step(site.dryer, site.step("Wash").id, none))
     other = Crew { ..site, dryer: site.sam.send(Server.dryers.add("Lyo 2", site.dryer)) }
     for lyo in [site, other] {
@@ -150,7 +150,7 @@ test "the history shows links under the names that their steps had then" {
     other = site.sam.send(Server.dryers.add("Lyo 2", site.dryer))
     _ = site.sam.send(site.linking("Steam", ["Filter check"]))
     site.sam.send(site.removing("Clean"))
-    _ = site.sam.send(site.editing("Filter check", details => { details.name = "Vent check" }))
+    site.rename_step("Filter check", "Vent check")
 
     tab = site.ann.open_tab("/dryers/{site.dryer}/history")
     steam = "Steam, valid for 48 hours, takes 300 min, must follow"
@@ -173,7 +173,7 @@ test "a record keeps the links that its checklist had at the loading" {
     id = site.ann.send(site.loading())
     for name in ["Steam", "Leak test"] { _ = site.sam.send(site.linking(name, [])) }
     site.sam.send(site.removing("Clean"))
-    tab = site.ann.open_tab("/loadings/{site.dryer}/{id}")
+    tab = site.ann.open_tab(site.record_address(id))
     expect tab.texts(css("td:nth-child(1) :is(.two-lines span, p)")) == [
       "Clean",
       "Steam",

@@ -60,14 +60,9 @@ test "loading is judged by the time of the press, and not by the planned time" {
 test "a step that's added or shortened holds back a dryer that was ready" {
   play(() => {
     site = ready_site()
-    step = site.step("Cleaning")
-    shorter = Edit.of(step.details, StepDetails { ..step.details, life: Life { amount: 2 } })
-    _ = site.sam.send(Server.checklists.change_step(site.dryer, step.id, shorter))
-    site.sam.send(Server.checklists.add_step(site.dryer, StepDetails {
-      ..step.details,
-      name: "Seal",
-    }))
-
+    seal = StepDetails { ..site.step("Cleaning").details, name: "Seal" }
+    site.set_life("Cleaning", Life { amount: 2 })
+    site.sam.send(Server.checklists.add_step(site.dryer, seal))
     expect refusal(site) == "Loading wasn't recorded. Cleaning has expired. Seal hasn't been done."
   })
 }

@@ -44,7 +44,7 @@ test "a record with a long link and a row of readings is whole, on paper and on 
     site.ann.send(site.recording("Filter check", note: "2.1 bar"))
     site.ann.send(site.correcting("Filter check", note: readings))
     site.bo.send(site.verifying("Filter check"))
-    tab = site.bo.open_tab("/loadings/{site.dryer}/{site.bo.send(site.loading())}")
+    tab = site.bo.open_tab(site.record_address(site.bo.send(site.loading())))
     for medium in Medium.all {
       show_on(tab, medium)
       expect not hides_text(tab, "main")
@@ -72,7 +72,7 @@ test "long names leave the board and the verifier's dialog no wider than a phone
 
     site = crew.set_up_linked()
     _ = site.sam.send(Server.dryers.rename(site.dryer, Edit.of("Lyo 1", dryer)))
-    _ = site.sam.send(site.editing("Filter check", details => { details.name = step }))
+    site.rename_step("Filter check", step)
     site.ann.send(site.recording(step, note: readings))
     tab = site.open_board(site.bo)
     show_on(tab, :phone)

@@ -5,7 +5,6 @@ import server/scenarios { kill, move_clock, start }
 import ../share/dryer { Life, StepDetails }
 import ../share/preparation { Status }
 import ../share/sequence
-import ./checklists
 import ./crew { Crew, monday }
 import ./main { play }
 import ./plans
@@ -219,11 +218,7 @@ fn perform(site: Crew, action: Action, now: Int) -> Bool {
         parts: [Action] = [:complete_both, :load(:ann), :pass(hours)]
         return parts.all(part => perform(site, part, now))
       }
-      :set_life(check, amount) => {
-        step = site.step(title(check))
-        change = Edit.of(step.details, StepDetails { ..step.details, life: Life { amount } })
-        _ = site.sam.send(Server.checklists.change_step(site.dryer, step.id, change))
-      }
+      :set_life(check, amount) => site.set_life(title(check), Life { amount })
       :set_link(check, is_linked) => {
         followed: List<Str> = if is_linked { [title(other(check))] } else { [] }
         _ = site.sam.send(site.linking(title(check), followed))
@@ -246,7 +241,7 @@ fn perform(site: Crew, action: Action, now: Int) -> Bool {
 fn compare(actions: [Action]) {
   play(() => {
     site = crew.set_up()
-    site.sam.send(Server.checklists.remove_step(site.dryer, Seen.of(site.step("Cleaning"))))
+    site.sam.send(site.removing("Cleaning"))
     var model = Model {}
     for action in actions {
       model.now += 1

@@ -4,7 +4,6 @@ import server/scenarios { move_clock, wait }
 import ../share/dryer { Life, StepDetails }
 import ./crew { Crew, monday }
 import ./main { play }
-import ./checklists
 import ./dryers
 
 with scenarios, test_tabs
@@ -14,14 +13,12 @@ test "a loading's record shows who did and verified each step, and outlasts chan
     site = crew.set_up()
     site.complete_all()
     _ = site.plan("12:00")
-    step = site.step("Leak test")
-    longer = Edit.of(step.details, StepDetails { ..step.details, life: Life { amount: 12 } })
-    _ = site.sam.send(Server.checklists.change_step(site.dryer, step.id, longer))
+    site.set_life("Leak test", Life { amount: 12 })
     move_clock(2h)
     tab = site.open_board(site.sam)
     tab.click("Record loading")
     tab.click("Load now")
-    site.sam.send(Server.checklists.remove_step(site.dryer, Seen.of(site.step("Cleaning"))))
+    site.sam.send(site.removing("Cleaning"))
     _ = site.sam.send(Server.dryers.rename(site.dryer, Edit.of("Lyo 1", "Old dryer")))
     tab.reload()
 
@@ -47,7 +44,7 @@ test "a record says when work was entered, if that was after it was finished" {
     move_clock(10m)
     site.bo.send(site.verifying("Leak test"))
     _ = site.plan("12:00")
-    tab = site.ann.open_tab("/loadings/{site.dryer}/{site.ann.send(site.loading())}")
+    tab = site.ann.open_tab(site.record_address(site.ann.send(site.loading())))
     expect tab.texts(css("td:nth-child(2) small")) == [
       "Mar 1, 2027, 9:00 AM",
       "Mar 1, 2027, 8:00 AM",

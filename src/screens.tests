@@ -69,7 +69,7 @@ test "the longest name fits on a phone where a link shows it" with scenarios, te
   play(() => {
     site = crew.set_up_linked()
     site.ann.send(site.recording("Steam"))
-    _ = site.sam.send(site.editing("Clean", details => { details.name = "W".repeat(80) }))
+    site.rename_step("Clean", "W".repeat(80))
     tab = site.open_board(site.sam)
     tab.resize(390, 800)
     expect not tab.overflows_horizontally(css(".steps"))
@@ -93,7 +93,7 @@ test "the longest note fits on a phone where a correction shows it" with scenari
     expect not tab.overflows_horizontally(css("dialog[open]"))
     tab.click("I verify this step")
     id = site.bo.send(site.loading())
-    for path in ["/dryers/{site.dryer}/history", "/loadings/{site.dryer}/{id}"] {
+    for path in ["/dryers/{site.dryer}/history", site.record_address(id)] {
       tab.visit(path)
       expect not tab.overflows_horizontally(css("html"))
     }
@@ -107,7 +107,7 @@ test "a record on a phone marks a corrected entry that has no note" with scenari
     site = crew.set_up_mistyped()
     site.ann.send(site.correcting("Filter check", note: ""))
     site.bo.send(site.verifying("Filter check"))
-    tab = site.bo.open_tab("/loadings/{site.dryer}/{site.bo.send(site.loading())}")
+    tab = site.bo.open_tab(site.record_address(site.bo.send(site.loading())))
     tab.resize(390, 800)
     expect not tab.overflows_horizontally(css("html")) and tab.is_visible("Corrected")
     expect tab.is_visible("It first said Mar 1, 2027, 7:30 AM, with the note “2.1 bar”")

@@ -66,9 +66,9 @@ test "a record's list stays as it was, whatever comes after it" {
     kill()
     start([])
 
-    tab = site.ann.open_tab("/loadings/{site.dryer}/{first}")
+    tab = site.ann.open_tab(site.record_address(first))
     expect listed(tab) == filter_check_lines and not tab.is_visible("None")
-    tab.visit("/loadings/{site.dryer}/{second}")
+    tab.visit(site.record_address(second))
     expect listed(tab).is_empty() and tab.is_visible("None")
   })
 }
@@ -156,7 +156,7 @@ test "a verifier is warned that their own work was rejected and entered again, a
     expect site.status("Leak test") is :valid
 
     for name in ["Cleaning", "Filter check"] { site.complete(name) }
-    tab.visit("/loadings/{site.dryer}/{site.sam.send(site.loading())}")
+    tab.visit(site.record_address(site.sam.send(site.loading())))
     expect listed(tab) == lines
     expect tab.texts(css("td:nth-child(2) :is(span, small)"))[..5] == [
       "Ann", "Mar 1, 2027, 9:00 AM",
@@ -178,8 +178,7 @@ fn warnings_for(site: Crew, name: Str) -> List<Text> {
 // Does every step, loads the dryer, and returns the lines on its record.
 fn load_and_read(site: Crew) -> List<Text> {
   site.complete_all_now()
-  site.ann.open_tab("/loadings/{site.dryer}/{site.sam.send(site.loading())}")
-    .texts(css(".setbacks p"))
+  site.ann.open_tab(site.record_address(site.sam.send(site.loading()))).texts(css(".setbacks p"))
 }
 
 test "a warning outlasts repeats, a new name and a new plan, and ends with the loading" {
@@ -192,9 +191,7 @@ test "a warning outlasts repeats, a new name and a new plan, and ends with the l
     }
 
     for name in ["Leak test", "Leak test", "Cleaning"] { site.ann.send(site.recording(name)) }
-    step = site.step("Leak test")
-    renaming = Edit.of(step.details, StepDetails { ..step.details, name: "Vacuum test" })
-    _ = site.sam.send(Server.checklists.change_step(site.dryer, step.id, renaming))
+    site.rename_step("Leak test", "Vacuum test")
     site.sam.send(Server.plans.cancel(site.dryer, Seen.of(plan)))
     _ = site.plan("13:00")
 
@@ -254,7 +251,7 @@ test "a link that's taken away is in the loading's dialog and on its record, and
       site.complete(step.details.name)
     }
 
-    tab.visit("/loadings/{site.dryer}/{site.ann.send(site.loading())}")
+    tab.visit(site.record_address(site.ann.send(site.loading())))
     expect listed(tab).is_empty() and tab.is_visible("None")
     tab.visit("/dryers/{site.dryer}/history")
     expect tab.is_visible("Sam stopped Steam having to follow Clean")
@@ -268,7 +265,7 @@ test "just the links that an edit takes away are listed, and none of a step that
     _ = site.sam.send(site.linking("Filter check", ["Clean", "Steam", "Leak test"]))
     _ = site.sam.send(site.linking("Filter check", ["Steam"]))
     site.sam.send(site.removing("Leak test"))
-    _ = site.sam.send(site.editing("Clean", details => { details.name = "Wash" }))
+    site.rename_step("Clean", "Wash")
     tab = site.open_board(site.ann)
     tab.click("Record loading")
     expect listed(tab) == [

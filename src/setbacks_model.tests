@@ -3,7 +3,6 @@
 import calls { Edit, Seen }
 import test_tabs { BrowserTab, css }
 import server/scenarios { kill, move_clock, start }
-import ../share/dryer { StepDetails }
 import ./checklists
 import ./crew { Crew }
 import ./dryers
@@ -49,8 +48,7 @@ fn Modeled.reject(edit self, place: Place, reason: Str, new_name: Str? = none) {
   step = @site.steps()[place]
   @site.ann.send(@site.recording(step.details.name))
   if new_name is some(name) and @site.steps().all(it => it.details.name != name) {
-    change = Edit.of(step.details, StepDetails { ..step.details, name })
-    _ = @site.sam.send(Server.checklists.change_step(@site.dryer, step.id, change))
+    @site.rename_step(step.details.name, name)
   }
 
   @site.bo.send(@site.rejecting(@name_at(place), reason: reason))
@@ -98,7 +96,7 @@ fn shown(tab: BrowserTab) -> List<Text> {
 
 fn Modeled.check(self, tab: BrowserTab) {
   for (id, lines) in @records {
-    tab.visit("/loadings/{@site.dryer}/{id}")
+    tab.visit(@site.record_address(id))
     expect shown(tab) == lines and tab.is_visible("None") == lines.is_empty()
   }
 

@@ -1,19 +1,17 @@
 // What becomes of signed work when a supervisor changes its step's name or procedure.
-import calls { Edit }
 import test_tabs { css }
 import server/scenarios { wait }
-import ../share/dryer { StepDetails }
-import ./checklists
 import ./crew { Crew }
 import ./main { play }
 
 with scenarios, test_tabs
 
-// Changes the step that began as Cleaning, by SOP-101.
+// Changes the step Cleaning, whose procedure is SOP-101.
 fn reword(site: Crew, name: Str, procedure: Str) {
-  step = site.steps()[0]
-  change = Edit.of(step.details, StepDetails { ..step.details, name, procedure })
-  _ = site.sam.send(Server.checklists.change_step(site.dryer, step.id, change))
+  _ = site.sam.send(site.editing("Cleaning", details => {
+    details.name = name
+    details.procedure = procedure
+  }))
 }
 
 test "a loading's record has the name and the procedure that were signed for" {

@@ -1,10 +1,8 @@
-import calls { Edit }
 import tasks
 import server/scenarios { move_clock }
 import ../share/dryer { Life, StepDetails }
 import ./crew
 import ./main { play }
-import ./checklists
 
 with scenarios
 
@@ -96,9 +94,7 @@ test "a supervisor can't bring an expired step back by giving it a longer life" 
     site = crew.set_up()
     site.complete("Filter check")
     move_clock(5h)
-    step = site.step("Filter check")
-    longer = Edit.of(step.details, StepDetails { ..step.details, life: Life { amount: 24 } })
-    _ = site.sam.send(Server.checklists.change_step(site.dryer, step.id, longer))
+    site.set_life("Filter check", Life { amount: 24 })
     expect site.status("Filter check") is :expired
   })
 }
