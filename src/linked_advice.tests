@@ -2,16 +2,11 @@
 import test_tabs { BrowserTab, css }
 import server/scenarios { move_clock }
 import ../share/dryer { Life }
+import ./board_page { captions, hints, instructions, possible, slip_by, warnings }
 import ./crew { Crew, monday }
 import ./main { play }
 
 with scenarios, test_tabs
-
-const slider = "What if loading slips?"
-
-fn instructions(tab: BrowserTab) -> List<Text> { tab.texts(css(".advice strong")) }
-fn hints(tab: BrowserTab) -> List<Text> { tab.texts(css(".advice small")) }
-fn warnings(tab: BrowserTab) -> List<Text> { tab.texts(css(".slip .warning")) }
 
 fn not_before(time: Str) -> Text {
   "Unless the work is already under way, it can't be finished before today {time}."
@@ -22,13 +17,13 @@ test "a slip that costs a step its life marks the steps that follow it too" {
     site = crew.set_up_linked()
     site.prepare()
     tab = site.open_board(site.ann)
-    tab.type(slider, "10")
+    slip_by(tab, 6h)
     expect tab.is_visible("To load today 6:00 PM, repeat Leak test and Filter check.")
     expect instructions(tab)
       == ["Repeat: finish after today 10:00 AM", "Repeat: finish after today 2:00 PM"]
     expect hints(tab) == ["Start by today 4:30 PM"]
 
-    tab.type(slider, "11")
+    slip_by(tab, 8h)
     expect instructions(tab) == [
       "Repeat: any time from now",
       "Repeat: after Clean",
@@ -107,10 +102,6 @@ test "the warning goes by the longest chain, and steps that aren't linked are do
   })
 }
 
-fn captions(tab: BrowserTab) -> List<Text> {
-  tab.texts(css(":is(.together-row, .dryer) .signatures span"))
-}
-
 test "while the board warns that the work can't be finished in time, there's no forecast" {
   play(() => {
     site = crew.set_up_mistyped()
@@ -124,15 +115,11 @@ test "while the board warns that the work can't be finished in time, there's no 
     }
 
     expect warnings(board) == ["{not_before("3:30 PM")} That means repeating Filter check too."]
-    board.type(slider, "8")
+    slip_by(board, 4h)
     expect captions(board)
       == ["Possible between today 3:30 PM and today 8:00 PM, if steps are done as advised"]
     expect warnings(board).is_empty() and board.count(css(".track .possible")) == 1
   })
-}
-
-fn possible(from: Str, until: Str) -> Text {
-  "Possible between {from} and {until}, if steps are done as advised"
 }
 
 test "the forecast begins when the chain could be finished, and ends when its first step expires" {
@@ -141,7 +128,7 @@ test "the forecast begins when the chain could be finished, and ends when its fi
     site.set_life("Clean", Life { amount: 8 })
     site.set_life("Filter check", Life { amount: 24 })
     board = site.open_board(site.ann)
-    board.type(slider, "11")
+    slip_by(board, 8h)
     expect captions(board) == [possible("today 6:30 PM", "today 9:30 PM")]
 
     _ = site.sam.send(site.replanning(plan => { plan.at = monday("20:00") }))
@@ -163,24 +150,8 @@ test "the forecast doesn't wait for a chain that keeps its work" {
     site = crew.set_up_linked()
     site.prepare()
     board = site.open_board(site.ann)
-    board.type(slider, "8")
+    slip_by(board, 4h)
     expect captions(board).last() == possible("today 12:00 PM", "today 8:00 PM")
-  })
-}
-
-test "with no links, the forecast still waits for the time that a step takes" {
-  play(() => {
-    site = crew.set_up()
-    _ = site.plan("12:00")
-    (other, forecast) = each(
-      ("Filter check", possible("today 10:30 AM", "today 8:00 PM")),
-      ("Leak test", possible("now", "today 4:00 PM")),
-    )
-
-    for name in ["Cleaning", other] { site.sam.send(site.removing(name)) }
-    for tab in [site.open_board(site.ann), site.bo.open_tab("/")] {
-      expect captions(tab) == [forecast]
-    }
   })
 }
 

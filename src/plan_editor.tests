@@ -2,16 +2,17 @@
 import test_tabs { BrowserTab, css }
 import server/scenarios { TestClient, move_clock, wait }
 import ../share/plan { Plan }
+import ./board_page { slip_by }
 import ./crew { Crew, monday }
 import ./main { play }
 import ./people { invited }
 
 with scenarios, test_tabs
 
-// Opens Sam's dialog, with the slider at that stop. 4 is an hour later, and 8 is four hours.
-fn make_it_the_plan(site: Crew, stop: Int) -> BrowserTab {
+// Opens Sam's dialog, with the slider at that slip.
+fn make_it_the_plan(site: Crew, slip: Duration) -> BrowserTab {
   tab = site.open_board(site.sam)
-  tab.type("What if loading slips?", "{stop}")
+  slip_by(tab, slip)
   tab.click("Make this the plan")
   tab
 }
@@ -24,7 +25,7 @@ test "a slip and its reason are saved beside a colleague's change of the batch" 
   play(() => {
     site = crew.set_up_linked()
     sue = invited("Sue", :supervisor).0
-    sam = make_it_the_plan(site, 8)
+    sam = make_it_the_plan(site, 4h)
     sam.type("Reason", "QA hold")
     _ = sue.send(site.replanning(plan => { plan.batch = "B-1042" }))
     wait(3s)
@@ -41,7 +42,7 @@ test "a slip is stopped if a colleague has moved the loading, and can still be k
   play(() => {
     site = crew.set_up_linked()
     sue = invited("Sue", :supervisor).0
-    sam = make_it_the_plan(site, 8)
+    sam = make_it_the_plan(site, 4h)
     sam.type("Reason", "QA hold")
     _ = sue.send(site.replanning(plan => { plan.at = monday("13:00") }))
     wait(3s)
@@ -59,7 +60,7 @@ test "a slip stays as it is when the planned time passes" {
   play(() => {
     site = crew.set_up_linked()
     site.set_clock(monday("11:59"))
-    sam = make_it_the_plan(site, 4)
+    sam = make_it_the_plan(site, 1h)
     wait(2m)
     expect sam.value("Loading time") == "2027-03-01T13:00"
     sam.click("Save")
@@ -83,7 +84,7 @@ test "whatever happens meanwhile, the dialog closes only by saving the time that
     site.set_clock(monday(if is_overdue { "12:05" } else { "11:50" }))
     (clock, reason) =
       (if is_overdue { "16:15" } else { "16:00" }, if has_reason { "QA hold" } else { "" })
-    sam = make_it_the_plan(site, 8)
+    sam = make_it_the_plan(site, 4h)
     if has_reason { sam.type("Reason", reason) }
     for i, event in events {
       match event {
@@ -116,12 +117,12 @@ test "whatever happens meanwhile, the dialog closes only by saving the time that
 test "a slip that's given up doesn't come back in a later dialog" {
   play(() => {
     site = crew.set_up_linked()
-    sam = make_it_the_plan(site, 8)
+    sam = make_it_the_plan(site, 4h)
     if each(false, true) { sam.reload() } else { sam.click("Cancel") }
     sam.click("Change")
     expect sam.value("Loading time") == "2027-03-01T12:00"
     sam.click("Cancel")
-    sam.type("What if loading slips?", "4")
+    slip_by(sam, 1h)
     sam.click("Make this the plan")
     expect sam.value("Loading time") == "2027-03-01T13:00"
   })

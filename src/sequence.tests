@@ -3,6 +3,7 @@ import tasks
 import test_tabs { css }
 import server/scenarios { kill, move_clock, start }
 import ../share/preparation { Status }
+import ./board_page { slip_by }
 import ./crew { Crew, monday }
 import ./dryers
 import ./main { play }
@@ -180,7 +181,7 @@ test "the dialog warns of an earlier step that's valid now, but won't last until
     site = crew.set_up_linked()
     site.prepare()
     tab = site.open_board(site.ann)
-    tab.type("What if loading slips?", "11")
+    slip_by(tab, 8h)
     tab.click("Repeat Steam")
     expect tab.texts(css("dialog .alert"))[1..] == [
       "Clean is still to be repeated, and this step must follow it.",

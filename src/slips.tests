@@ -1,12 +1,11 @@
 // What the board advises as a loading slips. Scenes begin on a Monday, just after 9:00.
 import test_tabs { BrowserTab, css }
 import server/scenarios { becomes_true, move_clock }
+import ./board_page { captions, hints, instructions, possible, slip_by, warnings }
 import ./crew { monday }
 import ./main { play }
 
 with scenarios, test_tabs
-
-const slider = "What if loading slips?"
 
 test "as the loading slips, the board says what to repeat and the earliest useful time" {
   play(() => {
@@ -19,15 +18,15 @@ test "as the loading slips, the board says what to repeat and the earliest usefu
       == ["Outlasts loading by 2 d 18 h", "Outlasts loading by 3 h", "Outlasts loading by 30 min"]
 
     // This lands on the very moment that the filter check expires.
-    tab.type(slider, "2")
+    slip_by(tab, 30m)
     expect tab.is_visible("To load today 12:30 PM, repeat Filter check.")
-    expect tab.texts(css(".advice strong")) == ["Repeat: any time from now"]
+    expect instructions(tab) == ["Repeat: any time from now"]
 
-    tab.type(slider, "11")
+    slip_by(tab, 8h)
     expect tab.is_visible("To load today 8:00 PM, repeat Leak test and Filter check.")
-    expect tab.texts(css(".advice strong"))
+    expect instructions(tab)
       == ["Repeat: finish after today 12:00 PM", "Repeat: finish after today 4:00 PM"]
-    expect tab.texts(css(".advice small")) == ["Start between today 10:30 AM and today 6:30 PM"]
+    expect hints(tab) == ["Start between today 10:30 AM and today 6:30 PM"]
     expect not tab.is_visible("Make this the plan") and site.board().plan == plan
 
     tab.click("Back to the plan")
@@ -48,7 +47,7 @@ test "a supervisor plans a loading, moves it and calls it off, and an operator's
     expect sam.is_visible("B-1041, today 12:00 PM") and sam.is_visible("In 2 h 59 min")
     expect sam.count(css(".verdict .warning")) == 0
 
-    sam.type(slider, "6")
+    slip_by(sam, 2h)
     sam.click("Make this the plan")
     sam.click("Save")
     expect sam.is_visible("B-1041, today 2:00 PM") and sam.is_visible("No slip")
@@ -74,7 +73,7 @@ test "once the planned time has passed, steps are judged against the present" {
     expect site.bo.open_tab("/").texts(css(".next-up li > *"))
       == ["Filter check", "Repeat: any time from now"]
     expect site.sam.open_tab("/").texts(css(".flag")) == ["Loading now"]
-    tab.type(slider, "6")
+    slip_by(tab, 2h)
     expect tab.is_visible("To load today 3:15 PM, repeat Leak test and Filter check.")
   })
 }
@@ -84,12 +83,12 @@ test "the board says when a first attempt is useful, and warns of one that's too
     site = crew.set_up()
     _ = site.plan("14:00")
     tab = site.open_board(site.ann)
-    expect tab.texts(css(".advice strong")) == [
+    expect instructions(tab) == [
       "To do: any time from now",
       "To do: any time from now",
       "To do: finish after today 10:00 AM",
     ]
-    expect tab.texts(css(".advice small")) == ["Start by today 12:30 PM"]
+    expect hints(tab) == ["Start by today 12:30 PM"]
     expect tab.is_visible("To load today 2:00 PM, do Cleaning, Leak test, and Filter check.")
     tab.click("Record Leak test")
     expect tab.count(css("dialog .alert")) == 0
@@ -150,7 +149,7 @@ test "the chart draws each life, their overlap and the loading where they fall" 
       == ["Valid together until today 12:30 PM", "30 min to spare at loading"]
 
     // For 16:00, the leak test is useful from now on, and the filter check from 12:00.
-    tab.type(slider, "8")
+    slip_by(tab, 4h)
     expect tab.attribute(css(".together-row .loading-line"), "style") == "left: 75%;"
     expect tab.count(css(".track .short")) == 2
     expect bars(tab, ".useful", [2, 3])
@@ -188,10 +187,26 @@ test "the board warns when waiting for a slow step will cost another its life" {
     _ = site.plan("10:00")
     tab = site.open_board(site.ann)
     warning = "Unless the work is already under way, it can't be finished before today 10:30 AM."
-    expect tab.texts(css(".slip .warning")) == ["{warning} That means repeating Filter check too."]
-    tab.type(slider, "1")
-    expect tab.texts(css(".slip .warning")) == [warning]
-    tab.type(slider, "3")
+    expect warnings(tab) == ["{warning} That means repeating Filter check too."]
+    slip_by(tab, 15m)
+    expect warnings(tab) == [warning]
+    slip_by(tab, 45m)
     expect tab.count(css(".slip .warning")) == 0
+  })
+}
+
+test "with no links, the forecast still waits for the time that a step takes" {
+  play(() => {
+    site = crew.set_up()
+    _ = site.plan("12:00")
+    (other, forecast) = each(
+      ("Filter check", possible("today 10:30 AM", "today 8:00 PM")),
+      ("Leak test", possible("now", "today 4:00 PM")),
+    )
+
+    for name in ["Cleaning", other] { site.sam.send(site.removing(name)) }
+    for tab in [site.open_board(site.ann), site.bo.open_tab("/")] {
+      expect captions(tab) == [forecast]
+    }
   })
 }

@@ -4,6 +4,7 @@ import test_tabs { BrowserTab, css, open_blank_tab }
 import time
 import server/scenarios { move_clock }
 import ./account { sign_in_by_form, signed_in }
+import ./board_page { slip_by }
 import ./crew { Crew }
 import ./main { play }
 import ./plans
@@ -64,7 +65,7 @@ fn saved_after(opening: Opening, zone: Str, at: Moment, typing: fn(Text) -> List
   }
 
   tab.reload()
-  if opening is :slip { tab.type("What if loading slips?", "4") }
+  if opening is :slip { slip_by(tab, 1h) }
   (button, field) = match opening {
     :correct => ("Correct Filter check", "Finished at")
     :change => ("Change", "Loading time")
