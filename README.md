@@ -95,7 +95,7 @@ The hints on when to start, the bars, and the warning that a step doesn't last l
 - That "Not before" takes the forecast's place while the work can't be finished in time.
 - That links survive renaming, moving and copying, and that the checklist, the history and records show them.
 - That an invitation under a free name is taken, and that one that's refused sends no mail.
-- That earlier releases' data opens, with its shared names, no links and no corrections, and that its records get their lists. src/earlier_data/ and src/data_before_links/ have samples.
+- That earlier releases' data opens, with its shared names, no links and no corrections, and that its records get their lists. src/data_before_rejection_lists/ and src/data_before_links/ have samples.
 - That no two dryers, or steps of one dryer, have the same name.
 - That the longest texts are whole on a record and in the dialogs for verifying and loading, and fit a phone. Paper is tested by its styles and its width, and not split into sheets.
 - The figures, lists and bars on the screens, and the hints on when to start.

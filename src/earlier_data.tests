@@ -1,8 +1,5 @@
-// Starts this build on a data folder that the release before rejections were listed (saved/0003)
-// wrote in a scene. There, after `crew.set_up`:
-// - Sam invited bo2 and bo3 as "Bo", and bo2 joined.
-// - Bo rejected Ann's Filter check, Sam removed that step, and Lyo 1 was loaded.
-// - Bo then rejected Ann's Cleaning, and Ann did Leak test.
+// Starts this build on data that earlier releases saved. There are two samples, each in a folder
+// that's named for what its release didn't have yet.
 import test_tabs { css }
 import server/scenarios { move_clock }
 import ./account { email_of, signed_in }
@@ -12,10 +9,6 @@ import ./main { play_on_files }
 import ./people
 
 with scenarios, test_tabs
-
-const saved_files = embed "earlier_data/"
-
-fn play_on_earlier_data(scene: fn(Crew)) { play_on_folder(saved_files, scene) }
 
 fn play_on_folder(folder: [(Str, [u8])], scene: fn(Crew)) {
   paths = folder.map(file => Text("data/{file.0}"))
@@ -28,8 +21,16 @@ fn play_on_folder(folder: [(Str, [u8])], scene: fn(Crew)) {
   })
 }
 
+// ## Before records listed rejections
+
+// That release (saved/0003) wrote these in a scene. There, after `crew.set_up`:
+// - Sam invited bo2 and bo3 as "Bo", and bo2 joined.
+// - Bo rejected Ann's Filter check, Sam removed that step, and Lyo 1 was loaded.
+// - Bo then rejected Ann's Cleaning, and Ann did Leak test.
+const files_before_rejection_lists = embed "data_before_rejection_lists/"
+
 test "saved accounts that share a name keep working, but can't be invited again under it" {
-  play_on_earlier_data(site => {
+  play_on_folder(files_before_rejection_lists, site => {
     site.bo.send(site.recording("Cleaning"))
     signed_in("bo2").send(site.recording("Leak test"))
     expect site.board().preparations.all(it => it.completion?.work.signed.name == "Bo")
@@ -41,7 +42,7 @@ test "saved accounts that share a name keep working, but can't be invited again 
 }
 
 test "a saved record lists the rejection and the removal that came before it" {
-  play_on_earlier_data(site => {
+  play_on_folder(files_before_rejection_lists, site => {
     tab = site.open_board(site.ann)
     tab.click("B-1041")
     expect tab.texts(css(".setbacks :is(p, small)")) == [
@@ -53,7 +54,7 @@ test "a saved record lists the rejection and the removal that came before it" {
 }
 
 test "saved work that's rejected now gives a warning, and joins a saved rejection on the next record" {
-  play_on_earlier_data(site => {
+  play_on_folder(files_before_rejection_lists, site => {
     site.bo.send(site.rejecting("Leak test", reason: "Gauge not zeroed"))
     site.ann.send(site.recording("Leak test"))
     site.complete("Cleaning")
@@ -68,7 +69,7 @@ test "saved work that's rejected now gives a warning, and joins a saved rejectio
 }
 
 test "saved work isn't marked as corrected, and can be corrected while it's unverified" {
-  play_on_earlier_data(site => {
+  play_on_folder(files_before_rejection_lists, site => {
     move_clock(1m)
     tab = site.open_board(site.ann)
     expect not tab.is_visible("Corrected") and not tab.is_visible("Correct Cleaning")
@@ -81,7 +82,9 @@ test "saved work isn't marked as corrected, and can be corrected while it's unve
   })
 }
 
-// The release before links (saved/0004) wrote these in a scene. Lyo 1 needs Clean and Steam, and
+// ## Before links
+
+// That release (saved/0004) wrote these in a scene. Lyo 1 needs Clean and Steam, and
 // was loaded with Steam finished first. It has been prepared in that order again.
 const files_before_links = embed "data_before_links/"
 

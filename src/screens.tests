@@ -44,76 +44,6 @@ pub fn busy_site() -> Crew {
   site
 }
 
-test "no screen is wider than a phone" with scenarios, test_tabs {
-  set_time_limit(2m)
-  play(() => {
-    site = busy_site()
-    tab = site.open_board(site.sam)
-    tab.resize(390, 800)
-    for path in [
-      "/",
-      "/dryers/{site.dryer}",
-      "/dryers/{site.dryer}/checklist",
-      "/dryers/{site.dryer}/history",
-      "/loadings",
-      "/people",
-    ] {
-      tab.visit(path)
-      expect not tab.overflows_horizontally(css("html"))
-    }
-  })
-}
-
-test "the longest name fits on a phone where a link shows it" with scenarios, test_tabs {
-  set_time_limit(2m)
-  play(() => {
-    site = crew.set_up_linked()
-    site.ann.send(site.recording("Steam"))
-    site.rename_step("Clean", "W".repeat(80))
-    tab = site.open_board(site.sam)
-    tab.resize(390, 800)
-    expect not tab.overflows_horizontally(css(".steps"))
-    tab.click("Repeat Steam")
-    expect not tab.overflows_horizontally(css("dialog[open]"))
-    tab.visit("/dryers/{site.dryer}/checklist")
-    tab.click("Edit Steam")
-    expect not tab.overflows_horizontally(css("dialog[open]"))
-  })
-}
-
-test "the longest note fits on a phone where a correction shows it" with scenarios, test_tabs {
-  set_time_limit(2m)
-  play(() => {
-    site = crew.set_up_mistyped()
-    site.ann.send(site.recording("Filter check", note: "W".repeat(500)))
-    site.ann.send(site.correcting("Filter check", note: "M".repeat(500)))
-    tab = site.open_board(site.bo)
-    tab.resize(390, 800)
-    tab.click("Verify Filter check")
-    expect not tab.overflows_horizontally(css("dialog[open]"))
-    tab.click("I verify this step")
-    id = site.bo.send(site.loading())
-    for path in ["/dryers/{site.dryer}/history", site.record_address(id)] {
-      tab.visit(path)
-      expect not tab.overflows_horizontally(css("html"))
-    }
-  })
-}
-
-// A narrow table leaves out its empty cells.
-test "a record on a phone marks a corrected entry that has no note" with scenarios, test_tabs {
-  set_time_limit(2m)
-  play(() => {
-    site = crew.set_up_mistyped()
-    site.ann.send(site.correcting("Filter check", note: ""))
-    site.bo.send(site.verifying("Filter check"))
-    tab = site.bo.open_tab(site.record_address(site.bo.send(site.loading())))
-    tab.resize(390, 800)
-    expect not tab.overflows_horizontally(css("html")) and tab.is_visible("Corrected")
-    expect tab.is_visible("It first said Mar 1, 2027, 7:30 AM, with the note “2.1 bar”")
-  })
-}
-
 test "random clicks and typing never break the page" with scenarios, test_tabs {
   set_time_limit(2m)
   play(() => {

@@ -1,4 +1,4 @@
-// Text that has no space to break at can still be read in full, and widens nothing.
+// Every screen fits a phone, and text that has no space to break at can still be read in full.
 import calls { Edit }
 import test_tabs { BrowserTab, css }
 import server/scenarios
@@ -10,6 +10,7 @@ import ./dryers
 import ./main { play }
 import ./people { invited }
 import ./plans
+import ./screens { busy_site }
 
 with scenarios, test_tabs
 
@@ -31,6 +32,44 @@ fn show_on(tab: BrowserTab, medium: Medium) {
 fn hides_text(tab: BrowserTab, part: Str) -> Bool {
   tab.overflows_horizontally(css("html, {part}, {part} :not(.sr-only)"))
 }
+
+// ## An ordinary day
+
+test "no screen is wider than a phone" {
+  set_time_limit(2m)
+  play(() => {
+    site = busy_site()
+    tab = site.open_board(site.sam)
+    show_on(tab, :phone)
+    for path in [
+      "/",
+      "/dryers/{site.dryer}",
+      "/dryers/{site.dryer}/checklist",
+      "/dryers/{site.dryer}/history",
+      "/loadings",
+      "/people",
+    ] {
+      tab.visit(path)
+      expect not tab.overflows_horizontally(css("html"))
+    }
+  })
+}
+
+// A narrow table leaves out its empty cells.
+test "a record on a phone marks a corrected entry that has no note" {
+  set_time_limit(2m)
+  play(() => {
+    site = crew.set_up_mistyped()
+    site.ann.send(site.correcting("Filter check", note: ""))
+    site.bo.send(site.verifying("Filter check"))
+    tab = site.bo.open_tab(site.record_address(site.bo.send(site.loading())))
+    show_on(tab, :phone)
+    expect not tab.overflows_horizontally(css("html")) and tab.is_visible("Corrected")
+    expect tab.is_visible("It first said Mar 1, 2027, 7:30 AM, with the note “2.1 bar”")
+  })
+}
+
+// ## Long words
 
 test "a record with a long link and a row of readings is whole, on paper and on screen" {
   set_time_limit(2m)
@@ -83,6 +122,44 @@ test "long names leave the board and the verifier's dialog no wider than a phone
     expect tab.is_visible(css("dialog dd", text: readings))
   })
 }
+
+test "the longest name fits on a phone where a link shows it" {
+  set_time_limit(2m)
+  play(() => {
+    site = crew.set_up_linked()
+    site.ann.send(site.recording("Steam"))
+    site.rename_step("Clean", "W".repeat(80))
+    tab = site.open_board(site.sam)
+    show_on(tab, :phone)
+    expect not tab.overflows_horizontally(css(".steps"))
+    tab.click("Repeat Steam")
+    expect not tab.overflows_horizontally(css("dialog[open]"))
+    tab.visit("/dryers/{site.dryer}/checklist")
+    tab.click("Edit Steam")
+    expect not tab.overflows_horizontally(css("dialog[open]"))
+  })
+}
+
+test "the longest note fits on a phone where a correction shows it" {
+  set_time_limit(2m)
+  play(() => {
+    site = crew.set_up_mistyped()
+    site.ann.send(site.recording("Filter check", note: "W".repeat(500)))
+    site.ann.send(site.correcting("Filter check", note: "M".repeat(500)))
+    tab = site.open_board(site.bo)
+    show_on(tab, :phone)
+    tab.click("Verify Filter check")
+    expect not tab.overflows_horizontally(css("dialog[open]"))
+    tab.click("I verify this step")
+    id = site.bo.send(site.loading())
+    for path in ["/dryers/{site.dryer}/history", site.record_address(id)] {
+      tab.visit(path)
+      expect not tab.overflows_horizontally(css("html"))
+    }
+  })
+}
+
+// ## The longest word in every text
 
 // These are one word of the greatest length, in the widest letter, and end in their own mark.
 fn word(size: Int, mark: Str) -> Text { "{"W".repeat(size - mark.size)}{mark}" }
