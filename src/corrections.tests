@@ -1,5 +1,6 @@
 // Which corrections the server takes. Scenes begin on a Monday, just after 9:00.
 import tasks
+import test_tabs
 import server/scenarios { kill, move_clock, start }
 import ../share/dryer { Life }
 import ../share/preparation { Report, Work }
@@ -102,6 +103,23 @@ test "a time can't go back to a colleague's work that the entry replaced" {
     site.bo.send(site.correcting(filter, note: "3.0 bar"))
     expect refusal_of(site, monday("07:31")) is none
     expect refusal_of(site, monday("07:30")) == already_recorded
+  })
+}
+
+test "a time can't go back to a colleague's work that had expired, even under a longer life"
+    with test_tabs {
+  play(() => {
+    site = crew.set_up_linked()
+    site.ann.send(site.recording(filter, finished_at: monday("05:30")))
+    site.set_clock(monday("10:00"))
+    expect site.status(filter) is :expired
+    site.set_life(filter, Life { amount: 8 })
+    expect site.status(filter) is :expired
+
+    site.bo.send(site.recording(filter))
+    expect refusal_of(site, monday("05:30")) == already_recorded
+    expect refusal_of(site, monday("05:31")) is none
+    expect site.open_board(site.bo).is_visible("Expires today 1:31 PM")
   })
 }
 

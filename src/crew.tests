@@ -145,6 +145,11 @@ pub fn Crew.replanning(self, change: fn(edit Plan)) -> ExportCall<Plan> {
   Server.plans.change(@dryer, Edit.of(was, plan))
 }
 
+pub fn Crew.calling_off(self, reason: Note = "") -> ExportCall<()> {
+  plan = @board().plan else panic("nothing is planned")
+  Server.plans.cancel(@dryer, Seen.of(plan), reason)
+}
+
 pub fn Crew.loading(self) -> ExportCall<Text> {
   board = @board()
   plan = board.plan else panic("nothing is planned")
@@ -184,21 +189,24 @@ pub fn Crew.complete_all(self) {
   @complete("Filter check", finished_at: monday("08:30"))
 }
 
-// Does the linked checklist in sequence. Clean then expires today at 20:00, Steam on Wednesday at
-// 2:00, Leak test today at 15:00, and Filter check at 12:30.
-pub fn Crew.prepare(self) {
+// Does the linked steps in sequence. Clean then expires today at 20:00, Steam on Wednesday at 2:00,
+// and Leak test today at 15:00.
+pub fn Crew.complete_chain(self) {
   @complete("Clean", finished_at: monday("20:00") - 72h)
   @complete("Steam", finished_at: monday("02:00"))
   @complete("Leak test", finished_at: monday("07:00"))
+}
+
+// Does Filter check too, which then expires at 12:30.
+pub fn Crew.prepare(self) {
+  @complete_chain()
   @complete("Filter check", finished_at: monday("08:30"))
 }
 
 // The same, but Ann has entered Filter check as finished at 7:30, and nobody has verified that.
 pub fn set_up_mistyped() -> Crew {
   site = set_up_linked()
-  site.complete("Clean", finished_at: monday("20:00") - 72h)
-  site.complete("Steam", finished_at: monday("02:00"))
-  site.complete("Leak test", finished_at: monday("07:00"))
+  site.complete_chain()
   site.ann.send(site.recording("Filter check", finished_at: monday("07:30"), note: "2.1 bar"))
   site
 }

@@ -61,6 +61,24 @@ test "the history shows how the checklist was changed, and only for its own drye
   })
 }
 
+test "the history has a dryer's new name, a step's move, and why a plan was called off" {
+  play(() => {
+    site = crew.set_up_linked()
+    _ = site.sam.send(Server.dryers.rename(site.dryer, Edit.of("Lyo 1", "Lyo North")))
+    (filter, top) = (site.step("Filter check").id, site.step("Clean").id)
+    site.sam.send(Server.checklists.move_step(site.dryer, filter, top))
+    site.sam.send(site.calling_off(reason: "Filler is down"))
+
+    tab = site.ann.open_tab("/dryers/{site.dryer}/history")
+    expect tab.texts(css(".history :is(p, small)"))[..4] == [
+      "Sam called off B-1041 for Mar 1, 2027, 12:00 PM",
+      "Filler is down",
+      "Sam moved Filter check on the checklist",
+      "Sam renamed Lyo 1 to Lyo North",
+    ]
+  })
+}
+
 test "the second page of a history starts where the first one ends" {
   play(() => {
     site = crew.set_up()

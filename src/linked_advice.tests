@@ -155,6 +155,21 @@ test "the forecast doesn't wait for a chain that keeps its work" {
   })
 }
 
+test "with one step left to do, the forecast begins now and ends when the chain's work expires" {
+  play(() => {
+    site = crew.set_up_linked()
+    site.complete_chain()
+    board = site.open_board(site.ann)
+    for tab in [board, site.bo.open_tab("/")] {
+      expect captions(tab) == [possible("now", "today 3:00 PM")]
+    }
+
+    expect board.is_visible("1 step to finish before loading")
+    slip_by(board, 4h)
+    expect board.is_visible("To load today 4:00 PM, repeat Leak test, and do Filter check.")
+  })
+}
+
 test "the caption has the warning's time, even if steps expire meanwhile or the plan is overdue" {
   play(() => {
     site = crew.set_up_linked()
@@ -212,5 +227,51 @@ test "no time will do for a step that lasts no longer than the chain after it" {
     site.set_life("Clean", Life { amount: 390, unit: :minutes })
     tab.reload()
     expect warnings(tab) == reason and hints(tab).is_empty() and captions(tab) == reason
+  })
+}
+
+test "a life that's too short for its chain is only warned of once a slip calls for that step" {
+  play(() => {
+    site = crew.set_up_linked()
+    for (name, clock) in [
+      ("Clean", "06:00"),
+      ("Steam", "07:00"),
+      ("Leak test", "08:00"),
+      ("Filter check", "08:30"),
+    ] {
+      site.complete(name, finished_at: monday(clock))
+    }
+
+    site.set_life("Clean", Life { amount: 390, unit: :minutes })
+    tab = site.open_board(site.ann)
+    expect tab.is_visible("Ready to load") and tab.count(css("main .warning")) == 0
+
+    slip_by(tab, 1h)
+    reason = "Clean doesn't last long enough for the steps that follow it."
+    expect warnings(tab) == [reason]
+    expect captions(tab) == ["Valid together until today 12:30 PM", reason]
+    expect hints(tab).is_empty() and tab.count(css(".track .possible")) == 0
+  })
+}
+
+test "with nothing planned there's no advice, and a dialog's warning goes by the present" {
+  play(() => {
+    site = crew.set_up_linked()
+    site.prepare()
+    site.ann.send(site.recording("Filter check"))
+    site.sam.send(site.calling_off())
+    board = site.open_board(site.ann)
+    expect captions(board) == ["Valid together until today 1:00 PM, once verified"]
+    expect board.count(css(".slip, .advice, .track .possible")) == 0
+    dryers = site.bo.open_tab("/")
+    expect dryers.texts(css(".dryer .badge")) == ["Nothing planned"]
+    expect dryers.texts(css(".next-up li > *")) == ["Filter check", "You can verify this"]
+
+    board.click("Repeat Steam")
+    expect not board.has_text(css("dialog"), "Clean")
+    site.set_clock(monday("21:00"))
+    later = site.open_board(site.bo)
+    later.click("Repeat Steam")
+    expect later.is_visible("Clean is still to be repeated, and this step must follow it.")
   })
 }

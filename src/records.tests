@@ -36,6 +36,26 @@ test "a loading's record shows who did and verified each step, and outlasts chan
   })
 }
 
+test "a record has the shorter of each step's two lives, and the entry's own if they're as long" {
+  play(() => {
+    site = crew.set_up_linked()
+    site.prepare()
+    site.set_life("Clean", Life { amount: 3, unit: :days })
+    site.set_life("Steam", Life { amount: 96 })
+    site.set_life("Leak test", Life { amount: 330, unit: :minutes })
+    tab = site.open_board(site.ann)
+    expect tab.is_visible(
+      "Everything is valid together until today 12:30 PM, when Leak test and Filter check expire."
+    )
+
+    tab.click("Record loading")
+    tab.click("Load now")
+    expect tab.texts(css("td:nth-child(4) small"))
+      == ["A life of 72 hours", "A life of 48 hours", "A life of 330 minutes", "A life of 4 hours"]
+    expect tab.texts(css("td:nth-child(4) .two-lines span"))[2] == "Mar 1, 2027, 12:30 PM"
+  })
+}
+
 test "a record says when work was entered, if that was after it was finished" {
   play(() => {
     site = crew.set_up()

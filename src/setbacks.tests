@@ -9,7 +9,6 @@ import ./checklists
 import ./crew { Crew, monday }
 import ./dryers
 import ./main { play }
-import ./plans
 import ./records
 
 with scenarios, test_tabs
@@ -183,8 +182,7 @@ fn load_and_read(site: Crew) -> List<Text> {
 
 test "a warning outlasts repeats, a new name and a new plan, and ends with the loading" {
   play(() => {
-    site = crew.set_up()
-    plan = site.plan("12:00")
+    site = planned_site()
     for reason in ["First", "Second"] {
       site.ann.send(site.recording("Leak test"))
       site.bo.send(site.rejecting("Leak test", reason: reason))
@@ -192,7 +190,7 @@ test "a warning outlasts repeats, a new name and a new plan, and ends with the l
 
     for name in ["Leak test", "Leak test", "Cleaning"] { site.ann.send(site.recording(name)) }
     site.rename_step("Leak test", "Vacuum test")
-    site.sam.send(Server.plans.cancel(site.dryer, Seen.of(plan)))
+    site.sam.send(site.calling_off())
     _ = site.plan("13:00")
 
     lines: List<Text> = [

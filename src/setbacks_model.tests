@@ -7,7 +7,6 @@ import ./checklists
 import ./crew { Crew }
 import ./dryers
 import ./main { play }
-import ./plans
 
 with scenarios, test_tabs
 
@@ -74,8 +73,7 @@ fn Modeled.link_and_unlink(edit self, place: Place) {
 }
 
 fn Modeled.plan_again(self) {
-  plan = @site.board().plan else panic("there's always a plan")
-  @site.sam.send(Server.plans.cancel(@site.dryer, Seen.of(plan)))
+  @site.sam.send(@site.calling_off())
   _ = @site.plan("12:00")
 }
 

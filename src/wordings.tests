@@ -1,7 +1,7 @@
 // What becomes of signed work when a supervisor changes its step's name or procedure.
 import test_tabs { css }
 import server/scenarios { wait }
-import ./crew { Crew }
+import ./crew { Crew, monday }
 import ./main { play }
 
 with scenarios, test_tabs
@@ -83,5 +83,29 @@ test "the history names the work that was verified or rejected as it was signed 
       "Sam changed the step Cleaning",
       "Ann did Cleaning",
     ]
+  })
+}
+
+test "a corrected entry keeps its wording, in the dialog for rejecting it and in the history" {
+  play(() => {
+    site = crew.set_up_linked()
+    site.prepare()
+    site.ann.send(site.recording("Filter check", finished_at: monday("08:45"), note: "2.1 bar"))
+    site.ann.send(site.correcting("Filter check", note: "3.1 bar"))
+    site.rename_step("Filter check", "Vent check")
+    _ = site.sam.send(site.editing("Vent check", details => { details.procedure = "SOP-112" }))
+    tab = site.open_board(site.bo)
+    tab.click("Reject Vent check")
+    expect tab.texts(css("dialog h2")) == ["Reject Vent check"]
+    expect tab.texts(css("dialog .alert"))
+      == ["This was done as Filter check. The checklist now says Vent check (SOP-112)."]
+    expect tab.texts(css(".facts dt"))
+      == ["Done by", "Finished", "Entered later", "Note", "Corrected"]
+    expect tab.texts(css(".facts dd")).last()
+      == "It first said today 8:45 AM, with the note “2.1 bar”"
+
+    site.ann.send(site.correcting("Vent check", note: "3.2 bar"))
+    tab.visit("/dryers/{site.dryer}/history")
+    expect tab.texts(css(".history p"))[0] == "Ann corrected Filter check"
   })
 }

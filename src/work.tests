@@ -99,6 +99,35 @@ test "a supervisor can't bring an expired step back by giving it a longer life" 
   })
 }
 
+test "a press to record from a screen that's behind is told what has happened since" {
+  play(() => {
+    site = crew.set_up_linked()
+    late_press = site.recording("Filter check")
+    _ = site.sam.send(site.editing("Filter check", details => { details.procedure = "SOP-112" }))
+    expect site.ann.send(late_press) fails e
+      and e.message == "This step has been edited since you saw it. Check it again."
+    site.bo.send(site.recording("Filter check"))
+    expect site.ann.send(late_press) fails e and e.message == "Someone has just recorded this step."
+  })
+}
+
+test "a press to verify, reject or correct is refused once a loading has used up the work" {
+  play(() => {
+    site = crew.set_up_linked()
+    site.prepare()
+    late_presses = [
+      site.verifying("Clean"),
+      site.rejecting("Clean"),
+      site.correcting("Clean", note: "Rinsed"),
+    ]
+    _ = site.ann.send(site.loading())
+    for press in late_presses {
+      expect site.ann.send(press) fails e
+        and e.message == "That work no longer counts for this step."
+    }
+  })
+}
+
 test "of two people who record or verify a step at once, one succeeds" {
   play(() => {
     site = crew.set_up()
