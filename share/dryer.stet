@@ -28,6 +28,9 @@ pub fn Life.duration(self) -> Duration {
   1m * (@amount * @unit.in_minutes)
 }
 
+// No step can be given more than this.
+pub const longest_life = Life { amount: 9_999, unit: :days }.duration()
+
 pub fn Life.text(self) -> Text { @amount.with_noun(@unit.singular, @unit.name) }
 
 pub data StepDetails {

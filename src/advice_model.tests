@@ -1,10 +1,13 @@
 // Draws linked checklists and their work, and compares sequence and advice with a slow, plain model
 // of NOTES.md. It counts in hours from now, so that ties are common.
-import ../share/advice { Start }
+import ../share/advice
+import ../share/delays
 import ../share/dryer { Life, Step, StepDetails }
+import ../share/forecast
 import ../share/links
 import ../share/preparation { Preparation, Rejection, Review, done_at, hour, signed_by }
 import ../share/readiness
+import ../share/schedule { Start }
 import ../share/sequence { Standing }
 
 type Place = Int where 0 <= it <= 4
@@ -140,12 +143,12 @@ test "sequence and advice are as a plain model has them" (
   (all, now, loading) =
     (sequence.standings(places.map(it => model.preparation(it))), hour(0), hour(ahead))
   expect places_of(advice.outstanding(all, now, loading)) == model.marked(ahead)
-  expect advice.soonest_loading(all, now, loading) == hour(model.soonest(ahead))
+  expect delays.soonest_loading(all, now, loading) == hour(model.soonest(ahead))
   hopeless =
     model.marked(model.soonest(ahead)).filter(it => steps[it].life <= model.chain_after(it))
-  expect places_of(advice.too_short_lived(all, now, loading)) == hopeless
+  expect places_of(delays.too_short_lived(all, now, loading)) == hopeless
 
-  starts = advice.starts(all, now, loading)
+  starts = schedule.starts(all, now, loading)
   for at, standing in all {
     expect standing.is_in_sequence() == model.is_in_sequence(at)
     expect places_of(sequence.at_fault(all, standing)) == model.at_fault(at)
@@ -189,10 +192,10 @@ test "whoever starts each step at either end of its hint has the dryer ready in 
 ) {
   model = linked(steps, wanted)
   all = sequence.standings(places.map(it => model.preparation(it)))
-  loading = advice.soonest_loading(all, hour(0), hour(ahead)) + 5ms
-  if not advice.too_short_lived(all, hour(0), loading).is_empty() { return }
+  loading = delays.soonest_loading(all, hour(0), hour(ahead)) + 5ms
+  if not delays.too_short_lived(all, hour(0), loading).is_empty() { return }
 
-  work = model.following(advice.starts(all, hour(0), loading), is_early)
+  work = model.following(schedule.starts(all, hour(0), loading), is_early)
   expect readiness.is_ready_at(work, loading)
 }
 
@@ -203,16 +206,16 @@ test "the forecast is just the time in which following the hints can have the dr
 ) {
   model = linked(steps, wanted)
   all = sequence.standings(places.map(it => model.preparation(it)))
-  loading = advice.soonest_loading(all, hour(0), hour(ahead)) + 5ms
-  if not advice.too_short_lived(all, hour(0), loading).is_empty() { return }
+  loading = delays.soonest_loading(all, hour(0), hour(ahead)) + 5ms
+  if not delays.too_short_lived(all, hour(0), loading).is_empty() { return }
 
-  starts = advice.starts(all, hour(0), loading)
+  starts = schedule.starts(all, hour(0), loading)
   outcomes = [model.following(starts, true), model.following(starts, false)]
-  forecast = advice.possible_window(all, hour(0), loading)
-  expect forecast.has(loading)
+  window = forecast.possible_window(all, hour(0), loading)
+  expect window.has(loading)
 
   // Everything happens within instants of the hour, so the half hours tell the whole story.
   for at in List.filled_by(48, hours => hour(hours) + 30m) {
-    expect forecast.has(at) == outcomes.any(work => readiness.is_ready_at(work, at))
+    expect window.has(at) == outcomes.any(work => readiness.is_ready_at(work, at))
   }
 }

@@ -1,7 +1,9 @@
 // Puts the advice about one step into words.
 import locale
-import ../../share/advice { Start }
+import ../../share/advice
+import ../../share/delays
 import ../../share/dryer { Step }
+import ../../share/schedule { Start }
 import ../../share/sequence { Standing }
 import ./times { length, when }
 
@@ -59,7 +61,7 @@ fn starting_hint(step: Step, start: Start?, now: Moment, loading: Moment) -> Tex
 }
 
 pub fn why_no_time_will_do(standings: [Standing], now: Moment, loading: Moment) -> Text? {
-  reasons = advice.too_short_lived(standings, now, loading)
+  reasons = delays.too_short_lived(standings, now, loading)
     .map(it => "{it.step().details.name} doesn't last long enough for the steps that follow it.")
   if reasons.is_empty() { none } else { reasons.join(" ") }
 }

@@ -2,6 +2,7 @@
 import icons { Icon }
 import ../../share/advice
 import ../../share/board { Board }
+import ../../share/schedule
 import ../../share/sequence
 import ../../share/setback { Setback }
 import ../../src/account
@@ -53,7 +54,7 @@ view Steps(board: Board, setbacks: List<Setback>, may_supervise: Bool, now: Mome
   live plan = board.plan
   live standings = sequence.standings(board.preparations)
   live frame = timeline.frame_for(now, @plan.map(it => slip_control.time_at(@slip_stop, it, now)))
-  live starts = advice.starts(@standings, now, @frame.loading else now)
+  live starts = schedule.starts(@standings, now, @frame.loading else now)
 
   // A slip that was tried on the old plan would be added to the new one.
   task follow_plan {

@@ -1,5 +1,6 @@
 // Lets anyone see what a later loading would cost, and a supervisor make that the plan.
 import ../../share/advice
+import ../../share/delays
 import ../../share/plan { Plan }
 import ../../share/sequence { Standing }
 import ./advice_text { names }
@@ -89,7 +90,7 @@ fn consequence(standings: [Standing], now: Moment, loading: Moment) -> Text {
 
 fn delay(standings: [Standing], now: Moment, loading: Moment) -> Text? {
   if advice_text.why_no_time_will_do(standings, now, loading) is some(reason) { return reason }
-  soonest = try advice.delayed_until(standings, now, loading)
+  soonest = try delays.delayed_until(standings, now, loading)
   casualties = advice.outstanding(standings, now, soonest)
     .filter(it => not advice.needs_doing(it, now, loading))
 

@@ -1,7 +1,8 @@
 // One step on a dryer's board.
 import icons { Icon }
-import ../../share/advice { Start }
+import ../../share/advice
 import ../../share/preparation { Completion, Preparation, Status }
+import ../../share/schedule { Start }
 import ../../share/sequence { Standing }
 import ../../share/setback { Setback }
 import ./advice_text { StepAdvice, names }

@@ -4,6 +4,7 @@ import locale
 import time
 import ../../share/advice
 import ../../share/preparation { Span }
+import ../../share/schedule
 import ../../share/sequence { Standing }
 import ./axis { Axis }
 
@@ -53,7 +54,7 @@ pub view StepTrack(standing: Standing, frame: Frame) {
       />
     }
     from = max(advice.useful_after(standing.step(), @loading), frame.now)
-    until = advice.finish_by(standing, @loading)
+    until = schedule.finish_by(standing, @loading)
     if @falls_short and from < until {
       <Bar axis={frame.axis} span={Span { from, until }} class="useful"/>
     }

@@ -1,5 +1,7 @@
 // The chart's first row, which shows when everything is valid together, or can be.
 import ../../share/advice
+import ../../share/delays
+import ../../share/forecast
 import ../../share/preparation { Preparation, Span }
 import ../../share/readiness
 import ../../share/sequence
@@ -54,7 +56,7 @@ pub view TogetherCaption(preparations: List<Preparation>, frame: Frame) {
           is some(reason) {
       <span class="warning">{reason}</span>
     } else if frame.loading is some(at)
-        and advice.delayed_until(sequence.standings(preparations), now, at) is some(soonest) {
+        and delays.delayed_until(sequence.standings(preparations), now, at) is some(soonest) {
       <span class="warning">"Not before {when(soonest, now)}, unless the work is under way"</span>
     } else if open_window(preparations, now) is none {
       <span>"The steps aren't valid together now"</span>
@@ -72,9 +74,9 @@ fn forecast(preparations: [Preparation], frame: Frame) -> Span? {
   loading = try frame.loading
   standings = sequence.standings(preparations)
   if advice.outstanding(standings, frame.now, loading).is_empty() { return none }
-  if not advice.too_short_lived(standings, frame.now, loading).is_empty() { return none }
-  if advice.delayed_until(standings, frame.now, loading) is not none { return none }
-  advice.possible_window(standings, frame.now, loading)
+  if not delays.too_short_lived(standings, frame.now, loading).is_empty() { return none }
+  if delays.delayed_until(standings, frame.now, loading) is not none { return none }
+  forecast.possible_window(standings, frame.now, loading)
 }
 
 fn margin(preparations: [Preparation], now: Moment, loading: Moment) -> Text {
