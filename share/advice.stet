@@ -1,5 +1,6 @@
 // Which steps are marked to be done for a coming loading, and from when that's useful. The rest of
-// the advice builds on this, in the order delays.stet, schedule.stet and forecast.stet.
+// the advice builds on this, in the order delays.stet, schedule.stet, forecast.stet and
+// outlook.stet.
 import ./dryer { Step }
 import ./preparation { Completion, Preparation, Signature }
 import ./readiness

@@ -11,6 +11,10 @@ pub fn soonest_loading(standings: [Standing], now: Moment, loading: Moment) -> M
     if now <= loading <= at < result { not work_fits_before(standings, now, at) }
   }
 
+  claim if now <= loading {
+    (result == loading) == work_fits_before(standings, now, loading)
+  }
+
   claim terminates
 
   spec longest = standings.map(it => it.minutes_from()).max() else 0
@@ -25,20 +29,12 @@ pub fn soonest_loading(standings: [Standing], now: Moment, loading: Moment) -> M
   }
 }
 
-// Returns the soonest loading, if the work can't be finished in time for this one.
-pub fn delayed_until(standings: [Standing], now: Moment, loading: Moment) -> Moment? {
-  claim if now <= loading {
-    (result is none) == work_fits_before(standings, now, loading)
-  }
+// Returns the steps that a loading at that time calls for, and that would expire before the steps
+// after them were finished.
+pub fn too_short_lived(standings: [Standing], now: Moment, at: Moment) -> List<Standing> {
+  claim result.is_empty() == lives_outlast_chains(standings, now, at)
 
-  soonest = soonest_loading(standings, now, loading)
-  if soonest == loading { none } else { soonest }
-}
-
-// Returns the steps that the soonest loading calls for, and that would expire before the steps
-// after them were finished. If there are any, no time will do.
-pub fn too_short_lived(standings: [Standing], now: Moment, loading: Moment) -> List<Standing> {
-  called_for = outstanding(standings, now, soonest_loading(standings, now, loading))
+  called_for = outstanding(standings, now, at)
   called_for.filter(it => it.step().details.life.duration() <= 1m * it.minutes_after)
 }
 

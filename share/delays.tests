@@ -25,12 +25,3 @@ test "a step that expires meanwhile brings the whole chain after it" {
   steps.push(taking(1, not_done(8)))
   expect soonest_loading(sequence.standings(steps), hour(2), hour(2)) == hour(7)
 }
-
-test "a life that's too short for its chain only matters once that step is called for" {
-  chain = chained([done_at(hour(0), 4), taking(4, done_at(hour(1), 72))])
-  expect too_short_lived(sequence.standings(chain), hour(2), hour(3)).is_empty()
-
-  // Waiting for another step takes the loading past the first one's life.
-  steps = sequence.standings(chain + [taking(2, not_done(8))])
-  expect too_short_lived(steps, hour(2), hour(3)) == steps[..1]
-}

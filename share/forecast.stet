@@ -1,6 +1,5 @@
 // When everything can be valid together, if the marked steps are done as advised.
-import ./advice { is_this_era, needs_doing, useful_after }
-import ./delays { delayed_until, too_short_lived }
+import ./advice { is_this_era, needs_doing }
 import ./dryer { longest_life }
 import ./preparation { Preparation, Span }
 import ./readiness
@@ -58,61 +57,6 @@ spec fn can_be_valid(
     and finish
       <= at
       < loading - 1m * standing.minutes_after + standing.step().details.life.duration()
-}
-
-// Whenever the forecast is shown, it includes the loading, and following the advice can give any
-// time in it.
-pub proof fn forecast_promises_only_what_the_advice_gives(
-  preparations: [Preparation],
-  now: Moment,
-  loading: Moment,
-  at: Moment,
-) {
-  require preparations.size > 0 and sequence.have_distinct_ids(preparations)
-  require now <= loading and is_this_era(now) and is_this_era(loading)
-
-  claim if sequence.standings(preparations) returns all
-      and delayed_until(all, now, loading) is none
-      and too_short_lived(all, now, loading).is_empty()
-      and earliest_finishes(all, now, loading) returns earliest
-      and possible_window(all, now, loading) returns window {
-    window.has(loading)
-      and if window.has(at) {
-        every it in all { is_alive_as_advised(it, all, earliest, now, loading, at) }
-      }
-  }
-}
-
-// For a time before the loading, each step is started as early as it may be, and otherwise as late.
-spec fn finish_for(
-  standing: Standing,
-  earliest: Map<Text, Moment>,
-  loading: Moment,
-  at: Moment,
-) -> Moment? {
-  if at < loading { earliest.get(standing.step().id) } else { finish_by(standing, loading) }
-}
-
-// A marked step can really be finished then, from now on and after those that it follows.
-spec fn is_alive_as_advised(
-  standing: Standing,
-  all: [Standing],
-  earliest: Map<Text, Moment>,
-  now: Moment,
-  loading: Moment,
-  at: Moment,
-) -> Bool {
-  if not needs_doing(standing, now, loading) { return standing.preparation.could_count_at(at) }
-  finish = finish_for(standing, earliest, loading, at) else return false
-  takes = 1m * standing.step().details.minutes()
-  now + takes <= finish
-    and useful_after(standing.step(), loading) <= finish <= loading
-    and finish <= at < finish + standing.step().details.life.duration()
-    and every earlier in all {
-      if standing.follows(earlier) and needs_doing(earlier, now, loading) {
-        finish_for(earlier, earliest, loading, at) is some(before) and before + takes <= finish
-      }
-    }
 }
 
 // However the marked steps are repeated within their hints, the dryer is only ever ready from now

@@ -1,6 +1,6 @@
 // The earliest and the latest that each marked step may be started and finished.
 import ./advice { is_this_era, needs_doing, useful_after }
-import ./delays { lives_outlast_chains, too_short_lived, work_fits_before }
+import ./delays { lives_outlast_chains, work_fits_before }
 import ./dryer { Step }
 import ./sequence { Standing }
 
@@ -12,9 +12,8 @@ pub fn finish_by(standing: Standing, loading: Moment) -> Moment {
 // When to start a step. If the earliest time is after the latest, the loading would be delayed.
 pub data Start { earliest: Moment, latest: Moment }
 
-// Returns when to start each marked step, by its id. It's empty if no time will do.
+// Returns when to start each marked step, by its id.
 pub fn starts(standings: [Standing], now: Moment, loading: Moment) -> Map<Text, Start> {
-  if not too_short_lived(standings, now, loading).is_empty() { return Map() }
   finishes = earliest_finishes(standings, now, loading)
   var found = Map<Text, Start>()
   for standing in standings {

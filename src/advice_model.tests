@@ -5,6 +5,7 @@ import ../share/delays
 import ../share/dryer { Life, Step, StepDetails }
 import ../share/forecast
 import ../share/links
+import ../share/outlook { outlook_for }
 import ../share/preparation { Preparation, Rejection, Review, done_at, hour, signed_by }
 import ../share/readiness
 import ../share/schedule { Start }
@@ -146,9 +147,19 @@ test "sequence and advice are as a plain model has them" (
   expect delays.soonest_loading(all, now, loading) == hour(model.soonest(ahead))
   hopeless =
     model.marked(model.soonest(ahead)).filter(it => steps[it].life <= model.chain_after(it))
-  expect places_of(delays.too_short_lived(all, now, loading)) == hopeless
+  outlook = outlook_for(all, now, loading)
+  expect outlook
+    == if not hopeless.is_empty() {
+      :hopeless(hopeless.map(at => all[at]))
+    } else if model.soonest(ahead) > ahead {
+      :too_late(hour(model.soonest(ahead)))
+    } else if model.marked(ahead).is_empty() {
+      :nothing_to_do
+    } else {
+      :in_time(forecast.possible_window(all, now, loading))
+    }
 
-  starts = schedule.starts(all, now, loading)
+  starts = outlook.starts(all, now, loading)
   for at, standing in all {
     expect standing.is_in_sequence() == model.is_in_sequence(at)
     expect places_of(sequence.at_fault(all, standing)) == model.at_fault(at)
@@ -193,7 +204,7 @@ test "whoever starts each step at either end of its hint has the dryer ready in 
   model = linked(steps, wanted)
   all = sequence.standings(places.map(it => model.preparation(it)))
   loading = delays.soonest_loading(all, hour(0), hour(ahead)) + 5ms
-  if not delays.too_short_lived(all, hour(0), loading).is_empty() { return }
+  if outlook_for(all, hour(0), loading) is :hopeless(_) { return }
 
   work = model.following(schedule.starts(all, hour(0), loading), is_early)
   expect readiness.is_ready_at(work, loading)
@@ -207,7 +218,7 @@ test "the forecast is just the time in which following the hints can have the dr
   model = linked(steps, wanted)
   all = sequence.standings(places.map(it => model.preparation(it)))
   loading = delays.soonest_loading(all, hour(0), hour(ahead)) + 5ms
-  if not delays.too_short_lived(all, hour(0), loading).is_empty() { return }
+  if outlook_for(all, hour(0), loading) is :hopeless(_) { return }
 
   starts = schedule.starts(all, hour(0), loading)
   outcomes = [model.following(starts, true), model.following(starts, false)]

@@ -1,7 +1,6 @@
 // Puts the advice about one step into words.
 import locale
 import ../../share/advice
-import ../../share/delays
 import ../../share/dryer { Step }
 import ../../share/schedule { Start }
 import ../../share/sequence { Standing }
@@ -60,10 +59,10 @@ fn starting_hint(step: Step, start: Start?, now: Moment, loading: Moment) -> Tex
   "Start between {when(earliest, now)} and {when(latest, now)}"
 }
 
-pub fn why_no_time_will_do(standings: [Standing], now: Moment, loading: Moment) -> Text? {
-  reasons = delays.too_short_lived(standings, now, loading)
+pub fn why_no_time_will_do(too_short_lived: [Standing]) -> Text {
+  too_short_lived
     .map(it => "{it.step().details.name} doesn't last long enough for the steps that follow it.")
-  if reasons.is_empty() { none } else { reasons.join(" ") }
+    .join(" ")
 }
 
 pub fn names(standings: [Standing]) -> Text {

@@ -1,8 +1,7 @@
 // How one dryer stands against its planned loading, and where its steps are recorded and verified.
 import icons { Icon }
-import ../../share/advice
 import ../../share/board { Board }
-import ../../share/schedule
+import ../../share/outlook { outlook_for }
 import ../../share/sequence
 import ../../share/setback { Setback }
 import ../../src/account
@@ -54,7 +53,8 @@ view Steps(board: Board, setbacks: List<Setback>, may_supervise: Bool, now: Mome
   live plan = board.plan
   live standings = sequence.standings(board.preparations)
   live frame = timeline.frame_for(now, @plan.map(it => slip_control.time_at(@slip_stop, it, now)))
-  live starts = schedule.starts(@standings, now, @frame.loading else now)
+  live outlook = @frame.loading.map(at => outlook_for(@standings, now, at))
+  live starts = @outlook?.starts(@standings, now, @frame.loading else now)
 
   // A slip that was tried on the old plan would be added to the new one.
   task follow_plan {
@@ -64,10 +64,11 @@ view Steps(board: Board, setbacks: List<Setback>, may_supervise: Bool, now: Mome
   }
 
   <section class="card chart" aria-label="Steps">
-    if @plan is some(planned) {
+    if @plan is some(planned) and @outlook is some(outlook) {
       <SlipControl
         dryer_id={board.id}
         standings={@standings}
+        outlook={outlook}
         plan={planned}
         may_change={may_supervise}
         now={now}
@@ -75,14 +76,19 @@ view Steps(board: Board, setbacks: List<Setback>, may_supervise: Bool, now: Mome
       />
     }
     <div class="step ruler-row"><Ruler frame={@frame}/></div>
-    <TogetherRow preparations={board.preparations} frame={@frame}/>
+    <TogetherRow
+      preparations={board.preparations}
+      standings={@standings}
+      outlook={@outlook}
+      frame={@frame}
+    />
     <ul class="steps">
       for standing in @standings key standing.step().id {
         <StepRow
           dryer_id={board.id}
           standing={standing}
           standings={@standings}
-          start={@starts.get(standing.step().id)}
+          start={@starts?.get(standing.step().id)}
           setbacks={setbacks}
           my_id={board.viewer_id}
           frame={@frame}

@@ -1,9 +1,9 @@
 // Lets anyone see what a later loading would cost, and a supervisor make that the plan.
 import ../../share/advice
-import ../../share/delays
+import ../../share/outlook { Outlook }
 import ../../share/plan { Plan }
 import ../../share/sequence { Standing }
-import ./advice_text { names }
+import ./advice_text { names, why_no_time_will_do }
 import ./plan_card { PlanEditor }
 import ./times { length, when }
 
@@ -43,6 +43,7 @@ pub fn time_at(stop: Int, plan: Plan, now: Moment) -> Moment {
 pub view SlipControl(
   dryer_id: Str,
   standings: List<Standing>,
+  outlook: Outlook,
   plan: Plan,
   may_change: Bool,
   now: Moment,
@@ -59,7 +60,11 @@ pub view SlipControl(
     </label>
     <strong class="slip-amount">{@label}</strong>
     <p role="status">{consequence(standings, now, @loading)}</p>
-    if delay(standings, now, @loading) is some(warning) { <p class="warning">{warning}</p> }
+    match outlook {
+      :nothing_to_do | :in_time(_) => {}
+      :too_late(soonest) => <p class="warning">{delay(standings, now, @loading, soonest)}</p>
+      :hopeless(steps) => <p class="warning">{why_no_time_will_do(steps)}</p>
+    }
     if @stop > 0 {
       <div class="row end">
         <button class="small ghost" on.click={@stop = 0}>"Back to the plan"</button>
@@ -88,9 +93,7 @@ fn consequence(standings: [Standing], now: Moment, loading: Moment) -> Text {
   if loading == now { "To load now, {work}." } else { "To load {when(loading, now)}, {work}." }
 }
 
-fn delay(standings: [Standing], now: Moment, loading: Moment) -> Text? {
-  if advice_text.why_no_time_will_do(standings, now, loading) is some(reason) { return reason }
-  soonest = try delays.delayed_until(standings, now, loading)
+fn delay(standings: [Standing], now: Moment, loading: Moment, soonest: Moment) -> Text {
   casualties = advice.outstanding(standings, now, soonest)
     .filter(it => not advice.needs_doing(it, now, loading))
 

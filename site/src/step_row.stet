@@ -1,6 +1,5 @@
 // One step on a dryer's board.
 import icons { Icon }
-import ../../share/advice
 import ../../share/preparation { Completion, Preparation, Status }
 import ../../share/schedule { Start }
 import ../../share/sequence { Standing }

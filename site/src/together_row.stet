@@ -1,32 +1,37 @@
 // The chart's first row, which shows when everything is valid together, or can be.
 import ../../share/advice
-import ../../share/delays
-import ../../share/forecast
+import ../../share/outlook { Outlook }
 import ../../share/preparation { Preparation, Span }
 import ../../share/readiness
-import ../../share/sequence
-import ./advice_text
+import ../../share/sequence { Standing }
+import ./advice_text { why_no_time_will_do }
 import ./timeline { Bar, Frame, Track }
 import ./times { length, when }
 
-pub view TogetherRow(preparations: List<Preparation>, frame: Frame) {
+// There's no outlook while nothing is planned.
+pub view TogetherRow(
+  preparations: List<Preparation>,
+  standings: List<Standing>,
+  outlook: Outlook?,
+  frame: Frame,
+) {
   <div class="step together-row">
     <div class="step-name"><h3>"All together"</h3></div>
     <div class="step-middle">
-      <TogetherTrack preparations={preparations} frame={frame}/>
-      <TogetherCaption preparations={preparations} frame={frame}/>
+      <TogetherTrack preparations={preparations} outlook={outlook} frame={frame}/>
+      <TogetherCaption preparations={preparations} outlook={outlook} frame={frame}/>
     </div>
     <div class="step-next">
       if frame.loading is some(at) {
-        <p class="advice margin">{margin(preparations, frame.now, at)}</p>
+        <p class="advice margin">{margin(preparations, standings, frame.now, at)}</p>
       }
     </div>
   </div>
 }
 
-pub view TogetherTrack(preparations: List<Preparation>, frame: Frame) {
+pub view TogetherTrack(preparations: List<Preparation>, outlook: Outlook?, frame: Frame) {
   <Track frame={frame}>
-    if forecast(preparations, frame) is some(window) {
+    if outlook is some(:in_time(window)) {
       <Bar axis={frame.axis} span={window} class="possible"/>
     }
     if open_window(preparations, frame.now) is some(window) {
@@ -36,7 +41,7 @@ pub view TogetherTrack(preparations: List<Preparation>, frame: Frame) {
   </Track>
 }
 
-pub view TogetherCaption(preparations: List<Preparation>, frame: Frame) {
+pub view TogetherCaption(preparations: List<Preparation>, outlook: Outlook?, frame: Frame) {
   now = frame.now
 
   <p class="signatures">
@@ -46,20 +51,20 @@ pub view TogetherCaption(preparations: List<Preparation>, frame: Frame) {
         if not readiness.is_ready_at(preparations, now) { ", once verified" }
       </span>
     }
-    if forecast(preparations, frame) is some(window) {
-      from = if window.from == now { "now" } else { when(window.from, now) }
-      <span>
-        "Possible between {from} and {when(window.until, now)}, if steps are done as advised"
+    match outlook {
+      some(:in_time(window)) => {
+        from = if window.from == now { "now" } else { when(window.from, now) }
+        <span>
+          "Possible between {from} and {when(window.until, now)}, if steps are done as advised"
+        </span>
+      }
+      some(:too_late(soonest)) => <span class="warning">
+        "Not before {when(soonest, now)}, unless the work is under way"
       </span>
-    } else if frame.loading is some(at)
-        and advice_text.why_no_time_will_do(sequence.standings(preparations), now, at)
-          is some(reason) {
-      <span class="warning">{reason}</span>
-    } else if frame.loading is some(at)
-        and delays.delayed_until(sequence.standings(preparations), now, at) is some(soonest) {
-      <span class="warning">"Not before {when(soonest, now)}, unless the work is under way"</span>
-    } else if open_window(preparations, now) is none {
-      <span>"The steps aren't valid together now"</span>
+      some(:hopeless(steps)) => <span class="warning">{why_no_time_will_do(steps)}</span>
+      some(:nothing_to_do) | none => if open_window(preparations, now) is none {
+        <span>"The steps aren't valid together now"</span>
+      }
     }
   </p>
 }
@@ -69,21 +74,16 @@ fn open_window(preparations: [Preparation], now: Moment) -> Span? {
   if window.has(now) { window } else { none }
 }
 
-// There's only something to forecast if there's work to do for a planned loading, and time for it.
-fn forecast(preparations: [Preparation], frame: Frame) -> Span? {
-  loading = try frame.loading
-  standings = sequence.standings(preparations)
-  if advice.outstanding(standings, frame.now, loading).is_empty() { return none }
-  if not delays.too_short_lived(standings, frame.now, loading).is_empty() { return none }
-  if delays.delayed_until(standings, frame.now, loading) is not none { return none }
-  forecast.possible_window(standings, frame.now, loading)
-}
-
-fn margin(preparations: [Preparation], now: Moment, loading: Moment) -> Text {
+fn margin(
+  preparations: [Preparation],
+  standings: [Standing],
+  now: Moment,
+  loading: Moment,
+) -> Text {
   if open_window(preparations, now) is some(window) and window.has(loading) {
     return "{length(window.until - loading)} to spare at loading"
   }
 
-  count = advice.outstanding(sequence.standings(preparations), now, loading).size
+  count = advice.outstanding(standings, now, loading).size
   "{count.with_noun("step", "steps")} to finish before loading"
 }
