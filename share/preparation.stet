@@ -9,9 +9,9 @@ pub data Signature { user_id: Text, name: Text, at: Moment }
 // The part of an entry that its maker types, and so may correct.
 pub data Report { finished_at: Moment, note: Note }
 
-// `attempt` counts from 1, and tells a repeat from the work that it replaces. `life` and `wording`
-// are the ones that the step had when this was recorded. Work from an earlier release has no
-// wording.
+// An entry, as the notes and the page call it: one person's word that they did a step. `attempt`
+// counts from 1, and tells a repeat from the work that it replaces. `life` and `wording` are the
+// ones that the step had when this was recorded. Work from an earlier release has no wording.
 pub data Work {
   attempt: Int,
   finished_at: Moment,
@@ -29,6 +29,12 @@ pub data Work {
 pub fn Work.report(self) -> Report { Report { finished_at: @finished_at, note: @note } }
 
 pub fn Work.was_entered_later(self) -> Bool { @finished_at != @signed.at }
+
+// Returns the life that counts, now that the step may have another. It's the shorter of the two, so
+// that editing a checklist can't stretch what's been done. If they're as long, it's the entry's.
+pub fn Work.life_under(self, step: Step) -> Life {
+  if step.details.life.duration() < @life.duration() { step.details.life } else { @life }
+}
 
 pub type Reason = Text
   where not it.is_blank() and it.char_count() <= 500, "Give a reason of up to 500 characters."
@@ -58,11 +64,10 @@ pub data Span { from: Moment, until: Moment }
 pub fn Span.has(self, at: Moment) -> Bool { @from <= at < @until }
 
 // Returns the time for which the step's latest work counts, or none if there's no work that could.
-// It takes the shorter of two lives, so that editing a checklist can't stretch what's been done.
 pub fn Preparation.span(self) -> Span? {
   completion = try @completion
   if completion.review is :rejected(_) { return none }
-  life = min(completion.work.life.duration(), @step.details.life.duration())
+  life = completion.work.life_under(@step).duration()
   Span { from: completion.work.finished_at, until: completion.work.finished_at + life }
 }
 

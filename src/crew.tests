@@ -8,7 +8,7 @@ import ../share/plan { Plan }
 import ../share/preparation { Preparation, Reason, Report, Status, Work }
 import ../share/sequence
 import ../share/dryer { Life, Note, Step, StepDetails }
-import ./history { Entry }
+import ./history { HistoryLine }
 import ./loadings { Clearance }
 import ./people { invited }
 import ./dryers
@@ -84,7 +84,9 @@ pub fn Crew.status(self, name: Str) -> Status {
 }
 
 // Returns the first page of the dryer's history, newest first.
-pub fn Crew.history(self) -> List<Entry> { @sam.send(Server.history.list(@dryer, none)).entries }
+pub fn Crew.history(self) -> List<HistoryLine> {
+  @sam.send(Server.history.list(@dryer, none)).entries
+}
 
 // These give the call that a page would make if it showed the dryer as it is now.
 

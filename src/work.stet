@@ -13,6 +13,10 @@ pub data Assignment { wording: Wording, replaces: Work? }
 
 const corrected_since = "This entry has been corrected since you saw it. Check it again."
 
+// This tells a correction from a repeat. A correction keeps its entry's signature, and a repeat is
+// signed afresh.
+fn is_same_entry(seen: Work?, current: Work?) -> Bool { seen?.signed == current?.signed }
+
 // With no `finished_at`, the step was finished just now.
 export mutation record(
   edit db: State,
@@ -27,7 +31,7 @@ export mutation record(
   (wording, replaces) = (current.step.details.wording(), current.completion?.work)
   message = if seen.value.replaces == replaces {
     "This step has been edited since you saw it. Check it again."
-  } else if seen.value.replaces?.signed == replaces?.signed {
+  } else if is_same_entry(seen.value.replaces, replaces) {
     corrected_since
   } else {
     "Someone has just recorded this step."
@@ -143,7 +147,7 @@ fn check_corrected_finish(step: Step, work: Work, at: Moment, now: Moment) {
       and at <= work.signed.at
       and (work.colleague_finished_at is not some(replaced) or at > replaced))
 
-  check_alive(at, min(work.life.duration(), step.details.life.duration()), now)
+  check_alive(at, work.life_under(step).duration(), now)
   check_later(at, work.colleague_finished_at)
 
   // The entry keeps its moment, and work can't be recorded before it's finished.
@@ -201,7 +205,7 @@ export mutation reject(
 fn work_that_was_seen(current: Preparation, seen: Seen<Work>) -> Work {
   work =
     current.completion?.work else fail calls.invalid("That work no longer counts for this step.")
-  message = if seen.value.signed == work.signed {
+  message = if is_same_entry(seen.value, work) {
     corrected_since
   } else {
     "This step has been repeated since you saw it. Check it again."

@@ -5,7 +5,7 @@ import ../../share/dryer { StepDetails }
 import ../../share/event { Happening, NamedStep }
 import ../../share/plan { Plan }
 import ../../share/preparation { Work }
-import ../../src/history { Entry }
+import ../../src/history { HistoryLine }
 import ./dryer_frame { DryerFrame }
 import ./report_text { in_full }
 
@@ -13,7 +13,7 @@ view HistoryScreen(id: Text, before: Text? = none) at "/dryers/{id}/history" in 
   live page = await Server.history.list(id, before)
 
   <ul class="card list history">
-    for entry in @page.entries { <EntryRow dryer_id={id} entry={entry}/> }
+    for line in @page.entries { <HistoryRow dryer_id={id} line={line}/> }
   </ul>
   <nav class="row">
     if before is not none { <a href="/dryers/{id}/history">"Newest"</a> }
@@ -23,19 +23,19 @@ view HistoryScreen(id: Text, before: Text? = none) at "/dryers/{id}/history" in 
   </nav>
 }
 
-view EntryRow(dryer_id: Str, entry: Entry) {
-  live detail = detail_of(entry.happening, entry.followed)
+view HistoryRow(dryer_id: Str, line: HistoryLine) {
+  live detail = detail_of(line.happening, line.followed)
 
   <li>
-    <Symbol happening={entry.happening}/>
+    <Symbol happening={line.happening}/>
     <div>
-      <p>"{entry.by} {deed(entry.happening)}"</p>
+      <p>"{line.by} {deed(line.happening)}"</p>
       if not @detail.is_blank() { <small>{@detail}</small> }
-      if entry.happening is :loaded(_, loading_id) {
+      if line.happening is :loaded(_, loading_id) {
         <small><a href="/loadings/{dryer_id}/{loading_id}">"See the record"</a></small>
       }
     </div>
-    <time class="muted">{locale.date_time(entry.at)}</time>
+    <time class="muted">{locale.date_time(line.at)}</time>
   </li>
 }
 

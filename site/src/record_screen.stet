@@ -67,12 +67,6 @@ fn signed_step(preparation: Preparation, steps: [Step]) -> SignedStep {
   (some(done), some(span)) = (preparation.completion, preparation.span()) else panic("it was valid")
   :verified(verifier) = done.review else panic("it was verified")
   details = preparation.step.details
-  life = if details.life.duration() < done.work.life.duration() {
-    details.life
-  } else {
-    done.work.life
-  }
-
   SignedStep {
     id: preparation.step.id,
     name: preparation.signed_wording().name,
@@ -85,7 +79,7 @@ fn signed_step(preparation: Preparation, steps: [Step]) -> SignedStep {
     verified_by: verifier.name,
     verified_at: verifier.at,
     expires_at: span.until,
-    life: life.text(),
+    life: done.work.life_under(preparation.step).text(),
     note: done.work.note,
     first_said: done.work.first_report.map(it => in_full(it)),
   }

@@ -170,7 +170,7 @@ view StepButtons(
     />
     (:verify, some(work)) => <VerifyDialog
       dryer_id={dryer_id}
-      step={standing.step()}
+      preparation={standing.preparation}
       work={work}
       setbacks={setbacks}
       now={now}
@@ -178,7 +178,7 @@ view StepButtons(
     />
     (:reject, some(work)) => <RejectDialog
       dryer_id={dryer_id}
-      step={standing.step()}
+      preparation={standing.preparation}
       work={work}
       now={now}
       on.close={@asking = :nothing}

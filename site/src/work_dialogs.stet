@@ -4,7 +4,7 @@ import calls
 import editing { Draft }
 import ../../share/advice
 import ../../share/dryer { Step }
-import ../../share/preparation { Work }
+import ../../share/preparation { Preparation, Work }
 import ../../share/sequence { Standing }
 import ../../share/setback { Setback }
 import ../../src/work { Assignment }
@@ -120,19 +120,20 @@ pub view CorrectDialog(dryer_id: Str, step: Step, work: Work, on.close) {
 
 pub view VerifyDialog(
   dryer_id: Str,
-  step: Step,
+  preparation: Preparation,
   work: Work,
   setbacks: List<Setback>,
   now: Moment,
   on.close,
 ) {
+  live step = preparation.step
   live decision = calls.deciding_on(work)
-  live rejections = setbacks.filter(it => it.is_rejection_of(step.id))
+  live rejections = setbacks.filter(it => it.is_rejection_of(@step.id))
 
-  <FormDialog title="Verify {step.details.name}" on.close={on.close()}>
+  <FormDialog title="Verify {@step.details.name}" on.close={on.close()}>
     <form
       on.submit={
-        await Server.work.verify(dryer_id, step.id, @decision.seen)
+        await Server.work.verify(dryer_id, @step.id, @decision.seen)
         await on.close()
       }
     >
@@ -145,24 +146,25 @@ pub view VerifyDialog(
           </div>
         </div>
       }
-      <WorkFacts step={step} work={work} now={now}/>
+      <WorkFacts preparation={preparation} work={work} now={now}/>
       <Buttons accept="I verify this step" on.cancel={on.close()}/>
     </form>
   </FormDialog>
 }
 
-pub view RejectDialog(dryer_id: Str, step: Step, work: Work, now: Moment, on.close) {
+pub view RejectDialog(dryer_id: Str, preparation: Preparation, work: Work, now: Moment, on.close) {
+  live step = preparation.step
   live decision = calls.deciding_on(work)
 
-  <FormDialog title="Reject {step.details.name}" on.close={on.close()}>
+  <FormDialog title="Reject {@step.details.name}" on.close={on.close()}>
     <form
-      key={step.id}
+      key={@step.id}
       on.submit={
-        await Server.work.reject(dryer_id, step.id, @decision.seen, form)
+        await Server.work.reject(dryer_id, @step.id, @decision.seen, form)
         await on.close()
       }
     >
-      <WorkFacts step={step} work={work} now={now}/>
+      <WorkFacts preparation={preparation} work={work} now={now}/>
       <Field
         label="Reason"
         hint="The step will have to be recorded and verified again."
@@ -176,11 +178,11 @@ pub view RejectDialog(dryer_id: Str, step: Step, work: Work, now: Moment, on.clo
   </FormDialog>
 }
 
-view WorkFacts(step: Step, work: Work, now: Moment) {
-  live listed = step.details.wording()
-  live wording = work.wording else @listed
+view WorkFacts(preparation: Preparation, work: Work, now: Moment) {
+  live listed = preparation.step.details.wording()
+  live wording = preparation.signed_wording()
 
-  if @wording != @listed {
+  if preparation.was_reworded() {
     <p class="alert warning">
       "This was done as {@wording.text()}. The checklist now says {@listed.text()}."
     </p>
