@@ -1,4 +1,5 @@
-// The rules about how saved rows may change. `State.rules` holds every change to each of them.
+// The rules about how saved rows may change. `State.rules` holds every change to each of them, in
+// this order. An entry is the `Work` in a completion.
 import server/saved_state { Tx }
 import ../share/dryer { Step }
 import ../share/event { Event }
@@ -8,6 +9,8 @@ import ../share/sequence
 import ./naming
 import ./roles { Role }
 import ./state { State }
+
+// ## Names
 
 // The one exception is an admin whom the server's settings add, since that's the way back in when
 // no admin can sign in. That change is their own, which an invitation never is. This isn't an
@@ -22,62 +25,7 @@ pub fn new_names_are_free(before: State, after: State, tx: Tx) -> Bool {
   })
 }
 
-fn is_by_caller(signature: Signature, db: State, tx: Tx) -> Bool {
-  signature.user_id == tx.user_id
-    and signature.name == (db.names.get(tx.user_id) else "")
-    and signature.at == tx.now
-}
-
-// Whether the work is the entry that was already there, though it may have been corrected.
-fn is_same_entry(was: Completion?, work: Work) -> Bool {
-  earlier = was?.work else return false
-  Work {
-    attempt,
-    finished_at: _,
-    life,
-    note: _,
-    signed,
-    wording,
-    first_report: _,
-    colleague_finished_at,
-  } = work
-
-  attempt == earlier.attempt
-    and life == earlier.life
-    and signed == earlier.signed
-    and wording == earlier.wording
-    and colleague_finished_at == earlier.colleague_finished_at
-}
-
-fn is_correction(was: Completion?, work: Work) -> Bool {
-  is_same_entry(was, work) and was?.work != work
-}
-
-// A corrected time is held to the rules for a new one, unless they say otherwise.
-fn keeps_its_time(was: Completion?, work: Work) -> Bool {
-  is_same_entry(was, work) and was?.work.finished_at == work.finished_at
-}
-
-pub fn only_makers_correct(before: State, after: State, tx: Tx) -> Bool {
-  after.completions.all_changes(before.completions, (_, was, changed) => {
-    (some(earlier), some(work)) = (was, changed?.work) else return true
-    not is_correction(was, work)
-      or (earlier.work.signed.user_id == tx.user_id and earlier.review is :pending)
-  })
-}
-
-// The first report is also what marks an entry as corrected.
-pub fn corrections_keep_first_report(before: State, after: State) -> Bool {
-  after.completions.all_changes(before.completions, (_, was, changed) => {
-    work = changed?.work else return true
-    if was is some(earlier) and is_same_entry(was, work) {
-      if work.report() == earlier.work.report() { return work == earlier.work }
-      return work.first_report == (earlier.work.first_report else earlier.work.report())
-    }
-
-    work.first_report is none
-  })
-}
+// ## Every entry
 
 // With the `where` on Completion, this also means that nobody verifies their own step.
 pub fn completions_are_signed(before: State, after: State, tx: Tx) -> Bool {
@@ -92,13 +40,6 @@ pub fn completions_are_signed(before: State, after: State, tx: Tx) -> Bool {
       :verified(signed) => is_by_caller(signed, before, tx)
       :rejected(rejection) => is_by_caller(rejection.signed, before, tx)
     }
-  })
-}
-
-pub fn new_work_is_unverified(before: State, after: State) -> Bool {
-  after.completions.all_changes(before.completions, (_, was, changed) => {
-    completion = changed else return true
-    was?.work == completion.work or completion.review is :pending
   })
 }
 
@@ -124,19 +65,6 @@ pub fn new_work_has_its_steps_wording(before: State, after: State) -> Bool {
   })
 }
 
-// While an entry stays, it can only go from pending to verified, or from either to rejected. So
-// there's no way to put another verifier in place of the first, even in two steps.
-pub fn reviews_only_go_forward(before: State, after: State) -> Bool {
-  after.completions.all_changes(before.completions, (_, was, changed) => {
-    (some(earlier), some(completion)) = (was, changed) else return true
-    if not is_same_entry(was, completion.work) { return true }
-    match (earlier.review, completion.review) {
-      (:pending, _) | (:verified(_), :rejected(_)) => true
-      else => completion.review == earlier.review
-    }
-  })
-}
-
 // This works out the lives for itself, so a slip in `Preparation.span` can't pass it too.
 pub fn only_live_work_is_signed(before: State, after: State, tx: Tx) -> Bool {
   after.completions.all_changes(before.completions, (key, was, changed) => {
@@ -152,12 +80,37 @@ pub fn only_live_work_is_signed(before: State, after: State, tx: Tx) -> Bool {
   })
 }
 
-pub fn only_work_in_sequence_is_verified(before: State, after: State) -> Bool {
+// Otherwise a rejection or a verifier could be wiped out by removing the entry and adding it again.
+pub fn completions_stay(before: State, after: State) -> Bool {
   after.completions.all_changes(before.completions, (key, _, changed) => {
-    if changed?.review is not some(:verified(_)) { return true }
-    dryer = before.dryers.get(key.0) else return false
-    standings = sequence.standings(before.preparations(key.0, dryer))
-    standings.any(it => it.step().id == key.1 and it.is_in_sequence())
+    changed is not none or not has_step(after, key) or was_loaded(before, after, key.0)
+  })
+}
+
+// A completion that outlived its step would count for the next step to be given that id. This one
+// is in `State.invariants`.
+pub fn completions_have_steps(before: State, after: State) -> Bool {
+  after.completions.all_changes(before.completions, (key, _, changed) => {
+    changed is none or has_step(after, key)
+  })
+    and after.dryers.all_changes(before.dryers, (id, was, _) => {
+      dryer = was else return true
+      dryer.steps.all(
+        step => has_step(after, (id, step.id)) or not after.completions.has((id, step.id))
+      )
+    })
+}
+
+fn has_step(db: State, key: (Text, Text)) -> Bool {
+  db.dryers.get(key.0) is some(dryer) and dryer.steps.any(step => step.id == key.1)
+}
+
+// ## Repeats
+
+pub fn new_work_is_unverified(before: State, after: State) -> Bool {
+  after.completions.all_changes(before.completions, (_, was, changed) => {
+    completion = changed else return true
+    was?.work == completion.work or completion.review is :pending
   })
 }
 
@@ -183,7 +136,8 @@ pub fn repeats_are_later(before: State, after: State, tx: Tx) -> Bool {
   })
 }
 
-// A repeat overwrites its completion, so the new entry has to carry what the next rule needs.
+// A repeat overwrites its completion, so the new entry has to carry the time that
+// `corrections_stay_after_colleagues` needs.
 pub fn repeats_keep_colleagues_finish(before: State, after: State) -> Bool {
   after.completions.all_changes(before.completions, (_, was, changed) => {
     work = changed?.work else return true
@@ -197,6 +151,29 @@ pub fn repeats_keep_colleagues_finish(before: State, after: State) -> Bool {
   })
 }
 
+// ## Corrections
+
+pub fn only_makers_correct(before: State, after: State, tx: Tx) -> Bool {
+  after.completions.all_changes(before.completions, (_, was, changed) => {
+    (some(earlier), some(work)) = (was, changed?.work) else return true
+    not is_correction(was, work)
+      or (earlier.work.signed.user_id == tx.user_id and earlier.review is :pending)
+  })
+}
+
+// The first report is also what marks an entry as corrected.
+pub fn corrections_keep_first_report(before: State, after: State) -> Bool {
+  after.completions.all_changes(before.completions, (_, was, changed) => {
+    work = changed?.work else return true
+    if was is some(earlier) and is_same_entry(was, work) {
+      if work.report() == earlier.work.report() { return work == earlier.work }
+      return work.first_report == (earlier.work.first_report else earlier.work.report())
+    }
+
+    work.first_report is none
+  })
+}
+
 // Otherwise a colleague's work could be passed off as one's own, for them to verify.
 pub fn corrections_stay_after_colleagues(before: State, after: State) -> Bool {
   after.completions.all_changes(before.completions, (_, was, changed) => {
@@ -206,47 +183,31 @@ pub fn corrections_stay_after_colleagues(before: State, after: State) -> Bool {
   })
 }
 
-// A completion that outlived its step would count for the next step to be given that id.
-pub fn completions_have_steps(before: State, after: State) -> Bool {
-  after.completions.all_changes(before.completions, (key, _, changed) => {
-    changed is none or has_step(after, key)
-  })
-    and after.dryers.all_changes(before.dryers, (id, was, _) => {
-      dryer = was else return true
-      dryer.steps.all(
-        step => has_step(after, (id, step.id)) or not after.completions.has((id, step.id))
-      )
-    })
-}
+// ## Verifications
 
-fn has_step(db: State, key: (Text, Text)) -> Bool {
-  db.dryers.get(key.0) is some(dryer) and dryer.steps.any(step => step.id == key.1)
-}
-
-// Otherwise a rejection or a verifier could be wiped out by removing the entry and adding it again.
-pub fn completions_stay(before: State, after: State) -> Bool {
-  after.completions.all_changes(before.completions, (key, _, changed) => {
-    changed is not none or not has_step(after, key) or was_loaded(before, after, key.0)
+// While an entry stays, it can only go from pending to verified, or from either to rejected. So
+// there's no way to put another verifier in place of the first, even in two steps.
+pub fn reviews_only_go_forward(before: State, after: State) -> Bool {
+  after.completions.all_changes(before.completions, (_, was, changed) => {
+    (some(earlier), some(completion)) = (was, changed) else return true
+    if not is_same_entry(was, completion.work) { return true }
+    match (earlier.review, completion.review) {
+      (:pending, _) | (:verified(_), :rejected(_)) => true
+      else => completion.review == earlier.review
+    }
   })
 }
 
-pub fn was_loaded(before: State, after: State, dryer_id: Str) -> Bool {
-  after.loadings.count_under(dryer_id) > before.loadings.count_under(dryer_id)
-}
-
-// This judges the dryer's saved checklist and completions, and the record has to be a true copy.
-pub fn loadings_are_ready(before: State, after: State, tx: Tx) -> Bool {
-  after.loadings.all_changes(before.loadings, (key, _, changed) => {
-    loading = changed else return true
+pub fn only_work_in_sequence_is_verified(before: State, after: State) -> Bool {
+  after.completions.all_changes(before.completions, (key, _, changed) => {
+    if changed?.review is not some(:verified(_)) { return true }
     dryer = before.dryers.get(key.0) else return false
-    preparations = before.preparations(key.0, dryer)
-    readiness.is_ready_at(preparations, tx.now)
-      and loading.preparations == preparations
-      and loading.dryer_name == dryer.name
-      and before.plans.get(key.0) == loading.plan
-      and is_by_caller(loading.signed, before, tx)
+    standings = sequence.standings(before.preparations(key.0, dryer))
+    standings.any(it => it.step().id == key.1 and it.is_in_sequence())
   })
 }
+
+// ## Loadings
 
 // This compares the saved times for itself, so a slip in share/sequence.stet can't pass it too.
 pub fn loadings_are_in_sequence(before: State, after: State) -> Bool {
@@ -260,6 +221,20 @@ pub fn loadings_are_in_sequence(before: State, after: State) -> Bool {
           and earlier.work.finished_at < done.work.finished_at
       })
     })
+  })
+}
+
+// This judges the dryer's saved checklist and completions, and the record has to be a true copy.
+pub fn loadings_are_ready(before: State, after: State, tx: Tx) -> Bool {
+  after.loadings.all_changes(before.loadings, (key, _, changed) => {
+    loading = changed else return true
+    dryer = before.dryers.get(key.0) else return false
+    preparations = before.preparations(key.0, dryer)
+    readiness.is_ready_at(preparations, tx.now)
+      and loading.preparations == preparations
+      and loading.dryer_name == dryer.name
+      and before.plans.get(key.0) == loading.plan
+      and is_by_caller(loading.signed, before, tx)
   })
 }
 
@@ -277,6 +252,8 @@ pub fn loadings_end_their_plans(before: State, after: State) -> Bool {
       and after.loadings.count_under(key.0) <= before.loadings.count_under(key.0) + 1
   })
 }
+
+// ## What comes after a loading
 
 // Work that's finished just now always passes, so a clock that was once wrong can't lock a dryer.
 pub fn new_work_follows_last_loading(before: State, after: State, tx: Tx) -> Bool {
@@ -315,6 +292,8 @@ pub fn history_and_loadings_are_in_order(before: State, after: State) -> Bool {
     })
 }
 
+// ## History
+
 pub fn history_is_signed(before: State, after: State, tx: Tx) -> Bool {
   after.history.all_new_values(
     before.history,
@@ -336,14 +315,16 @@ pub fn changes_are_in_history(before: State, after: State) -> Bool {
     )
 }
 
+fn history_grew(before: State, after: State, dryer_id: Str) -> Bool {
+  after.history.count_under(dryer_id) > before.history.count_under(dryer_id)
+}
+
 // A repeat or a correction overwrites its completion, so the history is all that's left of the
 // earlier work.
 pub fn work_is_in_history(before: State, after: State) -> Bool {
   after.completions.all_changes(before.completions, (key, was, changed) => {
     completion = changed else return true
-    not after.history.all_changes(before.history, (line_key, _, line) => {
-      not (line_key.0 == key.0 and line is some(event) and tells_of(event, key.1, was, completion))
-    })
+    history_gained(before, after, key.0, event => tells_of(event, key.1, was, completion))
   })
 }
 
@@ -368,10 +349,8 @@ pub fn removals_are_in_history(before: State, after: State) -> Bool {
     dryer = was else return true
     dryer.steps.all(step => {
       (changed is some(kept) and kept.steps.any(it => it.id == step.id))
-        or not after.history.all_changes(before.history, (line_key, _, line) => {
-          not (line_key.0 == id
-            and line?.happening is some(:step_removed(name))
-            and name == step.details.name)
+        or history_gained(before, after, id, event => {
+          event.happening is :step_removed(name) and name == step.details.name
         })
     })
   })
@@ -395,14 +374,59 @@ pub fn unlinkings_are_in_history(before: State, after: State) -> Bool {
 }
 
 fn tells_of_unlinking(before: State, after: State, id: Str, step: Step, followed: Step) -> Bool {
-  not after.history.all_changes(before.history, (line_key, _, line) => {
-    not (line_key.0 == id
-      and line?.happening is some(:links_removed(name, names))
+  history_gained(before, after, id, event => {
+    event.happening is :links_removed(name, names)
       and name == step.details.name
-      and names.has(followed.details.name))
+      and names.has(followed.details.name)
   })
 }
 
-fn history_grew(before: State, after: State, dryer_id: Str) -> Bool {
-  after.history.count_under(dryer_id) > before.history.count_under(dryer_id)
+// Whether this change gave the dryer's history such a line. A table can only say whether all of its
+// changes pass a test, so this asks whether they all miss, and gives the opposite answer.
+fn history_gained(before: State, after: State, dryer_id: Str, is_such: fn(Event) -> Bool) -> Bool {
+  not after.history.all_changes(before.history, (key, _, line) => {
+    not (key.0 == dryer_id and line is some(event) and is_such(event))
+  })
+}
+
+// ## What several sections ask
+
+fn is_by_caller(signature: Signature, db: State, tx: Tx) -> Bool {
+  signature.user_id == tx.user_id
+    and signature.name == (db.names.get(tx.user_id) else "")
+    and signature.at == tx.now
+}
+
+// Whether the work is the entry that was already there, though it may have been corrected.
+fn is_same_entry(was: Completion?, work: Work) -> Bool {
+  earlier = was?.work else return false
+  Work {
+    attempt,
+    finished_at: _,
+    life,
+    note: _,
+    signed,
+    wording,
+    first_report: _,
+    colleague_finished_at,
+  } = work
+
+  attempt == earlier.attempt
+    and life == earlier.life
+    and signed == earlier.signed
+    and wording == earlier.wording
+    and colleague_finished_at == earlier.colleague_finished_at
+}
+
+fn is_correction(was: Completion?, work: Work) -> Bool {
+  is_same_entry(was, work) and was?.work != work
+}
+
+// A corrected time is held to the rules for a new one, unless they say otherwise.
+fn keeps_its_time(was: Completion?, work: Work) -> Bool {
+  is_same_entry(was, work) and was?.work.finished_at == work.finished_at
+}
+
+pub fn was_loaded(before: State, after: State, dryer_id: Str) -> Bool {
+  after.loadings.count_under(dryer_id) > before.loadings.count_under(dryer_id)
 }

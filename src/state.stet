@@ -61,26 +61,31 @@ pub State is saved_state.Stored {
 
   // This runs after every change, and if a rule is broken, nothing is saved. Each `proved require`
   // has the prover show that no mutation breaks its rule, including any that's added later.
+  // rules.stet spells out the longer ones, under the same headings.
   fn rules(before: State, after: State, edit tx: saved_state.Tx) {
     State { names, dryers, plans, completions: _, loadings, history } = after
     is_supervisor = tx.role >= Role.supervisor.rank()
 
-    only_own_name = names.all_changes(before.names, (member_id, _, _) => member_id == tx.user_id)
-    kept_names =
-      tx.keeps_rule("only a supervisor can set someone else's name", only_own_name or is_supervisor)
-    proved require kept_names
+    // ## Names
 
-    kept_own_names = tx.keeps_rule(
+    only_own_name = names.all_changes(before.names, (member_id, _, _) => member_id == tx.user_id)
+    kept_who_sets_names =
+      tx.keeps_rule("only a supervisor can set someone else's name", only_own_name or is_supervisor)
+    proved require kept_who_sets_names
+
+    kept_names_apart = tx.keeps_rule(
       "nobody is given a name that another account has",
       rules.new_names_are_free(before, after, tx),
     )
-    proved require kept_own_names
+    proved require kept_names_apart
 
-    kept_dryers = tx.keeps_rule(
+    // ## Dryers and plans
+
+    kept_who_changes_dryers = tx.keeps_rule(
       "only a supervisor changes a dryer or its checklist",
       dryers.all_changes(before.dryers, (_, _, _) => is_supervisor),
     )
-    proved require kept_dryers
+    proved require kept_who_changes_dryers
 
     kept_every_dryer = tx.keeps_rule(
       "a dryer is never removed",
@@ -88,13 +93,13 @@ pub State is saved_state.Stored {
     )
     proved require kept_every_dryer
 
-    kept_plans = tx.keeps_rule(
+    kept_who_plans = tx.keeps_rule(
       "only a supervisor plans, moves or cancels a loading",
       plans.all_changes(before.plans, (dryer_id, _, plan) => {
         is_supervisor or (plan is none and rules.was_loaded(before, after, dryer_id))
       }),
     )
-    proved require kept_plans
+    proved require kept_who_plans
 
     kept_plan_times = tx.keeps_rule(
       "a loading is planned for the next 366 days",
@@ -102,17 +107,13 @@ pub State is saved_state.Stored {
     )
     proved require kept_plan_times
 
+    // ## Every entry
+
     kept_signatures = tx.keeps_rule(
       "nobody signs for someone else, or for another time",
       rules.completions_are_signed(before, after, tx),
     )
     proved require kept_signatures
-
-    kept_repeats = tx.keeps_rule(
-      "repeating a step needs a new verification",
-      rules.new_work_is_unverified(before, after),
-    )
-    proved require kept_repeats
 
     kept_lives = tx.keeps_rule(
       "work gets the life that its step has",
@@ -126,59 +127,11 @@ pub State is saved_state.Stored {
     )
     proved require kept_wordings
 
-    kept_rejections = tx.keeps_rule(
-      "a rejected entry gives way only to a new one",
-      rules.rejections_stand(before, after, tx),
-    )
-    proved require kept_rejections
-
-    kept_corrections = tx.keeps_rule(
-      "only whoever made an entry corrects it, and never once it's verified or rejected",
-      rules.only_makers_correct(before, after, tx),
-    )
-    proved require kept_corrections
-
-    kept_first_reports = tx.keeps_rule(
-      "an entry is marked with its first time and note just if it has been corrected",
-      rules.corrections_keep_first_report(before, after),
-    )
-    proved require kept_first_reports
-
-    kept_order = tx.keeps_rule(
-      "a repeat is the next attempt, and is later than any unrejected work that it replaces",
-      rules.repeats_are_later(before, after, tx),
-    )
-    proved require kept_order
-
-    kept_colleagues_finish = tx.keeps_rule(
-      "an entry keeps the time of the colleague's unrejected work that it replaced",
-      rules.repeats_keep_colleagues_finish(before, after),
-    )
-    proved require kept_colleagues_finish
-
-    kept_after_colleagues = tx.keeps_rule(
-      "no correction moves an entry back to a colleague's unrejected work that it replaced",
-      rules.corrections_stay_after_colleagues(before, after),
-    )
-    proved require kept_after_colleagues
-
-    kept_reviews = tx.keeps_rule(
-      "a verification is never replaced, except by a rejection or a repeat",
-      rules.reviews_only_go_forward(before, after),
-    )
-    proved require kept_reviews
-
     kept_live_work = tx.keeps_rule(
       "work is only recorded, given another time or verified while it's unexpired",
       rules.only_live_work_is_signed(before, after, tx),
     )
     proved require kept_live_work
-
-    kept_verifications = tx.keeps_rule(
-      "work is only verified while it's in sequence",
-      rules.only_work_in_sequence_is_verified(before, after),
-    )
-    proved require kept_verifications
 
     // The proof of this one needs a checklist's steps to have different ids.
     completions_stay = rules.completions_stay(before, after)
@@ -187,39 +140,109 @@ pub State is saved_state.Stored {
       proved require if before.is_valid() { completions_stay }
     }
 
-    kept_sequence = tx.keeps_rule(
+    // ## Repeats
+
+    kept_repeats_unverified = tx.keeps_rule(
+      "repeating a step needs a new verification",
+      rules.new_work_is_unverified(before, after),
+    )
+    proved require kept_repeats_unverified
+
+    kept_rejections = tx.keeps_rule(
+      "a rejected entry gives way only to a new one",
+      rules.rejections_stand(before, after, tx),
+    )
+    proved require kept_rejections
+
+    kept_repeats_later = tx.keeps_rule(
+      "a repeat is the next attempt, and is later than any unrejected work that it replaces",
+      rules.repeats_are_later(before, after, tx),
+    )
+    proved require kept_repeats_later
+
+    kept_colleagues_finish = tx.keeps_rule(
+      "an entry keeps the time of the colleague's unrejected work that it replaced",
+      rules.repeats_keep_colleagues_finish(before, after),
+    )
+    proved require kept_colleagues_finish
+
+    // ## Corrections
+
+    kept_who_corrects = tx.keeps_rule(
+      "only whoever made an entry corrects it, and never once it's verified or rejected",
+      rules.only_makers_correct(before, after, tx),
+    )
+    proved require kept_who_corrects
+
+    kept_first_reports = tx.keeps_rule(
+      "an entry is marked with its first time and note just if it has been corrected",
+      rules.corrections_keep_first_report(before, after),
+    )
+    proved require kept_first_reports
+
+    kept_corrections_after_colleagues = tx.keeps_rule(
+      "no correction moves an entry back to a colleague's unrejected work that it replaced",
+      rules.corrections_stay_after_colleagues(before, after),
+    )
+    proved require kept_corrections_after_colleagues
+
+    // ## Verifications
+
+    kept_first_verifier = tx.keeps_rule(
+      "a verification is never replaced, except by a rejection or a repeat",
+      rules.reviews_only_go_forward(before, after),
+    )
+    proved require kept_first_verifier
+
+    kept_verifying_in_sequence = tx.keeps_rule(
+      "work is only verified while it's in sequence",
+      rules.only_work_in_sequence_is_verified(before, after),
+    )
+    proved require kept_verifying_in_sequence
+
+    // ## Loadings
+
+    kept_loading_in_sequence = tx.keeps_rule(
       "a loading needs every step finished later than those that it must follow",
       rules.loadings_are_in_sequence(before, after),
     )
-    proved require kept_sequence
+    proved require kept_loading_in_sequence
 
-    kept_readiness = tx.keeps_rule(
+    kept_loading_ready = tx.keeps_rule(
       "a loading needs every step verified and unexpired at that moment",
       rules.loadings_are_ready(before, after, tx),
     )
-    proved require kept_readiness
+    proved require kept_loading_ready
 
-    kept_used_up =
+    kept_work_used_up =
       tx.keeps_rule("a loading uses up its preparations", rules.loadings_use_up_work(before, after))
-    proved require kept_used_up
+    proved require kept_work_used_up
 
-    kept_one_loading = tx.keeps_rule(
+    kept_one_loading_per_plan = tx.keeps_rule(
       "a plan is loaded once, and that ends it",
       rules.loadings_end_their_plans(before, after),
     )
-    proved require kept_one_loading
+    proved require kept_one_loading_per_plan
 
-    kept_fresh_work = tx.keeps_rule(
+    kept_records = tx.keeps_rule(
+      "a loading's record is never changed",
+      loadings.all_old_rows(before.loadings, _ => false),
+    )
+    proved require kept_records
+
+    // ## What comes after a loading
+
+    kept_work_after_last_loading = tx.keeps_rule(
       "work isn't dated back to before the last loading",
       rules.new_work_follows_last_loading(before, after, tx),
     )
-    proved require kept_fresh_work
+    proved require kept_work_after_last_loading
 
-    kept_past_loadings = tx.keeps_rule(
+    kept_work_after_past_loadings = tx.keeps_rule(
       "work isn't dated back past any loading",
       rules.new_work_skips_no_loading(before, after, tx),
     )
-    proved require kept_past_loadings
+    proved require kept_work_after_past_loadings
 
     // The store promises this of its ids, but the prover doesn't know that.
     tx.guard_rule("a new loading is its dryer's last", rules.new_loadings_are_last(before, after))
@@ -228,11 +251,7 @@ pub State is saved_state.Stored {
       rules.history_and_loadings_are_in_order(before, after),
     )
 
-    kept_loadings = tx.keeps_rule(
-      "a loading's record is never changed",
-      loadings.all_old_rows(before.loadings, _ => false),
-    )
-    proved require kept_loadings
+    // ## History
 
     kept_history = tx.keeps_rule(
       "a dryer's history is only added to, in the caller's name",
@@ -241,11 +260,11 @@ pub State is saved_state.Stored {
     )
     proved require kept_history
 
-    kept_trail = tx.keeps_rule(
+    kept_change_lines = tx.keeps_rule(
       "every change to a dryer adds to its history",
       rules.changes_are_in_history(before, after),
     )
-    proved require kept_trail
+    proved require kept_change_lines
 
     kept_work_lines = tx.keeps_rule(
       "the history has each entry, correction, verification and rejection as it was saved",
@@ -265,6 +284,8 @@ pub State is saved_state.Stored {
     if not tx.skips_proof {
       proved require if before.is_valid() { has_unlinkings }
     }
+
+    // ## What the proofs assume
 
     // No mutation gives two steps one id, so the guard in `invariants` never has to refuse one.
     if not tx.skips_proof {
