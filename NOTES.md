@@ -1,5 +1,5 @@
 # Notes
-There are no open questions about the spec.
+There are no open questions about the spec. README.md explains the words that are used here.
 
 ## Rules that always hold
 ### Who may see and do what
@@ -58,9 +58,8 @@ There are no open questions about the spec.
 - A supervisor ticks what a step "Must follow" when adding or editing it. A circle is refused with "That would make a step follow itself." Links are shown in the checklist's order, and the history and a record keep the names that it had then.
 
 ### Recording and rejecting
-- A life runs from when the work was finished, and not from its verification. At the very moment that it ends, the step has expired.
 - An operator may give an earlier finishing time, and the verifier and the loading's record then show when it was entered. Work that's finished just now is always taken, even once the server's clock has been set back.
-- Anyone may reject work, with a reason, even their own, or after it's verified or has expired. That's also how a wrong entry is put right once it's verified, or by someone else.
+- A rejection needs a reason. People may reject their own work, and work that's verified or has expired. That's also how a wrong entry is put right once it's verified, or by someone else.
 - A verifier's dialog warns of every rejection of that step since the dryer's last loading, with the same facts as the record, even after repeats or a new name. It never has another step's, even one that had the same name. A rejection from a release that didn't save its step is only on the record and in the loading's dialog.
 
 ### Correcting
