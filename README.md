@@ -40,7 +40,7 @@ NOTES.md says who may do what, and has the other rules.
 - A record doesn't say that a step's life was lengthened.
 
 ## What's proved, and what's only tested
-In short, it's proved that a loading is saved only while every step is verified by someone else, unexpired and in sequence, and that records and history never change. It's also proved that doing the marked steps in sequence and as advised has the dryer ready, once they're verified. Signing in, the hints, and **all that a screen or a printed record shows are only tested.**
+In short, it's proved that a loading is saved only while every step is verified by someone else, unexpired and in sequence, and that no record or line of history is ever changed. It's also proved that doing the marked steps in sequence and as advised has the dryer ready, once everything is verified. Signing in, the hints, and **all that a screen or a printed record shows are only tested.**
 
 The rest of this section goes by subject, and each list says how sure it is.
 - **Proved of every change** means that `stet prove` shows it for every call that changes the data, including any that's added later.
