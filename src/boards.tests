@@ -1,7 +1,7 @@
 // Scenes begin on a Monday, just after 9:00.
 import test_tabs { css, open_blank_tab }
 import server/scenarios { becomes_true, move_clock, wait }
-import ../share/dryer { Life, StepDetails }
+import ../share/dryer { Life }
 import ../share/preparation { Status }
 import ./account { sign_in_by_form }
 import ./crew { Crew }

@@ -1,6 +1,6 @@
 // Correcting an entry on the page. Scenes begin on a Monday, just after 9:00.
 import test_tabs { BrowserTab, css }
-import server/scenarios { kill, move_clock, start, wait }
+import server/scenarios { kill, start, wait }
 import ./account { signed_in }
 import ./crew { Crew, monday }
 import ./main { play }

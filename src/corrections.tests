@@ -1,7 +1,7 @@
 // Which corrections the server takes. Scenes begin on a Monday, just after 9:00.
 import tasks
 import test_tabs
-import server/scenarios { kill, move_clock, start }
+import server/scenarios { kill, start }
 import ../share/dryer { Life }
 import ../share/preparation { Report, Work }
 import ./account { signed_in }

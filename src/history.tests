@@ -1,8 +1,8 @@
-import calls { Edit, Seen }
+import calls { Edit }
 import test_tabs { css }
 import server/scenarios
-import ../share/dryer { Life, StepDetails }
-import ./crew { Crew, monday }
+import ../share/dryer { Life }
+import ./crew
 import ./main { play }
 import ./checklists
 import ./dryers

@@ -1,9 +1,9 @@
 // What the board advises when Leak test must follow Steam, which must follow Clean.
-import test_tabs { BrowserTab, css }
+import test_tabs { css }
 import server/scenarios { move_clock }
 import ../share/dryer { Life }
 import ./board_page { captions, hints, instructions, possible, slip_by, warnings }
-import ./crew { Crew, monday }
+import ./crew { monday }
 import ./main { play }
 
 with scenarios, test_tabs

@@ -1,8 +1,7 @@
 // Runs generated work on the server and on a plain model of NOTES.md. A server that refused
 // everything would keep every proved rule, so this shows that it takes just what it should.
-import calls { Edit, Seen }
 import server/scenarios { kill, move_clock, start }
-import ../share/dryer { Life, StepDetails }
+import ../share/dryer { Life }
 import ../share/preparation { Status }
 import ../share/sequence
 import ./crew { Crew, monday }

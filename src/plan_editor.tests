@@ -1,6 +1,6 @@
 // The dialog in which a supervisor changes the plan. Scenes begin on a Monday, just after 9:00.
 import test_tabs { BrowserTab, css }
-import server/scenarios { TestClient, move_clock, wait }
+import server/scenarios { move_clock, wait }
 import ../share/plan { Plan }
 import ./board_page { slip_by }
 import ./crew { Crew, monday }

@@ -1,7 +1,7 @@
-import calls { Edit, Seen }
+import calls { Edit }
 import test_tabs { css }
 import server/scenarios { move_clock, wait }
-import ../share/dryer { Life, StepDetails }
+import ../share/dryer { Life }
 import ./crew { Crew, monday }
 import ./main { play }
 import ./dryers

@@ -1,7 +1,7 @@
 // Every screen, with a realistic day's data. To look at one, run `stet eval src/screens.tests` with
 // a line such as this, and open tmp/screenshots.
 //     play(() => { site = busy_site(); site.open_board(site.sam).screenshot("board") })
-import test_tabs { css }
+import test_tabs
 import server/scenarios
 import ../share/dryer { Life, StepDetails }
 import ./checklists

@@ -1,5 +1,4 @@
 // Where rejections and removals are shown.
-import calls { Edit, Seen }
 import tasks
 import test_tabs { BrowserTab, css }
 import server/scenarios { becomes_true, kill, move_clock, start }

@@ -1,6 +1,5 @@
 // Draws histories of two dryers, and compares the rejections and removals that the page shows with
 // a plain model, which keeps a list for each dryer and each step, and clears them at a loading.
-import calls { Edit, Seen }
 import test_tabs { BrowserTab, css }
 import server/scenarios { kill, move_clock, start }
 import ./checklists

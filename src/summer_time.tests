@@ -2,7 +2,7 @@
 // from 05:00 and from 06:00 UTC.
 import test_tabs { BrowserTab, css, open_blank_tab }
 import time
-import server/scenarios { move_clock }
+import server/scenarios
 import ./account { sign_in_by_form, signed_in }
 import ./board_page { slip_by }
 import ./crew { Crew }

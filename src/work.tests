@@ -1,6 +1,6 @@
 import tasks
 import server/scenarios { move_clock }
-import ../share/dryer { Life, StepDetails }
+import ../share/dryer { Life }
 import ./crew
 import ./main { play }
 
